@@ -1,0 +1,8 @@
+// Why a request was refused. The client gets "ERR" and the case's name.
+pub type Rejection =
+  | unknown  // There's no such command.
+  | args     // It has the wrong number of arguments.
+  | bad      // An argument is malformed or out of range.
+  | exists   // The budget already has that line.
+  | nested   // The new line's department or expense is above or below one that has lines.
+  | full     // The budget has as many lines as it can.

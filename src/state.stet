@@ -1,0 +1,47 @@
+// The stored budget, and the rules that every change to it has to follow.
+import server/saved_state
+import server/store
+import ./lines { Line, LineKey }
+import ./names { Name }
+
+pub const max_lines = 50_000
+
+data LineIndexes { expense: store.Index<Text> }
+
+LineIndexes is store.Indexes<LineKey, Line> {
+  fn add_keys(edit self, key: LineKey, _line: Line) { @expense.add(key.1) }
+}
+
+// What an edit does to one line. `before` is none if it adds the line.
+pub data LineChange { key: LineKey, before: Line?, after: Line }
+
+pub type State {
+  // The number of edits that have changed the budget.
+  pub readonly revision: Int = 0,
+  pub readonly lines: store.Table<LineKey, Line, store.InMemory, LineIndexes> = store.Table(),
+}
+
+pub State is store.Tables
+
+pub const database = saved_state.Database<State>.new()
+
+pub fn State.new() -> State { State {} }
+
+pub State is saved_state.Stored {
+  fn rules(_before: State, _after: State, edit _tx: saved_state.Tx) {}
+}
+
+// Makes one edit. This is the only way to change the budget.
+pub fn State.apply(edit self, changes: [LineChange]) {
+  for change in changes { @lines.put(change.key, change.after) }
+  @revision += 1
+}
+
+// Returns whether a line here would make some department or expense both a group and a detail.
+// That group's total would then be more than the sum of the rows that a table shows under it.
+pub fn State.would_nest(self, department: Name, expense: Name) -> Bool {
+  @lines.count_prefix("{department}/") > 0
+    or @lines.all_by(it => it.expense).with_prefix("{expense}/").limit(1).count() > 0
+    or names.ancestors(department).any(group => @lines.count_under(group) > 0)
+    or names.ancestors(expense).any(group => @lines.count_by(it => it.expense, group) > 0)
+}
