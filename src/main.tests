@@ -1,10 +1,26 @@
 // These tests run the real main on a simulated network, disk and clock.
-import server/scenarios { power_loss, send_sigterm, start, write_bytes }
+import server/scenarios { checkpoint, close, power_loss, send_sigterm, start, write_bytes }
 
 with scenarios
 
+const staff = ["ann", "bo", "cy", "di"]
+
+fn token_of(name: Str) -> Text { "{name}-0123456789abcdef" }
+
+// Starts the server, and signs each of the staff in on a connection that has their name.
 fn with_server(scenario: fn()) {
-  scenarios.run(main, settings: ["--listen", "127.0.0.1:8090"], scenario)
+  tokens = staff.map(name => "{name}:{token_of(name)}").join(",")
+  scenarios.run(main, settings: ["--listen", "127.0.0.1:8090", "TOKENS={tokens}"], () => {
+    for name in staff { log_in(name) }
+    scenario()
+  })
+}
+
+fn log_in(name: Str) { expect send(name, "LOGIN {token_of(name)}") == "OK {name}" }
+
+fn reconnect(name: Str) {
+  close(name)
+  log_in(name)
 }
 
 // Sends a request on the named connection, which stays open, and returns all that arrives.
@@ -21,6 +37,7 @@ test "a confirmed edit survives a power failure" {
     expect send("ann", "ADD uk rent") == "OK 1"
     power_loss()
     start([])
+    reconnect("bo")
     expect send("bo", "ADD uk rent") == "ERR exists"
     expect send("bo", "ADD uk pay") == "OK 2"
   })
@@ -41,5 +58,29 @@ test "a client is told why its connection ends" {
     expect send("bo", "ADD uk rent") == "OK 1"
     send_sigterm()
     expect receive("bo") == "BYE shutdown"
+  })
+}
+
+test "nothing is run for a client that hasn't signed in" {
+  with_server(() => {
+    (first_line, reason) = each(
+      ("ADD uk pay", "login_first"),
+      ("LOGIN", "login_first"),
+      ("LOGIN ann", "denied"),
+      ("LOGIN {token_of("eve")}", "denied"),
+    )
+    reply = write_bytes("stranger", "{first_line}\nADD uk rent\n", 1s)
+    expect reply.bytes() == "ERR {reason}\n"
+    expect reply.is_closed()
+    expect send("ann", "ADD uk rent") == "OK 1"
+  })
+}
+
+test "the server won't start with a name that would break up a line of the protocol" {
+  with_server(() => {
+    send_sigterm()
+    since = checkpoint()
+    start(["TOKENS=ann lee:{token_of("ann")}"])
+    expect since.exit_codes() == [2]
   })
 }

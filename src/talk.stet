@@ -1,24 +1,29 @@
 // Handles one connection. An edit gets its reply only once it's safely on disk.
 import error
 import net
+import server/config
 import server/listener
 import server/rules
 import ./commands
 import ./protocol
 import ./rejection { Rejection }
+import ./sign_in
 import ./state { database }
 
-const max_request_size = 1_024
+// Staff stop to think between edits. A client that hasn't signed in gets the listener's minute.
+const staff_idle_timeout = 12h
 
 pub const options: listener.Options = listener.Options {
   request_read_timeout: 30s,
   shutdown_timeout: 4s,
 }
 
-pub fn handle_connection(edit connection: listener.Connection) {
+pub fn handle_connection(edit connection: listener.Connection, tokens: config.Tokens) {
+  if sign_in.identify(edit connection, tokens) is none { return }
+  connection.idle_timeout = staff_idle_timeout
   loop {
     connection.mark_idle()
-    line = connection.read_line(max_request_size)
+    line = connection.read_line(protocol.max_request_size)
     reply = respond(line) catch e {
       match e {
         // The client may be speaking another protocol, so its later lines mustn't run as commands.
