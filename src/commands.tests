@@ -1,21 +1,4 @@
-// Handles a request as talk.stet does, but without a disk or a connection.
-fn send(edit state: State, line: Str) -> Text {
-  reply = respond(edit state, line) catch reason { "ERR {reason.name}" }
-  reply.trim_end()
-}
-
-fn respond(edit state: State, line: Str) -> Text {
-  match protocol.parse(line) {
-    :command(command) => run(edit state, command)
-  }
-}
-
-fn state_after(requests: [Str]) -> State {
-  var state = State.new()
-  for request in requests { expect send(edit state, request).starts_with("OK") }
-
-  state
-}
+import ./helpers { send, state_after }
 
 test "a department or an expense is either a group or has lines, and never both" {
   var state = state_after(["ADD emea/uk travel/air"])
@@ -37,6 +20,11 @@ test "a malformed request is told why" {
     ("ADD uk", "args"),
     ("ADD UK rent", "bad"),
     ("ADD uk *", "bad"),
+    ("TABLE * *", "args"),
+    ("TABLE * * year department expense month", "args"),
+    ("TABLE * * march", "bad"),
+    ("TABLE uk/* * year", "bad"),
+    ("TABLE * * year week", "bad"),
   ] {
     expect send(edit state, request) == "ERR {reason}"
   }

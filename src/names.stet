@@ -4,6 +4,11 @@ const max_name_size = 128
 
 pub type Name = Text where is_name(it)
 
+pub const everything = "*"
+
+// A name and all that's below it, or else the whole tree.
+pub type Group = Text where it == everything or is_name(it)
+
 // There are no capitals, so that one department can't be spelled in two ways.
 fn is_name(text: Str) -> Bool {
   text.size <= max_name_size and text.split('/').all(part => is_part(part))
@@ -22,6 +27,23 @@ pub fn ancestors(name: Name) -> List<Text> {
 
   found
 }
+
+pub fn is_in(name: Str, group: Str) -> Bool {
+  group == everything or name == group or (name.starts_with(group) and name[group.size] == '/')
+}
+
+// Returns the member of `group` that `name` is in. The name has to be below the group.
+pub fn one_level_below(group: Str, name: Str) -> Str {
+  start = if group == everything { 0 } else { group.size + 1 }
+  name[..start + name[start..].find_or_end('/')]
+}
+
+expect is_in("emea/uk", "*") and is_in("emea/uk", "emea") and is_in("emea/uk", "emea/uk")
+expect not is_in("emea/ukraine", "emea/uk") and not is_in("emea", "emea/uk")
+
+expect one_level_below("*", "emea/sales/uk") == "emea"
+expect one_level_below("emea", "emea/sales/uk") == "emea/sales"
+expect one_level_below("emea/sales", "emea/sales/uk") == "emea/sales/uk"
 
 expect ancestors("emea/sales/uk") == ["emea", "emea/sales"]
 expect ancestors("emea") == []

@@ -1,11 +1,13 @@
 // Parses a line of input into a request. README.md lists the commands.
 import ./lines { LineKey }
-import ./names { Name }
+import ./names { Group, Name }
+import ./periods { Period }
 import ./rejection { Rejection }
+import ./views { Axis, Scope, View }
 
 pub const max_request_size = 1_024
 
-pub type Request = command(Command)
+pub type Request = command(Command) | show(View)
 
 // A request to edit the budget.
 pub type Command = add(LineKey)
@@ -18,11 +20,28 @@ pub fn parse_login(line: [u8]) -> Text? {
 
 pub fn parse(line: [u8]) -> Request {
   text = line.utf8() else fail Rejection.unknown
-  match text.words().list()[..] {
+  words = text.words().list()
+  match words[..] {
     ["ADD", department, expense] => :command(:add((parse_name(department), parse_name(expense))))
-    ["ADD", ..] => fail Rejection.args
+    ["TABLE", department, expense, period, ..] =>
+      :show(parse_view(parse_scope(department, expense, period), words[4..]))
+    ["ADD" | "TABLE", ..] => fail Rejection.args
     else => fail Rejection.unknown
   }
 }
 
 fn parse_name(word: Str) -> Name { Name.of(word) else fail Rejection.bad }
+fn parse_group(word: Str) -> Group { Group.of(word) else fail Rejection.bad }
+
+fn parse_scope(department: Str, expense: Str, period: Str) -> Scope {
+  Scope {
+    department: parse_group(department),
+    expense: parse_group(expense),
+    period: Period.from_name(period) else fail Rejection.bad,
+  }
+}
+
+fn parse_view(scope: Scope, words: [Str]) -> View {
+  if words.size > 2 { fail Rejection.args }  // A table has only rows and columns.
+  View { scope, axes: words.map(word => Axis.from_name(word) else fail Rejection.bad) }
+}

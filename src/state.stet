@@ -3,6 +3,7 @@ import server/saved_state
 import server/store
 import ./lines { Line, LineKey }
 import ./names { Name }
+import ./views { Scope }
 
 pub const max_lines = 50_000
 
@@ -35,6 +36,12 @@ pub State is saved_state.Stored {
 pub fn State.apply(edit self, changes: [LineChange]) {
   for change in changes { @lines.put(change.key, change.after) }
   @revision += 1
+}
+
+// Walks, in order, a range that has all of the scope's lines. It may have others too.
+pub fn State.lines_near(self, scope: Scope) -> store.Iter<LineKey, Line> {
+  if scope.department == names.everything { return @lines.all() }
+  @lines.all().with_prefix(scope.department)
 }
 
 // Returns whether a line here would make some department or expense both a group and a detail.

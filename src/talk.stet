@@ -9,6 +9,7 @@ import ./protocol
 import ./rejection { Rejection }
 import ./sign_in
 import ./state { database }
+import ./summaries { Summary }
 
 // Staff stop to think between edits. A client that hasn't signed in gets the listener's minute.
 const staff_idle_timeout = 12h
@@ -44,6 +45,7 @@ fn respond(line: [u8]) -> Text {
   match protocol.parse(line) {
     :command(command) =>
       database.change(rules.no_caller(), (state, _) => commands.run(edit state, command))
+    :show(view) => Summary(database.state(), view).listing()
   }
 }
 

@@ -1,0 +1,24 @@
+import ./commands
+import ./protocol
+import ./state { State }
+import ./summaries { Summary }
+
+// Handles a request as talk.stet does, but without a disk or a connection.
+pub fn send(edit state: State, line: Str) -> Text {
+  reply = respond(edit state, line) catch reason { "ERR {reason.name}" }
+  reply.trim_end()
+}
+
+fn respond(edit state: State, line: Str) -> Text {
+  match protocol.parse(line) {
+    :command(command) => commands.run(edit state, command)
+    :show(view) => Summary(state, view).listing()
+  }
+}
+
+pub fn state_after(requests: [Str]) -> State {
+  var state = State.new()
+  for request in requests { expect send(edit state, request).starts_with("OK") }
+
+  state
+}

@@ -1,0 +1,41 @@
+import ./helpers { send, state_after }
+
+// Returns the department, expense and period of each cell in a table.
+fn cells_of(view: Str) -> List<Text> {
+  var state = state_after([
+    "ADD emea/uk/sales travel/air",
+    "ADD emea/uk/sales rent",
+    "ADD emea/de travel/rail",
+    "ADD emea-hq rent",
+  ])
+  send(edit state, "TABLE {view}").lines()[1..].map(line => line.words().list()[1..4].join(" "))
+}
+
+test "a table has the total and then its parts, one level down" {
+  expect cells_of("* * year") == ["* * year"]
+  expect cells_of("* * year department") == ["* * year", "emea * year", "emea-hq * year"]
+  expect cells_of("emea * mar department") == ["emea * mar", "emea/de * mar", "emea/uk * mar"]
+  expect cells_of("* rent q2 month") == ["* rent q2", "* rent apr", "* rent may", "* rent jun"]
+}
+
+test "a table with rows and columns has their totals, and no cell where there's no line" {
+  expect cells_of("emea travel jan department expense") == [
+    "emea travel jan",
+    "emea travel/air jan",
+    "emea travel/rail jan",
+    "emea/de travel jan",
+    "emea/de travel/rail jan",
+    "emea/uk travel jan",
+    "emea/uk travel/air jan",
+  ]
+}
+
+test "a detail has no parts" {
+  expect cells_of("emea-hq rent mar department month") == ["emea-hq rent mar"]
+}
+
+test "a table says its revision and how many cells it has" {
+  var state = state_after(["ADD uk rent"])
+  expect send(edit state, "TABLE uk rent year") == "TABLE 1 1\nCELL uk rent year 0.00"
+  expect send(edit state, "TABLE u rent year") == "TABLE 1 0"
+}
