@@ -1,8 +1,10 @@
 // Why a request was refused. The client gets "ERR" and the case's name.
 pub type Rejection =
-  | unknown  // There's no such command.
-  | args     // It has the wrong number of arguments.
-  | bad      // An argument is malformed or out of range.
-  | exists   // The budget already has that line.
-  | nested   // The new line's department or expense is above or below one that has lines.
-  | full     // The budget has as many lines as it can.
+  | unknown     // There's no such command.
+  | args        // It has the wrong number of arguments.
+  | bad         // An argument is malformed or out of range.
+  | exists      // The budget already has that line.
+  | nested      // The new line's department or expense is above or below one that has lines.
+  | full        // The budget has as many lines as it can.
+  | held        // The target can't be met, because every detail is held.
+  | below_held  // The target can't be met, because the held details alone come to more.
