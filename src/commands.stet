@@ -1,15 +1,20 @@
 // The commands that edit the budget. Each works out all of its changes before any is made.
-import ./lines { Line, LineKey }
+import ./lines { Cents, Line, LineKey }
 import ./protocol { Command }
 import ./rejection { Rejection }
+import ./spreading
 import ./state { LineChange, State, max_lines }
+import ./views { Scope }
 
 // Returns the reply.
 pub fn run(edit state: State, command: Command) -> Text fails Rejection {
   changes = match command {
     :add(key) => add(state, key)
+    :set(scope, target) =>
+      rewrite(state, scope, before => spreading.spread_over_lines(before, scope.period, target))
   }
 
+  if changes.is_empty() { return "OK {state.revision} unchanged\n" }
   state.apply(changes)
   "OK {state.revision}\n"
 }
@@ -19,4 +24,29 @@ fn add(state: State, key: LineKey) -> List<LineChange> {
   if state.would_nest(key.0, key.1) { fail Rejection.nested }
   if state.lines.size() >= max_lines { fail Rejection.full }
   [LineChange { key, before: none, after: Line {} }]
+}
+
+// Passes the scope's lines through `new_lines`, and returns a change for each that it alters.
+fn rewrite(
+  state: State,
+  scope: Scope,
+  new_lines: fn([Line]) -> List<Line> fails Rejection,
+) -> List<LineChange> {
+  var keys = List<LineKey>(), before = List<Line>()
+  for row in state.lines_near(scope) {
+    if not scope.covers(row.key()) { continue }
+    keys.push(row.key())
+    before.push(row.value())
+  }
+
+  if keys.is_empty() { fail Rejection.missing }
+
+  var changes = List<LineChange>()
+  for at, after in new_lines(before) {
+    if after != before[at] {
+      changes.push(LineChange { key: keys[at], before: before[at], after })
+    }
+  }
+
+  changes
 }

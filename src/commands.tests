@@ -1,4 +1,4 @@
-import ./helpers { send, state_after }
+import ./helpers { amounts, send, state_after }
 
 test "a department or an expense is either a group or has lines, and never both" {
   var state = state_after(["ADD emea/uk travel/air"])
@@ -20,6 +20,14 @@ test "a malformed request is told why" {
     ("ADD uk", "args"),
     ("ADD UK rent", "bad"),
     ("ADD uk *", "bad"),
+    ("SET * * year", "args"),
+    ("SET * * year -1", "bad"),
+    ("SET * * year 1e3", "bad"),
+    ("SET * * year 1,000", "bad"),
+    ("SET * * year 60.000", "bad"),
+    ("SET * * year .", "bad"),
+    ("SET * * year 1000000000000000", "bad"),
+    ("SET * * year 1", "missing"),
     ("TABLE * *", "args"),
     ("TABLE * * year department expense month", "args"),
     ("TABLE * * march", "bad"),
@@ -28,4 +36,47 @@ test "a malformed request is told why" {
   ] {
     expect send(edit state, request) == "ERR {reason}"
   }
+}
+
+// The year comes to 1,200 for apac, 2,400 for emea/de and 7,200 for emea/uk, evenly by month.
+fn sample() -> State {
+  state_after([
+    "ADD apac travel",
+    "ADD emea/de travel",
+    "ADD emea/uk rent",
+    "ADD emea/uk travel",
+    "SET * travel year 3600",
+    "SET emea/de travel year 2400",
+    "SET emea/uk rent year 6000",
+  ])
+}
+
+test "cutting a region's year spreads to its departments, expenses and months, and nowhere else" {
+  var state = sample()
+  expect send(edit state, "SET emea * year 4800") == "OK 8"
+  expect amounts(state, "* * year department") == "6000.00 1200.00 4800.00"
+  expect amounts(state, "emea * year department") == "4800.00 1200.00 3600.00"
+  expect amounts(state, "emea/uk * mar expense") == "300.00 250.00 50.00"
+}
+
+test "setting a month or a quarter leaves the other months alone" {
+  var state = sample()
+  expect send(edit state, "SET apac travel may 200.5") == "OK 8"
+  expect send(edit state, "SET apac travel q2 801") == "OK 9"
+  expect amounts(state, "apac * q2 month") == "801.00 200.00 401.00 200.00"
+  expect amounts(state, "apac * year quarter") == "1701.00 300.00 801.00 300.00 300.00"
+}
+
+test "setting a total to its current value isn't an edit" {
+  var state = sample()
+  expect send(edit state, "SET emea * year 9600.00") == "OK 7 unchanged"
+}
+
+test "the whole budget can reach its limit, but not pass it" {
+  var state = sample()
+  expect send(edit state, "SET * * year 999999999999999.99") == "OK 8"
+  expect send(edit state, "ADD hq rent") == "OK 9"
+  expect send(edit state, "SET hq rent jan 0.01") == "ERR too_large"
+  expect send(edit state, "SET * * year 999999999999999.99") == "OK 9 unchanged"
+  expect amounts(state, "* * year") == "999999999999999.99"
 }

@@ -22,3 +22,9 @@ pub fn state_after(requests: [Str]) -> State {
 
   state
 }
+
+// Returns just the amounts in a table.
+pub fn amounts(state: State, view: Str) -> Text {
+  :show(parsed) = protocol.parse("TABLE {view}") else panic("TABLE shows a view")
+  Summary(state, parsed).listing().lines()[1..].map(line => line.words().list()[4]).join(" ")
+}

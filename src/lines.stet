@@ -1,6 +1,7 @@
 // A line of the budget is what one department plans for one expense. It has a detail for each
 // month.
 import ./names { Name }
+import ./periods { Period }
 
 // This is the most for the whole budget, so it also bounds every total and every detail.
 pub const max_cents = 99_999_999_999_999_999
@@ -13,3 +14,16 @@ pub data Line { months: [Detail; 12] = [Detail {}; 12] }
 
 // A line's department, and then its expense.
 pub type LineKey = (Name, Name)
+
+pub fn Line.total(self) -> Int { @months.sum(detail => detail.cents) }
+
+pub fn Line.details_in(self, period: Period) -> [Detail] { @months[period.first..=period.last] }
+
+// Returns the line with other details for one period.
+pub fn Line.with_details(self, period: Period, details: [Detail]) -> Line {
+  require details.size == period.month_count()
+
+  var line = self
+  for at, detail in details { line.months[period.first + at] = detail }
+  line
+}

@@ -1,4 +1,5 @@
 // These tests run the real main on a simulated network, disk and clock.
+import tasks
 import server/scenarios { checkpoint, close, power_loss, send_sigterm, start, write_bytes }
 
 with scenarios
@@ -82,5 +83,31 @@ test "the server won't start with a name that would break up a line of the proto
     since = checkpoint()
     start(["TOKENS=ann lee:{token_of("ann")}"])
     expect since.exit_codes() == [2]
+  })
+}
+
+test "an executive's cut and a manager's raise, sent at once, happen one after the other" {
+  with_server(() => {
+    for request in ["ADD emea/de travel", "ADD emea/uk travel", "SET emea * year 2400"] {
+      expect send("cy", request).starts_with("OK")
+    }
+
+    replies = simulate(
+      only: [],
+      () => tasks.all(
+        () => send("ann", "SET emea * year 1500"),
+        () => send("bo", "SET emea/uk travel mar 700"),
+      ),
+    )
+
+    (year, march) = if replies == ("OK 4", "OK 5") {
+      ("2137.50", "700.00")
+    } else {
+      ("1500.00", "350.00")
+    }
+
+    expect replies is ("OK 4", "OK 5") | ("OK 5", "OK 4")
+    expect send("cy", "TABLE emea * year").contains(" year {year}")
+    expect send("cy", "TABLE emea/uk travel mar").contains(" mar {march}")
   })
 }

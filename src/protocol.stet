@@ -1,5 +1,6 @@
 // Parses a line of input into a request. README.md lists the commands.
-import ./lines { LineKey }
+import decimal
+import ./lines { Cents, LineKey }
 import ./names { Group, Name }
 import ./periods { Period }
 import ./rejection { Rejection }
@@ -10,7 +11,7 @@ pub const max_request_size = 1_024
 pub type Request = command(Command) | show(View)
 
 // A request to edit the budget.
-pub type Command = add(LineKey)
+pub type Command = add(LineKey) | set(Scope, Cents)
 
 // Returns the token, if the line is a LOGIN.
 pub fn parse_login(line: [u8]) -> Text? {
@@ -23,15 +24,24 @@ pub fn parse(line: [u8]) -> Request {
   words = text.words().list()
   match words[..] {
     ["ADD", department, expense] => :command(:add((parse_name(department), parse_name(expense))))
+    ["SET", department, expense, period, amount] =>
+      :command(:set(parse_scope(department, expense, period), parse_amount(amount)))
     ["TABLE", department, expense, period, ..] =>
       :show(parse_view(parse_scope(department, expense, period), words[4..]))
-    ["ADD" | "TABLE", ..] => fail Rejection.args
+    ["ADD" | "SET" | "TABLE", ..] => fail Rejection.args
     else => fail Rejection.unknown
   }
 }
 
 fn parse_name(word: Str) -> Name { Name.of(word) else fail Rejection.bad }
 fn parse_group(word: Str) -> Group { Group.of(word) else fail Rejection.bad }
+
+// A third decimal place is refused even if it's zero, since many people write 60000 as 60.000.
+fn parse_amount(word: Str) -> Cents {
+  if not word.bytes.all(c => c is '0'..='9' | '.') { fail Rejection.bad }
+  cents = decimal.read_entered(word, 2) else fail Rejection.bad
+  Cents.of(cents) else fail Rejection.bad
+}
 
 fn parse_scope(department: Str, expense: Str, period: Str) -> Scope {
   Scope {

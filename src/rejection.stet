@@ -6,5 +6,7 @@ pub type Rejection =
   | exists      // The budget already has that line.
   | nested      // The new line's department or expense is above or below one that has lines.
   | full        // The budget has as many lines as it can.
+  | missing     // No line of the budget matches.
+  | too_large   // The whole budget would come to more than it can hold.
   | held        // The target can't be met, because every detail is held.
   | below_held  // The target can't be met, because the held details alone come to more.

@@ -1,7 +1,18 @@
 // Spreads a total over its details.
 import decimal
-import ./lines { Cents, Detail }
+import ./lines { Cents, Detail, Line }
+import ./periods { Period }
 import ./rejection { Rejection }
+
+// Returns the lines, changed so that together they add up to `target` in one period.
+pub fn spread_over_lines(lines: [Line], period: Period, target: Cents) -> List<Line>
+    fails Rejection {
+  details = spread(lines.flat_map(line => line.details_in(period)), target)
+  width = period.month_count()
+  List.filled_by(lines.size, at => {
+    lines[at].with_details(period, details[at * width..at * width + width])
+  })
+}
 
 // Returns the details, changed so that they add up to `target`. The held ones stay as they are, and
 // the free ones share what's left.

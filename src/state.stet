@@ -1,8 +1,9 @@
 // The stored budget, and the rules that every change to it has to follow.
 import server/saved_state
 import server/store
-import ./lines { Line, LineKey }
+import ./lines { Cents, Line, LineKey }
 import ./names { Name }
+import ./rejection { Rejection }
 import ./views { Scope }
 
 pub const max_lines = 50_000
@@ -19,6 +20,8 @@ pub data LineChange { key: LineKey, before: Line?, after: Line }
 pub type State {
   // The number of edits that have changed the budget.
   pub readonly revision: Int = 0,
+  // What all of the lines add up to. It's kept only to bound them, and no table is made from it.
+  pub readonly total: Cents = 0,
   pub readonly lines: store.Table<LineKey, Line, store.InMemory, LineIndexes> = store.Table(),
 }
 
@@ -29,11 +32,17 @@ pub const database = saved_state.Database<State>.new()
 pub fn State.new() -> State { State {} }
 
 pub State is saved_state.Stored {
-  fn rules(_before: State, _after: State, edit _tx: saved_state.Tx) {}
+  // This runs after every change, and nothing is saved if a rule is broken.
+  fn rules(before: State, after: State, edit tx: saved_state.Tx) {
+    growth = after.lines.total_change(before.lines, line => line.total())
+    tx.guard_rule("the total is the sum of the details", growth == after.total - before.total)
+  }
 }
 
 // Makes one edit. This is the only way to change the budget.
-pub fn State.apply(edit self, changes: [LineChange]) {
+pub fn State.apply(edit self, changes: [LineChange]) fails Rejection {
+  growth = changes.sum(change => change.after.total() - (change.before?.total() else 0))
+  @total = Cents.of(@total + growth) else fail Rejection.too_large
   for change in changes { @lines.put(change.key, change.after) }
   @revision += 1
 }
