@@ -12,6 +12,8 @@ pub fn run(edit state: State, command: Command) -> Text fails Rejection {
     :add(key) => add(state, key)
     :set(scope, target) =>
       rewrite(state, scope, before => spreading.spread_over_lines(before, scope.period, target))
+    :hold(scope) => set_holds(state, scope, is_held: true)
+    :release(scope) => set_holds(state, scope, is_held: false)
   }
 
   if changes.is_empty() { return "OK {state.revision} unchanged\n" }
@@ -24,6 +26,10 @@ fn add(state: State, key: LineKey) -> List<LineChange> {
   if state.would_nest(key.0, key.1) { fail Rejection.nested }
   if state.lines.size() >= max_lines { fail Rejection.full }
   [LineChange { key, before: none, after: Line {} }]
+}
+
+fn set_holds(state: State, scope: Scope, is_held: Bool) -> List<LineChange> {
+  rewrite(state, scope, before => before.map(line => line.with_holds(scope.period, is_held)))
 }
 
 // Passes the scope's lines through `new_lines`, and returns a change for each that it alters.

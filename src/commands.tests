@@ -28,6 +28,8 @@ test "a malformed request is told why" {
     ("SET * * year .", "bad"),
     ("SET * * year 1000000000000000", "bad"),
     ("SET * * year 1", "missing"),
+    ("HOLD * *", "args"),
+    ("RELEASE * * year", "missing"),
     ("TABLE * *", "args"),
     ("TABLE * * year department expense month", "args"),
     ("TABLE * * march", "bad"),
@@ -79,4 +81,31 @@ test "the whole budget can reach its limit, but not pass it" {
   expect send(edit state, "SET hq rent jan 0.01") == "ERR too_large"
   expect send(edit state, "SET * * year 999999999999999.99") == "OK 9 unchanged"
   expect amounts(state, "* * year") == "999999999999999.99"
+}
+
+test "a held figure stays put, and the rest absorb the cut" {
+  var state = sample()
+  expect send(edit state, "HOLD emea rent year") == "OK 8"
+  expect send(edit state, "HOLD emea/uk rent q1") == "OK 8 unchanged"
+  expect send(edit state, "SET emea * year 7800") == "OK 9"
+  expect amounts(state, "emea * year expense") == "7800.00 6000.00 1800.00"
+
+  expect send(edit state, "SET emea * year 5999.99") == "ERR below_held"
+  expect send(edit state, "SET emea * year 6000") == "OK 10"
+  expect amounts(state, "emea * year expense") == "6000.00 6000.00 0.00"
+}
+
+test "a held figure can't be set directly until it's released" {
+  var state = sample()
+  expect send(edit state, "HOLD apac travel q1") == "OK 8"
+  expect send(edit state, "SET apac travel mar 101") == "ERR held"
+  expect send(edit state, "SET apac travel mar 100") == "OK 8 unchanged"
+  expect send(edit state, "RELEASE apac * mar") == "OK 9"
+  expect send(edit state, "SET apac travel q1 301") == "OK 10"
+  expect amounts(state, "apac * q1 month") == "301.00 100.00 100.00 101.00"
+}
+
+test "a line that's added under a held total is free" {
+  var state = state_after(["ADD uk rent", "HOLD uk * year", "ADD uk pay", "SET uk * year 12"])
+  expect amounts(state, "uk * year expense") == "12.00 12.00 0.00"
 }

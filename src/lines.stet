@@ -27,3 +27,10 @@ pub fn Line.with_details(self, period: Period, details: [Detail]) -> Line {
   for at, detail in details { line.months[period.first + at] = detail }
   line
 }
+
+// Returns the line with one period's details held, or else released.
+pub fn Line.with_holds(self, period: Period, is_held: Bool) -> Line {
+  var line = self
+  for month in period.first..=period.last { line.months[month].is_held = is_held }
+  line
+}

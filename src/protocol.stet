@@ -11,7 +11,7 @@ pub const max_request_size = 1_024
 pub type Request = command(Command) | show(View)
 
 // A request to edit the budget.
-pub type Command = add(LineKey) | set(Scope, Cents)
+pub type Command = add(LineKey) | set(Scope, Cents) | hold(Scope) | release(Scope)
 
 // Returns the token, if the line is a LOGIN.
 pub fn parse_login(line: [u8]) -> Text? {
@@ -26,9 +26,13 @@ pub fn parse(line: [u8]) -> Request {
     ["ADD", department, expense] => :command(:add((parse_name(department), parse_name(expense))))
     ["SET", department, expense, period, amount] =>
       :command(:set(parse_scope(department, expense, period), parse_amount(amount)))
+    ["HOLD", department, expense, period] =>
+      :command(:hold(parse_scope(department, expense, period)))
+    ["RELEASE", department, expense, period] =>
+      :command(:release(parse_scope(department, expense, period)))
     ["TABLE", department, expense, period, ..] =>
       :show(parse_view(parse_scope(department, expense, period), words[4..]))
-    ["ADD" | "SET" | "TABLE", ..] => fail Rejection.args
+    ["ADD" | "SET" | "HOLD" | "RELEASE" | "TABLE", ..] => fail Rejection.args
     else => fail Rejection.unknown
   }
 }

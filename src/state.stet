@@ -36,6 +36,16 @@ pub State is saved_state.Stored {
   fn rules(before: State, after: State, edit tx: saved_state.Tx) {
     growth = after.lines.total_change(before.lines, line => line.total())
     tx.guard_rule("the total is the sum of the details", growth == after.total - before.total)
+
+    holds_are_kept = after.lines.all_changes(before.lines, (_, was, now) => keeps_holds(was, now))
+    tx.guard_rule("a held figure stays put", holds_are_kept)
+  }
+}
+
+fn keeps_holds(before: Line?, after: Line?) -> Bool {
+  was = before else return true
+  every month, detail in was.months {
+    not detail.is_held or (after is some(now) and now.months[month].cents == detail.cents)
   }
 }
 

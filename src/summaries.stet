@@ -6,16 +6,32 @@ import ./state { State }
 import ./views { Heading, View }
 
 // What the lines under one heading add up to, in each month.
-data Sums { cents: [Int; 12] = [0; 12] }
+data Sums { line_count: Int = 0, cents: [Int; 12] = [0; 12], held_counts: [Int; 12] = [0; 12] }
 
-data Cell { cents: Int }
+// Whether none, some or all of a cell's details are held.
+type Holding = free | partly_held | held
+
+data Cell { cents: Int, holding: Holding }
 
 fn Sums.add(edit self, line: Line) {
-  for month, detail in line.months { @cents[month] += detail.cents }
+  @line_count += 1
+  for month, detail in line.months {
+    @cents[month] += detail.cents
+    if detail.is_held { @held_counts[month] += 1 }
+  }
 }
 
 fn Sums.cell(self, period: Period) -> Cell {
-  Cell { cents: @cents[period.first..=period.last].sum() }
+  held_count = @held_counts[period.first..=period.last].sum()
+  holding: Holding = if held_count == 0 {
+    :free
+  } else if held_count < @line_count * period.month_count() {
+    :partly_held
+  } else {
+    :held
+  }
+
+  Cell { cents: @cents[period.first..=period.last].sum(), holding }
 }
 
 // A table as it stood at one revision.
@@ -45,5 +61,5 @@ pub fn Summary.listing(self) -> Text {
 }
 
 fn cell_line(heading: Heading, period: Period, cell: Cell) -> Text {
-  "CELL {heading.0} {heading.1} {period.name} {decimal.text(cell.cents, 2)}\n"
+  "CELL {heading.0} {heading.1} {period.name} {decimal.text(cell.cents, 2)} {cell.holding.name}\n"
 }

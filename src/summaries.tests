@@ -36,6 +36,16 @@ test "a detail has no parts" {
 
 test "a table says its revision and how many cells it has" {
   var state = state_after(["ADD uk rent"])
-  expect send(edit state, "TABLE uk rent year") == "TABLE 1 1\nCELL uk rent year 0.00"
+  expect send(edit state, "TABLE uk rent year") == "TABLE 1 1\nCELL uk rent year 0.00 free"
   expect send(edit state, "TABLE u rent year") == "TABLE 1 0"
+}
+
+test "a cell says whether none, some or all of its details are held" {
+  var state = state_after(["ADD de rent", "ADD uk rent", "HOLD * * jan", "HOLD uk * feb"])
+  expect send(edit state, "TABLE * * q1 month").lines()[1..] == [
+    "CELL * * q1 0.00 partly_held",
+    "CELL * * jan 0.00 held",
+    "CELL * * feb 0.00 partly_held",
+    "CELL * * mar 0.00 free",
+  ]
 }
