@@ -10,6 +10,7 @@ import ./views { Scope }
 pub fn run(edit state: State, command: Command) -> Text fails Rejection {
   changes = match command {
     :add(key) => add(state, key)
+    :remove(key) => remove(state, key)
     :set(scope, target) =>
       rewrite(state, scope, before => spreading.spread_over_lines(before, scope.period, target))
     :hold(scope) => set_holds(state, scope, is_held: true)
@@ -26,6 +27,13 @@ fn add(state: State, key: LineKey) -> List<LineChange> {
   if state.would_nest(key.0, key.1) { fail Rejection.nested }
   if state.lines.size() >= max_lines { fail Rejection.full }
   [LineChange { key, before: none, after: Line {} }]
+}
+
+// Only a blank line can go, so that a removal never moves a total.
+fn remove(state: State, key: LineKey) -> List<LineChange> {
+  line = state.lines.get(key) else fail Rejection.missing
+  if line != Line {} { fail Rejection.in_use }
+  [LineChange { key, before: line, after: none }]
 }
 
 fn set_holds(state: State, scope: Scope, is_held: Bool) -> List<LineChange> {

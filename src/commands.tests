@@ -109,3 +109,17 @@ test "a line that's added under a held total is free" {
   var state = state_after(["ADD uk rent", "HOLD uk * year", "ADD uk pay", "SET uk * year 12"])
   expect amounts(state, "uk * year expense") == "12.00 12.00 0.00"
 }
+
+test "a line can be removed only while it's zero and free" {
+  var state = state_after(["ADD uk rent", "SET uk rent dec 0.01"])
+  expect send(edit state, "REMOVE uk rent") == "ERR in_use"
+  expect send(edit state, "SET uk rent year 0") == "OK 3"
+  expect send(edit state, "HOLD uk rent jun") == "OK 4"
+  expect send(edit state, "REMOVE uk rent") == "ERR in_use"
+  expect send(edit state, "RELEASE uk rent year") == "OK 5"
+  expect send(edit state, "REMOVE uk rent") == "OK 6"
+  expect send(edit state, "REMOVE uk rent") == "ERR missing"
+
+  // Its names can now be used for groups.
+  expect send(edit state, "ADD uk/north rent/office") == "OK 7"
+}

@@ -11,7 +11,7 @@ pub const max_request_size = 1_024
 pub type Request = command(Command) | show(View)
 
 // A request to edit the budget.
-pub type Command = add(LineKey) | set(Scope, Cents) | hold(Scope) | release(Scope)
+pub type Command = add(LineKey) | remove(LineKey) | set(Scope, Cents) | hold(Scope) | release(Scope)
 
 // Returns the token, if the line is a LOGIN.
 pub fn parse_login(line: [u8]) -> Text? {
@@ -23,7 +23,8 @@ pub fn parse(line: [u8]) -> Request {
   text = line.utf8() else fail Rejection.unknown
   words = text.words().list()
   match words[..] {
-    ["ADD", department, expense] => :command(:add((parse_name(department), parse_name(expense))))
+    ["ADD", department, expense] => :command(:add(parse_key(department, expense)))
+    ["REMOVE", department, expense] => :command(:remove(parse_key(department, expense)))
     ["SET", department, expense, period, amount] =>
       :command(:set(parse_scope(department, expense, period), parse_amount(amount)))
     ["HOLD", department, expense, period] =>
@@ -32,7 +33,7 @@ pub fn parse(line: [u8]) -> Request {
       :command(:release(parse_scope(department, expense, period)))
     ["TABLE", department, expense, period, ..] =>
       :show(parse_view(parse_scope(department, expense, period), words[4..]))
-    ["ADD" | "SET" | "HOLD" | "RELEASE" | "TABLE", ..] => fail Rejection.args
+    ["ADD" | "REMOVE" | "SET" | "HOLD" | "RELEASE" | "TABLE", ..] => fail Rejection.args
     else => fail Rejection.unknown
   }
 }
@@ -45,6 +46,10 @@ fn parse_amount(word: Str) -> Cents {
   if not word.bytes.all(c => c is '0'..='9' | '.') { fail Rejection.bad }
   cents = decimal.read_entered(word, 2) else fail Rejection.bad
   Cents.of(cents) else fail Rejection.bad
+}
+
+fn parse_key(department: Str, expense: Str) -> LineKey {
+  (parse_name(department), parse_name(expense))
 }
 
 fn parse_scope(department: Str, expense: Str, period: Str) -> Scope {

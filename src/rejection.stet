@@ -6,6 +6,7 @@ pub type Rejection =
   | exists      // The budget already has that line.
   | nested      // The new line's department or expense is above or below one that has lines.
   | full        // The budget has as many lines as it can.
+  | in_use      // The line can't be removed, because one of its details is held or isn't zero.
   | missing     // No line of the budget matches.
   | too_large   // The whole budget would come to more than it can hold.
   | held        // The target can't be met, because every detail is held.

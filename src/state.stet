@@ -14,8 +14,9 @@ LineIndexes is store.Indexes<LineKey, Line> {
   fn add_keys(edit self, key: LineKey, _line: Line) { @expense.add(key.1) }
 }
 
-// What an edit does to one line. `before` is none if it adds the line.
-pub data LineChange { key: LineKey, before: Line?, after: Line }
+// What an edit does to one line. `before` is none if it adds the line, and `after` if it removes
+// it.
+pub data LineChange { key: LineKey, before: Line?, after: Line? }
 
 pub type State {
   // The number of edits that have changed the budget.
@@ -51,9 +52,16 @@ fn keeps_holds(before: Line?, after: Line?) -> Bool {
 
 // Makes one edit. This is the only way to change the budget.
 pub fn State.apply(edit self, changes: [LineChange]) fails Rejection {
-  growth = changes.sum(change => change.after.total() - (change.before?.total() else 0))
+  growth = changes.sum(change => (change.after?.total() else 0) - (change.before?.total() else 0))
   @total = Cents.of(@total + growth) else fail Rejection.too_large
-  for change in changes { @lines.put(change.key, change.after) }
+  for change in changes {
+    if change.after is some(line) {
+      @lines.put(change.key, line)
+    } else {
+      @lines.remove(change.key)
+    }
+  }
+
   @revision += 1
 }
 
