@@ -7,7 +7,7 @@ import ./state { LineChange, State, max_lines }
 import ./views { Scope }
 
 // Returns the reply.
-pub fn run(edit state: State, command: Command) -> Text fails Rejection {
+pub fn run(edit state: State, editor: Str, command: Command) -> Text fails Rejection {
   changes = match command {
     :add(key) => add(state, key)
     :remove(key) => remove(state, key)
@@ -18,7 +18,7 @@ pub fn run(edit state: State, command: Command) -> Text fails Rejection {
   }
 
   if changes.is_empty() { return "OK {state.revision} unchanged\n" }
-  state.apply(changes)
+  state.apply(editor, changes)
   "OK {state.revision}\n"
 }
 

@@ -11,7 +11,7 @@ pub fn send(edit state: State, line: Str) -> Text {
 
 fn respond(edit state: State, line: Str) -> Text {
   match protocol.parse(line) {
-    :command(command) => commands.run(edit state, command)
+    :command(command) => commands.run(edit state, "ann", command)
     :show(view) => Summary(state, view).listing()
   }
 }
@@ -23,8 +23,12 @@ pub fn state_after(requests: [Str]) -> State {
   state
 }
 
+pub fn summary_of(state: State, view: Str) -> Summary {
+  :show(parsed) = protocol.parse("TABLE {view}") else panic("TABLE shows a view")
+  Summary(state, parsed)
+}
+
 // Returns just the amounts in a table.
 pub fn amounts(state: State, view: Str) -> Text {
-  :show(parsed) = protocol.parse("TABLE {view}") else panic("TABLE shows a view")
-  Summary(state, parsed).listing().lines()[1..].map(line => line.words().list()[4]).join(" ")
+  summary_of(state, view).listing().lines()[1..].map(line => line.words().list()[4]).join(" ")
 }

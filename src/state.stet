@@ -8,6 +8,9 @@ import ./views { Scope }
 
 pub const max_lines = 50_000
 
+// How far behind a watcher may fall, counted in changes to lines, and still be told of each edit.
+const max_recent_changes = 4 * max_lines
+
 data LineIndexes { expense: store.Index<Text> }
 
 LineIndexes is store.Indexes<LineKey, Line> {
@@ -18,12 +21,19 @@ LineIndexes is store.Indexes<LineKey, Line> {
 // it.
 pub data LineChange { key: LineKey, before: Line?, after: Line? }
 
+// `changes_before` counts the changes in all earlier edits since the server started.
+pub data Edit { editor: Text, changes: List<LineChange>, changes_before: Int }
+
+fn Edit.changes_through(self) -> Int { @changes_before + @changes.size }
+
 pub type State {
   // The number of edits that have changed the budget.
   pub readonly revision: Int = 0,
   // What all of the lines add up to. It's kept only to bound them, and no table is made from it.
   pub readonly total: Cents = 0,
   pub readonly lines: store.Table<LineKey, Line, store.InMemory, LineIndexes> = store.Table(),
+  // The latest edits, by revision. Only watchers read them, and no watcher outlasts a restart.
+  pub readonly recent_edits: store.Table<Int, Frozen<Edit>, store.Unsaved> = store.Table(),
 }
 
 pub State is store.Tables
@@ -50,8 +60,8 @@ fn keeps_holds(before: Line?, after: Line?) -> Bool {
   }
 }
 
-// Makes one edit. This is the only way to change the budget.
-pub fn State.apply(edit self, changes: [LineChange]) fails Rejection {
+// Makes one edit. This is the only way to change the budget, so watchers can't miss one.
+pub fn State.apply(edit self, editor: Str, take changes: List<LineChange>) fails Rejection {
   growth = changes.sum(change => (change.after?.total() else 0) - (change.before?.total() else 0))
   @total = Cents.of(@total + growth) else fail Rejection.too_large
   for change in changes {
@@ -62,7 +72,19 @@ pub fn State.apply(edit self, changes: [LineChange]) fails Rejection {
     }
   }
 
+  changes_before = @recent_edits.get(@revision)?.changes_through() else 0
   @revision += 1
+  @remember(Edit { editor, changes, changes_before }, max_recent_changes)
+}
+
+// Records the latest edit, and forgets the oldest until at most `max_changes` are left.
+fn State.remember(edit self, take latest: Edit, max_changes: Int) {
+  first_kept = latest.changes_through() - max_changes
+  @recent_edits.insert(@revision, Frozen.of(latest))
+  while @recent_edits.all().limit(1).to_list() is [(revision, oldest)]
+      and oldest.changes_before < first_kept {
+    @recent_edits.remove(revision)
+  }
 }
 
 // Walks, in order, a range that has all of the scope's lines. It may have others too.

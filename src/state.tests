@@ -1,10 +1,9 @@
-// These tests break each of the store's rules on purpose, which the commands never do.
-import ./helpers { state_after }
+import ./helpers { state_after, summary_of }
 
 const rent: LineKey = ("uk", "rent")
 
 // Returns whether the rules allow this edit to a budget that has only the UK's rent, held in
-// January.
+// January. The commands never break a rule, so these tests do it on purpose.
 fn is_allowed(make_edit: fn(edit State)) -> Bool {
   before = state_after(["ADD uk rent", "SET uk rent year 12", "HOLD uk rent jan"])
   var after = copy before, tx = saved_state.fake_tx("", Moment.epoch())
@@ -35,4 +34,23 @@ test "a held detail can't be changed or removed" {
     state.lines.remove(rent)
     state.total = 0
   })
+}
+
+test "the oldest edits are forgotten, and a watcher who needed them gets the whole table" {
+  var state = state_after(["ADD de rent", "ADD uk rent"])
+  var behind = summary_of(state, "* * year")
+  _ = helpers.send(edit state, "SET * * year 24")
+  var in_time = summary_of(state, "* * year")
+  _ = helpers.send(edit state, "SET * * year 48")
+  expect state.recent_edits.all().keys() == [1, 2, 3, 4]
+
+  // The last two edits changed two lines each, so there's room for only one of them.
+  latest = state.recent_edits.get(4) else panic("it was just listed")
+  state.recent_edits.remove(4)
+  state.remember(latest.value, max_changes: 3)
+  expect state.recent_edits.all().keys() == [4]
+
+  expect in_time.advance(state) == "CHANGED 4 ann 1\nCELL * * year 48.00 free\n"
+  expect behind.advance(state) == "RESET 4 1\nCELL * * year 48.00 free\n"
+  expect behind.revision == 4
 }

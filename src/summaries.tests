@@ -1,4 +1,4 @@
-import ./helpers { send, state_after }
+import ./helpers { send, state_after, summary_of }
 
 // Returns the department, expense and period of each cell in a table.
 fn cells_of(view: Str) -> List<Text> {
@@ -48,4 +48,28 @@ test "a cell says whether none, some or all of its details are held" {
     "CELL * * feb 0.00 partly_held",
     "CELL * * mar 0.00 free",
   ]
+}
+
+test "a watcher is told of each edit in turn, with just the cells that it changed" {
+  var state = state_after(["ADD de rent", "ADD uk rent", "SET * * jan 20"])
+  var summary = summary_of(state, "* * jan department")
+  for request in ["SET uk rent jan 15", "SET uk rent feb 1", "HOLD de rent year"] {
+    expect send(edit state, request).starts_with("OK")
+  }
+
+  expect summary.advance(state)
+    == "CHANGED 4 ann 2\nCELL * * jan 25.00 free\nCELL uk * jan 15.00 free\n"
+  expect summary.advance(state) is none
+  expect summary.advance(state)
+    == "CHANGED 6 ann 2\nCELL * * jan 25.00 partly_held\nCELL de * jan 10.00 held\n"
+}
+
+test "a cell appears with its first line, and goes with its last" {
+  var state = state_after(["ADD de rent"])
+  var summary = summary_of(state, "* * year department")
+  for request in ["ADD uk rent", "REMOVE uk rent"] { _ = send(edit state, request) }
+
+  expect summary.advance(state) == "CHANGED 2 ann 1\nCELL uk * year 0.00 free\n"
+  expect summary.advance(state) == "CHANGED 3 ann 1\nGONE uk * year\n"
+  expect summary.listing() == summary_of(state, "* * year department").listing()
 }

@@ -20,12 +20,12 @@ pub const options: listener.Options = listener.Options {
 }
 
 pub fn handle_connection(edit connection: listener.Connection, tokens: config.Tokens) {
-  if sign_in.identify(edit connection, tokens) is none { return }
+  name = sign_in.identify(edit connection, tokens) else return
   connection.idle_timeout = staff_idle_timeout
   loop {
     connection.mark_idle()
     line = connection.read_line(protocol.max_request_size)
-    reply = respond(line) catch e {
+    reply = respond(name, line) catch e {
       match e {
         // The client may be speaking another protocol, so its later lines mustn't run as commands.
         Rejection(:unknown) => return connection.send("ERR unknown\n")
@@ -41,10 +41,10 @@ pub fn handle_connection(edit connection: listener.Connection, tokens: config.To
   }
 }
 
-fn respond(line: [u8]) -> Text {
+fn respond(name: Str, line: [u8]) -> Text {
   match protocol.parse(line) {
     :command(command) =>
-      database.change(rules.no_caller(), (state, _) => commands.run(edit state, command))
+      database.change(rules.no_caller(), (state, _) => commands.run(edit state, name, command))
     :show(view) => Summary(database.state(), view).listing()
   }
 }
