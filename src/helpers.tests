@@ -13,6 +13,7 @@ fn respond(edit state: State, line: Str) -> Text {
   match protocol.parse(line) {
     :command(command) => commands.run(edit state, "ann", command)
     :show(view) => Summary(state, view).listing()
+    :watch(_) | :unwatch => panic("only a connection can watch")
   }
 }
 

@@ -1,6 +1,6 @@
 // These tests run the real main on a simulated network, disk and clock.
 import tasks
-import server/scenarios { checkpoint, close, power_loss, send_sigterm, start, write_bytes }
+import server/scenarios { checkpoint, close, power_loss, send_sigterm, start, wait, write_bytes }
 
 with scenarios
 
@@ -31,6 +31,13 @@ fn send(connection: Str, request: Str) -> Text {
 
 fn receive(connection: Str) -> Text {
   write_bytes(connection, "", 1s).bytes().utf8_lossy().trim_end()
+}
+
+// After this, the revision is 3, and both departments have 100 a month.
+fn add_sample() {
+  for request in ["ADD emea/de travel", "ADD emea/uk travel", "SET emea * year 2400"] {
+    expect send("di", request).starts_with("OK")
+  }
 }
 
 test "a confirmed edit survives a power failure" {
@@ -88,10 +95,7 @@ test "the server won't start with a name that would break up a line of the proto
 
 test "an executive's cut and a manager's raise, sent at once, happen one after the other" {
   with_server(() => {
-    for request in ["ADD emea/de travel", "ADD emea/uk travel", "SET emea * year 2400"] {
-      expect send("cy", request).starts_with("OK")
-    }
-
+    add_sample()
     replies = simulate(
       only: [],
       () => tasks.all(
@@ -109,5 +113,79 @@ test "an executive's cut and a manager's raise, sent at once, happen one after t
     expect replies is ("OK 4", "OK 5") | ("OK 5", "OK 4")
     expect send("cy", "TABLE emea * year").contains(" year {year}")
     expect send("cy", "TABLE emea/uk travel mar").contains(" mar {march}")
+  })
+}
+
+test "each watcher gets the changes to its own table, and whose edit made them" {
+  with_server(() => {
+    add_sample()
+    expect send("cy", "WATCH emea * year").lines() == ["TABLE 3 1", "CELL emea * year 2400.00 free"]
+    expect send("di", "WATCH emea/de * q1 month").starts_with("TABLE 3 4\n")
+
+    expect send("bo", "SET emea/uk travel mar 700") == "OK 4"
+    expect send("ann", "SET emea * mar 400") == "OK 5"
+    expect receive("cy").lines() == [
+      "CHANGED 4 bo 1",
+      "CELL emea * year 3000.00 free",
+      "CHANGED 5 ann 1",
+      "CELL emea * year 2600.00 free",
+    ]
+    expect receive("di").lines()
+      == ["CHANGED 5 ann 2", "CELL emea/de * q1 250.00 free", "CELL emea/de * mar 50.00 free"]
+  })
+}
+
+test "an editor who watches gets the reply and then the change, before the next reply" {
+  with_server(() => {
+    add_sample()
+    expect send("ann", "WATCH * * jan\nSET * * jan 5\nSET * * jan 5\nHOLD * * q1\nSET * * jan 6")
+        .lines()
+      == [
+        "TABLE 3 1",
+        "CELL * * jan 200.00 free",
+        "OK 4",
+        "CHANGED 4 ann 1",
+        "CELL * * jan 5.00 free",
+        "OK 4 unchanged",
+        "OK 5",
+        "CHANGED 5 ann 1",
+        "CELL * * jan 5.00 held",
+        "ERR held",
+      ]
+  })
+}
+
+test "a watch lasts through silence, until another one or UNWATCH ends it" {
+  with_server(() => {
+    add_sample()
+    _ = send("cy", "WATCH * * jan")
+    _ = send("cy", "WATCH * * feb")
+    expect send("cy", "WATCH * * never") == "ERR bad"
+    wait(13h)
+    expect receive("ann") == "BYE idle"
+
+    reconnect("ann")
+    expect send("ann", "SET * * q1 3") == "OK 4"
+    expect receive("cy") == "CHANGED 4 ann 1\nCELL * * feb 1.00 free"
+    expect send("cy", "UNWATCH") == "OK"
+    expect send("ann", "SET * * q1 6") == "OK 5"
+    expect receive("cy") == ""
+  })
+}
+
+test "edits that are sent at once reach a watcher one by one, each under its own editor's name" {
+  with_server(() => {
+    add_sample()
+    _ = send("di", "WATCH * * year")
+    editors = staff[..3]
+    replies =
+      simulate(only: [], () => tasks.map_index(3, at => send(editors[at], "SET * * year {at}")))
+
+    expected = List.filled_by(3, step => {
+      at = replies.find("OK {4 + step}") else panic("each edit has a revision of its own")
+      "CHANGED {4 + step} {editors[at]} 1\nCELL * * year {at}.00 free"
+    })
+
+    expect receive("di") == expected.join("\n")
   })
 }

@@ -1,6 +1,6 @@
 // Departments and expenses each form a tree, and are named by their paths, such as emea/sales/uk.
 
-const max_name_size = 128
+pub const max_name_size = 128
 
 pub type Name = Text where is_name(it)
 

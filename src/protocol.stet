@@ -8,7 +8,7 @@ import ./views { Axis, Scope, View }
 
 pub const max_request_size = 1_024
 
-pub type Request = command(Command) | show(View)
+pub type Request = command(Command) | show(View) | watch(View) | unwatch
 
 // A request to edit the budget.
 pub type Command = add(LineKey) | remove(LineKey) | set(Scope, Cents) | hold(Scope) | release(Scope)
@@ -33,7 +33,11 @@ pub fn parse(line: [u8]) -> Request {
       :command(:release(parse_scope(department, expense, period)))
     ["TABLE", department, expense, period, ..] =>
       :show(parse_view(parse_scope(department, expense, period), words[4..]))
-    ["ADD" | "REMOVE" | "SET" | "HOLD" | "RELEASE" | "TABLE", ..] => fail Rejection.args
+    ["WATCH", department, expense, period, ..] =>
+      :watch(parse_view(parse_scope(department, expense, period), words[4..]))
+    ["UNWATCH"] => :unwatch
+    ["ADD" | "REMOVE" | "SET" | "HOLD" | "RELEASE" | "TABLE" | "WATCH" | "UNWATCH", ..] =>
+      fail Rejection.args
     else => fail Rejection.unknown
   }
 }

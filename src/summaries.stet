@@ -1,9 +1,13 @@
 // Adds up the details for a summary table.
 import decimal
 import ./lines { Line }
+import ./names
 import ./periods { Period }
 import ./state { Edit, State }
 import ./views { Heading, View }
+
+// Two names, and room for the words and the amount around them.
+const max_cell_line_size = 2 * names.max_name_size + 50
 
 // What the lines under one heading add up to, in each month.
 data Sums { line_count: Int = 0, cents: [Int; 12] = [0; 12], held_counts: [Int; 12] = [0; 12] }
@@ -53,6 +57,11 @@ pub fn Summary.new(state: State, take view: View) -> Summary {
   }
 
   summary
+}
+
+// About the most memory that it takes to build a message from this table.
+pub fn Summary.message_memory(self) -> Int {
+  @sums.size * @view.periods().size * max_cell_line_size
 }
 
 // Returns the message that lists every cell. A total comes before its parts.

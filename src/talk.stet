@@ -1,11 +1,12 @@
-// Handles one connection. An edit gets its reply only once it's safely on disk.
+// Handles one connection. An edit gets its reply only once it's safely on disk, and tables and
+// watchers see only what's on disk.
 import error
 import net
 import server/config
 import server/listener
 import server/rules
 import ./commands
-import ./protocol
+import ./protocol { Command }
 import ./rejection { Rejection }
 import ./sign_in
 import ./state { database }
@@ -17,35 +18,90 @@ const staff_idle_timeout = 12h
 pub const options: listener.Options = listener.Options {
   request_read_timeout: 30s,
   shutdown_timeout: 4s,
+  memory_per_connection: 256 << 10,
 }
+
+// `watched` is the table as the client last heard of it.
+type Session { name: Text, watched: Summary? = none }
 
 pub fn handle_connection(edit connection: listener.Connection, tokens: config.Tokens) {
   name = sign_in.identify(edit connection, tokens) else return
-  connection.idle_timeout = staff_idle_timeout
+  var session = Session { name }
   loop {
-    connection.mark_idle()
-    line = connection.read_line(protocol.max_request_size)
-    reply = respond(name, line) catch e {
-      match e {
-        // The client may be speaking another protocol, so its later lines mustn't run as commands.
-        Rejection(:unknown) => return connection.send("ERR unknown\n")
-        Rejection(reason) => "ERR {reason.name}\n"
-        error.Error(failure) => {
-          Log.line("can't save an edit: {failure}")
-          if failure.had_no_effect() { "ERR not_saved\n" } else { "ERR maybe_saved\n" }
-        }
-      }
-    }
+    line = session.next_line(edit connection)
+    session.respond(edit connection, line) catch Rejection(reason) {
+      connection.send("ERR {reason.name}\n")
 
-    connection.send(reply)
+      // The client may be speaking another protocol, so its later lines mustn't run as commands.
+      if reason is :unknown { return }
+    }
   }
 }
 
-fn respond(name: Str, line: [u8]) -> Text {
+// Waits for the client's next request, and meanwhile sends it the changes to its table.
+fn Session.next_line(edit self, edit connection: listener.Connection) -> List<u8> {
+  edit summary = @watched else {
+    connection.idle_timeout = staff_idle_timeout
+    connection.mark_idle()
+    return connection.read_line(protocol.max_request_size)
+  }
+
+  connection.idle_timeout = forever  // A watcher may only listen. TCP keepalive drops a dead one.
+  loop {
+    send_changes(edit connection, edit summary)
+    seen = summary.revision
+    news = database.watch(state => state.revision > seen) catch _ {
+      fail listener.EndReason.aborted
+    }
+
+    connection.mark_idle()
+    return connection.read_line_or(protocol.max_request_size, news.key, () => news.is_due())
+      else continue
+  }
+}
+
+// This stops at the edits that were saved when it began, so that a stream of new ones can't keep
+// the client's own requests waiting.
+fn send_changes(edit connection: listener.Connection, edit summary: Summary) {
+  latest = database.state().revision
+  while summary.revision < latest {
+    connection.reserve_memory(summary.message_memory())
+    if summary.advance(database.state()) is some(message) { connection.send(message) }
+  }
+}
+
+fn Session.respond(edit self, edit connection: listener.Connection, line: [u8]) {
   match protocol.parse(line) {
-    :command(command) =>
-      database.change(rules.no_caller(), (state, _) => commands.run(edit state, name, command))
-    :show(view) => Summary(database.state(), view).listing()
+    :command(command) => {
+      connection.flush()  // Earlier replies shouldn't wait for the disk.
+      connection.send(save(@name, command))
+    }
+    :show(view) => send_listing(edit connection, Summary(database.state(), view))
+    :watch(view) => {
+      if not config.has_memory_for_growth() { fail Rejection.busy }
+      summary = Summary(database.state(), view)
+      send_listing(edit connection, summary)
+      @watched = summary
+    }
+    :unwatch => {
+      @watched = none
+      connection.send("OK\n")
+    }
+  }
+}
+
+fn send_listing(edit connection: listener.Connection, summary: Summary) {
+  connection.reserve_memory(summary.message_memory())
+  connection.send(summary.listing())
+}
+
+fn save(editor: Str, command: Command) -> Text fails Rejection {
+  database.change(
+    rules.no_caller(),
+    (state, _) => commands.run(edit state, editor, command),
+  ) catch error.Error(failure) {
+    Log.line("can't save an edit: {failure}")
+    fail if failure.had_no_effect() { Rejection.not_saved } else { Rejection.maybe_saved }
   }
 }
 
