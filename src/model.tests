@@ -1,0 +1,208 @@
+// Compares the budget with a slow, plain one that's written from the spec and README.md. The model
+// keeps a flat list of details, adds up each cell afresh, and calls none of the real code.
+import ./helpers { send, summary_of }
+import ./state { State }
+
+table Department | text: Str {
+  any            | "*"
+  a              | "a"
+  a_x            | "a/x"
+  a_y            | "a/y"
+  ab             | "ab"
+}
+
+table Expense | text: Str {
+  any         | "*"
+  t           | "t"
+  t_air       | "t/air"
+  rent        | "rent"
+}
+
+table Span | months: Str {
+  year     | "jan feb mar apr may jun jul aug sep oct nov dec"
+  q1       | "jan feb mar"
+  q4       | "oct nov dec"
+  jan      | "jan"
+  feb      | "feb"
+  dec      | "dec"
+}
+
+data Place { department: Department, expense: Expense, span: Span }
+type Target = Int where 0 <= it <= 1_000_000_000_000
+
+type Step =
+  | add(Department, Expense)
+  | remove(Department, Expense)
+  | set(Place, Target)
+  | nudge(Place, i8)  // This sets a total to its current value, or near it.
+  | hold(Place)
+  | release(Place)
+
+data Figure { department: Text, expense: Text, month: Text, cents: Int = 0, is_held: Bool = false }
+type Model { figures: List<Figure> = [] }
+
+fn is_under(name: Str, group: Str) -> Bool { group == "*" or "{name}/".starts_with("{group}/") }
+fn is_nested(a: Str, b: Str) -> Bool { a != b and (is_under(a, b) or is_under(b, a)) }
+fn money(cents: Int) -> Text { "{cents / 100}.{(cents % 100).zero_pad(2)}" }
+
+fn Place.text(self) -> Text { "{@department.text} {@expense.text} {@span.name}" }
+
+fn Place.has(self, figure: Figure) -> Bool {
+  is_under(figure.department, @department.text)
+    and is_under(figure.expense, @expense.text)
+    and @span.months.contains(figure.month)
+}
+
+fn Model.total(self, place: Place) -> Int { @figures.filter(f => place.has(f)).sum(f => f.cents) }
+
+// Each of the model's edits returns whether it's allowed.
+fn Model.add(edit self, department: Str, expense: Str) -> Bool {
+  if department == "*" or expense == "*" { return false }
+  for f in @figures {
+    if f.department == department and f.expense == expense { return false }
+    if is_nested(f.department, department) or is_nested(f.expense, expense) { return false }
+  }
+
+  for month in Span.year.months.words() { @figures.push(Figure { department, expense, month }) }
+  @figures.sort_by(f => (f.department[..], f.expense[..]))
+  true
+}
+
+fn Model.remove(edit self, department: Str, expense: Str) -> Bool {
+  line = @figures.filter(f => f.department == department and f.expense == expense)
+  if line.is_empty() or line.any(f => f.is_held or f.cents != 0) { return false }
+  @figures.retain(f => not line.has(f))
+  true
+}
+
+fn Model.hold(edit self, place: Place, is_held: Bool) -> Bool {
+  for edit f in @figures {
+    if place.has(f) { f.is_held = is_held }
+  }
+
+  @figures.any(f => place.has(f))
+}
+
+fn Model.set(edit self, place: Place, target: Int) -> Bool {
+  inside = @figures.filter(f => place.has(f))
+  if inside.is_empty() { return false }
+  if target == @total(place) { return true }
+
+  free = inside.filter(f => not f.is_held)
+  free_total = free.sum(f => f.cents)
+  to_share = target - (@total(place) - free_total)
+  if free.is_empty() or to_share < 0 { return false }
+
+  var losses = List<(i128, Int)>()
+  for at, edit f in @figures {
+    if not place.has(f) or f.is_held { continue }
+    (part, whole) = if free_total == 0 { (1, Int(free.size)) } else { (Int(f.cents), free_total) }
+    f.cents = Int(i128(to_share) * part / whole)
+    losses.push((-(i128(to_share) * part % whole), at))
+  }
+
+  for (_, at) in losses.sorted().first_items(target - @total(place)) { @figures[at].cents += 1 }
+  true
+}
+
+// Returns the request for a step, and whether it should succeed.
+fn Model.take_step(edit self, step: Step) -> (Text, Bool) {
+  match step {
+    :add(d, e) => ("ADD {d.text} {e.text}", @add(d.text, e.text))
+    :remove(d, e) => ("REMOVE {d.text} {e.text}", @remove(d.text, e.text))
+    :set(place, target) => ("SET {place.text()} {money(target)}", @set(place, target))
+    :nudge(place, cents) => {
+      target = max(@total(place) + cents, 0)
+      ("SET {place.text()} {money(target)}", @set(place, target))
+    }
+    :hold(place) => ("HOLD {place.text()}", @hold(place, true))
+    :release(place) => ("RELEASE {place.text()}", @hold(place, false))
+  }
+}
+
+// Returns the line that a table should have for this cell, if it has any details.
+fn Model.cell(self, place: Place) -> Text? {
+  inside = @figures.filter(f => place.has(f))
+  if inside.is_empty() { return none }
+  held = inside.count(f => f.is_held)
+  holding = if held == 0 { "free" } else if held == inside.size { "held" } else { "partly_held" }
+  "CELL {place.text()} {money(@total(place))} {holding}"
+}
+
+// What a client knows of a table, by each cell's department, expense and period.
+fn read_cells(edit cells: Map<Text, Text>, message: Str) {
+  [header, ..] = message.lines() else panic("a message has a header")
+  expect header.words().last() == "{message.lines().size - 1}"
+  for line in message.lines()[1..] {
+    place = line.words().list()[1..4].join(" ")
+    expect cells.get(place) != line  // Only changed cells are sent.
+    if line.starts_with("GONE") {
+      expect cells.swap_remove(place) is not none
+    } else {
+      cells[place] = line
+    }
+  }
+}
+
+fn cells_now(state: State, view: Str) -> Map<Text, Text> {
+  var cells = Map<Text, Text>()
+  read_cells(edit cells, summary_of(state, view).listing())
+  cells
+}
+
+fn expect_same_cells(state: State, model: Model, view: Str) {
+  cells = cells_now(state, view)
+  for department in Department.all {
+    for expense in Expense.all {
+      for span in Span.all {
+        place = Place { department, expense, span }
+        if cells.get(place.text()) is some(line) { expect model.cell(place) == line }
+      }
+    }
+  }
+}
+
+table Axes    | text: Str {
+  total       | ""
+  departments | "department"
+  grid        | "department expense"
+  monthly     | "expense month"
+  calendar    | "quarter month"
+}
+
+const opening: List<Step> = [
+  :add(:a_x, :t_air),
+  :add(:a_y, :rent),
+  :add(:ab, :t_air),
+  :set(Place { department: :any, expense: :any, span: :year }, 100_003),
+]
+
+test "the budget and a watched table agree with the model" (
+  starts_empty: Bool,
+  steps: List<Step>,
+  watched: Place,
+  axes: Axes,
+) {
+  view = "{watched.text()} {axes.text}"
+  var state = State.new(), model = Model {}
+  var summary = summary_of(state, view), heard = Map<Text, Text>()
+  for step in if starts_empty { steps } else { opening + steps } {
+    (before, revision) = (model.figures, state.revision)
+    (request, is_allowed) = model.take_step(step)
+    expect send(edit state, request).starts_with("OK") == is_allowed
+    expect state.revision == revision + if model.figures == before { 0 } else { 1 }
+
+    details =
+      state.lines.all().values().flat_map(line => line.months.map(d => (Int(d.cents), d.is_held)))
+    expect details == model.figures.map(f => (f.cents, f.is_held))
+
+    if summary.revision < state.revision and summary.advance(state) is some(message) {
+      read_cells(edit heard, message)
+    }
+
+    expect heard == cells_now(state, view)
+    expect heard.get(watched.text()) == model.cell(watched)
+  }
+
+  expect_same_cells(state, model, view)
+}
