@@ -1,6 +1,8 @@
 // These tests run the real main on a simulated network, disk and clock.
 import tasks
-import server/scenarios { checkpoint, close, power_loss, send_sigterm, start, wait, write_bytes }
+import server/scenarios {
+  checkpoint, close, power_loss, send_sigterm, set_disk_fault, start, wait, write_bytes,
+}
 
 with scenarios
 
@@ -187,5 +189,100 @@ test "edits that are sent at once reach a watcher one by one, each under its own
     })
 
     expect receive("di") == expected.join("\n")
+  })
+}
+
+test "a hold and a cut that are sent at once never move the figure after it's held" {
+  with_server(() => {
+    add_sample()
+    replies = simulate(
+      only: [],
+      () => tasks.all(
+        () => send("ann", "SET emea * year 1200"),
+        () => send("bo", "HOLD emea/uk * year"),
+      ),
+    )
+
+    expect replies is ("OK 4", "OK 5") | ("OK 5", "OK 4")
+    uk = if replies.1 == "OK 4" { "1200.00" } else { "600.00" }
+    expect send("cy", "TABLE emea/uk * year") == "TABLE 5 1\nCELL emea/uk * year {uk} held"
+  })
+}
+
+test "a watcher who stops reading holds nobody up, and misses nothing" {
+  with_server(() => {
+    long_name = "x".repeat(100)
+    for number in 0..20 {
+      expect send("ann", "ADD {long_name}{number} {long_name}").starts_with("OK")
+    }
+
+    _ = send("cy", "WATCH * {long_name} year department month")
+
+    // Each of these sends the watcher over 50 KB.
+    for round in 1..=5 {
+      expect send(staff[round % 2], "SET * * year {240 * round}") == "OK {20 + round}"
+    }
+
+    expect receive("cy").lines().filter(line => not line.starts_with("CELL")).join("\n")
+      == List.filled_by(5, at => "CHANGED {21 + at} {staff[(at + 1) % 2]} 273").join("\n")
+  })
+}
+
+test "an edit that can't be saved is never shown, even when another takes its revision" {
+  with_server(() => {
+    add_sample()
+    _ = send("cy", "WATCH * * year")
+    set_disk_fault(:full)
+    expect send("ann", "SET * * year 1") == "ERR not_saved"
+    expect send("di", "TABLE * * year") == "TABLE 3 1\nCELL * * year 2400.00 free"
+    expect receive("cy") == ""
+
+    set_disk_fault(:ok)
+    expect send("bo", "SET * * year 2") == "OK 4"
+    expect receive("cy") == "CHANGED 4 bo 1\nCELL * * year 2.00 free"
+  })
+}
+
+test "holds survive a restart, and watching works after one" {
+  with_server(() => {
+    add_sample()
+    expect send("ann", "HOLD emea/uk * year") == "OK 4"
+    power_loss()
+    start([])
+    for name in ["bo", "cy"] { reconnect(name) }
+
+    expect send("cy", "WATCH emea/de * year") == "TABLE 4 1\nCELL emea/de * year 1200.00 free"
+    expect send("bo", "SET * * year 1500") == "OK 5"
+    expect receive("cy") == "CHANGED 5 bo 1\nCELL emea/de * year 300.00 free"
+  })
+}
+
+// This runs many times, each with a different fault inside `simulate`: a crash, a power loss, a
+// full disk or a failed sync, at each write and sync in turn.
+test "whatever fails, a spread happens whole or not at all, and is kept if anyone heard of it" {
+  with_server(() => {
+    add_sample()
+    _ = send("cy", "WATCH * * year")
+    (reply, news) =
+      simulate(() => tasks.all(() => send("ann", "SET * * year 600"), () => receive("cy")))
+
+    reconnect("bo")
+    was_saved = send("bo", "TABLE emea * year department").lines() == [
+      "TABLE 4 3",
+      "CELL emea * year 600.00 free",
+      "CELL emea/de * year 300.00 free",
+      "CELL emea/uk * year 300.00 free",
+    ]
+    if was_saved {
+      expect reply != "ERR not_saved"
+    } else {
+      expect reply != "OK 4" and not news.contains("600.00")
+      expect send("bo", "TABLE emea * year department").lines() == [
+        "TABLE 3 3",
+        "CELL emea * year 2400.00 free",
+        "CELL emea/de * year 1200.00 free",
+        "CELL emea/uk * year 1200.00 free",
+      ]
+    }
   })
 }
