@@ -22,6 +22,10 @@ pub fn Line.details_in(self, period: Period) -> [Detail] { @months[period.first.
 // Returns the line with other details for one period.
 pub fn Line.with_details(self, period: Period, details: [Detail]) -> Line {
   require details.size == period.month_count()
+  claim result.details_in(period) == details
+  claim every month in 0..12 {
+    period.first <= month <= period.last or result.months[month] == @months[month]
+  }
 
   var line = self
   for at, detail in details { line.months[period.first + at] = detail }
@@ -30,6 +34,13 @@ pub fn Line.with_details(self, period: Period, details: [Detail]) -> Line {
 
 // Returns the line with one period's details held, or else released.
 pub fn Line.with_holds(self, period: Period, is_held: Bool) -> Line {
+  // That changes no amount, and no other month's hold.
+  claim every month, was in @months {
+    result.months[month].cents == was.cents
+      and result.months[month].is_held
+        == if period.first <= month <= period.last { is_held } else { was.is_held }
+  }
+
   var line = self
   for month in period.first..=period.last { line.months[month].is_held = is_held }
   line

@@ -7,16 +7,79 @@ import ./rejection { Rejection }
 // Returns the lines, changed so that together they add up to `target` in one period.
 pub fn spread_over_lines(lines: [Line], period: Period, target: Cents) -> List<Line>
     fails Rejection {
-  details = spread(lines.flat_map(line => line.details_in(period)), target)
+  // The period's details are spread as one list, and each goes back to its own line and month.
+  claim if succeeds {
+    result.size == lines.size
+      and period_details(result, period) == spread(details_of(lines, period), target)
+  }
+
+  // The other months are left alone.
+  claim if succeeds {
+    every at, was in lines {
+      every month in 0..12 {
+        period.first <= month <= period.last or result[at].months[month] == was.months[month]
+      }
+    }
+  }
+
+  details = spread(details_of(lines, period), target)
   width = period.month_count()
-  List.filled_by(lines.size, at => {
-    lines[at].with_details(period, details[at * width..at * width + width])
-  })
+  var spread_lines = List<Line>(), used = 0
+  for at, line in lines {
+    invariant spread_lines.size == at and used == at * width and used <= details.size
+    invariant period_details(spread_lines, period) == details[..used]
+
+    spread_lines.push(line.with_details(period, details[used..used + width]))
+    used += width
+  }
+
+  spread_lines
+}
+
+fn details_of(lines: [Line], period: Period) -> List<Detail> {
+  claim result == period_details(lines, period) and result.size == lines.size * period.month_count()
+
+  lines.flat_map(line => line.details_in(period))
 }
 
 // Returns the details, changed so that they add up to `target`. The held ones stay as they are, and
 // the free ones share what's left.
 pub fn spread(details: [Detail], target: Cents) -> List<Detail> fails Rejection {
+  // **Refusals.** A target is refused exactly when no amounts for the free details could meet it.
+  spec held = held_total(details)
+  claim succeeds
+    == (target == held or (target > held and details.any(detail => not detail.is_held)))
+
+  // **Totals.** The details add up to the target, to the cent.
+  claim if succeeds { result.size == details.size and total(result) == target }
+
+  // **Holds.** A held detail stays put, and no hold is made or released.
+  claim if succeeds {
+    every at, was in details {
+      result[at].is_held == was.is_held and (not was.is_held or result[at].cents == was.cents)
+    }
+  }
+
+  // **Proportion.** Each free detail is less than a cent from its exact share.
+  spec free = free_total(details)
+  claim if succeeds and free > 0 {
+    every at, was in details {
+      was.is_held or is_within_a_cent(result[at].cents, (target - held) * was.cents, free)
+    }
+  }
+
+  // **No surprises.** Rounding never makes a cut raise a detail, or a raise cut one. Setting a
+  // total to its current value changes nothing.
+  claim if succeeds and target <= total(details) {
+    every at, was in details { result[at].cents <= was.cents }
+  }
+
+  claim if succeeds and target >= total(details) {
+    every at, was in details { result[at].cents >= was.cents }
+  }
+
+  claim if target == total(details) { succeeds and result == details }
+
   to_share = target - details.sum(detail => held_cents(detail))
   if details.all(detail => detail.is_held) {
     if to_share != 0 { fail Rejection.held }
@@ -28,9 +91,30 @@ pub fn spread(details: [Detail], target: Cents) -> List<Detail> fails Rejection 
   is_even = details.all(detail => detail.is_held or detail.cents == 0)
   weights = details.map(detail => weight(detail, is_even))
   shares = decimal.split_by_weights(to_share, weights) else panic("a free detail has some weight")
-  List.filled_by(details.size, at => {
+  spread_details = List.filled_by(details.size, at => {
     if details[at].is_held { details[at] } else { Detail { cents: shares[at] } }
   })
+
+  prove total(spread_details) == held + shares.sum()
+  prove total(details) == held + free
+  prove if is_even { free == 0 } else { free > 0 and weights.sum() == free }
+  prove every at, was in details {
+    is_even
+      or was.is_held
+      or ((to_share > free or shares[at] <= was.cents)
+        and (to_share < free or shares[at] >= was.cents))
+  } by {
+    share_follows_total(shares[at], was.cents, to_share, free)
+  }
+
+  spread_details
+}
+
+// Rounding can't carry a share past the whole number of cents that it started from.
+proof fn share_follows_total(share: Int, cents: Int, new_total: Int, old_total: Int) {
+  claim if cents >= 0 and old_total > 0 and is_within_a_cent(share, new_total * cents, old_total) {
+    (new_total > old_total or share <= cents) and (new_total < old_total or share >= cents)
+  }
 }
 
 fn held_cents(detail: Detail) -> Int {
@@ -40,4 +124,24 @@ fn held_cents(detail: Detail) -> Int {
 // When all of the free details are zero they have no proportions, so they share evenly.
 fn weight(detail: Detail, is_even: Bool) -> Int {
   if detail.is_held { 0 } else if is_even { 1 } else { detail.cents }
+}
+
+// ## The terms of the claims
+
+spec fn period_details(lines: [Line], period: Period) -> [Detail] {
+  lines.flat_map(line => line.months[period.first..=period.last])
+}
+
+spec fn total(details: [Detail]) -> Int { details.sum(detail => detail.cents) }
+
+spec fn held_total(details: [Detail]) -> Int {
+  details.sum(detail => if detail.is_held { detail.cents } else { 0 })
+}
+
+spec fn free_total(details: [Detail]) -> Int {
+  details.sum(detail => if detail.is_held { 0 } else { detail.cents })
+}
+
+spec fn is_within_a_cent(cents: Int, numerator: Int, denominator: Int) -> Bool {
+  (cents - 1) * denominator < numerator < (cents + 1) * denominator
 }
