@@ -1,3 +1,95 @@
 # Budget totals that spread
 
-A TCP server where finance staff edit a budget at any level. SPEC.md describes it.
+A TCP server where finance staff edit one year's budget at any level. A changed total spreads over its details in proportion to their sizes, and held details stay put. Each caller can watch a summary table of their own, and is sent its changed cells along with whose edit moved them.
+
+## Running it
+    stet build
+    TOKENS=ann:ann-demo-token-0001,bo:bo-demo-token-00002 tmp/main --listen 127.0.0.1:7000 --data data
+
+TOKENS has a name and a token for each person. Make real tokens from 16 random bytes. The connection isn't encrypted, so put a TLS tunnel in front of it if it leaves the machine.
+
+Connect with a tool such as `nc 127.0.0.1 7000`, and type the lines that are marked `>`:
+
+    > LOGIN ann-demo-token-0001
+    OK ann
+    > ADD emea/de travel
+    OK 1
+    > ADD emea/uk travel
+    OK 2
+    > SET emea * year 2400
+    OK 3
+    > WATCH emea * year department
+    TABLE 3 3
+    CELL emea * year 2400.00 free
+    CELL emea/de * year 1200.00 free
+    CELL emea/uk * year 1200.00 free
+    > SET emea/uk travel mar 700
+    OK 4
+    CHANGED 4 ann 2
+    CELL emea * year 3000.00 free
+    CELL emea/uk * year 1800.00 free
+    > HOLD emea/uk travel mar
+    OK 5
+    CHANGED 5 ann 2
+    CELL emea * year 3000.00 partly_held
+    CELL emea/uk * year 1800.00 partly_held
+    > SET emea * year 1850
+    OK 6
+    CHANGED 6 ann 3
+    CELL emea * year 1850.00 partly_held
+    CELL emea/de * year 600.00 free
+    CELL emea/uk * year 1250.00 partly_held
+    > SET emea * year 500
+    ERR below_held
+
+## The protocol
+A request is one line of words. A *line* of the budget is one department's plan for one expense, and has a *detail* for each month. A *figure* is three words, and stands for all of the details that they cover:
+- a department, such as `emea/sales/uk`, a group of them, such as `emea`, or `*` for all
+- an expense, which is written the same way, as in `travel/air`, `travel` or `*`
+- a period, which is `year`, `q1` to `q4`, or `jan` to `dec`
+
+| Request | What it does |
+|-|-|
+| `LOGIN token` | Signs in. It has to come first. |
+| `ADD department expense` | Adds a line, whose details are zero. |
+| `REMOVE department expense` | Removes a line whose details are all zero and free. |
+| `SET figure amount` | Spreads the amount, such as `1200` or `1200.50`, over the figure's details. |
+| `HOLD figure`, `RELEASE figure` | Holds or releases each of the figure's details. |
+| `TABLE figure [axis [axis]]` | Lists the figure and its parts. An axis is `department` or `expense`, which go one level down, or `quarter` or `month`. |
+| `WATCH figure [axis [axis]]` | Lists the same table and then sends its changes, in place of any earlier watch. |
+| `UNWATCH` | Ends the watch. |
+
+Edits happen one after another, and each that changes something takes the next *revision* number. A refused one changes nothing.
+
+| Message | What it means |
+|-|-|
+| `OK revision` | The edit is on disk. It ends with `unchanged` if there was nothing to change. |
+| `ERR reason` | The request failed. src/rejection.stet explains each reason. After `maybe_saved` or no reply, the edit may have happened. |
+| `TABLE revision n` | The table's n cells follow. |
+| `CHANGED revision editor n` | That person's edit changed the n cells that follow. It can come between any two replies, but never inside one. |
+| `RESET revision n` | The watcher fell too far behind to be told of each edit. The n cells that follow replace its table. |
+| `CELL figure amount holding` | One cell. Its details are `free`, `partly_held` or `held`. |
+| `GONE figure` | A cell's last line was removed. |
+| `BYE reason` | The server is closing the connection: `busy`, `shutdown`, `idle` or `too_long`. |
+
+A failed sign-in gets `ERR login_first`, `ERR denied` or `ERR busy`. The server closes the connection after those, and after `ERR unknown`.
+
+## What's proved
+These are about the arithmetic in src/spreading.stet and src/lines.stet, for calls that return. When an amount is spread over some details:
+- They add up to it exactly, and the held ones don't change.
+- It's refused exactly when it's less than the held details come to, or differs from that when none is free.
+- Each free detail ends up less than a cent from its proportional share, unless they were all zero.
+- A cut never raises a detail, a raise never cuts one, and the current total changes nothing.
+- Each new amount goes back to its own line and month, and months outside the period are left alone.
+
+Holding or releasing a line's period changes no amount, and no other month's hold.
+
+**Checked at every edit,** before anything is saved: no held detail changed or was removed, and the whole budget's total is the sum of its details.
+
+**Only tested:** the rest. That includes finding a figure's lines, spreading evenly over zeros, the sums in tables, and what watchers are sent, which are all compared with a plain model. Simulations cover sign-in, edits that race, stalled watchers, a full disk and crashes. test/largest.stet runs the built server on 600,000 details with 100 watchers. Spreading over all of them takes about 0.2 s, and the run needs about 320 MB.
+
+## The code
+- **main**, **sign_in** and **talk** start the server and handle connections. **protocol** parses requests.
+- **commands** works out an edit's changes, with **spreading**. **state** saves them, and remembers the latest for watchers.
+- **summaries** adds up a table, and follows it from one edit to the next.
+- **names**, **periods**, **lines** and **views** have the budget's terms.
