@@ -1,4 +1,4 @@
-import ./helpers { amounts, send, state_after }
+import ./helpers { amounts, send, send_all, state_after, summary_of }
 
 test "a department or an expense is either a group or has lines, and never both" {
   var state = state_after(["ADD emea/uk travel/air"])
@@ -122,4 +122,91 @@ test "a line can be removed only while it's zero and free" {
 
   // Its names can now be used for groups.
   expect send(edit state, "ADD uk/north rent/office") == "OK 7"
+}
+
+// ## Equal departments get equal shares
+
+// Expects a table to have `count` parts, none of which is more than `slack` from `cents`.
+fn expect_parts(state: State, view: Str, count: Int, cents: Int, slack: Int = 0) {
+  parts = amounts(state, view).words().map(amount => amount.replace(".", "").to_int())
+  expect parts.size == 1 + count
+  for part in parts[1..] {
+    expect part is some(found) and (found - cents).abs() <= slack
+  }
+}
+
+test "three equal departments get a third each, and one line's odd cents go to its first months" {
+  var state = state_after(["ADD a t", "ADD b t", "ADD c t", "SET * * year 3000"])
+  expect amounts(state, "* * year department") == "3000.00 1000.00 1000.00 1000.00"
+  expect state.lines.all().values().all(line => line.months.all(d => d.cents is 83_33 | 83_34))
+
+  before = state.lines.all().values()
+  expect send(edit state, "SET * * year 3000") == "OK 4 unchanged"
+  expect state.lines.all().values() == before
+
+  send_all(edit state, ["SET * * year 0", "SET a t year 100"])
+  expect amounts(state, "a t year month") == "100.00{" 8.34".repeat(4)}{" 8.33".repeat(8)}"
+  send_all(edit state, ["SET * * year 0", "REMOVE a t", "REMOVE b t", "REMOVE c t"])
+}
+
+// Each region has twenty departments, and each of those has ten expenses.
+fn ten_regions() -> State {
+  var state = State.new()
+  for n in 0..2_000 {
+    send_all(edit state, ["ADD r{n / 200}/d{n / 10 % 20} e{n % 10}"])
+  }
+
+  state
+}
+
+test "equal regions share a new total equally, and no month or expense collects the odd cents" {
+  var state = ten_regions()
+  send_all(edit state, ["SET * * year 10000000"])
+  expect_parts(state, "* * year department", 10, 1_000_000_00)
+  for region in 0..10 {
+    expect_parts(state, "r{region} * year department", 20, 50_000_00)
+  }
+
+  expect_parts(state, "* * year expense", 10, 1_000_000_00, slack: 5)
+  expect_parts(state, "* * year month", 12, 833_333_33, slack: 5)
+}
+
+test "equal regions share a cut equally, around one that's held" {
+  var state = ten_regions()
+  send_all(edit state, ["SET * * year 2400000", "HOLD r0 * year", "SET * * year 2040000"])
+  held = state.lines.all().with_prefix("r0/").values()
+  expect held.size == 200
+  expect held.all(line => line.months.all(d => d.cents == 100_00 and d.is_held))
+  for region in 1..10 {
+    expect amounts(state, "r{region} * year department") == "200000.00{" 10000.00".repeat(20)}"
+  }
+
+  expect_parts(state, "* * year expense", 10, 204_000_00, slack: 5)
+  expect_parts(state, "* * year month", 12, 170_000_00, slack: 5)
+}
+
+test "a raise of less than a cent a line reaches every department, and a watcher sees that" {
+  var state = ten_regions()
+  send_all(edit state, ["SET * * year 2400000"])
+  var watched = summary_of(state, "* * year department")
+  send_all(edit state, ["SET * * year 2400006"])
+
+  regions = List.filled_by(10, region => "CELL r{region} * year 240000.60 free\n").join("")
+  expect watched.advance(state) == "CHANGED 2002 ann 11\nCELL * * year 2400006.00 free\n{regions}"
+  expect watched.revision == state.revision
+  for region in 0..10 {
+    expect_parts(state, "r{region} * year department", 20, 12_000_03)
+  }
+
+  expect_parts(state, "* * year expense", 10, 240_000_60, slack: 5)
+  expect_parts(state, "* * year month", 12, 200_000_50, slack: 5)
+}
+
+test "equal regions share one expense's quarter equally" {
+  var state = ten_regions()
+  send_all(edit state, ["SET * e3 q2 1000"])
+  expect_parts(state, "* e3 q2 department", 10, 100_00)
+  for region in 0..10 { expect_parts(state, "r{region} e3 q2 department", 20, 5_00) }
+  expect_parts(state, "* * q2 month", 3, 333_33, slack: 5)
+  expect amounts(state, "* e3 q2") == "1000.00" and amounts(state, "* * year") == "1000.00"
 }

@@ -17,10 +17,13 @@ fn respond(edit state: State, line: Str) -> Text {
   }
 }
 
+pub fn send_all(edit state: State, requests: [Str]) {
+  for request in requests { expect send(edit state, request).starts_with("OK") }
+}
+
 pub fn state_after(requests: [Str]) -> State {
   var state = State.new()
-  for request in requests { expect send(edit state, request).starts_with("OK") }
-
+  send_all(edit state, requests)
   state
 }
 
