@@ -1,0 +1,120 @@
+// Draws budgets, and compares their totals after a SET with the exact shares. Unlike the model,
+// these tests know nothing of the rule for who gets an odd cent.
+import arrays
+import ./helpers { send, send_all }
+import ./lines { Detail, Line }
+import ./periods { Period }
+import ./state { LineChange, State }
+import ./names
+
+// These nest to several depths, and some sort between a group's name and its members.
+const departments: List<Text> = [
+  "a-hq", "a/x-1", "a/x/p", "a/x/q/m", "a/x/q/n", "a/x0", "a/y", "ab/x", "ab/y", "b",
+]
+
+const groups: List<Text> = ["*", "a", "a/x", "a/x/q", "ab"]
+const expenses: List<Text> = ["rent", "t/air", "t/rail"]
+
+data DrawnLine { department: u8, expense: u8, months: [(u8, Bool); 12] }
+type Amounts = zero | equal | small | huge
+
+fn budget_of(drawn: [DrawnLine], amounts: Amounts) -> State {
+  var state = State.new()
+  for each_line in drawn {
+    key = (
+      names.Name(departments[each_line.department % departments.size]),
+      names.Name(expenses[each_line.expense % expenses.size]),
+    )
+    months = arrays.map(each_line.months, ((size, is_held)) => {
+      cents = match amounts {
+        :zero => 0
+        :equal => 100
+        :small => Int(size)
+        :huge => Int(size) * 999_999_999_989
+      }
+
+      Detail { cents, is_held }
+    })
+
+    state.apply("ann", [LineChange { key, before: state.lines.get(key), after: Line { months } }])
+  }
+
+  state
+}
+
+fn is_under(name: Str, group: Str) -> Bool { group == "*" or "{name}/".starts_with("{group}/") }
+fn money(cents: Int) -> Text { "{cents / 100}.{(cents % 100).zero_pad(2)}" }
+
+// What a figure's details come to.
+data Sums { held: Int = 0, free: Int = 0, free_count: Int = 0 }
+
+fn sums_of(state: State, department: Str, expense: Str, period: Period) -> Sums {
+  var sums = Sums {}
+  for (key, line) in state.lines.all().to_list() {
+    if not is_under(key.0, department) or not is_under(key.1, expense) { continue }
+    for detail in line.months[period.first..=period.last] {
+      if detail.is_held {
+        sums.held += detail.cents
+      } else {
+        sums.free += detail.cents
+        sums.free_count += 1
+      }
+    }
+  }
+
+  sums
+}
+
+test "no department or group gains or loses a whole cent by rounding" (
+  drawn: List<DrawnLine>,
+  amounts: Amounts,
+  period: Period,
+  to_share: u32,
+) {
+  before = budget_of(drawn, amounts)
+  for (department, expense) in [("*", "*"), ("*", "t"), ("a", "*"), ("a/x", "t/air")] {
+    whole = sums_of(before, department, expense, period)
+    if whole.free_count == 0 { continue }
+
+    var after = budget_of(drawn, amounts)
+    send_all(edit after, [
+      "SET {department} {expense} {period.name} {money(whole.held + to_share)}",
+    ])
+    for name in (departments + groups).filter(name => is_under(name, department)) {
+      was = sums_of(before, name, expense, period)
+      now = sums_of(after, name, expense, period)
+      (part, all) = if whole.free == 0 {
+        (was.free_count, whole.free_count)
+      } else {
+        (was.free, whole.free)
+      }
+
+      expect now.held == was.held
+      expect (i128(now.free) - 1) * all < i128(to_share) * part < (i128(now.free) + 1) * all
+    }
+  }
+}
+
+type DepartmentCount = Int where 1 <= it <= 40
+type ExpenseCount = Int where 1 <= it <= 8
+
+test "over equal departments, the odd cents don't pile up in a month or an expense" (
+  department_count: DepartmentCount,
+  expense_count: ExpenseCount,
+  target: u32,
+) {
+  var state = State.new()
+  for department in 0..department_count {
+    for expense in 0..expense_count { send_all(edit state, ["ADD d{department} e{expense}"]) }
+  }
+
+  send_all(edit state, ["SET * * year {money(target)}"])
+  for month in Period.year.parts(1) {
+    expect (sums_of(state, "*", "*", month).free * 12 - target).abs() < 12
+  }
+
+  for expense in 0..expense_count {
+    cents = sums_of(state, "*", "e{expense}", :year).free
+    expect (cents * expense_count - target).abs() < expense_count
+  }
+}
