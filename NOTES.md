@@ -1,11 +1,7 @@
 # Notes
 
 ## Open questions about the spec
-- **What if all the details that may move are zero?** They have no proportions, so the amount is spread evenly over them. Refusing it would leave no way to fill in a new budget from the top.
-- **Can a total be held while its details move?** No. The spec speaks of held details, so holding a total holds each detail that it has now. A line that's added under it later isn't held.
-- **May an amount be negative?** No. With mixed signs, a small cut could move details by huge amounts in both directions. So a target below what's held can't be met.
-- **Who may do what?** Anyone who has signed in may see and edit everything, and release anyone's hold.
-- **How many years are there?** One. Another year's budget is another server, with its own data folder.
+- **Do expenses and months need a guarantee where departments don't share them?** For now, no. A department's odd cent can only go to a detail of its own, so it can keep landing on the same expense or month (README.md, Rounding). Ruling that out would take more than one simple rule.
 
 ## Rules that must always hold
 1. Every total that I see equals the sum of its details, to the cent.
@@ -15,10 +11,19 @@
 5. Setting a total to its current value changes nothing.
 6. I'm sent each cell of my table that changes, in order, and never with the wrong person's name.
 7. An edit happens whole or not at all, and once it's confirmed it's never lost.
+8. No department or group of departments gains or loses a whole cent by rounding in a spread.
+9. A cut never raises a detail, and a raise never cuts one.
 
 ## Other rules
-- Odd cents go to the details that rounding cost the most. In a tie they go to the first, by department, expense and month. Rounding is by detail, so a subtotal can be a few cents from its exact share.
-- A free detail that's zero stays zero, unless all of the free details being spread over are zero.
+- A spread is rounded from the top down, and the same budget and request always give the same answer:
+  - Departments are taken in order of name. The running total of their exact shares is rounded to the nearest cent, with halves going up, and each gets what it adds to that rounded total.
+  - A department's lines are rounded down, and its odd cents go, one each, to the lines whose expense is owed the most. A line's odd cents go to its months in the same way.
+  - An expense or a month is owed what rounding has cost it so far in this spread, counting the shares that were just rounded down. A tie goes to the first expense by name, or the earliest month. A share that's a whole number of cents gets no odd cent.
+- A free detail that's zero stays zero, unless all of the free details being spread over are zero. Then they share evenly.
+- Holding a total holds each detail that it has now. A line that's added under it later isn't held.
+- No amount is negative, so a target below what's held can't be met.
+- Anyone who has signed in may see and edit everything, and release anyone's hold.
+- Another year's budget is another server, with its own data folder.
 - A held detail can't be set directly either, until it's released.
 - A name has up to 128 bytes of `a`-`z`, digits, `-` and `_`, with `/` between its levels. A department or an expense that has lines can't also be a group.
 - The budget holds up to 50,000 lines, and comes to at most 999,999,999,999,999.99. An amount has no sign, no commas and at most two decimal places.

@@ -74,6 +74,17 @@ Edits happen one after another, and each that changes something takes the next *
 
 A failed sign-in gets `ERR login_first`, `ERR denied` or `ERR busy`. The server closes the connection after those, and after `ERR unknown`.
 
+## Rounding
+A total's *exact share* of a SET is its held details, plus the unrounded shares of its free ones. Counted over the figure's expenses and period, these are **guaranteed** to be less than a cent from their exact shares, so a share that's a whole number of cents is met exactly:
+- each department, and each group of departments at every level
+- each line, and each detail
+
+**Other totals aren't guaranteed,** such as a month's, a quarter's or an expense's. Each odd cent goes to the expense and month that rounding has cost the most so far. So where departments have free amounts in the same expenses and months, expect each month and each expense, over the whole figure, to be within a few cents of its share, however large the budget is. A quarter or a group of expenses adds up its members' errors. Two kinds of total can be further out:
+- One that covers only part of the figure, such as one region's March, since nothing evens those out.
+- An expense or a month that only some departments have. If they come in a repeating pattern, the same one can get the odd cent each time, which is up to a cent for each department.
+
+NOTES.md has the rule for who gets an odd cent.
+
 ## What's proved
 These are about the arithmetic in src/spreading.stet and src/lines.stet, for calls that return. When an amount is spread over some details:
 - They add up to it exactly, and the held ones don't change.
@@ -90,6 +101,6 @@ Holding or releasing a line's period changes no amount, and no other month's hol
 
 ## The code
 - **main**, **sign_in** and **talk** start the server and handle connections. **protocol** parses requests.
-- **commands** works out an edit's changes, with **spreading**. **state** saves them, and remembers the latest for watchers.
+- **commands** works out an edit's changes, with **spreading** and **rounding**. **state** saves them, and remembers the latest for watchers.
 - **summaries** adds up a table, and follows it from one edit to the next.
 - **names**, **periods**, **lines** and **views** have the budget's terms.

@@ -11,8 +11,11 @@ pub fn run(edit state: State, editor: Str, command: Command) -> Text fails Rejec
   changes = match command {
     :add(key) => add(state, key)
     :remove(key) => remove(state, key)
-    :set(scope, target) =>
-      rewrite(state, scope, before => spreading.spread_over_lines(before, scope.period, target))
+    :set(scope, target) => rewrite(
+      state,
+      scope,
+      (keys, before) => spreading.spread_over_lines(keys, before, scope.period, target),
+    )
     :hold(scope) => set_holds(state, scope, is_held: true)
     :release(scope) => set_holds(state, scope, is_held: false)
   }
@@ -37,14 +40,15 @@ fn remove(state: State, key: LineKey) -> List<LineChange> {
 }
 
 fn set_holds(state: State, scope: Scope, is_held: Bool) -> List<LineChange> {
-  rewrite(state, scope, before => before.map(line => line.with_holds(scope.period, is_held)))
+  rewrite(state, scope, (_, before) => before.map(line => line.with_holds(scope.period, is_held)))
 }
 
-// Passes the scope's lines through `new_lines`, and returns a change for each that it alters.
+// Passes the scope's keys and lines to `new_lines`, in order, and returns a change for each line
+// that it alters.
 fn rewrite(
   state: State,
   scope: Scope,
-  new_lines: fn([Line]) -> List<Line> fails Rejection,
+  new_lines: fn([LineKey], [Line]) -> List<Line> fails Rejection,
 ) -> List<LineChange> {
   var keys = List<LineKey>(), before = List<Line>()
   for row in state.lines_near(scope) {
@@ -56,7 +60,7 @@ fn rewrite(
   if keys.is_empty() { fail Rejection.missing }
 
   var changes = List<LineChange>()
-  for at, after in new_lines(before) {
+  for at, after in new_lines(keys, before) {
     if after != before[at] {
       changes.push(LineChange { key: keys[at], before: before[at], after })
     }

@@ -93,16 +93,53 @@ fn Model.set(edit self, place: Place, target: Int) -> Bool {
   to_share = target - (@total(place) - free_total)
   if free.is_empty() or to_share < 0 { return false }
 
-  var losses = List<(i128, Int)>()
-  for at, edit f in @figures {
+  var shares = List<Share>()
+  for at, f in @figures {
     if not place.has(f) or f.is_held { continue }
-    (part, whole) = if free_total == 0 { (1, Int(free.size)) } else { (Int(f.cents), free_total) }
-    f.cents = Int(i128(to_share) * part / whole)
-    losses.push((-(i128(to_share) * part % whole), at))
+    exact = i128(to_share) * if free_total == 0 { 1 } else { f.cents }
+    shares.push(Share { at, figure: f, exact })
   }
 
-  for (_, at) in losses.sorted().first_items(target - @total(place)) { @figures[at].cents += 1 }
+  cent = i128(if free_total == 0 { Int(free.size) } else { free_total })
+  var owed = Map<Text, i128>(), exact_so_far = i128(0), given = 0
+  for department in shares.chunks_by(share => share.figure.department) {
+    exact_so_far += department.sum(share => share.exact)
+    cents = Int((2 * exact_so_far + cent) / (2 * cent)) - given
+    given += cents
+
+    lines = department.chunks_by(share => share.figure.expense)
+    expenses = lines.map(line => (line[0].figure.expense, line.sum(share => share.exact)))
+    for n, line_cents in hand_out(cents, expenses, cent, edit owed) {
+      months = lines[n].map(share => (share.figure.month, share.exact))
+      for m, month_cents in hand_out(line_cents, months, cent, edit owed) {
+        @figures[lines[n][m].at].cents = month_cents
+      }
+    }
+  }
+
   true
+}
+
+// A free detail's exact share, in units of which `cent` make a cent.
+data Share { at: Int, figure: Figure, exact: i128 }
+
+// Rounds the named shares down, and gives the odd cents one at a time to the name that's owed most.
+fn hand_out(
+  cents: Int,
+  shares: [(Text, i128)],
+  cent: i128,
+  edit owed: Map<Text, i128>,
+) -> List<Int> {
+  var given = shares.map(((_, exact)) => Int(exact / cent))
+  for (name, exact) in shares { owed.get_or_insert(name, 0) += exact % cent }
+  while given.sum() < cents {
+    short = List.filled_by(shares.size, at => at).filter(at => given[at] * cent < shares[at].1)
+    next = short.min_by(at => (-owed[shares[at].0], at)) else panic("some share is still short")
+    given[next] += 1
+    owed.get_or_insert(shares[next].0, 0) -= cent
+  }
+
+  given
 }
 
 // Returns the request for a step, and whether it should succeed.
@@ -173,6 +210,7 @@ table Axes    | text: Str {
 const opening: List<Step> = [
   :add(:a_x, :t_air),
   :add(:a_y, :rent),
+  :add(:ab, :rent),
   :add(:ab, :t_air),
   :set(Place { department: :any, expense: :any, span: :year }, 100_003),
 ]

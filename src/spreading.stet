@@ -1,16 +1,22 @@
 // Spreads a total over its details.
-import decimal
-import ./lines { Cents, Detail, Line }
+import ./lines { Cents, Detail, Line, LineKey }
 import ./periods { Period }
 import ./rejection { Rejection }
+import ./rounding
 
-// Returns the lines, changed so that together they add up to `target` in one period.
-pub fn spread_over_lines(lines: [Line], period: Period, target: Cents) -> List<Line>
-    fails Rejection {
+// Returns the lines, changed so that together they add up to `target` in one period. `keys` has
+// each line's key, in order.
+pub fn spread_over_lines(
+  keys: [LineKey],
+  lines: [Line],
+  period: Period,
+  target: Cents,
+) -> List<Line> fails Rejection {
   // The period's details are spread as one list, and each goes back to its own line and month.
   claim if succeeds {
     result.size == lines.size
-      and period_details(result, period) == spread(details_of(lines, period), target)
+      and period_details(result, period)
+        == spread(details_of(lines, period), target, keys, period.month_count())
   }
 
   // The other months are left alone.
@@ -22,8 +28,8 @@ pub fn spread_over_lines(lines: [Line], period: Period, target: Cents) -> List<L
     }
   }
 
-  details = spread(details_of(lines, period), target)
   width = period.month_count()
+  details = spread(details_of(lines, period), target, keys, width)
   var spread_lines = List<Line>(), used = 0
   for at, line in lines {
     invariant spread_lines.size == at and used == at * width and used <= details.size
@@ -43,8 +49,11 @@ fn details_of(lines: [Line], period: Period) -> List<Detail> {
 }
 
 // Returns the details, changed so that they add up to `target`. The held ones stay as they are, and
-// the free ones share what's left.
-pub fn spread(details: [Detail], target: Cents) -> List<Detail> fails Rejection {
+// the free ones share what's left. Each key's line has `width` details in turn.
+pub fn spread(details: [Detail], target: Cents, keys: [LineKey], width: Int) -> List<Detail>
+    fails Rejection {
+  require width > 0 and details.size == keys.size * width
+
   // **Refusals.** A target is refused exactly when no amounts for the free details could meet it.
   spec held = held_total(details)
   claim succeeds
@@ -90,7 +99,7 @@ pub fn spread(details: [Detail], target: Cents) -> List<Detail> fails Rejection 
 
   is_even = details.all(detail => detail.is_held or detail.cents == 0)
   weights = details.map(detail => weight(detail, is_even))
-  shares = decimal.split_by_weights(to_share, weights) else panic("a free detail has some weight")
+  shares = rounding.split(to_share, weights, keys, width)
   spread_details = List.filled_by(details.size, at => {
     if details[at].is_held { details[at] } else { Detail { cents: shares[at] } }
   })

@@ -85,6 +85,15 @@ fn fill_budget(port: net.Port) {
   })
 }
 
+fn expect_equal_departments(edit client: Client) {
+  client.ask("TABLE * * year department", "TABLE 50001 {1 + line_count}")
+  client.expect_line("CELL * * year 1000000.00")
+  for _ in 0..line_count {
+    line = client.read_line()
+    if not line.ends_with(" 20.00 free") { panic("expected an equal share, but got {line}") }
+  }
+}
+
 fn edit_while_watched(port: net.Port, edit editor: Client) {
   cell_count = (1 + 10) * (1 + 12)
   var watchers = List<Client>()
@@ -121,6 +130,7 @@ fn main() {
   var editor = Client(port)
   editor.ask("ADD one more", "ERR full")
   timed("spread over all 600,000 details", () => editor.ask("SET * * year 1000000.00", "OK 50001"))
+  expect_equal_departments(edit editor)
   edit_while_watched(port, edit editor)
   timed("hold all of it", () => editor.ask("HOLD * * year", "OK 50003"))
   editor.ask("SET * * year 1", "ERR held")
