@@ -86,10 +86,11 @@ A total's *exact share* of a SET is its held details, plus the unrounded shares 
 NOTES.md has the rule for who gets an odd cent.
 
 ## What's proved
-These are about the arithmetic in src/spreading.stet and src/lines.stet, for calls that return. When an amount is spread over some details:
+These are about the arithmetic in src/spreading.stet, src/rounding.stet and src/lines.stet, for calls that return. When an amount is spread over some details:
 - They add up to it exactly, and the held ones don't change.
 - It's refused exactly when it's less than the held details come to, or differs from that when none is free.
 - Each free detail ends up less than a cent from its proportional share, unless they were all zero.
+- Each department, and each run of neighboring departments, ends up less than a cent from its exact share, even in a spread over zeros. That a group's lines are found together, as one such run, is only tested.
 - A cut never raises a detail, a raise never cuts one, and the current total changes nothing.
 - Each new amount goes back to its own line and month, and months outside the period are left alone.
 
@@ -97,7 +98,7 @@ Holding or releasing a line's period changes no amount, and no other month's hol
 
 **Checked at every edit,** before anything is saved: no held detail changed or was removed, and the whole budget's total is the sum of its details.
 
-**Only tested:** the rest. That includes finding a figure's lines, spreading evenly over zeros, the sums in tables, and what watchers are sent, which are all compared with a plain model. Simulations cover sign-in, edits that race, stalled watchers, a full disk and crashes. test/largest.stet runs the built server on 600,000 details with 100 watchers. Spreading over all of them takes about 0.2 s, and the run needs about 320 MB.
+**Only tested:** the rest. That includes finding a figure's lines, each line's share, each detail's share of a spread over zeros, who gets an odd cent, the sums in tables, and what watchers are sent, which are all compared with a plain model. Drawn budgets compare each department and group with its exact share, and the months and expenses of equal departments with theirs. Simulations cover sign-in, edits that race, stalled watchers, a full disk and crashes. test/largest.stet runs the built server on 600,000 details with 100 watchers. Spreading over all of them takes about 0.3 s, and the run needs about 320 MB.
 
 ## The code
 - **main**, **sign_in** and **talk** start the server and handle connections. **protocol** parses requests.

@@ -2,7 +2,7 @@
 import ./lines { Cents, Detail, Line, LineKey }
 import ./periods { Period }
 import ./rejection { Rejection }
-import ./rounding
+import ./rounding { is_between_departments, is_within_a_cent }
 
 // Returns the lines, changed so that together they add up to `target` in one period. `keys` has
 // each line's key, in order.
@@ -77,6 +77,22 @@ pub fn spread(details: [Detail], target: Cents, keys: [LineKey], width: Int) -> 
     }
   }
 
+  // **Departments.** So is any run of whole departments, such as one of them or a group.
+  claim if succeeds {
+    every end in 0..=keys.size {
+      every start in 0..=end {
+        if is_between_departments(keys, start) and is_between_departments(keys, end) {
+          is_near_share(
+            total(result[start * width..end * width]),
+            details[start * width..end * width],
+            details,
+            target,
+          )
+        }
+      }
+    }
+  }
+
   // **No surprises.** Rounding never makes a cut raise a detail, or a raise cut one. Setting a
   // total to its current value changes nothing.
   claim if succeeds and target <= total(details) {
@@ -116,6 +132,21 @@ pub fn spread(details: [Detail], target: Cents, keys: [LineKey], width: Int) -> 
     share_follows_total(shares[at], was.cents, to_share, free)
   }
 
+  prove if is_even { weights.sum() == free_count(details) }
+  prove every end in 0..=details.size {
+    every start in 0..=end {
+      total(spread_details[start..end])
+        == held_total(details[start..end]) + shares[start..end].sum()
+    }
+  }
+
+  prove every end in 0..=details.size {
+    every start in 0..=end {
+      weights[start..end].sum()
+        == if is_even { free_count(details[start..end]) } else { free_total(details[start..end]) }
+    }
+  }
+
   spread_details
 }
 
@@ -151,6 +182,16 @@ spec fn free_total(details: [Detail]) -> Int {
   details.sum(detail => if detail.is_held { 0 } else { detail.cents })
 }
 
-spec fn is_within_a_cent(cents: Int, numerator: Int, denominator: Int) -> Bool {
-  (cents - 1) * denominator < numerator < (cents + 1) * denominator
+spec fn free_count(details: [Detail]) -> Int { details.count(detail => not detail.is_held) }
+
+// Whether `cents` is less than a cent from the exact share that `part` has of a target for `all`.
+spec fn is_near_share(cents: Int, part: [Detail], all: [Detail], target: Int) -> Bool {
+  (free, to_share) = (cents - held_total(part), target - held_total(all))
+  if free_total(all) > 0 {
+    is_within_a_cent(free, to_share * free_total(part), free_total(all))
+  } else if free_count(all) > 0 {
+    is_within_a_cent(free, to_share * free_count(part), free_count(all))
+  } else {
+    free == 0
+  }
 }
