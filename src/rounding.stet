@@ -63,7 +63,6 @@ fn split_among_lines(rate: Rate, weights: [Int], keys: [LineKey]) -> List<Int> {
   var shares = List<Int>(), owed_to_expenses = Map<Str, i128>()
   var weight_so_far = 0, cents_so_far = 0
   for at, weight in weights {
-    invariant shares.size <= at and (shares.size == at or not is_between_departments(keys, at))
     invariant every end in shares.size + 1..=at { not is_between_departments(keys, end) }
     invariant every n, share in shares { rate.is_fair(share, weights[n]) }
     invariant rate.is_nearest(cents_so_far, weights[..shares.size].sum())

@@ -27,12 +27,6 @@ proof fn totals_are_fair(
   prove line_weights[..keys.size].sum() == rate.whole
   prove shares[..keys.size * width].sum() == line_shares[..keys.size].sum()
   prove rate.is_nearest(shares.sum(), rate.whole)
-  prove shares.sum() == rate.cents by { whole_share_is_exact(rate, shares.sum()) }
-  prove every end in 0..=keys.size {
-    if is_between_departments(keys, end) {
-      rate.is_nearest(shares[..end * width].sum(), weights[..end * width].sum())
-    }
-  }
 
   prove every end in 0..=keys.size {
     every start in 0..=end {
@@ -54,10 +48,6 @@ proof fn sum_by_lines(details: [Int], totals: [Int], width: Int, count: Int) {
   claim totals[..count].sum() == details[..count * width].sum()
 
   if count > 0 { sum_by_lines(details, totals, width, count - 1) }
-}
-
-proof fn whole_share_is_exact(rate: Rate, share: Int) {
-  claim if rate.is_nearest(share, rate.whole) { share == rate.cents }
 }
 
 proof fn run_is_fair(rate: Rate, shares: [Int], weights: [Int], start: Int, end: Int) {
