@@ -79,9 +79,9 @@ A total's *exact share* of a SET is its held details, plus the unrounded shares 
 - each department, and each group of departments at every level
 - each line, and each detail
 
-**Other totals aren't guaranteed,** such as a month's, a quarter's or an expense's. Each odd cent goes to the expense and month that rounding has cost the most so far. So where departments have free amounts in the same expenses and months, expect each month and each expense, over the whole figure, to be within a few cents of its share, however large the budget is. A quarter or a group of expenses adds up its members' errors. Two kinds of total can be further out:
+**Other totals aren't guaranteed,** such as a month's, a quarter's or an expense's. Each odd cent goes to the expense and month that rounding has cost the most so far. So where the departments have the same expenses, and the lines have free amounts in the same months, expect each month and each expense, over the whole figure, to be within a few cents of its share, however large the budget is. A quarter or a group of expenses adds up its members' errors. Two kinds of total can be further out:
 - One that covers only part of the figure, such as one region's March, since nothing evens those out.
-- An expense or a month that only some departments have. If they come in a repeating pattern, the same one can get the odd cent each time, which is up to a cent for each department.
+- An expense that only some departments have, or a month that only some lines have. If they come in a repeating pattern, the same one can get the odd cent each time, which is up to a cent for each of its lines.
 
 NOTES.md has the rule for who gets an odd cent.
 
@@ -98,7 +98,7 @@ Holding or releasing a line's period changes no amount, and no other month's hol
 
 **Checked at every edit,** before anything is saved: no held detail changed or was removed, and the whole budget's total is the sum of its details.
 
-**Only tested:** the rest. That includes finding a figure's lines, each line's share, each detail's share of a spread over zeros, who gets an odd cent, the sums in tables, and what watchers are sent, which are all compared with a plain model. Drawn budgets compare each department and group with its exact share, and the months and expenses of equal departments with theirs. Simulations cover sign-in, edits that race, stalled watchers, a full disk and crashes. test/largest.stet runs the built server on 600,000 details with 100 watchers. Spreading over all of them takes about 0.3 s, and the run needs about 320 MB.
+**Only tested:** the rest. That includes finding a figure's lines, each line's share, each detail's share of a spread over zeros, who gets an odd cent, the sums in tables, and what watchers are sent, which are all compared with a plain model. Drawn budgets compare each department and group with its exact share, and each month and expense too, where all departments have the same ones. Simulations cover sign-in, edits that race, stalled watchers, a full disk and crashes. test/largest.stet runs the built server on 600,000 details with 100 watchers. Spreading over all of them takes about 0.3 s, and the run needs about 320 MB.
 
 ## The code
 - **main**, **sign_in** and **talk** start the server and handle connections. **protocol** parses requests.

@@ -1,6 +1,7 @@
 // Draws budgets, and compares their totals after a SET with the exact shares. Unlike the model,
 // these tests know nothing of the rule for who gets an odd cent.
 import arrays
+import random
 import ./helpers { send, send_all }
 import ./lines { Detail, Line }
 import ./periods { Period }
@@ -116,5 +117,33 @@ test "over equal departments, the odd cents don't pile up in a month or an expen
   for expense in 0..expense_count {
     cents = sums_of(state, "*", "e{expense}", :year).free
     expect (cents * expense_count - target).abs() < expense_count
+  }
+}
+
+test "over uneven amounts, each month and expense stays within a few cents of its share" (
+  seed: u64,
+  departments_are_alike: Bool,
+  target: u32,
+) {
+  var state = State.new(), rng = random.new(seed), changes = List<LineChange>()
+  for department in 0..50 {
+    if departments_are_alike { rng = random.new(seed) }
+    for expense in expenses {
+      months = arrays.map([0; 12], _ => Detail { cents: 1 + rng.below(100_000) })
+      key = (names.Name("d{department}"), names.Name(expense))
+      changes.push(LineChange { key, before: none, after: Line { months } })
+    }
+  }
+
+  state.apply("ann", changes)
+  totals = Period.year.parts(1).map(month => (copy "*", month))
+    + expenses.map(expense => (copy expense, Period.year))
+  before = totals.map(((expense, period)) => sums_of(state, "*", expense, period).free)
+  whole = sums_of(state, "*", "*", :year).free
+
+  send_all(edit state, ["SET * * year {money(target)}"])
+  for at, (expense, period) in totals {
+    now = sums_of(state, "*", expense, period).free
+    expect (now * whole - before[at] * target).abs() <= 3 * whole
   }
 }
