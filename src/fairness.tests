@@ -1,6 +1,5 @@
 // Draws budgets, and compares their totals after a SET with the exact shares. Unlike the model,
 // these tests know nothing of the rule for who gets an odd cent.
-import arrays
 import random
 import ./helpers { send, send_all }
 import ./lines { Detail, Line }
@@ -26,7 +25,8 @@ fn budget_of(drawn: [DrawnLine], amounts: Amounts) -> State {
       names.Name(departments[each_line.department % departments.size]),
       names.Name(expenses[each_line.expense % expenses.size]),
     )
-    months = arrays.map(each_line.months, ((size, is_held)) => {
+    var line = Line {}
+    for month, (size, is_held) in each_line.months {
       cents = match amounts {
         :zero => 0
         :equal => 100
@@ -34,10 +34,10 @@ fn budget_of(drawn: [DrawnLine], amounts: Amounts) -> State {
         :huge => Int(size) * 999_999_999_989
       }
 
-      Detail { cents, is_held }
-    })
+      line.months[month] = Detail { cents, is_held }
+    }
 
-    state.apply("ann", [LineChange { key, before: state.lines.get(key), after: Line { months } }])
+    state.apply("ann", [LineChange { key, before: state.lines.get(key), after: line }])
   }
 
   state
@@ -129,9 +129,10 @@ test "over uneven amounts, each month and expense stays within a few cents of it
   for department in 0..50 {
     if departments_are_alike { rng = random.new(seed) }
     for expense in expenses {
-      months = arrays.map([0; 12], _ => Detail { cents: 1 + rng.below(100_000) })
+      var line = Line {}
+      for edit detail in line.months { detail.cents = 1 + rng.below(100_000) }
       key = (names.Name("d{department}"), names.Name(expense))
-      changes.push(LineChange { key, before: none, after: Line { months } })
+      changes.push(LineChange { key, before: none, after: line })
     }
   }
 
