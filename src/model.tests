@@ -35,11 +35,14 @@ type Step =
   | remove(Department, Expense)
   | set(Place, Target)
   | nudge(Place, i8)  // This sets a total to its current value, or near it.
+  | fill(Place, i8)   // This takes the whole budget to its limit, or near it.
   | hold(Place)
   | release(Place)
 
+const largest_budget = 999_999_999_999_999_99
+
 data Figure { department: Text, expense: Text, month: Text, cents: Int = 0, is_held: Bool = false }
-type Model { figures: List<Figure> = [] }
+type Model { figures: List<Figure> = [], revision: Int = 0 }
 
 fn is_under(name: Str, group: Str) -> Bool { group == "*" or "{name}/".starts_with("{group}/") }
 fn is_nested(a: Str, b: Str) -> Bool { a != b and (is_under(a, b) or is_under(b, a)) }
@@ -55,43 +58,51 @@ fn Place.has(self, figure: Figure) -> Bool {
 
 fn Model.total(self, place: Place) -> Int { @figures.filter(f => place.has(f)).sum(f => f.cents) }
 
-// Each of the model's edits returns whether it's allowed.
-fn Model.add(edit self, department: Str, expense: Str) -> Bool {
-  if department == "*" or expense == "*" { return false }
+fn Model.room_for(self, place: Place) -> Int {
+  largest_budget - @figures.filter(f => not place.has(f)).sum(f => f.cents)
+}
+
+// Each of the model's edits fails with the reason that the client should be given.
+type Refusal = bad | exists | nested | in_use | missing | too_large | held | below_held
+
+fn Model.add(edit self, department: Str, expense: Str) {
+  if department == "*" or expense == "*" { fail Refusal.bad }
   for f in @figures {
-    if f.department == department and f.expense == expense { return false }
-    if is_nested(f.department, department) or is_nested(f.expense, expense) { return false }
+    if f.department == department and f.expense == expense { fail Refusal.exists }
+    if is_nested(f.department, department) or is_nested(f.expense, expense) { fail Refusal.nested }
   }
 
   for month in Span.year.months.words() { @figures.push(Figure { department, expense, month }) }
   @figures.sort_by(f => (f.department[..], f.expense[..]))
-  true
 }
 
-fn Model.remove(edit self, department: Str, expense: Str) -> Bool {
+fn Model.remove(edit self, department: Str, expense: Str) {
+  if department == "*" or expense == "*" { fail Refusal.bad }
   line = @figures.filter(f => f.department == department and f.expense == expense)
-  if line.is_empty() or line.any(f => f.is_held or f.cents != 0) { return false }
+  if line.is_empty() { fail Refusal.missing }
+  if line.any(f => f.is_held or f.cents != 0) { fail Refusal.in_use }
   @figures.retain(f => not line.has(f))
-  true
 }
 
-fn Model.hold(edit self, place: Place, is_held: Bool) -> Bool {
+fn Model.hold(edit self, place: Place, is_held: Bool) {
+  if not @figures.any(f => place.has(f)) { fail Refusal.missing }
   for edit f in @figures {
     if place.has(f) { f.is_held = is_held }
   }
-
-  @figures.any(f => place.has(f))
 }
 
-fn Model.set(edit self, place: Place, target: Int) -> Bool {
+fn Model.set(edit self, place: Place, target: Int) {
+  if target > largest_budget { fail Refusal.bad }
   inside = @figures.filter(f => place.has(f))
-  if inside.is_empty() { return false }
-  if target == @total(place) { return true }
+  if inside.is_empty() { fail Refusal.missing }
+  if target == @total(place) { return }
 
   free = inside.filter(f => not f.is_held)
   free_total = free.sum(f => f.cents)
   to_share = target - (@total(place) - free_total)
-  if free.is_empty() or to_share < 0 { return false }
+  if free.is_empty() { fail Refusal.held }
+  if to_share < 0 { fail Refusal.below_held }
+  if target > @room_for(place) { fail Refusal.too_large }
 
   var shares = List<Share>()
   for at, f in @figures {
@@ -116,8 +127,6 @@ fn Model.set(edit self, place: Place, target: Int) -> Bool {
       }
     }
   }
-
-  true
 }
 
 // A free detail's exact share, in units of which `cent` make a cent.
@@ -142,19 +151,32 @@ fn hand_out(
   given
 }
 
-// Returns the request for a step, and whether it should succeed.
-fn Model.take_step(edit self, step: Step) -> (Text, Bool) {
-  match step {
-    :add(d, e) => ("ADD {d.text} {e.text}", @add(d.text, e.text))
-    :remove(d, e) => ("REMOVE {d.text} {e.text}", @remove(d.text, e.text))
-    :set(place, target) => ("SET {place.text()} {money(target)}", @set(place, target))
-    :nudge(place, cents) => {
-      target = max(@total(place) + cents, 0)
-      ("SET {place.text()} {money(target)}", @set(place, target))
-    }
-    :hold(place) => ("HOLD {place.text()}", @hold(place, true))
-    :release(place) => ("RELEASE {place.text()}", @hold(place, false))
+// Returns the request for a step, and the reply that it should get.
+fn Model.take_step(edit self, step: Step) -> (Text, Text) {
+  before = @figures
+  (request, refusal) = match step {
+    :add(d, e) => ("ADD {d.text} {e.text}", refusal_of(() => @add(d.text, e.text)))
+    :remove(d, e) => ("REMOVE {d.text} {e.text}", refusal_of(() => @remove(d.text, e.text)))
+    :set(place, target) => @try_set(place, target)
+    :nudge(place, cents) => @try_set(place, max(@total(place) + cents, 0))
+    :fill(place, cents) => @try_set(place, max(@room_for(place) + cents, 0))
+    :hold(place) => ("HOLD {place.text()}", refusal_of(() => @hold(place, true)))
+    :release(place) => ("RELEASE {place.text()}", refusal_of(() => @hold(place, false)))
   }
+
+  if refusal is some(reason) { return (request, "ERR {reason.name}") }
+  if @figures == before { return (request, "OK {@revision} unchanged") }
+  @revision += 1
+  (request, "OK {@revision}")
+}
+
+fn Model.try_set(edit self, place: Place, target: Int) -> (Text, Refusal?) {
+  ("SET {place.text()} {money(target)}", refusal_of(() => @set(place, target)))
+}
+
+fn refusal_of(make_edit: fn() fails Refusal) -> Refusal? {
+  make_edit() catch reason { return reason }
+  none
 }
 
 // Returns the line that a table should have for this cell, if it has any details.
@@ -225,10 +247,9 @@ test "the budget and a watched table agree with the model" (
   var state = State.new(), model = Model {}
   var summary = summary_of(state, view), heard = Map<Text, Text>()
   for step in if starts_empty { steps } else { opening + steps } {
-    (before, revision) = (model.figures, state.revision)
-    (request, is_allowed) = model.take_step(step)
-    expect send(edit state, request).starts_with("OK") == is_allowed
-    expect state.revision == revision + if model.figures == before { 0 } else { 1 }
+    (request, reply) = model.take_step(step)
+    expect send(edit state, request) == reply
+    expect state.revision == model.revision
 
     details =
       state.lines.all().values().flat_map(line => line.months.map(d => (Int(d.cents), d.is_held)))
