@@ -4,14 +4,14 @@ import ./state { State }
 import ./summaries { Summary }
 
 // Handles a request as talk.stet does, but without a disk or a connection.
-pub fn send(edit state: State, line: Str) -> Text {
-  reply = respond(edit state, line) catch reason { "ERR {reason.name}" }
+pub fn send(edit state: State, line: Str, editor: Str = "ann") -> Text {
+  reply = respond(edit state, line, editor) catch reason { "ERR {reason.name}" }
   reply.trim_end()
 }
 
-fn respond(edit state: State, line: Str) -> Text {
+fn respond(edit state: State, line: Str, editor: Str) -> Text {
   match protocol.parse(line) {
-    :command(command) => commands.run(edit state, "ann", command)
+    :command(command) => commands.run(edit state, editor, command)
     :show(view) => Summary(state, view).listing()
     :watch(_) | :unwatch => panic("only a connection can watch")
   }

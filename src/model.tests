@@ -2,11 +2,14 @@
 // keeps a flat list of details, adds up each cell afresh, and calls none of the real code.
 import ./helpers { send, summary_of }
 import ./state { State }
+import ./summaries { Summary }
 
 table Department | text: Str {
   any            | "*"
   a              | "a"
+  a_hq           | "a-hq"
   a_x            | "a/x"
+  a_x_p          | "a/x/p"
   a_y            | "a/y"
   ab             | "ab"
 }
@@ -15,17 +18,32 @@ table Expense | text: Str {
   any         | "*"
   t           | "t"
   t_air       | "t/air"
+  t_rail      | "t/rail"
   rent        | "rent"
 }
 
 table Span | months: Str {
   year     | "jan feb mar apr may jun jul aug sep oct nov dec"
   q1       | "jan feb mar"
+  q2       | "apr may jun"
+  q3       | "jul aug sep"
   q4       | "oct nov dec"
   jan      | "jan"
   feb      | "feb"
+  mar      | "mar"
+  apr      | "apr"
+  may      | "may"
+  jun      | "jun"
+  jul      | "jul"
+  aug      | "aug"
+  sep      | "sep"
+  oct      | "oct"
+  nov      | "nov"
   dec      | "dec"
 }
+
+type Axis = department | expense | quarter | month
+type Axes = List<Axis> where it.size <= 2
 
 data Place { department: Department, expense: Expense, span: Span }
 type Target = Int where 0 <= it <= 1_000_000_000_000
@@ -50,11 +68,11 @@ fn money(cents: Int) -> Text { "{cents / 100}.{(cents % 100).zero_pad(2)}" }
 
 fn Place.text(self) -> Text { "{@department.text} {@expense.text} {@span.name}" }
 
-fn Place.has(self, figure: Figure) -> Bool {
-  is_under(figure.department, @department.text)
-    and is_under(figure.expense, @expense.text)
-    and @span.months.contains(figure.month)
+fn Figure.is_in(self, department: Str, expense: Str, span: Span) -> Bool {
+  is_under(@department, department) and is_under(@expense, expense) and span.months.contains(@month)
 }
+
+fn Place.has(self, figure: Figure) -> Bool { figure.is_in(@department.text, @expense.text, @span) }
 
 fn Model.total(self, place: Place) -> Int { @figures.filter(f => place.has(f)).sum(f => f.cents) }
 
@@ -179,89 +197,146 @@ fn refusal_of(make_edit: fn() fails Refusal) -> Refusal? {
   none
 }
 
-// Returns the line that a table should have for this cell, if it has any details.
-fn Model.cell(self, place: Place) -> Text? {
-  inside = @figures.filter(f => place.has(f))
-  if inside.is_empty() { return none }
-  held = inside.count(f => f.is_held)
-  holding = if held == 0 { "free" } else if held == inside.size { "held" } else { "partly_held" }
-  "CELL {place.text()} {money(@total(place))} {holding}"
-}
+// ## Tables
 
-// What a client knows of a table, by each cell's department, expense and period.
-fn read_cells(edit cells: Map<Text, Text>, message: Str) {
-  [header, ..] = message.lines() else panic("a message has a header")
-  expect header.words().last() == "{message.lines().size - 1}"
-  for line in message.lines()[1..] {
-    place = line.words().list()[1..4].join(" ")
-    expect cells.get(place) != line  // Only changed cells are sent.
-    if line.starts_with("GONE") {
-      expect cells.swap_remove(place) is not none
-    } else {
-      cells[place] = line
-    }
-  }
-}
+// A cell's department, expense and period, and then what it shows.
+type Cell = (Text, Text)
 
-fn cells_now(state: State, view: Str) -> Map<Text, Text> {
-  var cells = Map<Text, Text>()
-  read_cells(edit cells, summary_of(state, view).listing())
-  cells
-}
+// Returns all of a table's cells, in the order that they're listed.
+fn Model.cells(self, place: Place, axes: [Axis]) -> List<Cell> {
+  departments =
+    parts_of(place.department.text, @figures.map(f => f.department), axes.has(:department))
+  expenses = parts_of(place.expense.text, @figures.map(f => f.expense), axes.has(:expense))
 
-fn expect_same_cells(state: State, model: Model, view: Str) {
-  cells = cells_now(state, view)
-  for department in Department.all {
-    for expense in Expense.all {
-      for span in Span.all {
-        place = Place { department, expense, span }
-        if cells.get(place.text()) is some(line) { expect model.cell(place) == line }
+  var cells = List<Cell>()
+  for department in departments {
+    for expense in expenses {
+      for span in spans_shown(place.span, axes) {
+        inside = @figures.filter(f => f.is_in(department, expense, span))
+        if inside.is_empty() { continue }
+        held = inside.count(f => f.is_held)
+        holding = if held == 0 {
+          "free"
+        } else if held == inside.size {
+          "held"
+        } else {
+          "partly_held"
+        }
+
+        amount = money(inside.sum(f => f.cents))
+        cells.push(("{department} {expense} {span.name}", "{amount} {holding}"))
       }
     }
   }
+
+  cells
 }
 
-table Axes    | text: Str {
-  total       | ""
-  departments | "department"
-  grid        | "department expense"
-  monthly     | "expense month"
-  calendar    | "quarter month"
+// Returns the group, and then its members if it's broken down.
+fn parts_of(group: Str, names: [Text], is_broken_down: Bool) -> List<Text> {
+  depth = if group == "*" { 0 } else { group.split('/').count() }
+  var parts = Set<Text>.of([group])
+  for name in names {
+    if is_broken_down and is_under(name, group) {
+      parts.add(name.split('/').list().first_items(depth + 1).join("/"))
+    }
+  }
+
+  parts.keys().sorted()
 }
+
+fn spans_shown(whole: Span, axes: [Axis]) -> List<Span> {
+  Span.all.filter(span => {
+    axis: Axis = if span.name.starts_with("q") { :quarter } else { :month }
+    span == whole or (whole.months.contains(span.months) and axes.has(axis))
+  })
+}
+
+fn cell_lines(cells: [Cell]) -> Text { cells.map(((at, shown)) => "CELL {at} {shown}\n").join("") }
+
+// Returns the lines that take a client's table from `before` to `after`, in the table's order.
+fn changed_lines(before: [Cell], after: [Cell]) -> List<Text> {
+  changed = after.filter(cell => not before.has(cell)).map(((at, shown)) => "CELL {at} {shown}\n")
+  gone = before.filter(was => after.all(now => now.0 != was.0)).map(was => "GONE {was.0}\n")
+  (changed + gone).sorted_by(line => line.words().list()[1..3].join(" "))
+}
+
+// ## The tests
 
 const opening: List<Step> = [
-  :add(:a_x, :t_air),
+  :add(:a_hq, :t_rail),
+  :add(:a_x_p, :t_air),
   :add(:a_y, :rent),
   :add(:ab, :rent),
   :add(:ab, :t_air),
   :set(Place { department: :any, expense: :any, span: :year }, 100_003),
 ]
 
+fn view_text(place: Place, axes: [Axis]) -> Text {
+  "{place.text()} {axes.map(axis => axis.name).join(" ")}"
+}
+
+fn expect_same_table(summary: Summary, model: Model, place: Place, axes: [Axis]) {
+  cells = model.cells(place, axes)
+  expect summary.listing() == "TABLE {model.revision} {cells.size}\n{cell_lines(cells)}"
+}
+
+// Each step comes with whether the watcher is slow to hear of it.
 test "the budget and a watched table agree with the model" (
   starts_empty: Bool,
-  steps: List<Step>,
+  steps: List<(Step, Bool)>,
   watched: Place,
   axes: Axes,
 ) {
-  view = "{watched.text()} {axes.text}"
   var state = State.new(), model = Model {}
-  var summary = summary_of(state, view), heard = Map<Text, Text>()
-  for step in if starts_empty { steps } else { opening + steps } {
+  var summary = summary_of(state, view_text(watched, axes)), unheard = List<Text>()
+  all_steps = if starts_empty { steps } else { opening.map(step => (step, false)) + steps }
+  for at, (step, is_slow) in all_steps {
+    before = model.cells(watched, axes)
     (request, reply) = model.take_step(step)
-    expect send(edit state, request) == reply
+    expect send(edit state, request, editor: "editor{at}") == reply
     expect state.revision == model.revision
 
-    details =
-      state.lines.all().values().flat_map(line => line.months.map(d => (Int(d.cents), d.is_held)))
-    expect details == model.figures.map(f => (f.cents, f.is_held))
+    details = state.lines.all().to_list().flat_map(((key, line)) => {
+      line.months.map(d => ("{key.0} {key.1}", Int(d.cents), d.is_held))
+    })
 
-    if summary.revision < state.revision and summary.advance(state) is some(message) {
-      read_cells(edit heard, message)
+    expect details == model.figures.map(f => ("{f.department} {f.expense}", f.cents, f.is_held))
+    expect_same_table(summary_of(state, view_text(watched, axes)), model, watched, axes)
+
+    changed = changed_lines(before, model.cells(watched, axes))
+    if not changed.is_empty() {
+      unheard.push("CHANGED {model.revision} editor{at} {changed.size}\n{changed.join("")}")
     }
 
-    expect heard == cells_now(state, view)
-    expect heard.get(watched.text()) == model.cell(watched)
+    if is_slow and at + 1 < all_steps.size { continue }
+    var heard = List<Text>()
+    while summary.revision < state.revision {
+      if summary.advance(state) is some(message) { heard.push(message) }
+    }
+
+    expect heard == replace(edit unheard, [])
+    expect_same_table(summary, model, watched, axes)
+  }
+}
+
+test "every kind of table has all of its parts, and no others" {
+  var state = State.new(), model = Model {}
+  for step in opening + [:hold(Place { department: :a, expense: :any, span: :feb })] {
+    (request, reply) = model.take_step(step)
+    expect send(edit state, request) == reply
   }
 
-  expect_same_cells(state, model, view)
+  place = Place {
+    department: each(Department.all),
+    expense: each(Expense.all),
+    span: each(Span.year, :q1, :q3, :feb),
+  }
+
+  for rows in Axis.all {
+    for columns in Axis.all {
+      axes = [rows, columns]
+      expect_same_table(summary_of(state, view_text(place, axes)), model, place, axes)
+    }
+  }
 }
