@@ -49,24 +49,39 @@ fn money(cents: Int) -> Text { "{cents / 100}.{(cents % 100).zero_pad(2)}" }
 // What a figure's details come to.
 data Sums { held: Int = 0, free: Int = 0, free_count: Int = 0 }
 
+fn Sums.add(edit self, line: Line, period: Period) {
+  for detail in line.months[period.first..=period.last] {
+    if detail.is_held {
+      @held += detail.cents
+    } else {
+      @free += detail.cents
+      @free_count += 1
+    }
+  }
+}
+
 fn sums_of(state: State, department: Str, expense: Str, period: Period) -> Sums {
   var sums = Sums {}
   for (key, line) in state.lines.all().to_list() {
-    if not is_under(key.0, department) or not is_under(key.1, expense) { continue }
-    for detail in line.months[period.first..=period.last] {
-      if detail.is_held {
-        sums.held += detail.cents
-      } else {
-        sums.free += detail.cents
-        sums.free_count += 1
-      }
-    }
+    if is_under(key.0, department) and is_under(key.1, expense) { sums.add(line, period) }
   }
 
   sums
 }
 
-test "no department or group gains or loses a whole cent by rounding" (
+// Expects what was `part` of the `whole` to be less than a cent from its share of `to_share` now.
+fn expect_fair(now: Sums, part: Sums, whole: Sums, to_share: Int) {
+  (weight, all) = if whole.free == 0 {
+    (part.free_count, whole.free_count)
+  } else {
+    (part.free, whole.free)
+  }
+
+  expect now.held == part.held
+  expect (i128(now.free) - 1) * all < i128(to_share) * weight < (i128(now.free) + 1) * all
+}
+
+test "no group, department, line or detail gains or loses a whole cent by rounding" (
   drawn: List<DrawnLine>,
   amounts: Amounts,
   period: Period,
@@ -84,14 +99,18 @@ test "no department or group gains or loses a whole cent by rounding" (
     for name in (departments + groups).filter(name => is_under(name, department)) {
       was = sums_of(before, name, expense, period)
       now = sums_of(after, name, expense, period)
-      (part, all) = if whole.free == 0 {
-        (was.free_count, whole.free_count)
-      } else {
-        (was.free, whole.free)
-      }
+      expect_fair(now, was, whole, to_share)
+    }
 
-      expect now.held == was.held
-      expect (i128(now.free) - 1) * all < i128(to_share) * part < (i128(now.free) + 1) * all
+    for (key, line) in before.lines.all().to_list() {
+      if not is_under(key.0, department) or not is_under(key.1, expense) { continue }
+      new_line = after.lines.get(key) else panic("a SET removes no line")
+      for part in period.parts(1) + [period] {
+        var was = Sums {}, now = Sums {}
+        was.add(line, part)
+        now.add(new_line, part)
+        expect_fair(now, was, whole, to_share)
+      }
     }
   }
 }
