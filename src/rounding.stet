@@ -23,6 +23,10 @@ pub fn split(cents: Int, weights: [Int], keys: [LineKey], width: Int) -> List<In
   proved require cents >= 0 and whole > 0 and weights.all(weight => weight >= 0)
   claim result.size == weights.size and result.sum() == cents
   claim every at, weight in weights { is_within_a_cent(result[at], cents * weight, whole) }
+  claim every line in 0..keys.size {
+    run_is_near(result, cents, weights, line * width, (line + 1) * width)
+  }
+
   claim runs_are_fair(result, cents, weights, keys, width)
 
   rate = Rate { cents, whole: weights.sum() }
@@ -42,6 +46,13 @@ pub fn split(cents: Int, weights: [Int], keys: [LineKey], width: Int) -> List<In
 
     months = weights[at * width..(at + 1) * width]
     shares.append(round_parts(rate, line_share, months, edit owed_to_months))
+  }
+
+  prove every line in 0..keys.size {
+    shares[line * width..(line + 1) * width].sum() == line_shares[line]
+  } by {
+    prove shares[..line * width].sum() == line_shares[..line].sum()
+    prove shares[..(line + 1) * width].sum() == line_shares[..line + 1].sum()
   }
 
   proof totals_are_fair(rate, keys, width, weights, line_weights, shares, line_shares)
@@ -142,6 +153,13 @@ pub spec fn is_between_departments(keys: [LineKey], at: Int) -> Bool {
   at <= 0 or at >= keys.size or keys[at - 1].0 != keys[at].0
 }
 
+// Whether the details from `start` to `end` together are less than a cent from their exact share.
+spec fn run_is_near(shares: [Int], cents: Int, weights: [Int], start: Int, end: Int) -> Bool {
+  require 0 <= start <= end <= shares.size and weights.size == shares.size
+
+  is_within_a_cent(shares[start..end].sum(), cents * weights[start..end].sum(), weights.sum())
+}
+
 // Whether each run of whole departments is less than a cent from its exact share.
 spec fn runs_are_fair(
   shares: [Int],
@@ -155,11 +173,7 @@ spec fn runs_are_fair(
   every end in 0..=keys.size {
     every start in 0..=end {
       if is_between_departments(keys, start) and is_between_departments(keys, end) {
-        is_within_a_cent(
-          shares[start * width..end * width].sum(),
-          cents * weights[start * width..end * width].sum(),
-          weights.sum(),
-        )
+        run_is_near(shares, cents, weights, start * width, end * width)
       }
     }
   }

@@ -58,6 +58,8 @@ pub fn spread(details: [Detail], target: Cents, keys: [LineKey], width: Int) -> 
   spec held = held_total(details)
   claim succeeds
     == (target == held or (target > held and details.any(detail => not detail.is_held)))
+  claim (fails :held) == (target != held and details.all(detail => detail.is_held))
+  claim succeeds or fails :held or fails :below_held
 
   // **Totals.** The details add up to the target, to the cent.
   claim if succeeds { result.size == details.size and total(result) == target }
@@ -74,6 +76,25 @@ pub fn spread(details: [Detail], target: Cents, keys: [LineKey], width: Int) -> 
   claim if succeeds and free > 0 {
     every at, was in details {
       was.is_held or is_within_a_cent(result[at].cents, (target - held) * was.cents, free)
+    }
+  }
+
+  // If they're all zero, that's an even share.
+  claim if succeeds and free == 0 {
+    every at, was in details {
+      was.is_held or is_within_a_cent(result[at].cents, target - held, free_count(details))
+    }
+  }
+
+  // **Lines.** Each line is less than a cent from its exact share too.
+  claim if succeeds {
+    every line in 0..keys.size {
+      is_near_share(
+        total(result[line * width..(line + 1) * width]),
+        details[line * width..(line + 1) * width],
+        details,
+        target,
+      )
     }
   }
 
