@@ -50,13 +50,7 @@ fn rewrite(
   scope: Scope,
   new_lines: fn([LineKey], [Line]) -> List<Line> fails Rejection,
 ) -> List<LineChange> {
-  var keys = List<LineKey>(), before = List<Line>()
-  for row in state.lines_near(scope) {
-    if not scope.covers(row.key()) { continue }
-    keys.push(row.key())
-    before.push(row.value())
-  }
-
+  (keys, before) = state.lines_in(scope)
   if keys.is_empty() { fail Rejection.missing }
 
   var changes = List<LineChange>()

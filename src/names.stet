@@ -1,4 +1,5 @@
 // Departments and expenses each form a tree, and are named by their paths, such as emea/sales/uk.
+import ./figures
 
 pub const max_name_size = 128
 
@@ -29,6 +30,8 @@ pub fn ancestors(name: Name) -> List<Text> {
 }
 
 pub fn is_in(name: Str, group: Str) -> Bool {
+  claim result == figures.is_under(name, group)
+
   group == everything or name == group or (name.starts_with(group) and name[group.size] == '/')
 }
 

@@ -1,6 +1,7 @@
 // The stored budget, and the rules that every change to it has to follow.
 import server/saved_state
 import server/store
+import ./figures { Row, covers, is_in_order, rows_under }
 import ./lines { Cents, Line, LineKey }
 import ./names { Name }
 import ./rejection { Rejection }
@@ -90,7 +91,52 @@ fn State.remember(edit self, take latest: Edit, max_changes: Int) {
 // Walks, in order, a range that has all of the scope's lines. It may have others too.
 pub fn State.lines_near(self, scope: Scope) -> store.Iter<LineKey, Line> {
   if scope.department == names.everything { return @lines.all() }
-  @lines.all().with_prefix(scope.department)
+  @lines.all().from(scope.department).before("{scope.department}0")  // '0' comes just after '/'.
+}
+
+// Returns the keys of the scope's lines, and the lines themselves.
+pub fn State.lines_in(self, scope: Scope) -> (List<LineKey>, List<Line>) {
+  // It finds all of them and no others, once each and in order.
+  spec rows = rows_under(@lines.entries(), scope.heading())
+  claim result.0 == rows.map(row => row.0) and result.1 == rows.map(row => row.1)
+  claim is_in_order(result.0)
+
+  var keys = List<LineKey>(), found = List<Line>()
+  prove every key: LineKey {
+    if covers(scope.heading(), key) and scope.department != "*" {
+      scope.department <= key.0 and key.0.less(scope.department.bytes + ['0'])
+    }
+  } by {
+    figures.under_is_in_range(key.0, scope.department)
+  }
+
+  for row in @lines_near(scope) {
+    invariant keys.size == found.size and is_in_order(keys)
+    invariant every at, key in keys {
+      covers(scope.heading(), key) and @lines.row(key) == found[at]
+    }
+
+    invariant every key: LineKey {
+      if covers(scope.heading(), key) and @lines.row(key) is not none {
+        keys.has(key) or _rest.rows_left().has(key)
+      }
+    }
+
+    invariant every key: LineKey {
+      if _rest.rows_left().has(key) {
+        every done in keys { done < key }
+      }
+    }
+
+    if not scope.covers(row.key()) { continue }
+    keys.push(row.key())
+    found.push(row.value())
+  }
+
+  spec paired = range_list(0, keys.size).map(at => (keys[at], found[at]))
+  proof figures.rows_under_are_in_order(@lines.entries(), scope.heading())
+  proof figures.same_rows(paired, rows)
+  (keys, found)
 }
 
 // Returns whether a line here would make some department or expense both a group and a detail.

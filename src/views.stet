@@ -1,4 +1,5 @@
 // How a request names a figure, or a table of figures.
+import ./figures
 import ./lines { LineKey }
 import ./names { Group }
 import ./periods { Period }
@@ -6,7 +7,11 @@ import ./periods { Period }
 // One figure, at any level. It stands for all of the details that it covers.
 pub data Scope { department: Group, expense: Group, period: Period }
 
+pub spec fn Scope.heading(self) -> Heading { (@department, @expense) }
+
 pub fn Scope.covers(self, key: LineKey) -> Bool {
+  claim result == figures.covers(@heading(), key)
+
   names.is_in(key.0, @department) and names.is_in(key.1, @expense)
 }
 
