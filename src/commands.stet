@@ -1,5 +1,6 @@
 // The commands that edit the budget. Each works out all of its changes before any is made.
-import ./lines { Cents, Line, LineKey }
+import ./figures { covers, is_in_order }
+import ./lines { Cents, Detail, Line, LineKey }
 import ./protocol { Command }
 import ./rejection { Rejection }
 import ./spreading
@@ -8,14 +9,32 @@ import ./views { Scope }
 
 // Returns the reply.
 pub fn run(edit state: State, editor: Str, command: Command) -> Text fails Rejection {
+  // **Refusals.** A refused edit changes nothing.
+  claim if fails { identical(state, old state) }
+
+  // **Holds.** Under every command, a held detail keeps its amount. It stays held, unless the
+  // command is a RELEASE of a figure that has it.
+  claim holds_stay_put(old state, state, command)
+
+  // **Each command** does what it says, to its own line or figure, and leaves the rest alone.
+  claim if succeeds {
+    match command {
+      :add(key) => swaps_line(old state, state, key, none, Line {})
+      :remove(key) => swaps_line(old state, state, key, Line {}, none)
+      :set(scope, _) => moves_only_free_amounts(old state, state, scope)
+      :hold(scope) => marks_holds(old state, state, scope, true)
+      :release(scope) => marks_holds(old state, state, scope, false)
+    }
+  }
+
+  // The total that bounds the budget moves by as much as the lines do.
+  claim state.lines.sum_change(old state.lines, line => line.total())
+    == state.total - old state.total
+
   changes = match command {
     :add(key) => add(state, key)
     :remove(key) => remove(state, key)
-    :set(scope, target) => rewrite(
-      state,
-      scope,
-      (keys, before) => spreading.spread_over_lines(keys, before, scope.period, target),
-    )
+    :set(scope, target) => set(state, scope, target)
     :hold(scope) => set_holds(state, scope, is_held: true)
     :release(scope) => set_holds(state, scope, is_held: false)
   }
@@ -39,26 +58,125 @@ fn remove(state: State, key: LineKey) -> List<LineChange> {
   [LineChange { key, before: line, after: none }]
 }
 
-fn set_holds(state: State, scope: Scope, is_held: Bool) -> List<LineChange> {
-  rewrite(state, scope, (_, before) => before.map(line => line.with_holds(scope.period, is_held)))
-}
+fn set(state: State, scope: Scope, target: Cents) -> List<LineChange> {
+  claim if succeeds { state.can_take(result) }
+  claim if succeeds {
+    every after: State {
+      if after.follows(state, result) { moves_only_free_amounts(state, after, scope) }
+    }
+  }
 
-// Passes the scope's keys and lines to `new_lines`, in order, and returns a change for each line
-// that it alters.
-fn rewrite(
-  state: State,
-  scope: Scope,
-  new_lines: fn([LineKey], [Line]) -> List<Line> fails Rejection,
-) -> List<LineChange> {
   (keys, before) = state.lines_in(scope)
   if keys.is_empty() { fail Rejection.missing }
+  changes_between(keys, before, spreading.spread_over_lines(keys, before, scope.period, target))
+}
+
+fn set_holds(state: State, scope: Scope, is_held: Bool) -> List<LineChange> {
+  claim if succeeds { state.can_take(result) }
+  claim if succeeds {
+    every after: State {
+      if after.follows(state, result) { marks_holds(state, after, scope, is_held) }
+    }
+  }
+
+  (keys, before) = state.lines_in(scope)
+  if keys.is_empty() { fail Rejection.missing }
+  changes_between(keys, before, before.map(line => line.with_holds(scope.period, is_held)))
+}
+
+// Returns a change for each line that differs.
+fn changes_between(keys: [LineKey], before: [Line], after: [Line]) -> List<LineChange> {
+  proved require before.size == keys.size and after.size == keys.size and is_in_order(keys)
+  claim result.all_distinct(change => change.key)
+  claim every change in result {
+    any at in 0..keys.size {
+      change == change_at(keys, before, after, at) and after[at] != before[at]
+    }
+  }
+
+  claim every at in 0..keys.size {
+    after[at] == before[at] or result.has(change_at(keys, before, after, at))
+  }
 
   var changes = List<LineChange>()
-  for at, after in new_lines(keys, before) {
-    if after != before[at] {
-      changes.push(LineChange { key: keys[at], before: before[at], after })
+  for at, key in keys {
+    invariant changes.all_distinct(change => change.key)
+    invariant every change in changes {
+      any n in 0..at {
+        change == change_at(keys, before, after, n) and after[n] != before[n]
+      }
+    }
+
+    invariant every n in 0..at {
+      after[n] == before[n] or changes.has(change_at(keys, before, after, n))
+    }
+
+    if after[at] != before[at] {
+      changes.push(LineChange { key, before: before[at], after: after[at] })
     }
   }
 
   changes
+}
+
+// ## The terms of the claims
+
+spec fn change_at(keys: [LineKey], before: [Line], after: [Line], at: Int) -> LineChange {
+  require 0 <= at < keys.size and before.size == keys.size and after.size == keys.size
+
+  LineChange { key: keys[at], before: before[at], after: after[at] }
+}
+
+spec fn has_detail(scope: Scope, key: LineKey, month: Int) -> Bool {
+  covers(scope.heading(), key) and scope.period.first <= month <= scope.period.last
+}
+
+spec fn holds_stay_put(before: State, after: State, command: Command) -> Bool {
+  every key: LineKey {
+    if before.lines.row(key) is some(was) {
+      every month in 0..12 {
+        if was.months[month].is_held {
+          after.lines.row(key) is some(now)
+            and now.months[month].cents == was.months[month].cents
+            and (now.months[month].is_held
+              or (command is :release(scope) and has_detail(scope, key, month)))
+        }
+      }
+    }
+  }
+}
+
+spec fn swaps_line(before: State, after: State, key: LineKey, was: Line?, now: Line?) -> Bool {
+  before.lines.row(key) == was and after.lines.row(key) == now and every other: LineKey {
+    other == key or after.lines.row(other) == before.lines.row(other)
+  }
+}
+
+// Whether the budget has the same lines, and `rule` allows what became of each detail.
+spec fn every_detail(
+  before: State,
+  after: State,
+  rule: fn(LineKey, Int, Detail, Detail) -> Bool,
+) -> Bool {
+  every key: LineKey {
+    match (before.lines.row(key), after.lines.row(key)) {
+      (some(was), some(now)) => every month in 0..12 {
+        rule(key, month, was.months[month], now.months[month])
+      }
+      (none, none) => true
+      else => false
+    }
+  }
+}
+
+spec fn marks_holds(before: State, after: State, scope: Scope, is_held: Bool) -> Bool {
+  every_detail(before, after, (key, month, was, now) => {
+    now == if has_detail(scope, key, month) { Detail { ..was, is_held } } else { was }
+  })
+}
+
+spec fn moves_only_free_amounts(before: State, after: State, scope: Scope) -> Bool {
+  every_detail(before, after, (key, month, was, now) => {
+    now == was or (has_detail(scope, key, month) and not was.is_held and not now.is_held)
+  })
 }

@@ -1,4 +1,6 @@
 // Spreads a total over its details.
+part proofs/spreading
+
 import ./lines { Cents, Detail, Line, LineKey }
 import ./periods { Period }
 import ./rejection { Rejection }
@@ -19,11 +21,14 @@ pub fn spread_over_lines(
         == spread(details_of(lines, period), target, keys, period.month_count())
   }
 
-  // The other months are left alone.
+  // The other months are left alone, and so are the held details.
   claim if succeeds {
     every at, was in lines {
       every month in 0..12 {
-        period.first <= month <= period.last or result[at].months[month] == was.months[month]
+        result[at].months[month] == was.months[month]
+          or (period.first <= month <= period.last
+            and not was.months[month].is_held
+            and not result[at].months[month].is_held)
       }
     }
   }
@@ -37,6 +42,16 @@ pub fn spread_over_lines(
 
     spread_lines.push(line.with_details(period, details[used..used + width]))
     used += width
+  }
+
+  prove every at, was in lines {
+    every month in period.first..=period.last {
+      spread_lines[at].months[month] == was.months[month]
+        or not (was.months[month].is_held or spread_lines[at].months[month].is_held)
+    }
+  } by {
+    detail_of_line(lines, period, at, month)
+    detail_of_line(spread_lines, period, at, month)
   }
 
   spread_lines

@@ -47,10 +47,13 @@ pub State is saved_state.Stored {
   // This runs after every change, and nothing is saved if a rule is broken.
   fn rules(before: State, after: State, edit tx: saved_state.Tx) {
     growth = after.lines.total_change(before.lines, line => line.total())
-    tx.guard_rule("the total is the sum of the details", growth == after.total - before.total)
+    kept_total =
+      tx.keeps_rule("the total is the sum of the details", growth == after.total - before.total)
+    proved require kept_total
 
     holds_are_kept = after.lines.all_changes(before.lines, (_, was, now) => keeps_holds(was, now))
-    tx.guard_rule("a held figure stays put", holds_are_kept)
+    kept_holds = tx.keeps_rule("a held figure stays put", holds_are_kept)
+    proved require kept_holds
   }
 }
 
@@ -63,9 +66,29 @@ fn keeps_holds(before: Line?, after: Line?) -> Bool {
 
 // Makes one edit. This is the only way to change the budget, so watchers can't miss one.
 pub fn State.apply(edit self, editor: Str, take changes: List<LineChange>) fails Rejection {
+  proved require @can_take(changes)
+  spec new_total = old @total + growth_of(old changes)
+  claim if 0 <= new_total <= lines.max_cents { succeeds } else { fails :too_large }
+  claim if fails { identical(self, old self) }
+  claim if succeeds {
+    @follows(old self, old changes) and @revision == old @revision + 1
+  }
+
+  claim if succeeds {
+    @total == new_total
+      and @lines.sum_change(old @lines, line => line.total()) == growth_of(old changes)
+  }
+
   growth = changes.sum(change => (change.after?.total() else 0) - (change.before?.total() else 0))
   @total = Cents.of(@total + growth) else fail Rejection.too_large
-  for change in changes {
+  for at, change in changes {
+    invariant @follows(old self, changes[..at])
+    invariant every later in at..changes.size {
+      @lines.row(changes[later].key) == changes[later].before
+    }
+
+    invariant @lines.sum_change(old @lines, line => line.total()) == growth_of(changes[..at])
+
     if change.after is some(line) {
       @lines.put(change.key, line)
     } else {
@@ -146,4 +169,23 @@ pub fn State.would_nest(self, department: Name, expense: Name) -> Bool {
     or @lines.all_by(it => it.expense).with_prefix("{expense}/").limit(1).count() > 0
     or names.ancestors(department).any(group => @lines.count_under(group) > 0)
     or names.ancestors(expense).any(group => @lines.count_by(it => it.expense, group) > 0)
+}
+
+// ## The terms of the claims
+
+// Whether each change is to a line of its own, and starts from that line as it is now.
+pub spec fn State.can_take(self, changes: [LineChange]) -> Bool {
+  changes.all_distinct(change => change.key)
+    and every change in changes { change.before == @lines.row(change.key) }
+}
+
+// Whether the lines are those of `before`, with these changes and no others.
+pub spec fn State.follows(self, before: State, changes: [LineChange]) -> Bool {
+  (every change in changes { @lines.row(change.key) == change.after }) and every key: LineKey {
+    @lines.row(key) == before.lines.row(key) or changes.any(change => change.key == key)
+  }
+}
+
+pub spec fn growth_of(changes: [LineChange]) -> Int {
+  changes.sum(change => (change.after?.total() else 0) - (change.before?.total() else 0))
 }
