@@ -3,6 +3,8 @@
 part proofs/figures
 
 import ./lines { Detail, Line, LineKey }
+import ./periods { Period }
+import ./rounding { is_within_a_cent }
 import ./views { Heading }
 
 // The budget is a list of these, in order of their keys.
@@ -29,5 +31,39 @@ pub spec fn rows_under(rows: [Row], heading: Heading) -> [Row] {
 pub spec fn is_in_order(keys: [LineKey]) -> Bool {
   every j in 0..keys.size {
     every i in 0..j { keys[i] < keys[j] }
+  }
+}
+
+// ## Details
+
+pub spec fn details_under(rows: [Row], heading: Heading, period: Period) -> [Detail] {
+  period_details(rows_under(rows, heading).map(row => row.1), period)
+}
+
+pub spec fn period_details(lines: [Line], period: Period) -> [Detail] {
+  lines.flat_map(line => line.months[period.first..=period.last])
+}
+
+pub spec fn total(details: [Detail]) -> Int { details.sum(detail => detail.cents) }
+
+pub spec fn held_total(details: [Detail]) -> Int {
+  details.sum(detail => if detail.is_held { detail.cents } else { 0 })
+}
+
+pub spec fn free_total(details: [Detail]) -> Int {
+  details.sum(detail => if detail.is_held { 0 } else { detail.cents })
+}
+
+pub spec fn free_count(details: [Detail]) -> Int { details.count(detail => not detail.is_held) }
+
+// Whether `cents` is less than a cent from the exact share that `part` has of a target for `all`.
+pub spec fn is_near_share(cents: Int, part: [Detail], all: [Detail], target: Int) -> Bool {
+  (free, to_share) = (cents - held_total(part), target - held_total(all))
+  if free_total(all) > 0 {
+    is_within_a_cent(free, to_share * free_total(part), free_total(all))
+  } else if free_count(all) > 0 {
+    is_within_a_cent(free, to_share * free_count(part), free_count(all))
+  } else {
+    free == 0
   }
 }

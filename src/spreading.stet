@@ -1,6 +1,7 @@
 // Spreads a total over its details.
 part proofs/spreading
 
+import ./figures { free_count, free_total, held_total, is_near_share, period_details, total }
 import ./lines { Cents, Detail, Line, LineKey }
 import ./periods { Period }
 import ./rejection { Rejection }
@@ -33,6 +34,15 @@ pub fn spread_over_lines(
     }
   }
 
+  // So what `spread` claims of that list is true of the lines.
+  spec all = period_details(lines, period)
+  claim if refusal(all, target) is some(reason) { fails reason } else { succeeds }
+  claim if succeeds { total(period_details(result, period)) == target }
+  claim if succeeds { is_fair_to_runs(keys, lines, result, period, target) }
+  claim if succeeds {
+    every at, was in lines { is_fair_to_line(was, result[at], period, all, target) }
+  }
+
   width = period.month_count()
   details = spread(details_of(lines, period), target, keys, width)
   var spread_lines = List<Line>(), used = 0
@@ -54,6 +64,12 @@ pub fn spread_over_lines(
     detail_of_line(spread_lines, period, at, month)
   }
 
+  prove every at, was in all { is_fair_to_detail(was, details[at], all, target) }
+  prove every at, was in lines { is_fair_to_line(was, spread_lines[at], period, all, target) } by {
+    line_is_fair(lines, spread_lines, period, target, at)
+  }
+
+  proof runs_of_lines_are_fair(keys, lines, spread_lines, period, target)
   spread_lines
 }
 
@@ -73,8 +89,7 @@ pub fn spread(details: [Detail], target: Cents, keys: [LineKey], width: Int) -> 
   spec held = held_total(details)
   claim succeeds
     == (target == held or (target > held and details.any(detail => not detail.is_held)))
-  claim (fails :held) == (target != held and details.all(detail => detail.is_held))
-  claim succeeds or fails :held or fails :below_held
+  claim if refusal(details, target) is some(reason) { fails reason }
 
   // **Totals.** The details add up to the target, to the cent.
   claim if succeeds { result.size == details.size and total(result) == target }
@@ -104,12 +119,7 @@ pub fn spread(details: [Detail], target: Cents, keys: [LineKey], width: Int) -> 
   // **Lines.** Each line is less than a cent from its exact share too.
   claim if succeeds {
     every line in 0..keys.size {
-      is_near_share(
-        total(result[line * width..(line + 1) * width]),
-        details[line * width..(line + 1) * width],
-        details,
-        target,
-      )
+      is_near_run(details, result, target, line * width, (line + 1) * width)
     }
   }
 
@@ -118,12 +128,7 @@ pub fn spread(details: [Detail], target: Cents, keys: [LineKey], width: Int) -> 
     every end in 0..=keys.size {
       every start in 0..=end {
         if is_between_departments(keys, start) and is_between_departments(keys, end) {
-          is_near_share(
-            total(result[start * width..end * width]),
-            details[start * width..end * width],
-            details,
-            target,
-          )
+          is_near_run(details, result, target, start * width, end * width)
         }
       }
     }
@@ -204,30 +209,61 @@ fn weight(detail: Detail, is_even: Bool) -> Int {
 
 // ## The terms of the claims
 
-spec fn period_details(lines: [Line], period: Period) -> [Detail] {
-  lines.flat_map(line => line.months[period.first..=period.last])
+// Why no amounts for the free details could meet the target, if that's so.
+pub spec fn refusal(details: [Detail], target: Int) -> Rejection? {
+  if target == held_total(details) { return none }
+  if details.all(detail => detail.is_held) { return :held }
+  if target < held_total(details) { :below_held } else { none }
 }
 
-spec fn total(details: [Detail]) -> Int { details.sum(detail => detail.cents) }
-
-spec fn held_total(details: [Detail]) -> Int {
-  details.sum(detail => if detail.is_held { detail.cents } else { 0 })
+// Whether the details from `start` to `end` together are less than a cent from their exact share.
+spec fn is_near_run(was: [Detail], now: [Detail], target: Int, start: Int, end: Int) -> Bool {
+  0 <= start <= end <= was.size
+    and now.size == was.size
+    and is_near_share(total(now[start..end]), was[start..end], was, target)
 }
 
-spec fn free_total(details: [Detail]) -> Int {
-  details.sum(detail => if detail.is_held { 0 } else { detail.cents })
+// Whether a line, and each of its details, is less than a cent from its share of a target for
+// `all`, and no detail moved against their total.
+pub spec fn is_fair_to_line(
+  was: Line,
+  now: Line,
+  period: Period,
+  all: [Detail],
+  target: Int,
+) -> Bool {
+  is_near_share(total(period_details([now], period)), period_details([was], period), all, target)
+    and every month in period.first..=period.last {
+      is_fair_to_detail(was.months[month], now.months[month], all, target)
+    }
 }
 
-spec fn free_count(details: [Detail]) -> Int { details.count(detail => not detail.is_held) }
+spec fn is_fair_to_detail(was: Detail, now: Detail, all: [Detail], target: Int) -> Bool {
+  is_near_share(now.cents, [was], all, target)
+    and (target > total(all) or now.cents <= was.cents)
+    and (target < total(all) or now.cents >= was.cents)
+}
 
-// Whether `cents` is less than a cent from the exact share that `part` has of a target for `all`.
-spec fn is_near_share(cents: Int, part: [Detail], all: [Detail], target: Int) -> Bool {
-  (free, to_share) = (cents - held_total(part), target - held_total(all))
-  if free_total(all) > 0 {
-    is_within_a_cent(free, to_share * free_total(part), free_total(all))
-  } else if free_count(all) > 0 {
-    is_within_a_cent(free, to_share * free_count(part), free_count(all))
-  } else {
-    free == 0
+// Whether each run of whole departments is less than a cent from its exact share.
+pub spec fn is_fair_to_runs(
+  keys: [LineKey],
+  was: [Line],
+  now: [Line],
+  period: Period,
+  target: Int,
+) -> Bool {
+  require was.size == keys.size and now.size == keys.size
+
+  every end in 0..=keys.size {
+    every start in 0..=end {
+      if is_between_departments(keys, start) and is_between_departments(keys, end) {
+        is_near_share(
+          total(period_details(now[start..end], period)),
+          period_details(was[start..end], period),
+          period_details(was, period),
+          target,
+        )
+      }
+    }
   }
 }

@@ -37,3 +37,84 @@ proof fn detail_of_line(lines: [Line], period: Period, at: Int, month: Int) {
   run_of_lines(lines, period, at, at + 1)
   prove period_details(lines[at..at + 1], period) == lines[at].months[period.first..=period.last]
 }
+
+proof fn run_is_fair(was: [Line], now: [Line], period: Period, target: Int, start: Int, end: Int) {
+  spec width = period.month_count()
+  spec all = period_details(was, period)
+
+  require 0 <= start <= end <= was.size and now.size == was.size
+  require is_near_run(all, period_details(now, period), target, start * width, end * width)
+
+  claim is_near_share(
+    total(period_details(now[start..end], period)),
+    period_details(was[start..end], period),
+    all,
+    target,
+  )
+
+  run_of_lines(was, period, start, end)
+  run_of_lines(now, period, start, end)
+}
+
+proof fn line_is_fair(was: [Line], now: [Line], period: Period, target: Int, at: Int) {
+  spec width = period.month_count()
+  spec all = period_details(was, period)
+  spec spread = period_details(now, period)
+
+  require 0 <= at < was.size and now.size == was.size
+  require is_near_run(all, spread, target, at * width, (at + 1) * width)
+  require every n, detail in all { is_fair_to_detail(detail, spread[n], all, target) }
+
+  claim is_fair_to_line(was[at], now[at], period, all, target)
+
+  run_is_fair(was, now, period, target, at, at + 1)
+  prove was[at..at + 1] == [was[at]] and now[at..at + 1] == [now[at]]
+  prove every month in period.first..=period.last {
+    is_fair_to_detail(was[at].months[month], now[at].months[month], all, target)
+  } by {
+    detail_of_line(was, period, at, month)
+    detail_of_line(now, period, at, month)
+  }
+}
+
+proof fn runs_of_lines_are_fair(
+  keys: [LineKey],
+  was: [Line],
+  now: [Line],
+  period: Period,
+  target: Int,
+) {
+  spec width = period.month_count()
+
+  require was.size == keys.size and now.size == keys.size
+  require every end in 0..=keys.size {
+    every start in 0..=end {
+      if is_between_departments(keys, start) and is_between_departments(keys, end) {
+        is_near_run(
+          period_details(was, period),
+          period_details(now, period),
+          target,
+          start * width,
+          end * width,
+        )
+      }
+    }
+  }
+
+  claim is_fair_to_runs(keys, was, now, period, target) by {
+    prove every end in 0..=keys.size {
+      every start in 0..=end {
+        if is_between_departments(keys, start) and is_between_departments(keys, end) {
+          is_near_share(
+            total(period_details(now[start..end], period)),
+            period_details(was[start..end], period),
+            period_details(was, period),
+            target,
+          )
+        }
+      }
+    } by {
+      run_is_fair(was, now, period, target, start, end)
+    }
+  }
+}
