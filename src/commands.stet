@@ -4,7 +4,7 @@ import ./lines { Cents, Detail, Line, LineKey }
 import ./protocol { Command }
 import ./rejection { Rejection }
 import ./spreading
-import ./state { LineChange, State, max_lines }
+import ./state { LineChange, State, lines_added, max_lines }
 import ./views { Scope }
 
 // Returns the reply.
@@ -27,7 +27,8 @@ pub fn run(edit state: State, editor: Str, command: Command) -> Text fails Rejec
     }
   }
 
-  // The total that bounds the budget moves by as much as the lines do.
+  // These are what the store's rules need.
+  claim if (old state).is_valid() { state.is_valid() }
   claim state.lines.sum_change(old state.lines, line => line.total())
     == state.total - old state.total
 
@@ -59,7 +60,7 @@ fn remove(state: State, key: LineKey) -> List<LineChange> {
 }
 
 fn set(state: State, scope: Scope, target: Cents) -> List<LineChange> {
-  claim if succeeds { state.can_take(result) }
+  claim if succeeds { state.can_take(result) and lines_added(result) == 0 }
   claim if succeeds {
     every after: State {
       if after.follows(state, result) { moves_only_free_amounts(state, after, scope) }
@@ -72,7 +73,7 @@ fn set(state: State, scope: Scope, target: Cents) -> List<LineChange> {
 }
 
 fn set_holds(state: State, scope: Scope, is_held: Bool) -> List<LineChange> {
-  claim if succeeds { state.can_take(result) }
+  claim if succeeds { state.can_take(result) and lines_added(result) == 0 }
   claim if succeeds {
     every after: State {
       if after.follows(state, result) { marks_holds(state, after, scope, is_held) }

@@ -21,8 +21,14 @@ fn is_part(text: Str) -> Bool {
 
 // Returns the groups that a name is in, from the widest down.
 pub fn ancestors(name: Name) -> List<Text> {
+  claim every group: Text { result.has(group) == figures.is_below(name, group) }
+
   var found = List<Text>()
   for at, c in name.bytes {
+    invariant every group: Text {
+      found.has(group) == (figures.is_below(name, group) and group.size < at)
+    }
+
     if c == '/' { found.push(name[..at]) }
   }
 
@@ -34,6 +40,9 @@ pub fn is_in(name: Str, group: Str) -> Bool {
 
   group == everything or name == group or (name.starts_with(group) and name[group.size] == '/')
 }
+
+// Returns the first text that sorts after all of the names below a group, since '0' follows '/'.
+pub fn past_members(group: Str) -> Text { "{group}0" }
 
 // Returns the member of `group` that `name` is in. The name has to be below the group.
 pub fn one_level_below(group: Str, name: Str) -> Str {

@@ -1,7 +1,7 @@
 // The stored budget, and the rules that every change to it has to follow.
 import server/saved_state
 import server/store
-import ./figures { Row, covers, is_in_order, rows_under }
+import ./figures { Row, covers, is_below, is_in_order, rows_under }
 import ./lines { Cents, Line, LineKey }
 import ./names { Name }
 import ./rejection { Rejection }
@@ -54,6 +54,11 @@ pub State is saved_state.Stored {
     holds_are_kept = after.lines.all_changes(before.lines, (_, was, now) => keeps_holds(was, now))
     kept_holds = tx.keeps_rule("a held figure stays put", holds_are_kept)
     proved require kept_holds
+
+    // This one is only proved, since testing it would mean reading every line.
+    if not tx.skips_proof {
+      proved require if before.is_valid() { after.is_valid() }
+    }
   }
 }
 
@@ -79,6 +84,10 @@ pub fn State.apply(edit self, editor: Str, take changes: List<LineChange>) fails
       and @lines.sum_change(old @lines, line => line.total()) == growth_of(old changes)
   }
 
+  claim if succeeds {
+    @lines.count_in(:all) == (old @lines).count_in(:all) + lines_added(old changes)
+  }
+
   growth = changes.sum(change => (change.after?.total() else 0) - (change.before?.total() else 0))
   @total = Cents.of(@total + growth) else fail Rejection.too_large
   for at, change in changes {
@@ -88,6 +97,7 @@ pub fn State.apply(edit self, editor: Str, take changes: List<LineChange>) fails
     }
 
     invariant @lines.sum_change(old @lines, line => line.total()) == growth_of(changes[..at])
+    invariant @lines.count_in(:all) == (old @lines).count_in(:all) + lines_added(changes[..at])
 
     if change.after is some(line) {
       @lines.put(change.key, line)
@@ -114,7 +124,7 @@ fn State.remember(edit self, take latest: Edit, max_changes: Int) {
 // Walks, in order, a range that has all of the scope's lines. It may have others too.
 pub fn State.lines_near(self, scope: Scope) -> store.Iter<LineKey, Line> {
   if scope.department == names.everything { return @lines.all() }
-  @lines.all().from(scope.department).before("{scope.department}0")  // '0' comes just after '/'.
+  @lines.all().from(scope.department).before(names.past_members(scope.department))
 }
 
 // Returns the keys of the scope's lines, and the lines themselves.
@@ -165,13 +175,68 @@ pub fn State.lines_in(self, scope: Scope) -> (List<LineKey>, List<Line>) {
 // Returns whether a line here would make some department or expense both a group and a detail.
 // That group's total would then be more than the sum of the rows that a table shows under it.
 pub fn State.would_nest(self, department: Name, expense: Name) -> Bool {
-  @lines.count_prefix("{department}/") > 0
-    or @lines.all_by(it => it.expense).with_prefix("{expense}/").limit(1).count() > 0
-    or names.ancestors(department).any(group => @lines.count_under(group) > 0)
-    or names.ancestors(expense).any(group => @lines.count_by(it => it.expense, group) > 0)
+  claim result == @nests((department, expense))
+
+  @has_department_below(department)
+    or @has_expense_below(expense)
+    or names.ancestors(department).any(group => @has_department(group))
+    or names.ancestors(expense).any(group => @has_expense(group))
+}
+
+fn State.has_department(self, name: Str) -> Bool {
+  claim result == any key: LineKey { @lines.row(key) is not none and key.0 == name }
+
+  @lines.count_under(name) > 0
+}
+
+fn State.has_expense(self, name: Str) -> Bool {
+  claim result == any key: LineKey { @lines.row(key) is not none and key.1 == name }
+
+  @lines.count_by(it => it.expense, name) > 0
+}
+
+fn State.has_department_below(self, group: Str) -> Bool {
+  claim result == any key: LineKey { @lines.row(key) is not none and is_below(key.0, group) }
+
+  prove every key: LineKey {
+    is_below(key.0, group)
+      == (not key.0.less(group.bytes + ['/']) and key.0.less(group.bytes + ['0']))
+  } by {
+    figures.below_is_a_range(key.0, group)
+  }
+
+  @lines.all().from("{group}/").before(names.past_members(group)).first() is not none
+}
+
+fn State.has_expense_below(self, group: Str) -> Bool {
+  claim result == any key: LineKey { @lines.row(key) is not none and is_below(key.1, group) }
+
+  prove every key: LineKey {
+    is_below(key.1, group)
+      == (not key.1.less(group.bytes + ['/']) and key.1.less(group.bytes + ['0']))
+  } by {
+    figures.below_is_a_range(key.1, group)
+  }
+
+  @lines.all_by(it => it.expense).from("{group}/").before(names.past_members(group)).first()
+    is not none
 }
 
 // ## The terms of the claims
+
+// What's true of every budget that the commands can build.
+pub spec fn State.is_valid(self) -> Bool {
+  @total == @lines.sum(line => line.total())
+    and @lines.count_in(:all) <= max_lines
+    and @is_unnested()
+}
+
+pub proof fn new_state_is_valid() { claim State.new().is_valid() }
+
+// Whether no department or expense that has lines is also a group.
+pub spec fn State.is_unnested(self) -> Bool {
+  every key: LineKey { @lines.row(key) is none or not @nests(key) }
+}
 
 // Whether each change is to a line of its own, and starts from that line as it is now.
 pub spec fn State.can_take(self, changes: [LineChange]) -> Bool {
@@ -189,3 +254,16 @@ pub spec fn State.follows(self, before: State, changes: [LineChange]) -> Bool {
 pub spec fn growth_of(changes: [LineChange]) -> Int {
   changes.sum(change => (change.after?.total() else 0) - (change.before?.total() else 0))
 }
+
+pub spec fn lines_added(changes: [LineChange]) -> Int {
+  changes.count(change => change.before is none) - changes.count(change => change.after is none)
+}
+
+// Whether some line's department or expense is above or below this key's.
+pub spec fn State.nests(self, key: LineKey) -> Bool {
+  any other: LineKey {
+    @lines.row(other) is not none and (is_nested(key.0, other.0) or is_nested(key.1, other.1))
+  }
+}
+
+spec fn is_nested(a: Str, b: Str) -> Bool { is_below(a, b) or is_below(b, a) }
