@@ -1,11 +1,13 @@
 // The commands that edit the budget. Each works out all of its changes before any is made.
-import ./figures { covers, is_in_order }
+part proofs/commands
+
+import ./figures { covers, is_in_order, is_near_share, is_under, period_details, rows_under, total }
 import ./lines { Cents, Detail, Line, LineKey }
 import ./protocol { Command }
 import ./rejection { Rejection }
-import ./spreading
+import ./spreading { is_fair_to_line, is_fair_to_runs }
 import ./state { LineChange, State, lines_added, max_lines }
-import ./views { Scope }
+import ./views { Heading, Scope }
 
 // Returns the reply.
 pub fn run(edit state: State, editor: Str, command: Command) -> Text fails Rejection {
@@ -25,6 +27,15 @@ pub fn run(edit state: State, editor: Str, command: Command) -> Text fails Rejec
       :hold(scope) => marks_holds(old state, state, scope, true)
       :release(scope) => marks_holds(old state, state, scope, false)
     }
+  }
+
+  // **Totals.** A figure that's set adds up to its target, to the cent.
+  claim if succeeds and command is :set(scope, target) { total(details(state, scope)) == target }
+
+  // **Shares.** Each of its lines and details is less than a cent from its exact share. A cut never
+  // raises a detail, and a raise never cuts one.
+  claim if succeeds and command is :set(scope, target) {
+    lines_get_their_shares(old state, state, scope, target)
   }
 
   // These are what the store's rules need.
@@ -63,13 +74,33 @@ fn set(state: State, scope: Scope, target: Cents) -> List<LineChange> {
   claim if succeeds { state.can_take(result) and lines_added(result) == 0 }
   claim if succeeds {
     every after: State {
-      if after.follows(state, result) { moves_only_free_amounts(state, after, scope) }
+      if after.follows(state, result) {
+        moves_only_free_amounts(state, after, scope)
+          and total(details(after, scope)) == target
+          and lines_get_their_shares(state, after, scope, target)
+      }
     }
   }
 
   (keys, before) = state.lines_in(scope)
   if keys.is_empty() { fail Rejection.missing }
-  changes_between(keys, before, spreading.spread_over_lines(keys, before, scope.period, target))
+  spread = spreading.spread_over_lines(keys, before, scope.period, target)
+  changes = changes_between(keys, before, spread)
+  prove every after: State {
+    if after.follows(state, changes) { rewrites(state, after, keys, spread) }
+  }
+
+  prove every after: State {
+    if rewrites(state, after, keys, spread) {
+      moves_only_free_amounts(state, after, scope)
+        and total(details(after, scope)) == target
+        and lines_get_their_shares(state, after, scope, target)
+    }
+  } by {
+    rows_are_rewritten(state, after, scope.heading(), keys, spread)
+  }
+
+  changes
 }
 
 fn set_holds(state: State, scope: Scope, is_held: Bool) -> List<LineChange> {
@@ -128,6 +159,10 @@ spec fn change_at(keys: [LineKey], before: [Line], after: [Line], at: Int) -> Li
   LineChange { key: keys[at], before: before[at], after: after[at] }
 }
 
+spec fn details(state: State, scope: Scope) -> [Detail] {
+  state.details_of(scope.heading(), scope.period)
+}
+
 spec fn has_detail(scope: Scope, key: LineKey, month: Int) -> Bool {
   covers(scope.heading(), key) and scope.period.first <= month <= scope.period.last
 }
@@ -180,4 +215,13 @@ spec fn moves_only_free_amounts(before: State, after: State, scope: Scope) -> Bo
   every_detail(before, after, (key, month, was, now) => {
     now == was or (has_detail(scope, key, month) and not was.is_held and not now.is_held)
   })
+}
+
+spec fn lines_get_their_shares(before: State, after: State, scope: Scope, target: Int) -> Bool {
+  every key: LineKey {
+    if covers(scope.heading(), key) and before.lines.row(key) is some(was) {
+      after.lines.row(key) is some(now)
+        and is_fair_to_line(was, now, scope.period, details(before, scope), target)
+    }
+  }
 }

@@ -2,10 +2,11 @@
 import server/saved_state
 import server/store
 import ./figures { Row, covers, is_below, is_in_order, rows_under }
-import ./lines { Cents, Line, LineKey }
+import ./lines { Cents, Detail, Line, LineKey }
 import ./names { Name }
+import ./periods { Period }
 import ./rejection { Rejection }
-import ./views { Scope }
+import ./views { Heading, Scope }
 
 pub const max_lines = 50_000
 
@@ -133,6 +134,13 @@ pub fn State.lines_in(self, scope: Scope) -> (List<LineKey>, List<Line>) {
   spec rows = rows_under(@lines.entries(), scope.heading())
   claim result.0 == rows.map(row => row.0) and result.1 == rows.map(row => row.1)
   claim is_in_order(result.0)
+  claim every at, key in result.0 {
+    covers(scope.heading(), key) and @lines.row(key) == result.1[at]
+  }
+
+  claim every key: LineKey {
+    if covers(scope.heading(), key) and @lines.row(key) is not none { result.0.has(key) }
+  }
 
   var keys = List<LineKey>(), found = List<Line>()
   prove every key: LineKey {
@@ -223,6 +231,11 @@ fn State.has_expense_below(self, group: Str) -> Bool {
 }
 
 // ## The terms of the claims
+
+// The details that a figure stands for.
+pub spec fn State.details_of(self, heading: Heading, period: Period) -> [Detail] {
+  figures.details_under(@lines.entries(), heading, period)
+}
 
 // What's true of every budget that the commands can build.
 pub spec fn State.is_valid(self) -> Bool {
