@@ -5,6 +5,7 @@ import ./figures { covers, is_in_order, is_near_share, is_under, period_details,
 import ./lines { Cents, Detail, Line, LineKey }
 import ./protocol { Command }
 import ./rejection { Rejection }
+import ./rounding { is_between_departments }
 import ./spreading { is_fair_to_line, is_fair_to_runs }
 import ./state { LineChange, State, lines_added, max_lines }
 import ./views { Heading, Scope }
@@ -36,6 +37,12 @@ pub fn run(edit state: State, editor: Str, command: Command) -> Text fails Rejec
   // raises a detail, and a raise never cuts one.
   claim if succeeds and command is :set(scope, target) {
     lines_get_their_shares(old state, state, scope, target)
+  }
+
+  // **Departments.** Each department and each group of them, at every level, is less than a cent
+  // from its exact share too.
+  claim if succeeds and command is :set(scope, target) and (old state).is_unnested() {
+    departments_get_their_shares(old state, state, scope, target)
   }
 
   // These are what the store's rules need.
@@ -78,6 +85,7 @@ fn set(state: State, scope: Scope, target: Cents) -> List<LineChange> {
         moves_only_free_amounts(state, after, scope)
           and total(details(after, scope)) == target
           and lines_get_their_shares(state, after, scope, target)
+          and (not state.is_unnested() or departments_get_their_shares(state, after, scope, target))
       }
     }
   }
@@ -95,9 +103,11 @@ fn set(state: State, scope: Scope, target: Cents) -> List<LineChange> {
       moves_only_free_amounts(state, after, scope)
         and total(details(after, scope)) == target
         and lines_get_their_shares(state, after, scope, target)
+        and (not state.is_unnested() or departments_get_their_shares(state, after, scope, target))
     }
   } by {
     rows_are_rewritten(state, after, scope.heading(), keys, spread)
+    if state.is_unnested() { departments_are_fair(state, after, scope, target) }
   }
 
   changes
@@ -222,6 +232,24 @@ spec fn lines_get_their_shares(before: State, after: State, scope: Scope, target
     if covers(scope.heading(), key) and before.lines.row(key) is some(was) {
       after.lines.row(key) is some(now)
         and is_fair_to_line(was, now, scope.period, details(before, scope), target)
+    }
+  }
+}
+
+spec fn departments_get_their_shares(
+  before: State,
+  after: State,
+  scope: Scope,
+  target: Int,
+) -> Bool {
+  every name: Text {
+    if is_under(name, scope.department) {
+      is_near_share(
+        total(after.details_of((name, scope.expense), scope.period)),
+        before.details_of((name, scope.expense), scope.period),
+        details(before, scope),
+        target,
+      )
     }
   }
 }

@@ -34,3 +34,39 @@ proof fn rows_are_rewritten(
   figures.rows_under_are_in_order(after.lines.entries(), heading)
   figures.same_rows(paired, rows)
 }
+
+proof fn departments_are_fair(before: State, after: State, scope: Scope, target: Int) {
+  spec was = rows_under(before.lines.entries(), scope.heading())
+  spec now = rows_under(after.lines.entries(), scope.heading())
+  spec keys = was.map(row => row.0)
+
+  require before.is_unnested() and keys == now.map(row => row.0) and is_in_order(keys)
+  require every key in keys { before.lines.row(key) is not none }
+  require is_fair_to_runs(keys, was.map(row => row.1), now.map(row => row.1), scope.period, target)
+
+  claim departments_get_their_shares(before, after, scope, target)
+
+  prove every name: Text {
+    if is_under(name, scope.department) {
+      is_near_share(
+        total(after.details_of((name, scope.expense), scope.period)),
+        before.details_of((name, scope.expense), scope.period),
+        details(before, scope),
+        target,
+      )
+    }
+  } by {
+    spec start = figures.run_start(keys, name)
+    spec end = figures.run_end(keys, name)
+    prove every a in keys {
+      every b in keys { not figures.is_below(a.0, b.0) }
+    }
+
+    figures.group_is_one_run(keys, name)
+    figures.rows_of_run(before.lines.entries(), scope.heading(), name, start, end)
+    figures.rows_of_run(after.lines.entries(), scope.heading(), name, start, end)
+    prove is_between_departments(keys, start) and is_between_departments(keys, end)
+    prove was[start..end].map(row => row.1) == was.map(row => row.1)[start..end]
+    prove now[start..end].map(row => row.1) == now.map(row => row.1)[start..end]
+  }
+}

@@ -27,3 +27,67 @@ pub proof fn rows_under_are_in_order(rows: [Row], heading: Heading) {
   require is_in_order(rows.map(row => row.0))
   claim is_in_order(rows_under(rows, heading).map(row => row.0))
 }
+
+// ## A department or a group is one run of keys
+
+pub spec fn run_start(keys: [LineKey], name: Str) -> Int {
+  keys.find_where(key => is_under(key.0, name)) else 0
+}
+
+pub spec fn run_end(keys: [LineKey], name: Str) -> Int {
+  (keys.find_last_where(key => is_under(key.0, name)) else -1) + 1
+}
+
+pub spec fn is_run(keys: [LineKey], name: Str, start: Int, end: Int) -> Bool {
+  0 <= start <= end <= keys.size
+    and every at, key in keys { is_under(key.0, name) == (start <= at < end) }
+}
+
+// This needs the names not to nest, since "a-b" sorts between "a" and "a/b".
+pub proof fn group_is_one_run(keys: [LineKey], name: Str) {
+  require is_in_order(keys)
+  require every a in keys {
+    every b in keys { not is_below(a.0, b.0) }
+  }
+
+  claim is_run(keys, name, run_start(keys, name), run_end(keys, name))
+
+  spec start = run_start(keys, name)
+  spec end = run_end(keys, name)
+  prove every at in start..end { is_under(keys[at].0, name) } by {
+    prove keys[start].0 <= keys[at].0 <= keys[end - 1].0
+    below_is_a_range(keys[start].0, name)
+    below_is_a_range(keys[at].0, name)
+    below_is_a_range(keys[end - 1].0, name)
+  }
+}
+
+pub proof fn under_is_transitive(name: Str, group: Str, wider: Str) {
+  claim if is_under(name, group) and is_under(group, wider) { is_under(name, wider) }
+}
+
+pub proof fn rows_of_run(rows: [Row], heading: Heading, name: Text, start: Int, end: Int) {
+  spec found = rows_under(rows, heading)
+
+  require is_under(name, heading.0) and is_run(found.map(row => row.0), name, start, end)
+
+  claim rows_under(rows, (name, heading.1)) == found[start..end]
+
+  narrower_rows(rows, heading, name)
+  prove every row in found { covers(heading, row.0) }
+  filter_none(found[..start], row => covers((name, heading.1), row.0))
+  filter_all(found[start..end], row => covers((name, heading.1), row.0))
+  filter_none(found[end..], row => covers((name, heading.1), row.0))
+  prove found == found[..start] + found[start..end] + found[end..]
+}
+
+proof fn narrower_rows(rows: [Row], heading: Heading, name: Text) {
+  require is_under(name, heading.0)
+  claim rows_under(rows, (name, heading.1))
+    == rows_under(rows_under(rows, heading), (name, heading.1))
+
+  if rows.last() is some(last) {
+    narrower_rows(rows[..rows.size - 1], heading, name)
+    under_is_transitive(last.0.0, name, heading.0)
+  }
+}
