@@ -3,16 +3,18 @@ part proofs/commands
 
 import ./figures { covers, is_in_order, is_near_share, is_under, period_details, rows_under, total }
 import ./lines { Cents, Detail, Line, LineKey }
+import ./periods { Period }
 import ./protocol { Command }
 import ./rejection { Rejection }
 import ./rounding { is_between_departments }
 import ./spreading { is_fair_to_line, is_fair_to_runs }
-import ./state { LineChange, State, lines_added, max_lines }
+import ./state { LineChange, State, growth_of, lines_added, max_lines }
 import ./views { Heading, Scope }
 
 // Returns the reply.
 pub fn run(edit state: State, editor: Str, command: Command) -> Text fails Rejection {
-  // **Refusals.** A refused edit changes nothing.
+  // **Refusals.** An edit is refused exactly when there's a reason to, and then changes nothing.
+  claim if refusal(old state, command) is some(reason) { fails reason } else { succeeds }
   claim if fails { identical(state, old state) }
 
   // **Holds.** Under every command, a held detail keeps its amount. It stays held, unless the
@@ -43,6 +45,21 @@ pub fn run(edit state: State, editor: Str, command: Command) -> Text fails Rejec
   // from its exact share too.
   claim if succeeds and command is :set(scope, target) and (old state).is_unnested() {
     departments_get_their_shares(old state, state, scope, target)
+  }
+
+  // **No surprises.** Setting a total to its current value changes nothing.
+  claim if command is :set(scope, target) and target == total(details(old state, scope)) {
+    identical(state, old state)
+  }
+
+  // **Replies.** An edit takes the next revision exactly if it changes a line, and its reply says
+  // so.
+  claim if succeeds {
+    if has_same_lines(old state, state) {
+      identical(state, old state) and result == "OK {state.revision} unchanged\n"
+    } else {
+      state.revision == old state.revision + 1 and result == "OK {state.revision}\n"
+    }
   }
 
   // These are what the store's rules need.
@@ -78,6 +95,17 @@ fn remove(state: State, key: LineKey) -> List<LineChange> {
 }
 
 fn set(state: State, scope: Scope, target: Cents) -> List<LineChange> {
+  spec was = details(state, scope)
+  claim if was.size == 0 {
+    fails :missing
+  } else if spreading.refusal(was, target) is some(reason) {
+    fails reason
+  } else {
+    succeeds
+  }
+
+  claim if succeeds { growth_of(result) == target - total(was) }
+  claim if succeeds and target == total(was) { result.is_empty() }
   claim if succeeds { state.can_take(result) and lines_added(result) == 0 }
   claim if succeeds {
     every after: State {
@@ -91,9 +119,11 @@ fn set(state: State, scope: Scope, target: Cents) -> List<LineChange> {
   }
 
   (keys, before) = state.lines_in(scope)
+  proof figures.count_details(before, scope.period)
   if keys.is_empty() { fail Rejection.missing }
   spread = spreading.spread_over_lines(keys, before, scope.period, target)
   changes = changes_between(keys, before, spread)
+  proof growth_is_in_period(before, spread, scope.period)
   prove every after: State {
     if after.follows(state, changes) { rewrites(state, after, keys, spread) }
   }
@@ -114,6 +144,12 @@ fn set(state: State, scope: Scope, target: Cents) -> List<LineChange> {
 }
 
 fn set_holds(state: State, scope: Scope, is_held: Bool) -> List<LineChange> {
+  claim if details(state, scope).size == 0 {
+    fails :missing
+  } else {
+    succeeds and growth_of(result) == 0
+  }
+
   claim if succeeds { state.can_take(result) and lines_added(result) == 0 }
   claim if succeeds {
     every after: State {
@@ -122,6 +158,7 @@ fn set_holds(state: State, scope: Scope, is_held: Bool) -> List<LineChange> {
   }
 
   (keys, before) = state.lines_in(scope)
+  proof figures.count_details(before, scope.period)
   if keys.is_empty() { fail Rejection.missing }
   changes_between(keys, before, before.map(line => line.with_holds(scope.period, is_held)))
 }
@@ -130,6 +167,7 @@ fn set_holds(state: State, scope: Scope, is_held: Bool) -> List<LineChange> {
 fn changes_between(keys: [LineKey], before: [Line], after: [Line]) -> List<LineChange> {
   proved require before.size == keys.size and after.size == keys.size and is_in_order(keys)
   claim result.all_distinct(change => change.key)
+  claim growth_of(result) == after.sum(line => line.total()) - before.sum(line => line.total())
   claim every change in result {
     any at in 0..keys.size {
       change == change_at(keys, before, after, at) and after[at] != before[at]
@@ -143,6 +181,8 @@ fn changes_between(keys: [LineKey], before: [Line], after: [Line]) -> List<LineC
   var changes = List<LineChange>()
   for at, key in keys {
     invariant changes.all_distinct(change => change.key)
+    invariant growth_of(changes)
+      == after[..at].sum(line => line.total()) - before[..at].sum(line => line.total())
     invariant every change in changes {
       any n in 0..at {
         change == change_at(keys, before, after, n) and after[n] != before[n]
@@ -171,6 +211,32 @@ spec fn change_at(keys: [LineKey], before: [Line], after: [Line], at: Int) -> Li
 
 spec fn details(state: State, scope: Scope) -> [Detail] {
   state.details_of(scope.heading(), scope.period)
+}
+
+// Why a command has to be refused, if it does.
+spec fn refusal(state: State, command: Command) -> Rejection? {
+  match command {
+    :add(key) => {
+      if state.lines.row(key) is not none { return :exists }
+      if state.nests(key) { return :nested }
+      if state.lines.count_in(:all) >= max_lines { :full } else { none }
+    }
+    :remove(key) => {
+      line = state.lines.row(key) else return :missing
+      if line.months.any(detail => detail.is_held or detail.cents > 0) { :in_use } else { none }
+    }
+    :set(scope, target) => {
+      was = details(state, scope)
+      if was.size == 0 { return :missing }
+      if spreading.refusal(was, target) is some(reason) { return reason }
+      if 0 <= state.total - total(was) + target <= lines.max_cents { none } else { :too_large }
+    }
+    :hold(scope) | :release(scope) => if details(state, scope).size == 0 { :missing } else { none }
+  }
+}
+
+spec fn has_same_lines(before: State, after: State) -> Bool {
+  every key: LineKey { after.lines.row(key) == before.lines.row(key) }
 }
 
 spec fn has_detail(scope: Scope, key: LineKey, month: Int) -> Bool {

@@ -38,6 +38,7 @@ pub fn spread_over_lines(
   spec all = period_details(lines, period)
   claim if refusal(all, target) is some(reason) { fails reason } else { succeeds }
   claim if succeeds { total(period_details(result, period)) == target }
+  claim if target == total(all) { succeeds and result == lines }
   claim if succeeds { is_fair_to_runs(keys, lines, result, period, target) }
   claim if succeeds {
     every at, was in lines { is_fair_to_line(was, result[at], period, all, target) }

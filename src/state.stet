@@ -251,10 +251,11 @@ pub spec fn State.is_unnested(self) -> Bool {
   every key: LineKey { @lines.row(key) is none or not @nests(key) }
 }
 
-// Whether each change is to a line of its own, and starts from that line as it is now.
+// Whether each change is to a line of its own, and alters that line as it is now.
 pub spec fn State.can_take(self, changes: [LineChange]) -> Bool {
-  changes.all_distinct(change => change.key)
-    and every change in changes { change.before == @lines.row(change.key) }
+  changes.all_distinct(change => change.key) and every change in changes {
+    change.before == @lines.row(change.key) and change.after != change.before
+  }
 }
 
 // Whether the lines are those of `before`, with these changes and no others.

@@ -70,3 +70,33 @@ proof fn departments_are_fair(before: State, after: State, scope: Scope, target:
     prove now[start..end].map(row => row.1) == now.map(row => row.1)[start..end]
   }
 }
+
+proof fn growth_is_in_period(before: [Line], after: [Line], period: Period) {
+  require after.size == before.size
+  require every at, was in before {
+    every month in 0..12 {
+      period.first <= month <= period.last or after[at].months[month] == was.months[month]
+    }
+  }
+
+  claim after.sum(line => line.total()) - before.sum(line => line.total())
+    == total(period_details(after, period)) - total(period_details(before, period))
+
+  if before.size > 0 {
+    spec last = before.size - 1
+    growth_is_in_period(before[..last], after[..last], period)
+    growth_of_line(before[last], after[last], period)
+  }
+}
+
+proof fn growth_of_line(was: Line, now: Line, period: Period) {
+  require every month in 0..12 {
+    period.first <= month <= period.last or now.months[month] == was.months[month]
+  }
+
+  claim now.total() - was.total()
+    == total(now.months[period.first..=period.last]) - total(was.months[period.first..=period.last])
+
+  prove now.months[..period.first] == was.months[..period.first]
+  prove now.months[period.last + 1..] == was.months[period.last + 1..]
+}

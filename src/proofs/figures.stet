@@ -28,6 +28,12 @@ pub proof fn rows_under_are_in_order(rows: [Row], heading: Heading) {
   claim is_in_order(rows_under(rows, heading).map(row => row.0))
 }
 
+pub proof fn count_details(lines: [Line], period: Period) {
+  claim period_details(lines, period).size == lines.size * period.month_count()
+
+  if lines.size > 0 { count_details(lines[..lines.size - 1], period) }
+}
+
 // ## A department or a group is one run of keys
 
 pub spec fn run_start(keys: [LineKey], name: Str) -> Int {

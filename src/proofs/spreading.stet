@@ -10,20 +10,14 @@ proof fn run_of_lines(lines: [Line], period: Period, start: Int, end: Int) {
   claim period_details(lines, period)[start * width..end * width]
     == period_details(lines[start..end], period)
 
-  count_details(lines, period)
-  count_details(lines[..start], period)
-  count_details(lines[start..end], period)
+  figures.count_details(lines, period)
+  figures.count_details(lines[..start], period)
+  figures.count_details(lines[start..end], period)
   prove lines == lines[..start] + lines[start..end] + lines[end..]
   prove period_details(lines, period)
     == period_details(lines[..start], period)
       + period_details(lines[start..end], period)
       + period_details(lines[end..], period)
-}
-
-proof fn count_details(lines: [Line], period: Period) {
-  claim period_details(lines, period).size == lines.size * period.month_count()
-
-  if lines.size > 0 { count_details(lines[..lines.size - 1], period) }
 }
 
 proof fn detail_of_line(lines: [Line], period: Period, at: Int, month: Int) {
