@@ -18,6 +18,12 @@ pub spec fn is_under(name: Str, group: Str) -> Bool {
   group == "*" or name == group or is_below(name, group)
 }
 
+// Whether a name is one level below a group.
+pub spec fn is_member(name: Str, group: Str) -> Bool {
+  if group == "*" { return name != "*" and not name.has('/') }
+  is_below(name, group) and not name.bytes[group.size + 1..].has('/')
+}
+
 pub spec fn covers(heading: Heading, key: LineKey) -> Bool {
   is_under(key.0, heading.0) and is_under(key.1, heading.1)
 }

@@ -45,9 +45,21 @@ pub fn is_in(name: Str, group: Str) -> Bool {
 pub fn past_members(group: Str) -> Text { "{group}0" }
 
 // Returns the member of `group` that `name` is in. The name has to be below the group.
-pub fn one_level_below(group: Str, name: Str) -> Str {
+pub fn one_level_below(group: Str, name: Name) -> Str {
+  proved require name != group and figures.is_under(name, group)
+  claim every member: Text {
+    (member == result) == (figures.is_member(member, group) and figures.is_under(name, member))
+  }
+
+  proof no_name_is_everything(name)
   start = if group == everything { 0 } else { group.size + 1 }
   name[..start + name[start..].find_or_end('/')]
+}
+
+pub proof fn no_name_is_everything(name: Name) {
+  claim name.size > 0 and name[0] != '*'
+
+  prove name.bytes.parts('/')[0] == name.bytes[..name.find_or_end('/')]
 }
 
 expect is_in("emea/uk", "*") and is_in("emea/uk", "emea") and is_in("emea/uk", "emea/uk")

@@ -1,7 +1,7 @@
 // How a request names a figure, or a table of figures.
 import ./figures
 import ./lines { LineKey }
-import ./names { Group }
+import ./names { Group, Name }
 import ./periods { Period }
 
 // One figure, at any level. It stands for all of the details that it covers.
@@ -23,6 +23,8 @@ pub data View { scope: Scope, axes: List<Axis> }
 
 // Returns the periods that the table shows, beginning with the whole one.
 pub fn View.periods(self) -> List<Period> {
+  claim every period: Period { result.has(period) == @shows_period(period) }
+
   var shown: List<Period> = [@scope.period]
   if @axes.has(:quarter) { shown.append(@scope.period.parts(3)) }
   if @axes.has(:month) { shown.append(@scope.period.parts(1)) }
@@ -34,21 +36,75 @@ pub type Heading = (Text, Text)
 
 // Returns each heading whose cells include this line.
 pub fn View.headings_for(self, key: LineKey) -> List<Heading> {
+  claim result.all_distinct(heading => heading)
+  claim every heading: Heading {
+    result.has(heading) == (@shows(heading) and figures.covers(heading, key))
+  }
+
+  prove every heading: Heading {
+    if @shows(heading) and figures.covers(heading, key) { figures.covers(@scope.heading(), key) }
+  } by {
+    figures.under_is_transitive(key.0, heading.0, @scope.department)
+    figures.under_is_transitive(key.1, heading.1, @scope.expense)
+  }
+
   if not @scope.covers(key) { return [] }
 
   var headings = List<Heading>()
+  departments = groups_shown(key.0, @scope.department, @axes.has(:department))
   expenses = groups_shown(key.1, @scope.expense, @axes.has(:expense))
-  for department in groups_shown(key.0, @scope.department, @axes.has(:department)) {
-    for expense in expenses { headings.push((department, expense)) }
+  for row, department in departments {
+    invariant headings.all_distinct(heading => heading)
+    invariant every heading: Heading {
+      headings.has(heading) == (departments[..row].has(heading.0) and expenses.has(heading.1))
+    }
+
+    for column, expense in expenses {
+      invariant headings.all_distinct(heading => heading)
+      invariant every heading: Heading {
+        headings.has(heading)
+          == ((departments[..row].has(heading.0) and expenses.has(heading.1))
+            or (heading.0 == department and expenses[..column].has(heading.1)))
+      }
+
+      headings.push((department, expense))
+    }
   }
 
   headings
 }
 
-fn groups_shown(name: Str, group: Str, is_broken_down: Bool) -> List<Str> {
+fn groups_shown(name: Name, group: Str, is_broken_down: Bool) -> List<Str> {
+  proved require figures.is_under(name, group)
+  claim result.all_distinct(part => part)
+  claim every part: Text {
+    result.has(part) == (is_shown(part, group, is_broken_down) and figures.is_under(name, part))
+  }
+
+  proof names.no_name_is_everything(name)
   if is_broken_down and name != group {
     [group, names.one_level_below(group, name)]
   } else {
     [group]
   }
+}
+
+// ## The terms of the claims
+
+// Whether the table has cells under this heading, if there are lines there.
+pub spec fn View.shows(self, heading: Heading) -> Bool {
+  is_shown(heading.0, @scope.department, @axes.has(:department))
+    and is_shown(heading.1, @scope.expense, @axes.has(:expense))
+}
+
+spec fn is_shown(name: Str, group: Str, is_broken_down: Bool) -> Bool {
+  name == group or (is_broken_down and figures.is_member(name, group))
+}
+
+pub spec fn View.shows_period(self, period: Period) -> Bool {
+  (whole, months) = (@scope.period, period.last - period.first + 1)
+  period == whole
+    or (whole.first <= period.first
+      and period.last <= whole.last
+      and ((months == 3 and @axes.has(:quarter)) or (months == 1 and @axes.has(:month))))
 }
