@@ -73,3 +73,25 @@ pub spec fn is_near_share(cents: Int, part: [Detail], all: [Detail], target: Int
     free == 0
   }
 }
+
+// ## Tallies
+
+// The things that a table adds up.
+pub type Measure = cents | held_count | count
+
+pub spec fn Measure.of_details(self, details: [Detail]) -> Int {
+  match self {
+    :cents => total(details)
+    :held_count => details.count(detail => detail.is_held)
+    :count => details.size
+  }
+}
+
+pub spec fn Measure.of_line(self, line: Line?, period: Period) -> Int {
+  if line is some(found) { @of_details(found.months[period.first..=period.last]) } else { 0 }
+}
+
+// A figure's measure, line by line.
+pub spec fn tally(rows: [Row], heading: Heading, period: Period, measure: Measure) -> Int {
+  rows.sum(row => if covers(heading, row.0) { measure.of_line(row.1, period) } else { 0 })
+}

@@ -124,6 +124,8 @@ fn State.remember(edit self, take latest: Edit, max_changes: Int) {
 
 // Walks, in order, a range that has all of the scope's lines. It may have others too.
 pub fn State.lines_near(self, scope: Scope) -> store.Iter<LineKey, Line> {
+  from self
+
   if scope.department == names.everything { return @lines.all() }
   @lines.all().from(scope.department).before(names.past_members(scope.department))
 }
@@ -143,14 +145,7 @@ pub fn State.lines_in(self, scope: Scope) -> (List<LineKey>, List<Line>) {
   }
 
   var keys = List<LineKey>(), found = List<Line>()
-  prove every key: LineKey {
-    if covers(scope.heading(), key) and scope.department != "*" {
-      scope.department <= key.0 and key.0.less(scope.department.bytes + ['0'])
-    }
-  } by {
-    figures.under_is_in_range(key.0, scope.department)
-  }
-
+  proof figures.keys_are_in_range(scope.heading())
   for row in @lines_near(scope) {
     invariant keys.size == found.size and is_in_order(keys)
     invariant every at, key in keys {

@@ -1,6 +1,9 @@
 // Adds up the details for a summary table.
+part proofs/summaries
+
 import decimal
-import ./lines { Line }
+import ./figures { Measure, Row, covers, is_in_order, rows_under, tally, total }
+import ./lines { Detail, Line, LineKey }
 import ./names
 import ./periods { Period }
 import ./state { Edit, State }
@@ -21,15 +24,42 @@ type Sign = Int where it == 1 or it == -1
 
 // With a sign of -1, this takes the line out again.
 fn Sums.add(edit self, line: Line, sign: Sign) {
+  claim @line_count == old @line_count + sign
+  claim every period: Period {
+    every measure: Measure {
+      @measure(period, measure)
+        == (old self).measure(period, measure) + sign * measure.of_line(line, period)
+    }
+  }
+
+  spec was = self
   @line_count += sign
   for month, detail in line.months {
+    invariant @line_count == was.line_count + sign
+    invariant every n in 0..12 {
+      @cents[n] == was.cents[n] + (if n < month { sign * line.months[n].cents } else { 0 })
+        and @held_counts[n]
+          == was.held_counts[n] + (if n < month and line.months[n].is_held { sign } else { 0 })
+    }
+
     @cents[month] += sign * detail.cents
     if detail.is_held { @held_counts[month] += sign }
+  }
+
+  prove every period: Period {
+    every measure: Measure {
+      @measure(period, measure)
+        == was.measure(period, measure) + sign * measure.of_line(line, period)
+    }
+  } by {
+    months_add_up(was, self, line, sign, period.first, period.last + 1)
   }
 }
 
 // There's no cell where there's no line.
 fn Sums.cell(self, period: Period) -> Cell? {
+  claim as_exact(result) == @exact_cell(period)
+
   if @line_count == 0 { return none }
 
   held_count = @held_counts[period.first..=period.last].sum()
@@ -48,15 +78,65 @@ fn Sums.cell(self, period: Period) -> Cell? {
 pub type Summary { view: View, pub readonly revision: Int, sums: Map<Heading, Sums> = Map() }
 
 pub fn Summary.new(state: State, take view: View) -> Summary {
+  claim result.view == old view and result.is_table_of(state)
+
   var summary = Summary { view, revision: state.revision }
+  spec shown = summary.view
+  spec figure = shown.scope.heading()
+  spec var done: [Row] = []
+  proof figures.keys_are_in_range(figure)
   for row in state.lines_near(summary.view.scope) {
-    line = row.value()
-    for heading in summary.view.headings_for(row.key()) {
-      summary.sums.get_or_insert(heading, Sums {}).add(line, 1)
+    invariant summary.view == shown and summary.revision == state.revision
+    invariant summary.adds_up(done) and summary.has_no_empty_cells()
+    invariant is_in_order(done.map(each => each.0))
+    invariant every each in done { covers(figure, each.0) and state.lines.row(each.0) == each.1 }
+    invariant every key: LineKey {
+      if covers(figure, key) and state.lines.row(key) is some(line) {
+        done.has((key, line)) or _rest.rows_left().has(key)
+      }
     }
+
+    invariant every key: LineKey {
+      if _rest.rows_left().has(key) {
+        every each in done { each.0 < key }
+      }
+    }
+
+    (key, line) = (row.key(), row.value())
+    spec earlier = summary
+    summary.add(key, line)
+    proof one_more_row(earlier, summary, done, key, line)
+    spec done = if covers(figure, key) { done + [(key, line)] } else { done }
   }
 
+  proof figures.rows_under_are_in_order(state.lines.entries(), figure)
+  proof figures.same_rows(done, rows_under(state.lines.entries(), figure))
+  proof other_rows_add_nothing(summary, state.lines.entries())
   summary
+}
+
+fn Summary.add(edit self, key: LineKey, line: Line) {
+  claim @view == old @view and @revision == old @revision
+  claim if (old self).has_no_empty_cells() { @has_no_empty_cells() }
+  claim every heading: Heading {
+    @sums_at(heading).has_moved(
+      (old self).sums_at(heading),
+      @view.shows(heading) and covers(heading, key),
+      none,
+      line,
+    )
+  }
+
+  headings = @view.headings_for(key)
+  for at, heading in headings {
+    invariant @view == old @view and @revision == old @revision
+    invariant if (old self).has_no_empty_cells() { @has_no_empty_cells() }
+    invariant every each: Heading {
+      @sums_at(each).has_moved((old self).sums_at(each), headings[..at].has(each), none, line)
+    }
+
+    @sums.get_or_insert(heading, Sums {}).add(line, 1)
+  }
 }
 
 // About the most memory that it takes to build a message from this table.
@@ -125,4 +205,87 @@ fn Summary.apply(edit self, next: Edit) -> Map<Heading, Sums> {
 fn cell_line(heading: Heading, period: Period, content: Cell?) -> Text {
   cell = content else return "GONE {heading.0} {heading.1} {period.name}\n"
   "CELL {heading.0} {heading.1} {period.name} {decimal.text(cell.cents, 2)} {cell.holding.name}\n"
+}
+
+// ## The terms of the claims
+
+// Whether this is its view's table of that budget. `cell_is_right` says what that means.
+pub spec fn Summary.is_table_of(self, state: State) -> Bool {
+  @revision == state.revision and @adds_up(state.lines.entries()) and @has_no_empty_cells()
+}
+
+// A table has a cell for each figure that it shows and that has details. The cell is their sum, and
+// says whether none, some or all of them are held.
+pub proof fn cell_is_right(summary: Summary, state: State, heading: Heading, period: Period) {
+  spec details = state.details_of(heading, period)
+  spec found = summary.cell_at(heading, period)
+
+  require summary.is_table_of(state)
+
+  claim (found is not none) == (summary.view.shows(heading) and details.size > 0)
+  claim if found is some(cell) {
+    cell.cents == total(details)
+      and (cell.holding == :free) == details.all(detail => not detail.is_held)
+      and (cell.holding == :held) == details.all(detail => detail.is_held)
+  }
+
+  figures.tally_is_of_details(state.lines.entries(), heading, period, :cents)
+  figures.tally_is_of_details(state.lines.entries(), heading, period, :held_count)
+  figures.tally_is_of_details(state.lines.entries(), heading, period, :count)
+  prove every measure: Measure {
+    summary.sums_at(heading).measure(period, measure)
+      == if summary.view.shows(heading) { measure.of_details(details) } else { 0 }
+  }
+}
+
+spec data ExactCell { cents: Int, holding: Holding }
+
+spec fn Summary.cell_at(self, heading: Heading, period: Period) -> ExactCell? {
+  @sums_at(heading).exact_cell(period)
+}
+
+spec fn Sums.exact_cell(self, period: Period) -> ExactCell? {
+  if @line_count == 0 { return none }
+  held = @measure(period, :held_count)
+  holding: Holding = if held == 0 {
+    :free
+  } else if held < @measure(period, :count) {
+    :partly_held
+  } else {
+    :held
+  }
+
+  ExactCell { cents: @measure(period, :cents), holding }
+}
+
+spec fn as_exact(content: Cell?) -> ExactCell? {
+  cell = content else return none
+  ExactCell { cents: cell.cents, holding: cell.holding }
+}
+
+spec fn Summary.adds_up(self, rows: [Row]) -> Bool {
+  every heading: Heading {
+    every period: Period {
+      every measure: Measure {
+        @sums_at(heading).measure(period, measure)
+          == if @view.shows(heading) { tally(rows, heading, period, measure) } else { 0 }
+      }
+    }
+  }
+}
+
+spec fn Summary.has_no_empty_cells(self) -> Bool {
+  every heading: Heading {
+    if @sums.get(heading) is some(sums) { sums.line_count > 0 }
+  }
+}
+
+spec fn Summary.sums_at(self, heading: Heading) -> Sums { @sums.get(heading) else Sums {} }
+
+spec fn Sums.measure(self, period: Period, measure: Measure) -> Int {
+  match measure {
+    :cents => @cents[period.first..=period.last].sum()
+    :held_count => @held_counts[period.first..=period.last].sum()
+    :count => @line_count * (period.last - period.first + 1)
+  }
 }

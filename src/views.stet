@@ -41,13 +41,7 @@ pub fn View.headings_for(self, key: LineKey) -> List<Heading> {
     result.has(heading) == (@shows(heading) and figures.covers(heading, key))
   }
 
-  prove every heading: Heading {
-    if @shows(heading) and figures.covers(heading, key) { figures.covers(@scope.heading(), key) }
-  } by {
-    figures.under_is_transitive(key.0, heading.0, @scope.department)
-    figures.under_is_transitive(key.1, heading.1, @scope.expense)
-  }
-
+  proof shown_keys_are_in_scope(self, key)
   if not @scope.covers(key) { return [] }
 
   var headings = List<Heading>()
@@ -72,6 +66,17 @@ pub fn View.headings_for(self, key: LineKey) -> List<Heading> {
   }
 
   headings
+}
+
+pub proof fn shown_keys_are_in_scope(view: View, key: LineKey) {
+  claim every heading: Heading {
+    if view.shows(heading) and figures.covers(heading, key) {
+      figures.covers(view.scope.heading(), key)
+    }
+  } by {
+    figures.under_is_transitive(key.0, heading.0, view.scope.department)
+    figures.under_is_transitive(key.1, heading.1, view.scope.expense)
+  }
 }
 
 fn groups_shown(name: Name, group: Str, is_broken_down: Bool) -> List<Str> {

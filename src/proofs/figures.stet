@@ -7,9 +7,19 @@ pub proof fn below_is_a_range(name: Str, group: Str) {
     == (not name.less(group.bytes + ['/']) and name.less(group.bytes + ['0']))
 }
 
-pub proof fn under_is_in_range(name: Str, group: Str) {
+proof fn under_is_in_range(name: Str, group: Str) {
   claim if group != "*" and is_under(name, group) {
     group <= name and name.less(group.bytes + ['0'])
+  }
+}
+
+pub proof fn keys_are_in_range(heading: Heading) {
+  claim every key: LineKey {
+    if heading.0 != "*" and covers(heading, key) {
+      heading.0 <= key.0 and key.0.less(heading.0.bytes + ['0'])
+    }
+  } by {
+    under_is_in_range(key.0, heading.0)
   }
 }
 
@@ -95,5 +105,34 @@ proof fn narrower_rows(rows: [Row], heading: Heading, name: Text) {
   if rows.last() is some(last) {
     narrower_rows(rows[..rows.size - 1], heading, name)
     under_is_transitive(last.0.0, name, heading.0)
+  }
+}
+
+// ## Tallies
+
+pub proof fn tally_is_of_details(rows: [Row], heading: Heading, period: Period, measure: Measure) {
+  claim tally(rows, heading, period, measure)
+    == measure.of_details(details_under(rows, heading, period))
+
+  if rows.size > 0 {
+    tally_is_of_details(rows[..rows.size - 1], heading, period, measure)
+  }
+}
+
+pub proof fn tally_ignores_other_rows(
+  rows: [Row],
+  wider: Heading,
+  heading: Heading,
+  period: Period,
+  measure: Measure,
+) {
+  require is_under(heading.0, wider.0) and is_under(heading.1, wider.1)
+  claim tally(rows_under(rows, wider), heading, period, measure)
+    == tally(rows, heading, period, measure)
+
+  if rows.last() is some(last) {
+    tally_ignores_other_rows(rows[..rows.size - 1], wider, heading, period, measure)
+    under_is_transitive(last.0.0, heading.0, wider.0)
+    under_is_transitive(last.0.1, heading.1, wider.1)
   }
 }
