@@ -62,6 +62,10 @@ pub fn run(edit state: State, editor: Str, command: Command) -> Text fails Rejec
     }
   }
 
+  // **Watchers.** What's recorded for them is just what the edit did, under its editor's name.
+  claim identical(state, old state)
+    or (state.has_recorded_edit_of(old state) and state.last_edit_is_by(editor))
+
   // These are what the store's rules need.
   claim if (old state).is_valid() { state.is_valid() }
   claim state.lines.sum_change(old state.lines, line => line.total())

@@ -1,7 +1,9 @@
 // The stored budget, and the rules that every change to it has to follow.
+part proofs/state
+
 import server/saved_state
 import server/store
-import ./figures { Row, covers, is_below, is_in_order, rows_under }
+import ./figures { Measure, tally, Row, covers, is_below, is_in_order, rows_under }
 import ./lines { Cents, Detail, Line, LineKey }
 import ./names { Name }
 import ./periods { Period }
@@ -56,9 +58,10 @@ pub State is saved_state.Stored {
     kept_holds = tx.keeps_rule("a held figure stays put", holds_are_kept)
     proved require kept_holds
 
-    // This one is only proved, since testing it would mean reading every line.
+    // These are only proved, since testing them would mean reading every line.
     if not tx.skips_proof {
       proved require if before.is_valid() { after.is_valid() }
+      proved require identical(after, before) or after.has_recorded_edit_of(before)
     }
   }
 }
@@ -76,6 +79,7 @@ pub fn State.apply(edit self, editor: Str, take changes: List<LineChange>) fails
   spec new_total = old @total + growth_of(old changes)
   claim if 0 <= new_total <= lines.max_cents { succeeds } else { fails :too_large }
   claim if fails { identical(self, old self) }
+  claim if succeeds { @has_recorded_edit_of(old self) and @last_edit_is_by(editor) }
   claim if succeeds {
     @follows(old self, old changes) and @revision == old @revision + 1
   }
@@ -99,12 +103,11 @@ pub fn State.apply(edit self, editor: Str, take changes: List<LineChange>) fails
 
     invariant @lines.sum_change(old @lines, line => line.total()) == growth_of(changes[..at])
     invariant @lines.count_in(:all) == (old @lines).count_in(:all) + lines_added(changes[..at])
+    invariant accounts_for(changes[..at], (old @lines).entries(), @lines.entries())
 
-    if change.after is some(line) {
-      @lines.put(change.key, line)
-    } else {
-      @lines.remove(change.key)
-    }
+    spec earlier = @lines.entries()
+    @make(change)
+    proof one_more_change(changes, at, (old @lines).entries(), earlier, @lines.entries())
   }
 
   changes_before = @recent_edits.get(@revision)?.changes_through() else 0
@@ -112,8 +115,30 @@ pub fn State.apply(edit self, editor: Str, take changes: List<LineChange>) fails
   @remember(Edit { editor, changes, changes_before }, max_recent_changes)
 }
 
+fn State.make(edit self, change: LineChange) {
+  proved require change.before == @lines.row(change.key)
+  claim identical(self, State { ..old self, lines: @lines })
+  claim @lines.row(change.key) == change.after and @lines.differs_only_at(old @lines, change.key)
+  claim every heading: Heading {
+    every period: Period {
+      every measure: Measure {
+        tally(@lines.entries(), heading, period, measure)
+          == tally((old @lines).entries(), heading, period, measure)
+            + change.shift(heading, period, measure)
+      }
+    }
+  }
+
+  if change.after is some(line) { @lines.put(change.key, line) } else { @lines.remove(change.key) }
+}
+
 // Records the latest edit, and forgets the oldest until at most `max_changes` are left.
 fn State.remember(edit self, take latest: Edit, max_changes: Int) {
+  claim identical(self, State { ..old self, recent_edits: @recent_edits })
+  claim @recent_edits.row(@revision) is none
+    or @recent_edits.row(@revision) is some(kept) and identical(kept.value, old latest)
+  claim @has_no_new_edits_but_last(old self)
+
   first_kept = latest.changes_through() - max_changes
   @recent_edits.insert(@revision, Frozen.of(latest))
   while @recent_edits.all().limit(1).to_list() is [(revision, oldest)]
@@ -276,3 +301,61 @@ pub spec fn State.nests(self, key: LineKey) -> Bool {
 }
 
 spec fn is_nested(a: Str, b: Str) -> Bool { is_below(a, b) or is_below(b, a) }
+
+// ## What watchers rely on
+
+// Whether this is one revision on from `before`, and what it remembers of that edit is true.
+pub spec fn State.has_recorded_edit_of(self, before: State) -> Bool {
+  @revision == before.revision + 1
+    and @has_no_new_edits_but_last(before)
+    and (@recent_edits.row(@revision) is none
+      or (@recent_edits.row(@revision) is some(latest) and latest.leads(before, self)))
+}
+
+// An earlier edit may be forgotten, but is never altered.
+spec fn State.has_no_new_edits_but_last(self, before: State) -> Bool {
+  every revision: Int {
+    revision == @revision
+      or @recent_edits.row(revision) is none
+      or identical(@recent_edits.row(revision), before.recent_edits.row(revision))
+  }
+}
+
+pub spec fn State.last_edit_is_by(self, editor: Str) -> Bool {
+  if @recent_edits.row(@revision) is some(latest) { latest.editor == editor } else { true }
+}
+
+// Whether this is the edit that took the budget from `before` to `after`.
+pub spec fn Edit.leads(self, before: State, after: State) -> Bool {
+  after.revision == before.revision + 1
+    and accounts_for(@changes, before.lines.entries(), after.lines.entries())
+}
+
+// Whether every figure has moved by just what these changes did to it.
+pub spec fn accounts_for(changes: [LineChange], before: [Row], after: [Row]) -> Bool {
+  every heading: Heading {
+    every period: Period {
+      every measure: Measure {
+        tally(after, heading, period, measure)
+          == tally(before, heading, period, measure) + shift(changes, heading, period, measure)
+      }
+    }
+  }
+}
+
+pub spec fn shift(
+  changes: [LineChange],
+  heading: Heading,
+  period: Period,
+  measure: Measure,
+) -> Int {
+  changes.sum(change => change.shift(heading, period, measure))
+}
+
+pub spec fn LineChange.shift(self, heading: Heading, period: Period, measure: Measure) -> Int {
+  if covers(heading, @key) {
+    measure.of_line(@after, period) - measure.of_line(@before, period)
+  } else {
+    0
+  }
+}
