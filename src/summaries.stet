@@ -6,7 +6,7 @@ import ./figures { Measure, Row, covers, is_in_order, rows_under, tally, total }
 import ./lines { Detail, Line, LineKey }
 import ./names
 import ./periods { Period }
-import ./state { Edit, State }
+import ./state { Edit, LineChange, State, shift }
 import ./views { Heading, View }
 
 // Two names, and room for the words and the amount around them.
@@ -163,12 +163,83 @@ fn Summary.listing_as(self, kind: Str) -> Text {
 pub fn Summary.advance(edit self, state: State) -> Text? {
   require @revision < state.revision
 
+  // A table that was right before an edit is right after it, and so is one that has skipped ahead.
+  claim @view == old @view
+  claim if state.recent_edits.row(old @revision + 1) is some(next) {
+    every before: State {
+      every after: State {
+        if (old self).is_table_of(before) and next.leads(before, after) { @is_table_of(after) }
+      }
+    }
+  } else {
+    @is_table_of(state)
+  }
+
   next = state.recent_edits.get(@revision + 1) else {
     self = Summary(state, @view)
     return @listing_as("RESET")
   }
 
+  spec was = self
   earlier_sums = @apply(next)
+  message = @news(earlier_sums, next.editor)
+  spec applied = self
+  @drop_empty(earlier_sums)
+  prove every before: State {
+    every after: State {
+      if was.is_table_of(before) and next.leads(before, after) { @is_table_of(after) }
+    }
+  } by {
+    follows_edit(
+      was,
+      applied,
+      self,
+      earlier_sums,
+      next.changes,
+      before.lines.entries(),
+      after.lines.entries(),
+    )
+  }
+
+  message
+}
+
+// Returns what the sums were before, for each heading that the edit touches.
+fn Summary.apply(edit self, next: Edit) -> Map<Heading, Sums> {
+  claim @view == old @view and @revision == old @revision + 1
+  claim @has_shifted(old self, next.changes) and @differs_only_at(old self, result)
+
+  var earlier_sums = Map<Heading, Sums>()
+  for at, change in next.changes {
+    invariant @view == old @view and @revision == old @revision
+    invariant @has_shifted(old self, next.changes[..at])
+      and @differs_only_at(old self, earlier_sums)
+
+    spec earlier = self
+    headings = @view.headings_for(change.key)
+    for done, heading in headings {
+      invariant @view == old @view and @revision == old @revision
+      invariant @differs_only_at(old self, earlier_sums)
+      invariant every each: Heading {
+        @sums_at(each)
+          .has_moved(earlier.sums_at(each), headings[..done].has(each), change.before, change.after)
+      }
+
+      edit sums = @sums.get_or_insert(heading, Sums {})
+      if not earlier_sums.has(heading) { earlier_sums[heading] = sums }
+      if change.before is some(line) { sums.add(line, -1) }
+      if change.after is some(line) { sums.add(line, 1) }
+    }
+
+    proof one_more_change(old self, earlier, self, next.changes, at)
+  }
+
+  @revision += 1
+  earlier_sums
+}
+
+// Returns the message that lists the cells that differ from these earlier ones, if any do.
+fn Summary.news(self, earlier_sums: Map<Heading, Sums>, editor: Str) -> Text? {
   periods = @view.periods()
   var cell_lines = "", count = 0
   for heading in earlier_sums.keys().sorted() {
@@ -179,27 +250,30 @@ pub fn Summary.advance(edit self, state: State) -> Text? {
       cell_lines.add(cell_line(heading, period, cell))
       count += 1
     }
-
-    if after.line_count == 0 { @sums.swap_remove(heading) }
   }
 
-  if count == 0 { none } else { "CHANGED {@revision} {next.editor} {count}\n{cell_lines}" }
+  if count == 0 { none } else { "CHANGED {@revision} {editor} {count}\n{cell_lines}" }
 }
 
-// Returns what the sums were before, for each heading that the edit touches.
-fn Summary.apply(edit self, next: Edit) -> Map<Heading, Sums> {
-  var earlier_sums = Map<Heading, Sums>()
-  for change in next.changes {
-    for heading in @view.headings_for(change.key) {
-      edit sums = @sums.get_or_insert(heading, Sums {})
-      if not earlier_sums.has(heading) { earlier_sums[heading] = sums }
-      if change.before is some(line) { sums.add(line, -1) }
-      if change.after is some(line) { sums.add(line, 1) }
-    }
-  }
+// Forgets each of the touched headings whose last line has gone.
+fn Summary.drop_empty(edit self, touched: Map<Heading, Sums>) {
+  claim @view == old @view and @revision == old @revision and @has_dropped_empty(old self, touched)
 
-  @revision += 1
-  earlier_sums
+  for heading, _ in touched {
+    invariant @view == old @view and @revision == old @revision
+    invariant every each: Heading {
+      @sums.get(each)
+        == if touched.has(each)
+            and not _rest.has(each)
+            and (old self).sums_at(each).line_count == 0 {
+              none
+            } else {
+              (old @sums).get(each)
+            }
+    }
+
+    if @sums[heading].line_count == 0 { @sums.swap_remove(heading) }
+  }
 }
 
 fn cell_line(heading: Heading, period: Period, content: Cell?) -> Text {

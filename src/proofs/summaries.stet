@@ -63,3 +63,98 @@ proof fn other_rows_add_nothing(summary: Summary, rows: [Row]) {
     figures.tally_ignores_other_rows(rows, figure, heading, period, measure)
   }
 }
+
+// ## Following an edit
+
+// Whether the sums are those of `was`, moved by these changes.
+spec fn Summary.has_shifted(self, was: Summary, changes: [LineChange]) -> Bool {
+  every heading: Heading {
+    every period: Period {
+      every measure: Measure {
+        @sums_at(heading).measure(period, measure)
+          == was.sums_at(heading).measure(period, measure)
+            + if @view.shows(heading) { shift(changes, heading, period, measure) } else { 0 }
+      }
+    }
+  }
+}
+
+// Whether `earlier_sums` has what `was` had, under each heading where the two may differ.
+spec fn Summary.differs_only_at(self, was: Summary, earlier_sums: Map<Heading, Sums>) -> Bool {
+  every heading: Heading {
+    match earlier_sums.get(heading) {
+      some(sums) => sums == was.sums_at(heading) and @sums.has(heading)
+      none => @sums.get(heading) == was.sums.get(heading)
+    }
+  }
+}
+
+spec fn Summary.has_dropped_empty(self, was: Summary, touched: Map<Heading, Sums>) -> Bool {
+  every heading: Heading {
+    @sums.get(heading)
+      == if touched.has(heading) and was.sums_at(heading).line_count == 0 {
+        none
+      } else {
+        was.sums.get(heading)
+      }
+  }
+}
+
+proof fn one_more_change(
+  first: Summary,
+  was: Summary,
+  now: Summary,
+  changes: [LineChange],
+  at: Int,
+) {
+  require 0 <= at < changes.size and now.view == was.view and was.has_shifted(first, changes[..at])
+  require every heading: Heading {
+    now.sums_at(heading).has_moved(
+      was.sums_at(heading),
+      now.view.shows(heading) and covers(heading, changes[at].key),
+      changes[at].before,
+      changes[at].after,
+    )
+  }
+
+  claim now.has_shifted(first, changes[..at + 1])
+}
+
+proof fn follows_edit(
+  was: Summary,
+  applied: Summary,
+  now: Summary,
+  touched: Map<Heading, Sums>,
+  changes: [LineChange],
+  before: [Row],
+  after: [Row],
+) {
+  require applied.view == was.view and now.view == was.view
+  require was.adds_up(before)
+    and was.has_no_empty_cells()
+    and state.accounts_for(changes, before, after)
+  require applied.has_shifted(was, changes)
+    and applied.differs_only_at(was, touched)
+    and now.has_dropped_empty(applied, touched)
+  claim now.adds_up(after) and now.has_no_empty_cells()
+
+  prove applied.adds_up(after)
+  prove every heading: Heading { applied.sums_at(heading).line_count >= 0 } by {
+    figures.tally_is_of_details(after, heading, :jan, :count)
+    prove applied.sums_at(heading).measure(:jan, :count) >= 0
+  }
+
+  prove every heading: Heading {
+    every period: Period {
+      every measure: Measure {
+        if applied.sums_at(heading).line_count == 0 {
+          applied.sums_at(heading).measure(period, measure) == 0
+        }
+      }
+    }
+  } by {
+    figures.tally_is_of_details(after, heading, period, :count)
+    figures.tally_is_of_details(after, heading, period, measure)
+    prove applied.sums_at(heading).measure(period, :count) == 0
+  }
+}
