@@ -158,3 +158,19 @@ proof fn follows_edit(
     prove applied.sums_at(heading).measure(period, :count) == 0
   }
 }
+
+// A message depends only on the cells, so it's still true once the empty headings have gone.
+proof fn same_news(a: Summary, b: Summary, message: Text?, was: Summary, editor: Str) {
+  require a.view == b.view and a.revision == b.revision and a.is_news(message, was, editor)
+  require every heading: Heading {
+    every period: Period { a.cell_at(heading, period) == b.cell_at(heading, period) }
+  }
+
+  claim b.is_news(message, was, editor)
+
+  prove every places: Places {
+    if a.tells(places, message, was, editor) { b.tells(places, message, was, editor) }
+  } by {
+    prove a.lines_for(places.list) == b.lines_for(places.list)
+  }
+}
