@@ -8,9 +8,13 @@ import tasks
 import server/config
 import server/listener
 import server/saved_state
+import ./commands
 import ./sign_in
 import ./state { database }
 import ./talk
+
+// There's no other way to edit the budget, so what's claimed of `commands.run` covers every edit.
+claim never uses state.State.apply except [commands.run]
 
 data Options is cli.Cli {
   listen: net.Address,  // where clients connect

@@ -20,6 +20,10 @@ fn is_one_word(name: Str) -> Bool { not name.is_empty() and name.bytes.all(c => 
 
 // Reads and answers the first request. Returns the client's name, or none if it's refused.
 pub fn identify(edit connection: listener.Connection, tokens: config.Tokens) -> Text? {
+  claim if succeeds and result is some(name) {
+    auth_throttle.verify_token_text returned :valid(name)
+  }
+
   connection.mark_idle()
   line = connection.read_line(protocol.max_request_size)
   reason = match protocol.parse_login(line) {

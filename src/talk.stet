@@ -25,6 +25,12 @@ pub const options: listener.Options = listener.Options {
 type Session { name: Text, watched: Summary? = none }
 
 pub fn handle_connection(edit connection: listener.Connection, tokens: config.Tokens) {
+  // Nothing is shown or edited before a sign-in, and an edit goes under the name that signed in.
+  claim before Summary.new(_, _) { sign_in.identify returned some(_) }
+  claim before commands.run(_, editor, _) {
+    any sign_in.identify(_, _) returned some(name) { name == editor }
+  }
+
   name = sign_in.identify(edit connection, tokens) else return
   var session = Session { name }
   loop {
@@ -63,6 +69,11 @@ fn Session.next_line(edit self, edit connection: listener.Connection) -> List<u8
 // This stops at the edits that were saved when it began, so that a stream of new ones can't keep
 // the client's own requests waiting.
 fn send_changes(edit connection: listener.Connection, edit summary: Summary) {
+  // No message is dropped.
+  claim after Summary.advance(_, _) returned some(message) {
+    listener.Connection.send(_, message) called
+  }
+
   latest = database.state().revision
   while summary.revision < latest {
     connection.reserve_memory(summary.message_memory())
