@@ -71,6 +71,41 @@ test "a client is told why its connection ends" {
   })
 }
 
+test "a request can have 1,024 bytes, and no more" {
+  with_server(() => {
+    expect send("ann", "ADD uk rent".pad_end(1_024)) == "OK 1"
+    expect send("ann", "ADD uk pay".pad_end(1_025)) == "BYE too_long"
+  })
+}
+
+test "a request that's cut off is never run, whether its client stalls or leaves" {
+  with_server(() => {
+    add_sample()
+    for name in ["ann", "bo", "cy"] { _ = write_bytes(name, "SET * * year 12", 1s) }
+    close("cy")
+    wait(25s)
+    expect send("ann", "00") == "OK 4"
+    wait(10s)
+    expect write_bytes("bo", "", 1s).is_closed()
+    expect send("di", "TABLE * * year") == "TABLE 4 1\nCELL * * year 1200.00 free"
+  })
+}
+
+test "a client has a minute to sign in, and may then be silent for 12 hours" {
+  with_server(() => {
+    expect receive("stranger") == ""
+    wait(55s)
+    expect receive("stranger") == ""
+    wait(10s)
+    expect receive("stranger") == "BYE idle"
+
+    wait(11h + 55m)
+    expect send("ann", "ADD uk rent") == "OK 1"
+    wait(10m)
+    expect receive("bo") == "BYE idle"
+  })
+}
+
 test "nothing is run for a client that hasn't signed in" {
   with_server(() => {
     (first_line, reason) = each(
@@ -225,6 +260,24 @@ test "a watcher who stops reading holds nobody up, and misses nothing" {
 
     expect receive("cy").lines().filter(line => not line.starts_with("CELL")).join("\n")
       == List.filled_by(5, at => "CHANGED {21 + at} {staff[(at + 1) % 2]} 273").join("\n")
+  })
+}
+
+test "a watcher who leaves its messages unread for a minute is dropped" {
+  with_server(() => {
+    long_name = "x".repeat(100)
+    for number in 0..20 {
+      expect send("ann", "ADD {long_name}{number} {long_name}").starts_with("OK")
+    }
+
+    _ = send("cy", "WATCH * {long_name} year department month")
+    for round in 1..=5 {
+      expect send("bo", "SET * * year {240 * round}") == "OK {20 + round}"
+    }
+
+    wait(2m)
+    expect write_bytes("cy", "", 1s).is_closed()
+    expect send("bo", "SET * * year 0") == "OK 26"
   })
 }
 

@@ -54,3 +54,19 @@ test "the oldest edits are forgotten, and a watcher who needed them gets the who
   expect behind.advance(state) == "RESET 4 1\nCELL * * year 48.00 free\n"
   expect behind.revision == 4
 }
+
+test "a watcher is told of each edit while it's up to 200,000 changed lines behind, and no further" {
+  set_time_limit(120s)
+  var state = State.new()
+  for n in 0..100 { helpers.send_all(edit state, ["ADD d{n} rent"]) }
+  var in_time = summary_of(state, "* * jan"), behind = summary_of(state, "* * jan")
+  for _ in 0..1_000 {
+    helpers.send_all(edit state, ["HOLD * * year", "RELEASE * * year"])
+  }
+
+  expect in_time.advance(state) == "CHANGED 101 ann 1\nCELL * * jan 0.00 held\n"
+
+  helpers.send_all(edit state, ["SET d0 rent jan 1"])
+  expect in_time.advance(state) == "CHANGED 102 ann 1\nCELL * * jan 0.00 free\n"
+  expect behind.advance(state) == "RESET 2101 1\nCELL * * jan 1.00 free\n"
+}
