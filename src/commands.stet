@@ -164,7 +164,9 @@ fn set_holds(state: State, scope: Scope, is_held: Bool) -> List<LineChange> {
   (keys, before) = state.lines_in(scope)
   proof figures.count_details(before, scope.period)
   if keys.is_empty() { fail Rejection.missing }
-  changes_between(keys, before, before.map(line => line.with_holds(scope.period, is_held)))
+  marked = before.map(line => line.with_holds(scope.period, is_held))
+  prove every at, line in before { marked[at].total() == line.total() }  // Holds move no money.
+  changes_between(keys, before, marked)
 }
 
 // Returns a change for each line that differs.
@@ -184,17 +186,12 @@ fn changes_between(keys: [LineKey], before: [Line], after: [Line]) -> List<LineC
 
   var changes = List<LineChange>()
   for at, key in keys {
-    invariant changes.all_distinct(change => change.key)
     invariant growth_of(changes)
       == after[..at].sum(line => line.total()) - before[..at].sum(line => line.total())
     invariant every change in changes {
       any n in 0..at {
         change == change_at(keys, before, after, n) and after[n] != before[n]
       }
-    }
-
-    invariant every n in 0..at {
-      after[n] == before[n] or changes.has(change_at(keys, before, after, n))
     }
 
     if after[at] != before[at] {

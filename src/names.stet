@@ -25,10 +25,6 @@ pub fn ancestors(name: Name) -> List<Text> {
 
   var found = List<Text>()
   for at, c in name.bytes {
-    invariant every group: Text {
-      found.has(group) == (figures.is_below(name, group) and group.size < at)
-    }
-
     if c == '/' { found.push(name[..at]) }
   }
 
@@ -51,15 +47,8 @@ pub fn one_level_below(group: Str, name: Name) -> Str {
     (member == result) == (figures.is_member(member, group) and figures.is_under(name, member))
   }
 
-  proof no_name_is_everything(name)
   start = if group == everything { 0 } else { group.size + 1 }
   name[..start + name[start..].find_or_end('/')]
-}
-
-pub proof fn no_name_is_everything(name: Name) {
-  claim name.size > 0 and name[0] != '*'
-
-  prove name.bytes.parts('/')[0] == name.bytes[..name.find_or_end('/')]
 }
 
 expect is_in("emea/uk", "*") and is_in("emea/uk", "emea") and is_in("emea/uk", "emea/uk")

@@ -103,7 +103,6 @@ pub fn State.apply(edit self, editor: Str, take changes: List<LineChange>) fails
 
     invariant @lines.sum_change(old @lines, line => line.total()) == growth_of(changes[..at])
     invariant @lines.count_in(:all) == (old @lines).count_in(:all) + lines_added(changes[..at])
-    invariant accounts_for(changes[..at], (old @lines).entries(), @lines.entries())
 
     spec earlier = @lines.entries()
     @make(change)

@@ -35,13 +35,6 @@ fn Sums.add(edit self, line: Line, sign: Sign) {
   spec was = self
   @line_count += sign
   for month, detail in line.months {
-    invariant @line_count == was.line_count + sign
-    invariant every n in 0..12 {
-      @cents[n] == was.cents[n] + (if n < month { sign * line.months[n].cents } else { 0 })
-        and @held_counts[n]
-          == was.held_counts[n] + (if n < month and line.months[n].is_held { sign } else { 0 })
-    }
-
     @cents[month] += sign * detail.cents
     if detail.is_held { @held_counts[month] += sign }
   }
@@ -326,7 +319,6 @@ fn Summary.drop_empty(edit self, touched: Map<Heading, Sums>) {
   claim @view == old @view and @revision == old @revision and @has_dropped_empty(old self, touched)
 
   for heading, _ in touched {
-    invariant @view == old @view and @revision == old @revision
     invariant every each: Heading {
       @sums.get(each)
         == if touched.has(each)

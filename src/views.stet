@@ -41,18 +41,12 @@ pub fn View.headings_for(self, key: LineKey) -> List<Heading> {
     result.has(heading) == (@shows(heading) and figures.covers(heading, key))
   }
 
-  proof shown_keys_are_in_scope(self, key)
   if not @scope.covers(key) { return [] }
 
   var headings = List<Heading>()
   departments = groups_shown(key.0, @scope.department, @axes.has(:department))
   expenses = groups_shown(key.1, @scope.expense, @axes.has(:expense))
   for row, department in departments {
-    invariant headings.all_distinct(heading => heading)
-    invariant every heading: Heading {
-      headings.has(heading) == (departments[..row].has(heading.0) and expenses.has(heading.1))
-    }
-
     for column, expense in expenses {
       invariant headings.all_distinct(heading => heading)
       invariant every heading: Heading {
@@ -73,9 +67,6 @@ pub proof fn shown_keys_are_in_scope(view: View, key: LineKey) {
     if view.shows(heading) and figures.covers(heading, key) {
       figures.covers(view.scope.heading(), key)
     }
-  } by {
-    figures.under_is_transitive(key.0, heading.0, view.scope.department)
-    figures.under_is_transitive(key.1, heading.1, view.scope.expense)
   }
 }
 
@@ -86,7 +77,6 @@ fn groups_shown(name: Name, group: Str, is_broken_down: Bool) -> List<Str> {
     result.has(part) == (is_shown(part, group, is_broken_down) and figures.is_under(name, part))
   }
 
-  proof names.no_name_is_everything(name)
   if is_broken_down and name != group {
     [group, names.one_level_below(group, name)]
   } else {

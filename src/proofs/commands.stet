@@ -58,12 +58,8 @@ proof fn departments_are_fair(before: State, after: State, scope: Scope, target:
   } by {
     spec start = figures.run_start(keys, name)
     spec end = figures.run_end(keys, name)
-    prove every a in keys {
-      every b in keys { not figures.is_below(a.0, b.0) }
-    }
 
     figures.group_is_one_run(keys, name)
-    figures.rows_of_run(before.lines.entries(), scope.heading(), name, start, end)
     figures.rows_of_run(after.lines.entries(), scope.heading(), name, start, end)
     prove is_between_departments(keys, start) and is_between_departments(keys, end)
     prove was[start..end].map(row => row.1) == was.map(row => row.1)[start..end]

@@ -68,10 +68,10 @@ pub proof fn group_is_one_run(keys: [LineKey], name: Str) {
 
   claim is_run(keys, name, run_start(keys, name), run_end(keys, name))
 
+  // The names below a group are a range, so whatever sorts between two of them is one too.
   spec start = run_start(keys, name)
   spec end = run_end(keys, name)
   prove every at in start..end { is_under(keys[at].0, name) } by {
-    prove keys[start].0 <= keys[at].0 <= keys[end - 1].0
     below_is_a_range(keys[start].0, name)
     below_is_a_range(keys[at].0, name)
     below_is_a_range(keys[end - 1].0, name)
@@ -94,7 +94,6 @@ pub proof fn rows_of_run(rows: [Row], heading: Heading, name: Text, start: Int, 
   filter_none(found[..start], row => covers((name, heading.1), row.0))
   filter_all(found[start..end], row => covers((name, heading.1), row.0))
   filter_none(found[end..], row => covers((name, heading.1), row.0))
-  prove found == found[..start] + found[start..end] + found[end..]
 }
 
 proof fn narrower_rows(rows: [Row], heading: Heading, name: Text) {
@@ -102,10 +101,7 @@ proof fn narrower_rows(rows: [Row], heading: Heading, name: Text) {
   claim rows_under(rows, (name, heading.1))
     == rows_under(rows_under(rows, heading), (name, heading.1))
 
-  if rows.last() is some(last) {
-    narrower_rows(rows[..rows.size - 1], heading, name)
-    under_is_transitive(last.0.0, name, heading.0)
-  }
+  if rows.last() is some(last) { narrower_rows(rows[..rows.size - 1], heading, name) }
 }
 
 // ## Tallies
@@ -133,6 +129,5 @@ pub proof fn tally_ignores_other_rows(
   if rows.last() is some(last) {
     tally_ignores_other_rows(rows[..rows.size - 1], wider, heading, period, measure)
     under_is_transitive(last.0.0, heading.0, wider.0)
-    under_is_transitive(last.0.1, heading.1, wider.1)
   }
 }

@@ -28,6 +28,7 @@ proof fn totals_are_fair(
   prove shares[..keys.size * width].sum() == line_shares[..keys.size].sum()
   prove rate.is_nearest(shares.sum(), rate.whole)
 
+  // A run is the difference of two running totals, each of which is within half a cent.
   prove every end in 0..=keys.size {
     every start in 0..=end {
       if is_between_departments(keys, start) and is_between_departments(keys, end) {

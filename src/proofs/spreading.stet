@@ -10,14 +10,7 @@ proof fn run_of_lines(lines: [Line], period: Period, start: Int, end: Int) {
   claim period_details(lines, period)[start * width..end * width]
     == period_details(lines[start..end], period)
 
-  figures.count_details(lines, period)
   figures.count_details(lines[..start], period)
-  figures.count_details(lines[start..end], period)
-  prove lines == lines[..start] + lines[start..end] + lines[end..]
-  prove period_details(lines, period)
-    == period_details(lines[..start], period)
-      + period_details(lines[start..end], period)
-      + period_details(lines[end..], period)
 }
 
 proof fn detail_of_line(lines: [Line], period: Period, at: Int, month: Int) {
@@ -29,7 +22,6 @@ proof fn detail_of_line(lines: [Line], period: Period, at: Int, month: Int) {
     and period_details(lines, period)[index] == lines[at].months[month]
 
   run_of_lines(lines, period, at, at + 1)
-  prove period_details(lines[at..at + 1], period) == lines[at].months[period.first..=period.last]
 }
 
 proof fn run_is_fair(was: [Line], now: [Line], period: Period, target: Int, start: Int, end: Int) {
@@ -62,7 +54,6 @@ proof fn line_is_fair(was: [Line], now: [Line], period: Period, target: Int, at:
   claim is_fair_to_line(was[at], now[at], period, all, target)
 
   run_is_fair(was, now, period, target, at, at + 1)
-  prove was[at..at + 1] == [was[at]] and now[at..at + 1] == [now[at]]
   prove every month in period.first..=period.last {
     is_fair_to_detail(was[at].months[month], now[at].months[month], all, target)
   } by {

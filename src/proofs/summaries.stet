@@ -141,7 +141,6 @@ proof fn follows_edit(
   prove applied.adds_up(after)
   prove every heading: Heading { applied.sums_at(heading).line_count >= 0 } by {
     figures.tally_is_of_details(after, heading, :jan, :count)
-    prove applied.sums_at(heading).measure(:jan, :count) >= 0
   }
 
   prove every heading: Heading {
