@@ -98,6 +98,7 @@ fn remove(state: State, key: LineKey) -> List<LineChange> {
   [LineChange { key, before: line, after: none }]
 }
 
+// Its claims are about any budget that has these changes, since `run` makes them afterward.
 fn set(state: State, scope: Scope, target: Cents) -> List<LineChange> {
   spec was = details(state, scope)
   claim if was.size == 0 {
@@ -113,12 +114,7 @@ fn set(state: State, scope: Scope, target: Cents) -> List<LineChange> {
   claim if succeeds { state.can_take(result) and lines_added(result) == 0 }
   claim if succeeds {
     every after: State {
-      if after.follows(state, result) {
-        moves_only_free_amounts(state, after, scope)
-          and total(details(after, scope)) == target
-          and lines_get_their_shares(state, after, scope, target)
-          and (not state.is_unnested() or departments_get_their_shares(state, after, scope, target))
-      }
+      if after.follows(state, result) { is_set(state, after, scope, target) }
     }
   }
 
@@ -133,12 +129,7 @@ fn set(state: State, scope: Scope, target: Cents) -> List<LineChange> {
   }
 
   prove every after: State {
-    if rewrites(state, after, keys, spread) {
-      moves_only_free_amounts(state, after, scope)
-        and total(details(after, scope)) == target
-        and lines_get_their_shares(state, after, scope, target)
-        and (not state.is_unnested() or departments_get_their_shares(state, after, scope, target))
-    }
+    if rewrites(state, after, keys, spread) { is_set(state, after, scope, target) }
   } by {
     rows_are_rewritten(state, after, scope.heading(), keys, spread)
     if state.is_unnested() { departments_are_fair(state, after, scope, target) }
@@ -204,12 +195,6 @@ fn changes_between(keys: [LineKey], before: [Line], after: [Line]) -> List<LineC
 
 // ## The terms of the claims
 
-spec fn change_at(keys: [LineKey], before: [Line], after: [Line], at: Int) -> LineChange {
-  require 0 <= at < keys.size and before.size == keys.size and after.size == keys.size
-
-  LineChange { key: keys[at], before: before[at], after: after[at] }
-}
-
 spec fn details(state: State, scope: Scope) -> [Detail] {
   state.details_of(scope.heading(), scope.period)
 }
@@ -230,6 +215,8 @@ spec fn refusal(state: State, command: Command) -> Rejection? {
       was = details(state, scope)
       if was.size == 0 { return :missing }
       if spreading.refusal(was, target) is some(reason) { return reason }
+
+      // A valid state's total is the sum of its lines, so this is never below zero.
       if 0 <= state.total - total(was) + target <= lines.max_cents { none } else { :too_large }
     }
     :hold(scope) | :release(scope) => if details(state, scope).size == 0 { :missing } else { none }

@@ -3,7 +3,7 @@ part proofs/state
 
 import server/saved_state
 import server/store
-import ./figures { Measure, tally, Row, covers, is_below, is_in_order, rows_under }
+import ./figures { Measure, Row, covers, is_below, is_in_order, rows_under, tally }
 import ./lines { Cents, Detail, Line, LineKey }
 import ./names { Name }
 import ./periods { Period }
@@ -146,7 +146,8 @@ fn State.remember(edit self, take latest: Edit, max_changes: Int) {
   }
 }
 
-// Walks, in order, a range that has all of the scope's lines. It may have others too.
+// Walks, in order, a range that has all of the scope's lines. It may have others too. The range is
+// given by its ends, here and below, because a proof doesn't know what `with_prefix` leaves out.
 pub fn State.lines_near(self, scope: Scope) -> store.Iter<LineKey, Line> {
   from self
 
@@ -225,26 +226,14 @@ fn State.has_expense(self, name: Str) -> Bool {
 fn State.has_department_below(self, group: Str) -> Bool {
   claim result == any key: LineKey { @lines.row(key) is not none and is_below(key.0, group) }
 
-  prove every key: LineKey {
-    is_below(key.0, group)
-      == (not key.0.less(group.bytes + ['/']) and key.0.less(group.bytes + ['0']))
-  } by {
-    figures.below_is_a_range(key.0, group)
-  }
-
+  proof figures.keys_below_are_a_range(group)
   @lines.all().from("{group}/").before(names.past_members(group)).first() is not none
 }
 
 fn State.has_expense_below(self, group: Str) -> Bool {
   claim result == any key: LineKey { @lines.row(key) is not none and is_below(key.1, group) }
 
-  prove every key: LineKey {
-    is_below(key.1, group)
-      == (not key.1.less(group.bytes + ['/']) and key.1.less(group.bytes + ['0']))
-  } by {
-    figures.below_is_a_range(key.1, group)
-  }
-
+  proof figures.keys_below_are_a_range(group)
   @lines.all_by(it => it.expense).from("{group}/").before(names.past_members(group)).first()
     is not none
 }
@@ -256,7 +245,7 @@ pub spec fn State.details_of(self, heading: Heading, period: Period) -> [Detail]
   figures.details_under(@lines.entries(), heading, period)
 }
 
-// What's true of every budget that the commands can build.
+// What's true of every budget that the commands can build. Nothing tests it of saved data.
 pub spec fn State.is_valid(self) -> Bool {
   @total == @lines.sum(line => line.total())
     and @lines.count_in(:all) <= max_lines

@@ -1,5 +1,5 @@
-// Adds up the details for a summary table.
-part proofs/summaries
+// Adds up the details for a summary table, and follows it from one edit to the next.
+part messages, proofs/summaries
 
 import ./figures { Measure, Row, covers, is_in_order, rows_under, tally, total }
 import ./lines { Detail, Line, LineKey }
@@ -7,9 +7,6 @@ import ./names
 import ./periods { Period }
 import ./state { Edit, LineChange, State, shift }
 import ./views { Heading, View }
-
-// Two names, and room for the words and the amount around them.
-const max_cell_line_size = 2 * names.max_name_size + 50
 
 // What the lines under one heading add up to, in each month.
 data Sums { line_count: Int = 0, cents: [Int; 12] = [0; 12], held_counts: [Int; 12] = [0; 12] }
@@ -19,7 +16,6 @@ type Holding = free | partly_held | held
 
 data Cell { cents: Int, holding: Holding }
 
-type Amount = Decimal(2)
 type Sign = Int where it == 1 or it == -1
 
 // With a sign of -1, this takes the line out again.
@@ -108,6 +104,7 @@ pub fn Summary.new(state: State, take view: View) -> Summary {
   summary
 }
 
+// Counts a line under each of its headings.
 fn Summary.add(edit self, key: LineKey, line: Line) {
   claim @view == old @view and @revision == old @revision
   claim if (old self).has_no_empty_cells() { @has_no_empty_cells() }
@@ -130,51 +127,6 @@ fn Summary.add(edit self, key: LineKey, line: Line) {
 
     @sums.get_or_insert(heading, Sums {}).add(line, 1)
   }
-}
-
-// About the most memory that it takes to build a message from this table.
-pub fn Summary.message_memory(self) -> Int {
-  @sums.size * @view.periods().size * max_cell_line_size
-}
-
-// Returns the message that lists every cell. A total comes before its parts.
-pub fn Summary.listing(self) -> Text {
-  claim if @has_no_empty_cells() { @is_listed_by(result, "TABLE") }
-
-  @listing_as("TABLE")
-}
-
-fn Summary.listing_as(self, kind: Str) -> Text {
-  claim if @has_no_empty_cells() { @is_listed_by(result, kind) }
-
-  periods = @view.periods()
-  var message = "{kind} {@revision} {@sums.size * periods.size}\n"
-  spec header = message
-  spec var places: [Place] = []
-  headings = @sums.keys().sorted()
-  for row, heading in headings {
-    invariant message == header + @lines_for(places) and places.size == row * periods.size
-    invariant every place: Place {
-      places.has(place) == (headings[..row].has(place.0) and periods.has(place.1))
-    }
-
-    sums = @sums[heading]
-    for column, period in periods {
-      invariant message == header + @lines_for(places)
-        and places.size == row * periods.size + column
-      invariant every place: Place {
-        places.has(place)
-          == ((headings[..row].has(place.0) and periods.has(place.1))
-            or (place.0 == heading and periods[..column].has(place.1)))
-      }
-
-      message.add(cell_line(heading, period, sums.cell(period)))
-      spec places = places + [(heading, period)]
-    }
-  }
-
-  prove if @has_no_empty_cells() { @lists(Places { list: places }, message, kind) }
-  message
 }
 
 // Moves on by one edit, and returns the message that tells a watcher of it, if any cell changed.
@@ -265,80 +217,19 @@ fn Summary.apply(edit self, next: Edit) -> Map<Heading, Sums> {
   earlier_sums
 }
 
-// Returns the message that lists the cells that differ from these earlier ones, if any do.
-fn Summary.news(
-  self,
-  earlier_sums: Map<Heading, Sums>,
-  editor: Str,
-  was: ProofOnly<Summary>,
-) -> Text? {
-  proved require @differs_only_at(was, earlier_sums)
-  claim @is_news(result, was, editor)
-
-  periods = @view.periods()
-  headings = earlier_sums.keys().sorted()
-  var cell_lines = "", count = 0
-  spec var places: [Place] = []
-  for row, heading in headings {
-    invariant cell_lines == @lines_for(places) and count == places.size
-    invariant every place: Place {
-      places.has(place)
-        == (headings[..row].has(place.0) and periods.has(place.1) and @has_changed(was, place))
-    }
-
-    (before, after) = (earlier_sums[heading], @sums[heading])
-    for column, period in periods {
-      invariant cell_lines == @lines_for(places) and count == places.size
-      invariant every place: Place {
-        places.has(place)
-          == (((headings[..row].has(place.0) and periods.has(place.1))
-              or (place.0 == heading and periods[..column].has(place.1)))
-            and @has_changed(was, place))
-      }
-
-      cell = after.cell(period)
-      if cell == before.cell(period) { continue }
-      cell_lines.add(cell_line(heading, period, cell))
-      count += 1
-      spec places = places + [(heading, period)]
-    }
-  }
-
-  message: Text? = if count == 0 {
-    none
-  } else {
-    "CHANGED {@revision} {editor} {count}\n{cell_lines}"
-  }
-
-  prove @tells(Places { list: places }, message, was, editor)
-  message
-}
-
 // Forgets each of the touched headings whose last line has gone.
 fn Summary.drop_empty(edit self, touched: Map<Heading, Sums>) {
   claim @view == old @view and @revision == old @revision and @has_dropped_empty(old self, touched)
 
   for heading, _ in touched {
     invariant every each: Heading {
-      @sums.get(each)
-        == if touched.has(each)
-            and not _rest.has(each)
-            and (old self).sums_at(each).line_count == 0 {
-              none
-            } else {
-              (old @sums).get(each)
-            }
+      is_dropped =
+        touched.has(each) and not _rest.has(each) and (old self).sums_at(each).line_count == 0
+      @sums.get(each) == if is_dropped { none } else { (old @sums).get(each) }
     }
 
     if @sums[heading].line_count == 0 { @sums.swap_remove(heading) }
   }
-}
-
-fn cell_line(heading: Heading, period: Period, content: Cell?) -> Text {
-  claim result == cell_text(heading, period, as_exact(content))
-
-  cell = content else return "GONE {heading.0} {heading.1} {period.name}\n"
-  "CELL {heading.0} {heading.1} {period.name} {Amount.units(cell.cents).text()} {cell.holding.name}\n"
 }
 
 // ## The terms of the claims
@@ -372,6 +263,7 @@ pub proof fn cell_is_right(summary: Summary, state: State, heading: Heading, per
   }
 }
 
+// A Cell whose amount can't overflow.
 spec data ExactCell { cents: Int, holding: Holding }
 
 spec fn Summary.cell_at(self, heading: Heading, period: Period) -> ExactCell? {
@@ -422,54 +314,4 @@ spec fn Sums.measure(self, period: Period, measure: Measure) -> Int {
     :held_count => @held_counts[period.first..=period.last].sum()
     :count => @line_count * (period.last - period.first + 1)
   }
-}
-
-// ## The messages
-
-type Place = (Heading, Period)
-spec data Places { list: List<Place> }
-
-// Whether the message has a line for each of the table's cells, and for nothing else.
-pub spec fn Summary.is_listed_by(self, message: Str, kind: Str) -> Bool {
-  any places: Places { @lists(places, message, kind) }
-}
-
-spec fn Summary.lists(self, places: Places, message: Str, kind: Str) -> Bool {
-  message == "{kind} {@revision} {places.list.size}\n" + @lines_for(places.list)
-    and every place: Place {
-      places.list.has(place)
-        == (@view.shows_period(place.1) and @cell_at(place.0, place.1) is not none)
-    }
-}
-
-// Whether the message has a line for each cell that isn't as it was, and for nothing else. There's
-// no message if there's no such cell.
-pub spec fn Summary.is_news(self, message: Text?, was: Summary, editor: Str) -> Bool {
-  any places: Places { @tells(places, message, was, editor) }
-}
-
-spec fn Summary.tells(self, places: Places, message: Text?, was: Summary, editor: Str) -> Bool {
-  (every place: Place {
-    places.list.has(place) == (@view.shows_period(place.1) and @has_changed(was, place))
-  })
-    and match message {
-      none => places.list.size == 0
-      some(text) => places.list.size > 0
-        and text == "CHANGED {@revision} {editor} {places.list.size}\n" + @lines_for(places.list)
-    }
-}
-
-spec fn Summary.has_changed(self, was: Summary, place: Place) -> Bool {
-  @cell_at(place.0, place.1) != was.cell_at(place.0, place.1)
-}
-
-spec fn Summary.lines_for(self, places: [Place]) -> [u8] {
-  places.flat_map(((heading, period)) => cell_text(heading, period, @cell_at(heading, period)))
-}
-
-spec fn cell_text(heading: Heading, period: Period, content: ExactCell?) -> [u8] {
-  cell = content else return "GONE {heading.0} {heading.1} {period.name}\n"
-  "CELL {heading.0} {heading.1} {period.name} ".bytes
-    + fixed_point_text(cell.cents, 2)
-    + " {cell.holding.name}\n"
 }

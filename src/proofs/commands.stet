@@ -1,6 +1,20 @@
 // Lemmas that carry what's known of a figure's new lines over to the budget that has them.
 part of commands
 
+spec fn change_at(keys: [LineKey], before: [Line], after: [Line], at: Int) -> LineChange {
+  require 0 <= at < keys.size and before.size == keys.size and after.size == keys.size
+
+  LineChange { key: keys[at], before: before[at], after: after[at] }
+}
+
+// All that `run` claims of the budget after a SET.
+spec fn is_set(before: State, after: State, scope: Scope, target: Int) -> Bool {
+  moves_only_free_amounts(before, after, scope)
+    and total(details(after, scope)) == target
+    and lines_get_their_shares(before, after, scope, target)
+    and (not before.is_unnested() or departments_get_their_shares(before, after, scope, target))
+}
+
 // Whether `after` is `before` with other lines under these keys.
 spec fn rewrites(before: State, after: State, keys: [LineKey], new_lines: [Line]) -> Bool {
   new_lines.size == keys.size

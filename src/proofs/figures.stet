@@ -1,10 +1,23 @@
 // Lemmas about names and lists of rows.
 part of figures
 
+pub spec fn is_in_range(name: Str, group: Str) -> Bool {
+  not name.less(group.bytes + ['/']) and name.less(group.bytes + ['0'])
+}
+
 // The byte after '/' is '0', so the names below a group are a range.
-pub proof fn below_is_a_range(name: Str, group: Str) {
-  claim is_below(name, group)
-    == (not name.less(group.bytes + ['/']) and name.less(group.bytes + ['0']))
+proof fn below_is_a_range(name: Str, group: Str) {
+  claim is_below(name, group) == is_in_range(name, group)
+}
+
+pub proof fn keys_below_are_a_range(group: Str) {
+  claim every key: LineKey {
+    is_below(key.0, group) == is_in_range(key.0, group)
+      and is_below(key.1, group) == is_in_range(key.1, group)
+  } by {
+    below_is_a_range(key.0, group)
+    below_is_a_range(key.1, group)
+  }
 }
 
 proof fn under_is_in_range(name: Str, group: Str) {
