@@ -86,22 +86,39 @@ A total's *exact share* of a SET is its held details, plus the unrounded shares 
 NOTES.md has the rule for who gets an odd cent.
 
 ## What's proved
-These are about the arithmetic in src/spreading.stet, src/rounding.stet and src/lines.stet, for calls that return. When an amount is spread over some details:
-- They add up to it exactly, and the held ones don't change.
-- It's refused exactly when it's less than the held details come to, or differs from that when none is free.
-- Each free detail ends up less than a cent from its proportional share, unless they were all zero.
-- Each department, and each run of neighboring departments, ends up less than a cent from its exact share, even in a spread over zeros. That a group's lines are found together, as one such run, is only tested.
+**Edits.** These are the claims on `run` in src/commands.stet, which is the only way to edit one.
+- An edit is refused exactly when one of the reasons from `exists` to `below_held` in src/rejection.stet applies, and gets that reason. A refused edit changes nothing.
+- A held detail keeps its amount under every command, and stays held until a RELEASE covers it.
+- SET changes only the free amounts of its own figure, which then adds up to the target exactly.
+- After a SET, each group of departments, department, line and detail is less than a cent from its exact share, even in a spread over zeros.
 - A cut never raises a detail, a raise never cuts one, and the current total changes nothing.
-- Each new amount goes back to its own line and month, and months outside the period are left alone.
+- HOLD and RELEASE mark just their figure's details, and change no amount. ADD and REMOVE touch one line, which is blank.
+- An edit takes the next revision exactly if it changes a line, and the reply says which.
+- A budget that began empty never passes its limits on lines or money, and never has a name that's both a group and a line's. The claim on departments and groups relies on that last fact, which isn't checked again when saved data is loaded.
 
-Holding or releasing a line's period changes no amount, and no other month's hold.
+**Tables and watchers.** These are in src/summaries.stet, src/messages.stet and src/proofs/watching.stet.
+- A table has a cell for each figure that it shows and that has details, and no others. Each cell is the sum of its details, and says rightly whether none, some or all are held.
+- That's still so after each edit that a watcher follows, however far behind it is, and after a RESET.
+- TABLE and RESET list just those cells. CHANGED lists just the cells that the edit changed, with their new amounts and that edit's editor, and there's no message if none changed.
 
-**Checked at every edit,** before anything is saved: no held detail changed or was removed, and the whole budget's total is the sum of its details.
+**Connections.** No table is made and no edit is run before a sign-in, and an edit goes under the name that goes with that sign-in's token. Each message that's worked out for a watcher is handed to its connection, unless the connection ends first.
 
-**Only tested:** the rest. That includes finding a figure's lines, each line's share, each detail's share of a spread over zeros, who gets an odd cent, the sums in tables, and what watchers are sent, which are all compared with a plain model. Drawn budgets compare each department and group with its exact share, and each month and expense too, where all departments have the same ones. Simulations cover sign-in, edits that race, stalled watchers, a full disk and crashes. test/largest.stet runs the built server on 600,000 details with 100 watchers. Spreading over all of them takes about 0.3 s, and the run needs about 320 MB.
+**Where the proofs stop.** They cover calls that return, so they don't rule out a panic or running out of memory. They begin with a parsed request, and take the months of each period from src/periods.stet. They assume that the store's tables work as documented, and say nothing of the disk or the network.
+
+**Checked at every edit** too, before anything is saved: no held detail changed or was removed, and the whole budget's total moved by as much as its details did.
+
+**Only tested:** the rest.
+- A plain model is compared with each reply, table and message. That covers parsing, the months of each period, who gets an odd cent, and that a message lists its cells once each and in order.
+- Drawn budgets compare each month and expense with its exact share, where all departments have the same ones.
+- Examples cover the timeouts, a request's size, and how far behind a watcher may fall before a RESET.
+- Simulations cover sign-in, edits that race, that watchers are woken and see only what's saved, stalled watchers, a full disk and crashes.
+- test/largest.stet runs the built server on 600,000 details with 100 watchers. Spreading over all of them takes 0.3 to 0.5 s, and the run needs about 320 MB.
+
+**Neither proved nor tested:** the three `busy` answers, and dropping a stalled watcher early when memory is short.
 
 ## The code
 - **main**, **sign_in** and **talk** start the server and handle connections. **protocol** parses requests.
 - **commands** works out an edit's changes, with **spreading** and **rounding**. **state** saves them, and remembers the latest for watchers.
-- **summaries** adds up a table, and follows it from one edit to the next.
+- **summaries** adds up a table, and follows it from one edit to the next. **messages** writes its cells out.
 - **names**, **periods**, **lines** and **views** have the budget's terms.
+- **figures** says what a figure stands for, in terms that only claims use. src/proofs/ has the lemmas.
