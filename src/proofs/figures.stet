@@ -16,7 +16,6 @@ pub proof fn keys_below_are_a_range(group: Str) {
       and is_below(key.1, group) == is_in_range(key.1, group)
   } by {
     below_is_a_range(key.0, group)
-    below_is_a_range(key.1, group)
   }
 }
 
@@ -81,9 +80,10 @@ pub proof fn group_is_one_run(keys: [LineKey], name: Str) {
 
   claim is_run(keys, name, run_start(keys, name), run_end(keys, name))
 
-  // The names below a group are a range, so whatever sorts between two of them is one too.
   spec start = run_start(keys, name)
   spec end = run_end(keys, name)
+
+  // The names below a group are a range, so whatever sorts between two of them is one too.
   prove every at in start..end { is_under(keys[at].0, name) } by {
     below_is_a_range(keys[start].0, name)
     below_is_a_range(keys[at].0, name)

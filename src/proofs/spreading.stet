@@ -9,8 +9,6 @@ proof fn run_of_lines(lines: [Line], period: Period, start: Int, end: Int) {
   claim period_details(lines, period).size == lines.size * width
   claim period_details(lines, period)[start * width..end * width]
     == period_details(lines[start..end], period)
-
-  figures.count_details(lines[..start], period)
 }
 
 proof fn detail_of_line(lines: [Line], period: Period, at: Int, month: Int) {
