@@ -1,4 +1,5 @@
 // These tests run the real main on a simulated network, disk and clock.
+import runtime
 import tasks
 import server/scenarios {
   checkpoint, close, power_loss, send_sigterm, set_disk_fault, start, wait, write_bytes,
@@ -337,5 +338,46 @@ test "whatever fails, a spread happens whole or not at all, and is kept if anyon
         "CELL emea/uk * year 1200.00 free",
       ]
     }
+  })
+}
+
+test "whatever fails, an edit isn't called unchanged because of another that's then lost" {
+  with_server(() => {
+    add_sample()
+    replies = simulate(() => tasks.map(staff[..2], name => send(name, "HOLD * * year")))
+
+    reconnect("cy")
+    if replies.any(reply => reply.starts_with("OK")) {
+      expect send("cy", "TABLE * * year") == "TABLE 4 1\nCELL * * year 2400.00 held"
+    }
+  })
+}
+
+test "an edit whose sync fails is never shown, and the next goes under its own editor's name" {
+  with_server(() => {
+    add_sample()
+    _ = send("cy", "WATCH * * year")
+    set_disk_fault(:error)
+    expect send("ann", "SET * * year 1") == "ERR maybe_saved"
+    expect receive("cy") == ""
+
+    set_disk_fault(:ok)
+    wait(20s)
+    expect send("bo", "SET * * year 2") == "OK 4"
+    expect receive("cy") == "CHANGED 4 bo 1\nCELL * * year 2.00 free"
+  })
+}
+
+test "while the budget itself fills the memory, a new watch or line is refused and an old watch lasts" {
+  with_server(() => {
+    add_sample()
+    _ = send("cy", "WATCH * * year")
+    runtime.simulate_memory_shortage(true)
+    expect send("cy", "WATCH * * jan") == "ERR busy"
+    expect send("ann", "ADD hq rent") == "ERR not_saved"
+
+    runtime.simulate_memory_shortage(false)
+    expect send("ann", "SET * * year 12") == "OK 4"
+    expect receive("cy") == "CHANGED 4 ann 1\nCELL * * year 12.00 free"
   })
 }
