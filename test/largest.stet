@@ -1,65 +1,18 @@
 // Runs the built server on the largest budget, with the longest names and amounts, while many
 // clients watch. It prints how long each part takes.
-import exec
 import net
 import settings
-import tasks
-import server/listener
+import ./driver { Client, fill_budget, start_server, stop_server }
 
-const token: Literal = "0123456789abcdef0123"
 const line_count = 50_000
-const loader_count = 100
 const watcher_count = 100
 const largest_amount = "999999999999999.99"
 
-fn department(number: Int) -> Text { "team-{number}-".pad_end(128, 'd') }
-fn expense(number: Int) -> Text { "kind-{number % 10}/item-{number % 100}-".pad_end(128, 'e') }
-
-fn start_server(port: net.Port) -> exec.Child {
-  program = Env.get("PROGRAM") else panic("PROGRAM isn't set")
-  command = exec.any_program(program, ["--listen", "127.0.0.1:{port}"])
-  tokens = exec.EnvVar { name: "TOKENS", value: "ann:{token}" }
-  :started(server) = exec.start(command, exec.Start {
-    output: :pipe,
-    error: :inherit,
-    settings: [tokens],
-  }) else panic("the server didn't start")
-
-  if Exec.stream(server, :output)?.next() is none { panic("the server didn't start") }
-  server
-}
-
-fn stop_server(server: exec.Child) {
-  if exec.stop(server, :term, 20s) is not :exited(0) { panic("the server didn't stop cleanly") }
-}
-
-unique type Client { socket: net.Conn, connection: listener.Connection }
-
-fn Client.new(port: net.Port) -> Client {
-  socket = net.connect("127.0.0.1", port)
-  connection = listener.wrap_outgoing(socket.id(), 2m)
-  var client = Client { socket, connection }
-  client.ask("LOGIN {token}", "OK ann")
-  client
-}
-
-fn Client.read_line(edit self) -> Text { @connection.read_line(1_024).utf8_lossy() }
-
-fn Client.expect_line(edit self, start: Str) {
-  line = @read_line()
-  if not line.starts_with(start) { panic("expected {start}, but got {line}") }
-}
-
-fn Client.ask(edit self, request: Str, reply_start: Str) {
-  @connection.send("{request}\n")
-  @expect_line(reply_start)
-}
-
 // Reads a table's cells, and checks that the first is `total`. Each detail is in `depth`
 // cells, so all of them together have to come to that many times as much.
-fn Client.expect_cells(edit self, count: Int, total: Str, depth: Int) {
+fn expect_cells(edit client: Client, count: Int, total: Str, depth: Int) {
   var amounts = List<Int>()
-  for _ in 0..count { amounts.push(cents_of(@read_line().words().list()[4])) }
+  for _ in 0..count { amounts.push(cents_of(client.read_line().words().list()[4])) }
 
   if amounts[0] != cents_of(total) or amounts.sum() != depth * amounts[0] {
     panic("the cells don't add up to {total}")
@@ -74,15 +27,6 @@ fn timed<E>(what: Str, work: fn() fails E) {
   began = Clock.monotonic()
   work()
   Console.print("{what}: {(Clock.monotonic() - began).ms()} ms")
-}
-
-fn fill_budget(port: net.Port) {
-  _ = tasks.map_index(loader_count, loader => {
-    var client = Client(port)
-    for line in loader..line_count by loader_count {
-      client.ask("ADD {department(line)} {expense(line)}", "OK")
-    }
-  })
 }
 
 fn expect_equal_departments(edit client: Client) {
@@ -101,7 +45,7 @@ fn edit_while_watched(port: net.Port, edit editor: Client) {
     for _ in 0..watcher_count {
       var watcher = Client(port)
       watcher.ask("WATCH * * year expense month", "TABLE 50001 {cell_count}")
-      watcher.expect_cells(cell_count, "1000000.00", depth: 4)
+      expect_cells(edit watcher, cell_count, "1000000.00", depth: 4)
       watchers.push(watcher)
     }
   })
@@ -110,7 +54,7 @@ fn edit_while_watched(port: net.Port, edit editor: Client) {
     editor.ask("SET * * year {largest_amount}", "OK 50002")
     for edit watcher in watchers {
       watcher.expect_line("CHANGED 50002 ann {cell_count}")
-      watcher.expect_cells(cell_count, largest_amount, depth: 4)
+      expect_cells(edit watcher, cell_count, largest_amount, depth: 4)
     }
   })
 }
@@ -119,13 +63,13 @@ fn edit_while_watched(port: net.Port, edit editor: Client) {
 fn read_largest_table(edit client: Client, revision: Int) {
   cell_count = (1 + line_count) * (1 + 12)
   client.ask("TABLE * * year department month", "TABLE {revision} {cell_count}")
-  client.expect_cells(cell_count, largest_amount, depth: 4)
+  expect_cells(edit client, cell_count, largest_amount, depth: 4)
 }
 
 fn main() {
   port = settings.port("PORT") else panic("PORT isn't set")
   server = start_server(port)
-  timed("add 50,000 lines", () => fill_budget(port))
+  timed("add 50,000 lines", () => fill_budget(port, line_count))
 
   var editor = Client(port)
   editor.ask("ADD one more", "ERR full")
@@ -142,7 +86,7 @@ fn main() {
     restarted = start_server(port)
     var reader = Client(port)
     reader.ask("TABLE * * year", "TABLE 50004 1")
-    reader.expect_cells(1, largest_amount, depth: 1)
+    expect_cells(edit reader, 1, largest_amount, depth: 1)
     stop_server(restarted)
   })
 }

@@ -1,0 +1,61 @@
+// Starts the built server and talks to it, for the scripts in this folder.
+import exec
+import net
+import tasks
+import server/listener
+
+const token: Literal = "0123456789abcdef0123"
+const loader_count = 100
+
+pub fn department(number: Int) -> Text { "team-{number}-".pad_end(128, 'd') }
+fn expense(number: Int) -> Text { "kind-{number % 10}/item-{number % 100}-".pad_end(128, 'e') }
+
+pub fn start_server(port: net.Port) -> exec.Child {
+  program = Env.get("PROGRAM") else panic("PROGRAM isn't set")
+  command = exec.any_program(program, ["--listen", "127.0.0.1:{port}"])
+  tokens = exec.EnvVar { name: "TOKENS", value: "ann:{token}" }
+  :started(server) = exec.start(command, exec.Start {
+    output: :pipe,
+    error: :inherit,
+    settings: [tokens],
+  }) else panic("the server didn't start")
+
+  if Exec.stream(server, :output)?.next() is none { panic("the server didn't start") }
+  server
+}
+
+pub fn stop_server(server: exec.Child) {
+  if exec.stop(server, :term, 20s) is not :exited(0) { panic("the server didn't stop cleanly") }
+}
+
+pub unique type Client { socket: net.Conn, connection: listener.Connection }
+
+pub fn Client.new(port: net.Port) -> Client {
+  socket = net.connect("127.0.0.1", port)
+  connection = listener.wrap_outgoing(socket.id(), 2m)
+  var client = Client { socket, connection }
+  client.ask("LOGIN {token}", "OK ann")
+  client
+}
+
+pub fn Client.read_line(edit self) -> Text { @connection.read_line(1_024).utf8_lossy() }
+
+pub fn Client.expect_line(edit self, start: Str) {
+  line = @read_line()
+  if not line.starts_with(start) { panic("expected {start}, but got {line}") }
+}
+
+pub fn Client.ask(edit self, request: Str, reply_start: Str) {
+  @connection.send("{request}\n")
+  @expect_line(reply_start)
+}
+
+// Adds lines with the longest names, each in a department of its own.
+pub fn fill_budget(port: net.Port, line_count: Int) {
+  _ = tasks.map_index(loader_count, loader => {
+    var client = Client(port)
+    for line in loader..line_count by loader_count {
+      client.ask("ADD {department(line)} {expense(line)}", "OK")
+    }
+  })
+}
