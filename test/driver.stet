@@ -10,14 +10,14 @@ const loader_count = 100
 pub fn department(number: Int) -> Text { "team-{number}-".pad_end(128, 'd') }
 fn expense(number: Int) -> Text { "kind-{number % 10}/item-{number % 100}-".pad_end(128, 'e') }
 
-pub fn start_server(port: net.Port) -> exec.Child {
+pub fn start_server(port: net.Port, memory: Setting) -> exec.Child {
   program = Env.get("PROGRAM") else panic("PROGRAM isn't set")
   command = exec.any_program(program, ["--listen", "127.0.0.1:{port}"])
   tokens = exec.EnvVar { name: "TOKENS", value: "ann:{token}" }
   :started(server) = exec.start(command, exec.Start {
     output: :pipe,
     error: :inherit,
-    settings: [tokens],
+    settings: [tokens, exec.EnvVar { name: "STET_MEMORY", value: memory }],
   }) else panic("the server didn't start")
 
   if Exec.stream(server, :output)?.next() is none { panic("the server didn't start") }
@@ -38,6 +38,7 @@ pub fn Client.new(port: net.Port) -> Client {
   client
 }
 
+pub fn Client.send(edit self, request: Str) { @connection.send("{request}\n") }
 pub fn Client.read_line(edit self) -> Text { @connection.read_line(1_024).utf8_lossy() }
 
 pub fn Client.expect_line(edit self, start: Str) {
@@ -46,7 +47,7 @@ pub fn Client.expect_line(edit self, start: Str) {
 }
 
 pub fn Client.ask(edit self, request: Str, reply_start: Str) {
-  @connection.send("{request}\n")
+  @send(request)
   @expect_line(reply_start)
 }
 

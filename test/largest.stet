@@ -68,7 +68,7 @@ fn read_largest_table(edit client: Client, revision: Int) {
 
 fn main() {
   port = settings.port("PORT") else panic("PORT isn't set")
-  server = start_server(port)
+  server = start_server(port, memory: "1G")
   timed("add 50,000 lines", () => fill_budget(port, line_count))
 
   var editor = Client(port)
@@ -83,7 +83,7 @@ fn main() {
   stop_server(server)
 
   timed("restart", () => {
-    restarted = start_server(port)
+    restarted = start_server(port, memory: "1G")
     var reader = Client(port)
     reader.ask("TABLE * * year", "TABLE 50004 1")
     expect_cells(edit reader, 1, largest_amount, depth: 1)
