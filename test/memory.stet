@@ -1,40 +1,104 @@
 // Runs the built server on a tenth of the largest budget, in a tenth of the memory, while a crowd
-// asks for more large tables than can fit.
+// asks for more large tables than can fit. Whatever the crowd does, every edit has to be confirmed,
+// a small table has to be served, and each of the crowd has to be served in full or told `busy`.
+import io
+import net
 import settings
+import tasks
 import ./driver { Client, fill_budget, start_server, stop_server }
 
 const line_count = 5_000
 const crowd_size = 40
+const spread_count = 4
+const last_revision = line_count + spread_count
 
-fn skip_cells(edit client: Client, count: Int) {
+table Crowd      | request: Str {
+  readers        | "TABLE"
+  watchers       | "WATCH"
+  early_watchers | "WATCH"  // Their tables begin empty, and grow with the budget.
+}
+
+// Reads the cells that follow a message's first line, and returns its revision.
+fn read_cells(edit client: Client, header: Str) -> Int {
+  words = header.words().list()
+  count = words.last()?.to_int() else panic("expected cells, but got {header}")
   for _ in 0..count { client.expect_line("CELL ") }
+  words[1].to_int() else panic("{header} has no revision")
+}
+
+// Asks for a table, and follows a watched one to the last edit. Returns false if it's told `busy`.
+fn is_served(port: net.Port, request: Str) -> Bool {
+  var client = Client(port)
+  client.send(request)
+  loop {
+    header = client.read_line()
+    if header is "ERR busy" | "BYE busy" { return false }
+    revision = read_cells(edit client, header)
+    if revision == last_revision or request.starts_with("TABLE") { return true }
+  }
+}
+
+fn with_server<E>(port: net.Port, name: Str, work: fn() fails E) {
+  Console.print(name)
+  server = start_server(port, memory: "100M")
+  work()
+  stop_server(server)
+  io.remove_tree("data")
+}
+
+fn edit_in_a_crowd(port: net.Port, crowd: Crowd, axes: Str) {
+  if crowd != :early_watchers { fill_budget(port, line_count) }
+  (served, _) = tasks.all(
+    () => tasks.map_index(crowd_size, _ => is_served(port, "{crowd.request} * * year {axes}")),
+    () => {
+      if crowd == :early_watchers { fill_budget(port, line_count) }
+      var editor = Client(port)
+      for round in 1..=spread_count {
+        editor.ask("SET * * year {round}000000", "OK {line_count + round}")
+        if not is_served(port, "TABLE * * year expense month") {
+          panic("a small table was refused")
+        }
+      }
+    },
+  )
+
+  if not served.has(true) { panic("none of the crowd was served") }
+}
+
+// Returns as many watchers as the server has room for.
+fn watch_until_busy(port: net.Port) -> List<Client> {
+  var watchers = List<Client>()
+  for _ in 0..crowd_size {
+    var watcher = Client(port)
+    watcher.send("WATCH * * year department")
+    header = watcher.read_line()
+    if header == "ERR busy" { return watchers }
+    _ = read_cells(edit watcher, header)
+    watchers.push(watcher)
+  }
+
+  panic("nobody was told that the server is busy")
+}
+
+fn edit_while_busy(port: net.Port) {
+  fill_budget(port, line_count)
+  var watchers = watch_until_busy(port), editor = Client(port)
+  for round in 1..=spread_count {
+    editor.ask("SET * * year {round}000000", "OK")
+    for edit watcher in watchers {
+      watcher.expect_line("CHANGED {line_count + round} ann {1 + line_count}")
+      for _ in 0..=line_count { watcher.expect_line("CELL ") }
+    }
+  }
 }
 
 fn main() {
   port = settings.port("PORT") else panic("PORT isn't set")
-  server = start_server(port, memory: "100M")
-  fill_budget(port, line_count)
-
-  var watchers = List<Client>(), reply = ""
-  for _ in 0..crowd_size {
-    var watcher = Client(port)
-    watcher.send("WATCH * * year department")
-    reply = watcher.read_line() catch _ { "no reply" }
-    if not reply.starts_with("TABLE") { break }
-    skip_cells(edit watcher, 1 + line_count)
-    watchers.push(watcher)
-  }
-
-  Console.print("{watchers.size} clients watch, and the next got {reply}")
-  var editor = Client(port)
-  for round in 1..=4 {
-    editor.ask("SET * * year {round}000000", "OK")
-    for edit watcher in watchers {
-      watcher.expect_line("CHANGED")
-      skip_cells(edit watcher, 1 + line_count)
+  for crowd in Crowd.all {
+    for axes in ["department", "department expense", "department month"] {
+      with_server(port, "{crowd.name} by {axes}", () => edit_in_a_crowd(port, crowd, axes))
     }
   }
 
-  if reply != "ERR busy" { panic("expected ERR busy, but got {reply}") }
-  stop_server(server)
+  with_server(port, "watchers who come one by one", () => edit_while_busy(port))
 }
