@@ -9,6 +9,7 @@ import server/config
 import server/listener
 import server/saved_state
 import ./commands
+import ./room
 import ./sign_in
 import ./state { database }
 import ./talk
@@ -38,7 +39,7 @@ fn main() {
   options = cli.read<Options>("budget")
   tokens = sign_in.read_tokens()
   folder: Path = options.data?.path() else "data"
-  with saved_state.Store = database.open_in(folder) {
+  with saved_state.Store = database.open_in(folder), room.Room = room.new() {
     database.upkeep().run(() => serve(options.listen, tokens))
   }
 }

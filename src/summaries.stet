@@ -104,6 +104,12 @@ pub fn Summary.new(state: State, take view: View) -> Summary {
   summary
 }
 
+// A heading's names and sums, and the spare room in the Map that has them.
+const bytes_per_heading = 600
+
+// About how much memory the table takes.
+pub fn Summary.memory(self) -> Size { @sums.size * bytes_per_heading }
+
 // Counts a line under each of its headings.
 fn Summary.add(edit self, key: LineKey, line: Line) {
   claim @view == old @view and @revision == old @revision

@@ -8,9 +8,11 @@ import server/rules
 import ./commands
 import ./protocol { Command }
 import ./rejection { Rejection }
+import ./room
 import ./sign_in
 import ./state { database }
 import ./summaries { Summary }
+import ./views { View }
 
 // Staff stop to think between edits. A client that hasn't signed in gets the listener's minute.
 const staff_idle_timeout = 12h
@@ -21,8 +23,19 @@ pub const options: listener.Options = listener.Options {
   memory_per_connection: 256 << 10,
 }
 
+// A table that a connection keeps while it waits, and the room that it takes.
+unique type KeptTable { summary: Summary, share: room.Share }
+
+fn KeptTable.new(view: View) -> KeptTable {
+  kept = KeptTable { summary: Summary(database.state(), view), share: room.Share() }
+  if not kept.make_room() { fail Rejection.busy }
+  kept
+}
+
+fn KeptTable.make_room(self) -> Bool { @share.resize(@summary.memory()) }
+
 // `watched` is the table as the client last heard of it.
-type Session { name: Text, watched: Summary? = none }
+unique type Session { name: Text, watched: KeptTable? = none }
 
 pub fn handle_connection(edit connection: listener.Connection, tokens: config.Tokens) {
   // Nothing is shown or edited before a sign-in, and an edit goes under the name that signed in.
@@ -46,7 +59,7 @@ pub fn handle_connection(edit connection: listener.Connection, tokens: config.To
 
 // Waits for the client's next request, and meanwhile sends it the changes to its table.
 fn Session.next_line(edit self, edit connection: listener.Connection) -> List<u8> {
-  edit summary = @watched else {
+  edit watched = @watched else {
     connection.idle_timeout = staff_idle_timeout
     connection.mark_idle()
     return connection.read_line(protocol.max_request_size)
@@ -54,8 +67,8 @@ fn Session.next_line(edit self, edit connection: listener.Connection) -> List<u8
 
   connection.idle_timeout = forever  // A watcher may only listen. TCP keepalive drops a dead one.
   loop {
-    send_changes(edit connection, edit summary)
-    seen = summary.revision
+    send_changes(edit connection, edit watched)
+    seen = watched.summary.revision
     news = database.watch(state => state.revision > seen) catch _ {
       fail listener.EndReason.aborted
     }
@@ -68,16 +81,20 @@ fn Session.next_line(edit self, edit connection: listener.Connection) -> List<u8
 
 // This stops at the edits that were saved when it began, so that a stream of new ones can't keep
 // the client's own requests waiting.
-fn send_changes(edit connection: listener.Connection, edit summary: Summary) {
-  // No message is dropped.
-  claim after Summary.advance(_, _) returned some(message) {
-    listener.Connection.send(_, message) called
+fn send_changes(edit connection: listener.Connection, edit watched: KeptTable) {
+  // No message is dropped, unless the connection ends.
+  claim if succeeds {
+    after Summary.advance(_, _) returned some(message) {
+      listener.Connection.send(_, message) called
+    }
   }
 
   latest = database.state().revision
-  while summary.revision < latest {
-    connection.reserve_memory(summary.message_memory())
-    if summary.advance(database.state()) is some(message) { connection.send(message) }
+  while watched.summary.revision < latest {
+    connection.reserve_memory(watched.summary.message_memory())
+    news = watched.summary.advance(database.state())
+    if not watched.make_room() { fail listener.EndReason.full }
+    if news is some(message) { connection.send(message) }
   }
 }
 
@@ -87,12 +104,12 @@ fn Session.respond(edit self, edit connection: listener.Connection, line: [u8]) 
       connection.flush()  // Earlier replies shouldn't wait for the disk.
       connection.send(save(@name, command))
     }
-    :show(view) => send_listing(edit connection, Summary(database.state(), view))
+    :show(view) => send_listing(edit connection, KeptTable(view))
     :watch(view) => {
       if not config.has_memory_for_growth() { fail Rejection.busy }
-      summary = Summary(database.state(), view)
-      send_listing(edit connection, summary)
-      @watched = summary
+      kept = KeptTable(view)
+      send_listing(edit connection, kept)
+      @watched = kept
     }
     :unwatch => {
       @watched = none
@@ -101,9 +118,9 @@ fn Session.respond(edit self, edit connection: listener.Connection, line: [u8]) 
   }
 }
 
-fn send_listing(edit connection: listener.Connection, summary: Summary) {
-  connection.reserve_memory(summary.message_memory())
-  connection.send(summary.listing())
+fn send_listing(edit connection: listener.Connection, kept: KeptTable) {
+  connection.reserve_memory(kept.summary.message_memory())
+  connection.send(kept.summary.listing())
 }
 
 fn save(editor: Str, command: Command) -> Text fails Rejection {
