@@ -38,7 +38,11 @@ pub fn Client.new(port: net.Port) -> Client {
   client
 }
 
-pub fn Client.send(edit self, request: Str) { @connection.send("{request}\n") }
+pub fn Client.send(edit self, request: Str) {
+  @connection.send("{request}\n")
+  @connection.flush()
+}
+
 pub fn Client.read_line(edit self) -> Text { @connection.read_line(1_024).utf8_lossy() }
 
 pub fn Client.expect_line(edit self, start: Str) {

@@ -26,6 +26,11 @@ fn read_cells(edit client: Client, header: Str) -> Int {
   words[1].to_int() else panic("{header} has no revision")
 }
 
+fn read_table(edit client: Client) {
+  header = client.read_line()
+  _ = read_cells(edit client, header)
+}
+
 // Asks for a table, and follows a watched one to the last edit. Returns false if it's told `busy`.
 fn is_served(port: net.Port, request: Str) -> Bool {
   var client = Client(port)
@@ -92,8 +97,24 @@ fn edit_while_busy(port: net.Port) {
   }
 }
 
+// Nobody should have to wait for the slow readers, and they shouldn't be dropped to make room.
+fn watch_beside_slow_readers(port: net.Port) {
+  view = "* * year department month"
+  fill_budget(port, line_count)
+  var watcher = Client(port), editor = Client(port)
+  watcher.send("WATCH {view}")
+  read_table(edit watcher)
+
+  var readers = List.filled_by(2, _ => Client(port))
+  for edit reader in readers { reader.send("TABLE {view}") }
+  editor.ask("SET {driver.department(0)} * jan 5", "OK {line_count + 1}")
+  watcher.expect_line("CHANGED {line_count + 1} ann 4")
+  for edit reader in readers { read_table(edit reader) }
+}
+
 fn main() {
   port = settings.port("PORT") else panic("PORT isn't set")
+  with_server(port, "slow readers", () => watch_beside_slow_readers(port))
   for crowd in Crowd.all {
     for axes in ["department", "department expense", "department month"] {
       with_server(port, "{crowd.name} by {axes}", () => edit_in_a_crowd(port, crowd, axes))
