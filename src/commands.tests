@@ -1,4 +1,4 @@
-import ./helpers { amounts, send, send_all, state_after, summary_of }
+import ./helpers { advance, amounts, send, send_all, state_after, summary_of }
 
 test "a department or an expense is either a group or has lines, and never both" {
   var state = state_after(["ADD emea/uk travel/air"])
@@ -192,7 +192,8 @@ test "a raise of less than a cent a line reaches every department, and a watcher
   send_all(edit state, ["SET * * year 2400006"])
 
   regions = List.filled_by(10, region => "CELL r{region} * year 240000.60 free\n").join("")
-  expect watched.advance(state) == "CHANGED 2002 ann 11\nCELL * * year 2400006.00 free\n{regions}"
+  expect advance(edit watched, state)
+    == "CHANGED 2002 ann 11\nCELL * * year 2400006.00 free\n{regions}"
   expect watched.revision == state.revision
   for region in 0..10 {
     expect_parts(state, "r{region} * year department", 20, 12_000_03)

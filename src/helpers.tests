@@ -1,7 +1,7 @@
 import ./commands
 import ./protocol
 import ./state { State }
-import ./summaries { Summary }
+import ./summaries { Message, Summary }
 
 // Handles a request as talk.stet does, but without a disk or a connection.
 pub fn send(edit state: State, line: Str, editor: Str = "ann") -> Text {
@@ -12,7 +12,7 @@ pub fn send(edit state: State, line: Str, editor: Str = "ann") -> Text {
 fn respond(edit state: State, line: Str, editor: Str) -> Text {
   match protocol.parse(line) {
     :command(command) => commands.run(edit state, editor, command)
-    :show(view) => Summary(state, view).listing()
+    :show(view) => listing_of(Summary(state, view))
     :watch(_) | :unwatch => panic("only a connection can watch")
   }
 }
@@ -32,7 +32,18 @@ pub fn summary_of(state: State, view: Str) -> Summary {
   Summary(state, parsed)
 }
 
+fn text_of(message: Message) -> Text {
+  List.filled_by(message.piece_count(), number => message.piece(number)).join("")
+}
+
+pub fn listing_of(summary: Summary) -> Text { text_of(summary.listing()) }
+
+// Moves a watcher on by one edit, and returns what it's told.
+pub fn advance(edit summary: Summary, state: State) -> Text? {
+  summary.advance(state).map(message => text_of(message))
+}
+
 // Returns just the amounts in a table.
 pub fn amounts(state: State, view: Str) -> Text {
-  summary_of(state, view).listing().lines()[1..].map(line => line.words().list()[4]).join(" ")
+  listing_of(summary_of(state, view)).lines()[1..].map(line => line.words().list()[4]).join(" ")
 }

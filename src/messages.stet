@@ -1,52 +1,72 @@
 // Writes the messages that list a table, and that tell a watcher what changed in it.
 part of summaries
 
-// Two names, and room for the words and the amount around them.
-const max_cell_line_size = 2 * names.max_name_size + 50
-
 type Amount = Decimal(2)
 
-// About the most memory that it takes to build a message from this table.
-pub fn Summary.message_memory(self) -> Int {
-  @sums.size * @view.periods().size * max_cell_line_size
+// A message's text repeats two names on each line, and can be many times the size of its table. So
+// it's written out a piece at a time, as the client reads it.
+pub type Message { header: Text, cells: List<ListedCell> }
+
+// `content` is none if the cell has gone.
+data ListedCell { heading: Frozen<Heading>, period: Period, content: Cell? }
+
+const cells_per_piece = 200  // With the longest names, that's about 60 KB.
+
+pub fn Message.piece_count(self) -> Int { max(@cells.size.ceil_div(cells_per_piece), 1) }
+
+pub fn Message.piece(self, number: Int) -> Text {
+  require 0 <= number < @piece_count()
+  claim @first_pieces(number + 1) == @first_pieces(number) + result
+
+  start = number * cells_per_piece
+  cells = @cells[start..].first_items(cells_per_piece)
+  var text = if number == 0 { copy @header } else { "" }
+  spec header = text
+  for at, cell in cells {
+    invariant text == header + text_of(cells[..at])
+
+    text.add(cell_line(cell.heading.value, cell.period, cell.content))
+  }
+
+  text
 }
 
 // Returns the message that lists every cell. A total comes before its parts.
-pub fn Summary.listing(self) -> Text {
+pub fn Summary.listing(self) -> Message {
   claim if @has_no_empty_cells() { @is_listed_by(result, "TABLE") }
 
   @listing_as("TABLE")
 }
 
-fn Summary.listing_as(self, kind: Str) -> Text {
+fn Summary.listing_as(self, kind: Str) -> Message {
   claim if @has_no_empty_cells() { @is_listed_by(result, kind) }
 
   periods = @view.periods()
-  var message = "{kind} {@revision} {@sums.size * periods.size}\n"
-  spec header = message
+  var cells = List<ListedCell>()
   spec var places: [Place] = []
   headings = @sums.keys().sorted()
   for row, heading in headings {
-    invariant message == header + @lines_for(places) and places.size == row * periods.size
+    invariant text_of(cells) == @lines_for(places) and cells.size == places.size
     invariant every place: Place {
       places.has(place) == (headings[..row].has(place.0) and periods.has(place.1))
     }
 
     sums = @sums[heading]
+    frozen = Frozen.of(heading)
     for column, period in periods {
-      invariant message == header + @lines_for(places)
-        and places.size == row * periods.size + column
+      invariant text_of(cells) == @lines_for(places) and cells.size == places.size
       invariant every place: Place {
         places.has(place)
           == ((headings[..row].has(place.0) and periods.has(place.1))
             or (place.0 == heading and periods[..column].has(place.1)))
       }
 
-      message.add(cell_line(heading, period, sums.cell(period)))
+      cells.push(ListedCell { heading: frozen, period, content: sums.cell(period) })
       spec places = places + [(heading, period)]
     }
   }
 
+  message = Message { header: "{kind} {@revision} {cells.size}\n", cells }
   prove if @has_no_empty_cells() { @lists(Places { list: places }, message, kind) }
   message
 }
@@ -57,24 +77,25 @@ fn Summary.news(
   earlier_sums: Map<Heading, Sums>,
   editor: Str,
   was: ProofOnly<Summary>,
-) -> Text? {
+) -> Message? {
   proved require @differs_only_at(was, earlier_sums)
   claim @is_news(result, was, editor)
 
   periods = @view.periods()
   headings = earlier_sums.keys().sorted()
-  var cell_lines = "", count = 0
+  var cells = List<ListedCell>()
   spec var places: [Place] = []
   for row, heading in headings {
-    invariant cell_lines == @lines_for(places) and count == places.size
+    invariant text_of(cells) == @lines_for(places) and cells.size == places.size
     invariant every place: Place {
       places.has(place)
         == (headings[..row].has(place.0) and periods.has(place.1) and @has_changed(was, place))
     }
 
     (before, after) = (earlier_sums[heading], @sums[heading])
+    frozen = Frozen.of(heading)
     for column, period in periods {
-      invariant cell_lines == @lines_for(places) and count == places.size
+      invariant text_of(cells) == @lines_for(places) and cells.size == places.size
       invariant every place: Place {
         places.has(place)
           == (((headings[..row].has(place.0) and periods.has(place.1))
@@ -82,18 +103,17 @@ fn Summary.news(
             and @has_changed(was, place))
       }
 
-      cell = after.cell(period)
-      if cell == before.cell(period) { continue }
-      cell_lines.add(cell_line(heading, period, cell))
-      count += 1
+      content = after.cell(period)
+      if content == before.cell(period) { continue }
+      cells.push(ListedCell { heading: frozen, period, content })
       spec places = places + [(heading, period)]
     }
   }
 
-  message: Text? = if count == 0 {
+  message: Message? = if cells.is_empty() {
     none
   } else {
-    "CHANGED {@revision} {editor} {count}\n{cell_lines}"
+    Message { header: "CHANGED {@revision} {editor} {cells.size}\n", cells }
   }
 
   prove @tells(Places { list: places }, message, was, editor)
@@ -110,17 +130,28 @@ fn cell_line(heading: Heading, period: Period, content: Cell?) -> Text {
 
 // ## The terms of the claims
 
+pub spec fn Message.text(self) -> [u8] { @header.bytes + text_of(@cells) }
+
+pub spec fn Message.first_pieces(self, count: Int) -> [u8] {
+  if count <= 0 { return [] }
+  @header.bytes + text_of(@cells[..min(count * cells_per_piece, @cells.size)])
+}
+
+spec fn text_of(cells: [ListedCell]) -> [u8] {
+  cells.flat_map(cell => cell_text(cell.heading.value, cell.period, as_exact(cell.content)))
+}
+
 // Where a cell is in its table.
 type Place = (Heading, Period)
 spec data Places { list: List<Place> }
 
 // Whether the message has a line for each of the table's cells, and for nothing else.
-pub spec fn Summary.is_listed_by(self, message: Str, kind: Str) -> Bool {
+pub spec fn Summary.is_listed_by(self, message: Message, kind: Str) -> Bool {
   any places: Places { @lists(places, message, kind) }
 }
 
-spec fn Summary.lists(self, places: Places, message: Str, kind: Str) -> Bool {
-  message == "{kind} {@revision} {places.list.size}\n" + @lines_for(places.list)
+spec fn Summary.lists(self, places: Places, message: Message, kind: Str) -> Bool {
+  message.text() == "{kind} {@revision} {places.list.size}\n" + @lines_for(places.list)
     and every place: Place {
       places.list.has(place)
         == (@view.shows_period(place.1) and @cell_at(place.0, place.1) is not none)
@@ -129,18 +160,19 @@ spec fn Summary.lists(self, places: Places, message: Str, kind: Str) -> Bool {
 
 // Whether the message has a line for each cell that isn't as it was, and for nothing else. There's
 // no message if there's no such cell.
-pub spec fn Summary.is_news(self, message: Text?, was: Summary, editor: Str) -> Bool {
+pub spec fn Summary.is_news(self, message: Message?, was: Summary, editor: Str) -> Bool {
   any places: Places { @tells(places, message, was, editor) }
 }
 
-spec fn Summary.tells(self, places: Places, message: Text?, was: Summary, editor: Str) -> Bool {
+spec fn Summary.tells(self, places: Places, message: Message?, was: Summary, editor: Str) -> Bool {
   (every place: Place {
     places.list.has(place) == (@view.shows_period(place.1) and @has_changed(was, place))
   })
     and match message {
       none => places.list.size == 0
-      some(text) => places.list.size > 0
-        and text == "CHANGED {@revision} {editor} {places.list.size}\n" + @lines_for(places.list)
+      some(news) => places.list.size > 0
+        and news.text()
+          == "CHANGED {@revision} {editor} {places.list.size}\n" + @lines_for(places.list)
     }
 }
 

@@ -1,6 +1,6 @@
 // Compares the budget with a slow, plain one that's written from the spec and README.md. The model
 // keeps a flat list of details, adds up each cell afresh, and calls none of the real code.
-import ./helpers { send, summary_of }
+import ./helpers { advance, listing_of, send, summary_of }
 import ./state { State }
 import ./summaries { Summary }
 
@@ -278,7 +278,7 @@ fn view_text(place: Place, axes: [Axis]) -> Text {
 
 fn expect_same_table(summary: Summary, model: Model, place: Place, axes: [Axis]) {
   cells = model.cells(place, axes)
-  expect summary.listing() == "TABLE {model.revision} {cells.size}\n{cell_lines(cells)}"
+  expect listing_of(summary) == "TABLE {model.revision} {cells.size}\n{cell_lines(cells)}"
 }
 
 // Each step comes with whether the watcher is slow to hear of it.
@@ -312,7 +312,7 @@ test "the budget and a watched table agree with the model" (
     if is_slow and at + 1 < all_steps.size { continue }
     var heard = List<Text>()
     while summary.revision < state.revision {
-      if summary.advance(state) is some(message) { heard.push(message) }
+      if advance(edit summary, state) is some(message) { heard.push(message) }
     }
 
     expect heard == replace(edit unheard, [])

@@ -1,4 +1,4 @@
-import ./helpers { state_after, summary_of }
+import ./helpers { advance, state_after, summary_of }
 
 const rent: LineKey = ("uk", "rent")
 
@@ -50,8 +50,8 @@ test "the oldest edits are forgotten, and a watcher who needed them gets the who
   state.remember(latest.value, max_changes: 3)
   expect state.recent_edits.all().keys() == [4]
 
-  expect in_time.advance(state) == "CHANGED 4 ann 1\nCELL * * year 48.00 free\n"
-  expect behind.advance(state) == "RESET 4 1\nCELL * * year 48.00 free\n"
+  expect advance(edit in_time, state) == "CHANGED 4 ann 1\nCELL * * year 48.00 free\n"
+  expect advance(edit behind, state) == "RESET 4 1\nCELL * * year 48.00 free\n"
   expect behind.revision == 4
 }
 
@@ -64,9 +64,9 @@ test "a watcher is told of each edit while it's up to 200,000 changed lines behi
     helpers.send_all(edit state, ["HOLD * * year", "RELEASE * * year"])
   }
 
-  expect in_time.advance(state) == "CHANGED 101 ann 1\nCELL * * jan 0.00 held\n"
+  expect advance(edit in_time, state) == "CHANGED 101 ann 1\nCELL * * jan 0.00 held\n"
 
   helpers.send_all(edit state, ["SET d0 rent jan 1"])
-  expect in_time.advance(state) == "CHANGED 102 ann 1\nCELL * * jan 0.00 free\n"
-  expect behind.advance(state) == "RESET 2101 1\nCELL * * jan 1.00 free\n"
+  expect advance(edit in_time, state) == "CHANGED 102 ann 1\nCELL * * jan 0.00 free\n"
+  expect advance(edit behind, state) == "RESET 2101 1\nCELL * * jan 1.00 free\n"
 }

@@ -104,11 +104,14 @@ pub fn Summary.new(state: State, take view: View) -> Summary {
   summary
 }
 
-// A heading's names and sums, and the spare room in the Map that has them.
-const bytes_per_heading = 600
+// These allow for long names, and for the spare room in a Map or a List.
+const bytes_per_heading = 900
+const bytes_per_cell = 60
 
-// About how much memory the table takes.
-pub fn Summary.memory(self) -> Size { @sums.size * bytes_per_heading }
+// About how much memory the table takes, along with the largest message that it can send.
+pub fn Summary.memory(self) -> Size {
+  @sums.size * (bytes_per_heading + @view.periods().size * bytes_per_cell)
+}
 
 // Counts a line under each of its headings.
 fn Summary.add(edit self, key: LineKey, line: Line) {
@@ -137,7 +140,7 @@ fn Summary.add(edit self, key: LineKey, line: Line) {
 
 // Moves on by one edit, and returns the message that tells a watcher of it, if any cell changed.
 // If the state has forgotten that edit, it skips ahead to the present and lists every cell.
-pub fn Summary.advance(edit self, state: State) -> Text? {
+pub fn Summary.advance(edit self, state: State) -> Message? {
   require @revision < state.revision
 
   // A table that was right before an edit is right after it, and so is one that has skipped ahead.

@@ -1,4 +1,4 @@
-import ./helpers { send, state_after, summary_of }
+import ./helpers { advance, listing_of, send, state_after, summary_of }
 
 // Returns the department, expense and period of each cell in a table.
 fn cells_of(view: Str) -> List<Text> {
@@ -57,10 +57,10 @@ test "a watcher is told of each edit in turn, with just the cells that it change
     expect send(edit state, request).starts_with("OK")
   }
 
-  expect summary.advance(state)
+  expect advance(edit summary, state)
     == "CHANGED 4 ann 2\nCELL * * jan 25.00 free\nCELL uk * jan 15.00 free\n"
-  expect summary.advance(state) is none
-  expect summary.advance(state)
+  expect advance(edit summary, state) is none
+  expect advance(edit summary, state)
     == "CHANGED 6 ann 2\nCELL * * jan 25.00 partly_held\nCELL de * jan 10.00 held\n"
 }
 
@@ -69,7 +69,17 @@ test "a cell appears with its first line, and goes with its last" {
   var summary = summary_of(state, "* * year department")
   for request in ["ADD uk rent", "REMOVE uk rent"] { _ = send(edit state, request) }
 
-  expect summary.advance(state) == "CHANGED 2 ann 1\nCELL uk * year 0.00 free\n"
-  expect summary.advance(state) == "CHANGED 3 ann 1\nGONE uk * year\n"
-  expect summary.listing() == summary_of(state, "* * year department").listing()
+  expect advance(edit summary, state) == "CHANGED 2 ann 1\nCELL uk * year 0.00 free\n"
+  expect advance(edit summary, state) == "CHANGED 3 ann 1\nGONE uk * year\n"
+  expect listing_of(summary) == listing_of(summary_of(state, "* * year department"))
+}
+
+test "a long message comes in pieces, which have each of its cells once and in order" {
+  var state = State.new()
+  departments = List.filled_by(each(198, 199, 200, 399, 400), n => "d{n.zero_pad(3)}")
+  for name in departments { expect send(edit state, "ADD {name} rent").starts_with("OK") }
+
+  cells = departments.map(name => "CELL {name} * jan 0.00 free\n").join("")
+  expect listing_of(summary_of(state, "* * jan department"))
+    == "TABLE {departments.size} {departments.size + 1}\nCELL * * jan 0.00 free\n{cells}"
 }

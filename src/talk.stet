@@ -11,7 +11,7 @@ import ./rejection { Rejection }
 import ./room
 import ./sign_in
 import ./state { database }
-import ./summaries { Summary }
+import ./summaries { Message, Summary }
 import ./views { View }
 
 // Staff stop to think between edits. A client that hasn't signed in gets the listener's minute.
@@ -84,17 +84,14 @@ fn Session.next_line(edit self, edit connection: listener.Connection) -> List<u8
 fn send_changes(edit connection: listener.Connection, edit watched: KeptTable) {
   // No message is dropped, unless the connection ends.
   claim if succeeds {
-    after Summary.advance(_, _) returned some(message) {
-      listener.Connection.send(_, message) called
-    }
+    after Summary.advance(_, _) returned some(message) { send_message(_, message) returned _ }
   }
 
   latest = database.state().revision
   while watched.summary.revision < latest {
-    connection.reserve_memory(watched.summary.message_memory())
     news = watched.summary.advance(database.state())
     if not watched.make_room() { fail listener.EndReason.full }
-    if news is some(message) { connection.send(message) }
+    if news is some(message) { send_message(edit connection, message) }
   }
 }
 
@@ -118,9 +115,29 @@ fn Session.respond(edit self, edit connection: listener.Connection, line: [u8]) 
   }
 }
 
+// This borrows the whole KeptTable, so that its room is held until the message has been sent.
 fn send_listing(edit connection: listener.Connection, kept: KeptTable) {
-  connection.reserve_memory(kept.summary.message_memory())
-  connection.send(kept.summary.listing())
+  send_message(edit connection, kept.summary.listing())
+}
+
+fn send_message(edit connection: listener.Connection, message: Message) {
+  // The connection is given all of the message's text, in order, and nothing else.
+  claim before listener.Connection.send(_, bytes) {
+    message.first_pieces(listener.Connection.send.calls.size) + bytes
+      == message.first_pieces(listener.Connection.send.calls.size + 1)
+  }
+
+  claim if succeeds {
+    message.first_pieces(listener.Connection.send.calls.size) == message.text()
+  }
+
+  for number in 0..message.piece_count() {
+    invariant listener.Connection.send.calls.size == number
+
+    connection.send(message.piece(number))
+  }
+
+  connection.mark_idle()  // Or a BYE that came next would be lost to a reset.
 }
 
 fn save(editor: Str, command: Command) -> Text fails Rejection {
