@@ -26,8 +26,9 @@ fn read_cells(edit client: Client, header: Str) -> Int {
   words[1].to_int() else panic("{header} has no revision")
 }
 
-fn read_table(edit client: Client) {
+fn read_message(edit client: Client, kind: Str) {
   header = client.read_line()
+  if not header.starts_with(kind) { panic("expected {kind}, but got {header}") }
   _ = read_cells(edit client, header)
 }
 
@@ -97,19 +98,38 @@ fn edit_while_busy(port: net.Port) {
   }
 }
 
+fn reuse_room(port: net.Port) {
+  fill_budget(port, line_count)
+  var watchers = watch_until_busy(port)
+  if watchers.size < 7 { panic("there was room for only {watchers.size} watchers") }
+
+  // A watcher who's refused another table keeps the first.
+  watchers[0].ask("WATCH * * year department month", "ERR busy")
+  watchers[0].ask("HOLD {driver.department(0)} * jan", "OK")
+  for edit watcher in watchers { read_message(edit watcher, "CHANGED") }
+
+  watchers[0].ask("UNWATCH", "OK")
+  watchers[1].ask("WATCH * * year", "TABLE")
+  watchers[2].ask("x".repeat(2_000), "BYE too_long")
+  newcomers = watch_until_busy(port)
+  if newcomers.size != 3 {
+    panic("three tables went, which made room for {newcomers.size}")
+  }
+}
+
 // Nobody should have to wait for the slow readers, and they shouldn't be dropped to make room.
 fn watch_beside_slow_readers(port: net.Port) {
   view = "* * year department month"
   fill_budget(port, line_count)
   var watcher = Client(port), editor = Client(port)
   watcher.send("WATCH {view}")
-  read_table(edit watcher)
+  read_message(edit watcher, "TABLE")
 
   var readers = List.filled_by(2, _ => Client(port))
   for edit reader in readers { reader.send("TABLE {view}") }
   editor.ask("SET {driver.department(0)} * jan 5", "OK {line_count + 1}")
   watcher.expect_line("CHANGED {line_count + 1} ann 4")
-  for edit reader in readers { read_table(edit reader) }
+  for edit reader in readers { read_message(edit reader, "TABLE") }
 }
 
 fn main() {
@@ -122,4 +142,5 @@ fn main() {
   }
 
   with_server(port, "watchers who come one by one", () => edit_while_busy(port))
+  with_server(port, "watchers who leave", () => reuse_room(port))
 }
