@@ -1,7 +1,7 @@
 # Notes
 
 ## Open questions about the spec
-- **Do expenses and months need a guarantee where departments don't share them?** For now, no. A department's odd cent can only go to a detail of its own, so it can keep landing on the same expense or month (README.md, Rounding). Ruling that out would take more than one simple rule.
+- **Do expenses and months need a guarantee?** For now, no. A department's odd cent can only go to an inexact share of its own, so it can keep landing on the same expense or month, even where all departments have the same ones. In README.md's example (Rounding), two plain SETs put an expense 2.50 out. The alternative is to round departments and expenses together, which could keep both within a cent. That would take more than one simple rule, and would still leave months without a guarantee.
 
 ## Rules that must always hold
 1. Every total that I see equals the sum of its details, to the cent.

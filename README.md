@@ -79,9 +79,11 @@ A total's *exact share* of a SET is its held details, plus the unrounded shares 
 - each department, and each group of departments at every level
 - each line, and each detail
 
-**Other totals aren't guaranteed,** such as a month's, a quarter's or an expense's. Each odd cent goes to the expense and month that rounding has cost the most so far. So where the departments have the same expenses, and the lines have free amounts in the same months, expect each month and each expense, over the whole figure, to be within a few cents of its share, however large the budget is. A quarter or a group of expenses adds up its members' errors. Two kinds of total can be further out:
+**Other totals aren't guaranteed,** such as a month's, a quarter's or an expense's. Each odd cent goes to the expense and month that rounding has cost the most so far, out of those that can take it. So over the whole figure, each month and each expense is usually within a few cents of its share. A quarter or a group of expenses adds up its members' errors. Two kinds of total can be further out:
 - One that covers only part of the figure, such as one region's March, since nothing evens those out.
-- An expense that only some departments have, or a month that only some lines have. If they come in a repeating pattern, the same one can get the odd cent each time, which is up to a cent for each of its lines.
+- An expense or a month in a budget with a repeating pattern. The same one can then get the odd cent each time, which is up to a cent for each of its lines. The pattern may be in which departments have the expense, or just in the odd cents that an earlier spread left.
+
+For example, give 1,000 departments `rent` and `travel`, spread 1000010 over them, and then halve it. Each expense's share is 250002.50, but rent gets 250005.00 and travel gets 250000.00.
 
 NOTES.md has the rule for who gets an odd cent.
 

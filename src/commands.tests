@@ -211,3 +211,14 @@ test "equal regions share one expense's quarter equally" {
   expect_parts(state, "* * q2 month", 3, 333_33, slack: 5)
   expect amounts(state, "* e3 q2") == "1000.00" and amounts(state, "* * year") == "1000.00"
 }
+
+// This is README.md's example of a total that isn't guaranteed.
+test "an expense can collect odd cents even where every department has it" {
+  var state = State.new()
+  for n in 0..1_000 { send_all(edit state, ["ADD d{n} rent", "ADD d{n} travel"]) }
+  send_all(edit state, ["SET * * year 1000010"])
+  expect amounts(state, "* * year expense") == "1000010.00 500005.00 500005.00"
+
+  send_all(edit state, ["SET * * year 500005"])
+  expect amounts(state, "* * year expense") == "500005.00 250005.00 250000.00"
+}
