@@ -2,6 +2,7 @@
 
 ## Open questions about the spec
 - **Do expenses and months need a guarantee?** For now, no. A department's odd cent can only go to an inexact share of its own, so it can keep landing on the same expense or month, even where all departments have the same ones. In README.md's example (Rounding), two plain SETs put an expense 2.50 out. The alternative is to round departments and expenses together, which could keep both within a cent. That would take more than one simple rule, and would still leave months without a guarantee.
+- **Does it have to run in less than 512 MB?** For now, no. It keeps the last 200,000 changed lines for watchers, whatever its memory. In 100 MB those fill it after some 150,000 small edits, and SET then gets `not_saved` until a restart. The alternative is to keep fewer there, and send RESET sooner.
 
 ## Rules that must always hold
 1. Every total that I see equals the sum of its details, to the cent.
@@ -29,6 +30,8 @@
 - The budget holds up to 50,000 lines, and comes to at most 999,999,999,999,999.99. An amount has no sign, no commas and at most two decimal places.
 - A table has cells only where there are lines, so one that matches nothing is empty, and can be watched. An edit that matches nothing is refused.
 - A watcher is told of each edit while it's no more than 200,000 changed lines behind. Past that it gets RESET, which names no editors. Who made an edit isn't saved.
-- A connection is closed if it's silent for a minute before signing in, or for 12 hours after unless it's watching. So is one that leaves its messages unread for a minute, or for a few seconds if memory is short.
+- A connection is closed if it's silent for a minute before signing in, or for 12 hours after unless it's watching. So is one that leaves its messages unread for a minute.
+- All clients' tables together may take a third of the server's memory, at about 1 KB for each pair of a department and an expense, or 2 KB by month. Past that, TABLE or WATCH gets `ERR busy` and any earlier watch goes on, and a watcher whose table outgrows the room gets `BYE busy`. A table of up to 128 KB doesn't count.
 - A request has at most 1,024 bytes, and has to arrive within 30 seconds of its first.
-- A person's name in TOKENS is one word of printable ASCII. Changing TOKENS takes a restart.
+- A person's name in TOKENS is one word of printable ASCII. A token with a space in it can't be used to sign in. Changing TOKENS takes a restart.
+- Guesses at a token are limited only from a public address, and so not behind a tunnel.

@@ -8,6 +8,8 @@ A TCP server where finance staff edit one year's budget at any level. A changed 
 
 TOKENS has a name and a token for each person. Make real tokens from 16 random bytes. The connection isn't encrypted, so put a TLS tunnel in front of it if it leaves the machine.
 
+Give the server at least 512 MB, and 1 GB for the largest budget. Its limit is `STET_MEMORY`, or else the container's or the machine's. Clients' tables may take a third of that, and the recent edits that it keeps for watchers grow to between 100 and 200 MB, however small the budget is.
+
 Connect with a tool such as `nc 127.0.0.1 7000`, and type the lines that are marked `>`:
 
     > LOGIN ann-demo-token-0001
@@ -103,9 +105,11 @@ NOTES.md has the rule for who gets an odd cent.
 - That's still so after each edit that a watcher follows, however far behind it is, and after a RESET.
 - TABLE and RESET list just those cells. CHANGED lists just the cells that the edit changed, with their new amounts and that edit's editor, and there's no message if none changed.
 
-**Connections.** No table is made and no edit is run before a sign-in, and an edit goes under the name that goes with that sign-in's token. Each message that's worked out for a watcher is handed to its connection, unless the connection ends first.
+**Connections.** No table is made and no edit is run before a sign-in, and an edit goes under the name that goes with that sign-in's token. Each message that's worked out for a watcher is handed to its connection, whole and in order, unless the connection ends first.
 
-**Where the proofs stop.** They cover calls that return, so they don't rule out a panic or running out of memory. They begin with a parsed request, and take the months of each period from src/periods.stet. They assume that the store's tables work as documented, and say nothing of the disk or the network.
+**Room for tables.** The room that's given out never comes to more than there is, and more is refused only if it wouldn't fit. That every table asks for enough, and gives it back, is only tested.
+
+**Where the proofs stop.** They cover calls that return, so they don't rule out a panic or running out of memory. They begin with a parsed request, end before its reply is sent, and take the months of each period from src/periods.stet. They assume that the store's tables work as documented, and say nothing of the disk or the network.
 
 **Checked at every edit** too, before anything is saved: no held detail changed or was removed, and the whole budget's total moved by as much as its details did.
 
@@ -113,14 +117,15 @@ NOTES.md has the rule for who gets an odd cent.
 - A plain model is compared with each reply, table and message. That covers parsing, the months of each period, who gets an odd cent, and that a message lists its cells once each and in order.
 - Drawn budgets compare each month and expense with its exact share, where all departments have the same ones.
 - Examples cover the timeouts, a request's size, and how far behind a watcher may fall before a RESET.
-- Simulations cover sign-in, edits that race, that watchers are woken and see only what's saved, stalled watchers, a full disk and crashes.
+- Simulations cover sign-in, edits that race, that watchers are woken and see only what's saved, stalled watchers, a full disk, a failed sync and crashes.
 - test/largest.stet runs the built server on 600,000 details with 100 watchers. Spreading over all of them takes 0.3 to 0.5 s, and the run needs about 320 MB.
+- test/memory.stet runs it in little memory, among slow readers and crowds that want more large tables than fit. Every edit is still confirmed, and each client is served in full or told `busy`.
 
-**Neither proved nor tested:** the three `busy` answers, and dropping a stalled watcher early when memory is short.
+**Neither proved nor tested:** `ERR busy` at sign-in, and `BYE busy` when there are too many connections.
 
 ## The code
 - **main**, **sign_in** and **talk** start the server and handle connections. **protocol** parses requests.
 - **commands** works out an edit's changes, with **spreading** and **rounding**. **state** saves them, and remembers the latest for watchers.
-- **summaries** adds up a table, and follows it from one edit to the next. **messages** writes its cells out.
+- **summaries** adds up a table, and follows it from one edit to the next. **messages** writes its cells out, and **room** limits the memory that tables take.
 - **names**, **periods**, **lines** and **views** have the budget's terms.
 - **figures** says what a figure stands for, in terms that only claims use. src/proofs/ has the lemmas.
