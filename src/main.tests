@@ -321,24 +321,26 @@ test "whatever fails, a spread happens whole or not at all, and is kept if anyon
       simulate(() => tasks.all(() => send("ann", "SET * * year 600"), () => receive("cy")))
 
     reconnect("bo")
-    was_saved = send("bo", "TABLE emea * year department").lines() == [
-      "TABLE 4 3",
-      "CELL emea * year 600.00 free",
-      "CELL emea/de * year 300.00 free",
-      "CELL emea/uk * year 300.00 free",
-    ]
-    if was_saved {
-      expect reply != "ERR not_saved"
-    } else {
-      expect reply != "OK 4" and not news.contains("600.00")
-      expect send("bo", "TABLE emea * year department").lines() == [
-        "TABLE 3 3",
-        "CELL emea * year 2400.00 free",
-        "CELL emea/de * year 1200.00 free",
-        "CELL emea/uk * year 1200.00 free",
-      ]
-    }
+    was_saved = has_spread()
+    wait(1s)  // An edit whose reply was lost may still be on its way to the disk.
+    is_saved = has_spread()
+    if was_saved { expect is_saved } else { expect reply != "OK 4" and not news.contains("600.00") }
+    if is_saved { expect reply != "ERR not_saved" }
   })
+}
+
+// Expects the budget to have all of that spread or none of it, and returns which.
+fn has_spread() -> Bool {
+  listing = send("bo", "TABLE emea * year department")
+  is_saved = listing.starts_with("TABLE 4")
+  (revision, total, half) = if is_saved { (4, 600, 300) } else { (3, 2400, 1200) }
+  expect listing.lines() == [
+    "TABLE {revision} 3",
+    "CELL emea * year {total}.00 free",
+    "CELL emea/de * year {half}.00 free",
+    "CELL emea/uk * year {half}.00 free",
+  ]
+  is_saved
 }
 
 test "whatever fails, an edit isn't called unchanged because of another that's then lost" {
