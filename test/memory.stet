@@ -117,6 +117,23 @@ fn reuse_room(port: net.Port) {
   }
 }
 
+// The last edit has to be confirmed before its editor is told that there's no room to go on
+// watching.
+fn outgrow_room(port: net.Port) {
+  fill_budget(port, 18_000)  // With these, the table nearly fills the room.
+  var client = Client(port)
+  client.send("WATCH * * year department expense")
+  read_message(edit client, "TABLE")
+  for number in 0..1_000 {
+    client.ask("ADD new-{number} rent", "OK")
+    header = client.read_line()
+    if header == "BYE busy" { return }
+    _ = read_cells(edit client, header)
+  }
+
+  panic("the table never outgrew the room")
+}
+
 // Nobody should have to wait for the slow readers, and they shouldn't be dropped to make room.
 fn watch_beside_slow_readers(port: net.Port) {
   view = "* * year department month"
@@ -143,4 +160,5 @@ fn main() {
 
   with_server(port, "watchers who come one by one", () => edit_while_busy(port))
   with_server(port, "watchers who leave", () => reuse_room(port))
+  with_server(port, "a watcher who adds too many lines", () => outgrow_room(port))
 }
