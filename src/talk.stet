@@ -90,7 +90,11 @@ fn send_changes(edit connection: listener.Connection, edit watched: KeptTable) {
   latest = database.state().revision
   while watched.summary.revision < latest {
     news = watched.summary.advance(database.state())
-    if not watched.make_room() { fail listener.EndReason.full }
+    if not watched.make_room() {
+      connection.mark_idle()  // Or the listener would reset the connection, and lose the BYE.
+      fail listener.EndReason.full
+    }
+
     if news is some(message) { send_message(edit connection, message) }
   }
 }
@@ -136,8 +140,6 @@ fn send_message(edit connection: listener.Connection, message: Message) {
 
     connection.send(message.piece(number))
   }
-
-  connection.mark_idle()  // Or a BYE that came next would be lost to a reset.
 }
 
 fn save(editor: Str, command: Command) -> Text fails Rejection {
