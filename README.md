@@ -118,7 +118,7 @@ NOTES.md has the rule for who gets an odd cent.
 - Drawn budgets compare each month and expense with its exact share, where all departments have the same ones.
 - Examples cover the timeouts, a request's size, and how far behind a watcher may fall before a RESET.
 - Simulations cover sign-in, edits that race, that watchers are woken and see only what's saved, stalled watchers, a full disk, a failed sync and crashes.
-- test/largest.stet runs the built server on 600,000 details with 100 watchers. Spreading over all of them takes 0.3 to 0.5 s, and the run needs about 320 MB.
+- test/largest.stet runs the built server on 600,000 details with 100 watchers. Spreading over all of them takes 0.3 to 0.5 s, and the run needs about 300 MB.
 - test/memory.stet runs it in little memory, among slow readers and crowds that want more large tables than fit. Every edit is still confirmed, and each client is served in full or told `busy`.
 
 **Neither proved nor tested:** `ERR busy` at sign-in, and `BYE busy` when there are too many connections.
