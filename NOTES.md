@@ -1,19 +1,22 @@
 # Notes
 
 ## Open questions about the spec
-- **Do expenses and months need a guarantee?** For now, no. A department's odd cent can only go to an inexact share of its own, so it can keep landing on the same expense or month, even where all departments have the same ones. In README.md's example (Rounding), two plain SETs put an expense 2.50 out. The alternative is to round departments and expenses together, which could keep both within a cent. That would take more than one simple rule, and would still leave months without a guarantee.
-- **Does it have to run in less than 512 MB?** For now, no. It keeps the last 200,000 changed lines for watchers, whatever its memory. In 100 MB those fill it after some 150,000 small edits, and SET then gets `not_saved` until a restart. The alternative is to keep fewer there, and send RESET sooner.
+None.
 
 ## Rules that must always hold
 1. Every total that I see equals the sum of its details, to the cent.
-2. When I set a total, it becomes exactly that amount, and its free details keep their proportions to within a cent.
+2. When I set a total, it becomes exactly that amount, and the details that a spread moves keep their proportions to within a cent.
 3. A held figure stays put until someone releases it.
 4. A target that can't be met is refused, and a refused edit changes nothing.
 5. Setting a total to its current value changes nothing.
 6. I'm sent each cell of my table that changes, in order, and never with the wrong person's name.
 7. An edit happens whole or not at all, and once it's confirmed it's never lost.
 8. No department or group of departments gains or loses a whole cent by rounding in a spread.
-9. A cut never raises a detail, and a raise never cuts one.
+9. In a spread, a cut never raises a detail, and a raise never cuts one.
+10. A pinned total keeps its amount to the cent, under every request but a PIN or UNPIN of that very figure.
+11. Any two pins are apart, or one is inside the other, and each has a line.
+
+An edit inside a pin makes two spreads: one over its own figure, and one that takes the innermost pin back to its amount. Rules 2, 8 and 9 hold of each separately.
 
 ## Other rules
 - A spread is rounded from the top down, and the same budget and request always give the same answer:
@@ -26,10 +29,12 @@
 - Anyone who has signed in may see and edit everything, and release anyone's hold.
 - Another year's budget is another server, with its own data folder.
 - A held detail can't be set directly either, until it's released.
+- A SET that only a pin's other details could make up for gets `pinned` when they can't, even if that's because they're held. `held` and `below_held` are about the figure's own details.
+- A malformed or out-of-range amount gets `bad` before any other refusal, in PIN as in SET.
 - A name has up to 128 bytes of `a`-`z`, digits, `-` and `_`, with `/` between its levels. A department or an expense that has lines can't also be a group.
 - The budget holds up to 50,000 lines, and comes to at most 999,999,999,999,999.99. An amount has no sign, no commas and at most two decimal places.
 - A table has cells only where there are lines, so one that matches nothing is empty, and can be watched. An edit that matches nothing is refused.
-- A watcher is told of each edit while it's no more than 200,000 changed lines behind. Past that it gets RESET, which names no editors. Who made an edit isn't saved.
+- A watcher is told of each edit while it's no more than 200,000 changed lines behind. A PIN or UNPIN that changes no line counts as one. Past that it gets RESET, which names no editors. Who made an edit isn't saved.
 - A connection is closed if it's silent for a minute before signing in, or for 12 hours after unless it's watching. So is one that leaves its messages unread for a minute.
 - All clients' tables together may take a third of the server's memory, at about 1 KB for each pair of a department and an expense, or 2 KB by month. Past that, TABLE or WATCH gets `ERR busy` and any earlier watch goes on, and a watcher whose table outgrows the room gets `BYE busy`. A table of up to 128 KB doesn't count.
 - A request has at most 1,024 bytes, and has to arrive within 30 seconds of its first.
