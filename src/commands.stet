@@ -4,6 +4,7 @@ part proofs/commands
 import ./figures { covers, is_in_order, is_near_share, is_under, period_details, rows_under, total }
 import ./lines { Cents, Detail, Line, LineKey }
 import ./periods { Period }
+import ./pins { PinChange, max_pins }
 import ./protocol { Command }
 import ./rejection { Rejection }
 import ./rounding { is_between_departments }
@@ -29,6 +30,7 @@ pub fn run(edit state: State, editor: Str, command: Command) -> Text fails Rejec
       :set(scope, _) => moves_only_free_amounts(old state, state, scope)
       :hold(scope) => marks_holds(old state, state, scope, true)
       :release(scope) => marks_holds(old state, state, scope, false)
+      :pin(_) | :unpin(_) => has_same_lines(old state, state)
     }
   }
 
@@ -71,16 +73,19 @@ pub fn run(edit state: State, editor: Str, command: Command) -> Text fails Rejec
   claim state.lines.sum_change(old state.lines, line => line.total())
     == state.total - old state.total
 
-  changes = match command {
-    :add(key) => add(state, key)
-    :remove(key) => remove(state, key)
-    :set(scope, target) => set(state, scope, target)
-    :hold(scope) => set_holds(state, scope, is_held: true)
-    :release(scope) => set_holds(state, scope, is_held: false)
+  var changes = List<LineChange>(), pin_change: PinChange? = none
+  match command {
+    :add(key) => changes = add(state, key)
+    :remove(key) => changes = remove(state, key)
+    :set(scope, target) => changes = set(state, scope, target)
+    :hold(scope) => changes = set_holds(state, scope, is_held: true)
+    :release(scope) => changes = set_holds(state, scope, is_held: false)
+    :pin(scope) => pin_change = pin(state, scope)
+    :unpin(scope) => pin_change = unpin(state, scope)
   }
 
-  if changes.is_empty() { return "OK {state.revision} unchanged\n" }
-  state.apply(editor, changes)
+  if changes.is_empty() and pin_change is none { return "OK {state.revision} unchanged\n" }
+  state.apply(editor, changes, pin_change)
   "OK {state.revision}\n"
 }
 
@@ -160,6 +165,25 @@ fn set_holds(state: State, scope: Scope, is_held: Bool) -> List<LineChange> {
   changes_between(keys, before, marked)
 }
 
+fn pin(state: State, figure: Scope) -> PinChange? {
+  (keys, found) = state.lines_in(figure)
+  if keys.is_empty() { fail Rejection.missing }
+
+  pinned = state.pinned_amount(figure)
+  if pinned is none {
+    if state.pinned_figures().any(other => other.overlaps(figure)) { fail Rejection.overlaps }
+    if state.pins.size() >= max_pins { fail Rejection.full }
+  }
+
+  cents: Cents = lines.total_in(found, figure.period)
+  if pinned == cents { none } else { PinChange { figure, cents } }
+}
+
+fn unpin(state: State, figure: Scope) -> PinChange? {
+  if state.lines_in(figure).0.is_empty() { fail Rejection.missing }
+  if state.pinned_amount(figure) is none { none } else { PinChange { figure, cents: none } }
+}
+
 // Returns a change for each line that differs.
 fn changes_between(keys: [LineKey], before: [Line], after: [Line]) -> List<LineChange> {
   proved require before.size == keys.size and after.size == keys.size and is_in_order(keys)
@@ -219,7 +243,12 @@ spec fn refusal(state: State, command: Command) -> Rejection? {
       // A valid state's total is the sum of its lines, so this is never below zero.
       if 0 <= state.total - total(was) + target <= lines.max_cents { none } else { :too_large }
     }
-    :hold(scope) | :release(scope) => if details(state, scope).size == 0 { :missing } else { none }
+    :hold(scope) | :release(scope) | :pin(scope) | :unpin(scope) => if details(state, scope).size
+        == 0 {
+      :missing
+    } else {
+      none
+    }
   }
 }
 

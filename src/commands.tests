@@ -30,6 +30,12 @@ test "a malformed request is told why" {
     ("SET * * year 1", "missing"),
     ("HOLD * *", "args"),
     ("RELEASE * * year", "missing"),
+    ("PIN * *", "args"),
+    ("PIN * * march", "bad"),
+    ("PIN * * year", "missing"),
+    ("UNPIN * * year 1", "args"),
+    ("UNPIN * * year", "missing"),
+    ("PINS *", "args"),
     ("TABLE * *", "args"),
     ("TABLE * * year department expense month", "args"),
     ("TABLE * * march", "bad"),

@@ -1,4 +1,5 @@
 import ./commands
+import ./pins
 import ./protocol
 import ./state { State }
 import ./summaries { Message, Summary }
@@ -13,6 +14,11 @@ fn respond(edit state: State, line: Str, editor: Str) -> Text {
   match protocol.parse(line) {
     :command(command) => commands.run(edit state, editor, command)
     :show(view) => listing_of(Summary(state, view))
+    :list_pins => {
+      var listing = ""
+      pins.write_listing(state.pins, state.revision, piece => listing.add(piece))
+      listing
+    }
     :watch(_) | :unwatch => panic("only a connection can watch")
   }
 }

@@ -8,6 +8,9 @@ pub const max_cents = 99_999_999_999_999_999
 
 pub type Cents = Int where 0 <= it <= max_cents
 
+// Cents as a client sees them.
+pub type Amount = Decimal(2)
+
 pub data Detail { cents: Cents = 0, is_held: Bool = false }
 
 pub data Line { months: [Detail; 12] = [Detail {}; 12] }
@@ -18,6 +21,10 @@ pub type LineKey = (Name, Name)
 pub fn Line.total(self) -> Int { @months.sum(detail => detail.cents) }
 
 pub fn Line.details_in(self, period: Period) -> [Detail] { @months[period.first..=period.last] }
+
+pub fn total_in(lines: [Line], period: Period) -> Int {
+  lines.sum(line => line.details_in(period).sum(detail => detail.cents))
+}
 
 // Returns the line with other details for one period.
 pub fn Line.with_details(self, period: Period, details: [Detail]) -> Line {

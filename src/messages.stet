@@ -1,8 +1,6 @@
 // Writes the messages that list a table, and that tell a watcher what changed in it.
 part of summaries
 
-type Amount = Decimal(2)
-
 // A message's text repeats two names on each line, and can be many times the size of its table. So
 // it's written out a piece at a time, as the client reads it.
 pub type Message { header: Text, cells: List<ListedCell> }

@@ -24,6 +24,8 @@ pub table Period | first: Month | last: Month {
 
 pub fn Period.month_count(self) -> Int { @last - @first + 1 }
 
+pub fn Period.is_in(self, other: Period) -> Bool { other.first <= @first and @last <= other.last }
+
 // Returns the shorter periods inside this one that are `months` long.
 pub fn Period.parts(self, months: Int) -> List<Period> {
   Period.all.filter(part => {

@@ -8,10 +8,17 @@ import ./views { Axis, Scope, View }
 
 pub const max_request_size = 1_024
 
-pub type Request = command(Command) | show(View) | watch(View) | unwatch
+pub type Request = command(Command) | show(View) | watch(View) | unwatch | list_pins
 
 // A request to edit the budget.
-pub type Command = add(LineKey) | remove(LineKey) | set(Scope, Cents) | hold(Scope) | release(Scope)
+pub type Command =
+  | add(LineKey)
+  | remove(LineKey)
+  | set(Scope, Cents)
+  | hold(Scope)
+  | release(Scope)
+  | pin(Scope)
+  | unpin(Scope)
 
 // Returns the token, if the line is a LOGIN.
 pub fn parse_login(line: [u8]) -> Text? {
@@ -31,13 +38,17 @@ pub fn parse(line: [u8]) -> Request {
       :command(:hold(parse_scope(department, expense, period)))
     ["RELEASE", department, expense, period] =>
       :command(:release(parse_scope(department, expense, period)))
+    ["PIN", department, expense, period] => :command(:pin(parse_scope(department, expense, period)))
+    ["UNPIN", department, expense, period] =>
+      :command(:unpin(parse_scope(department, expense, period)))
+    ["PINS"] => :list_pins
     ["TABLE", department, expense, period, ..] =>
       :show(parse_view(parse_scope(department, expense, period), words[4..]))
     ["WATCH", department, expense, period, ..] =>
       :watch(parse_view(parse_scope(department, expense, period), words[4..]))
     ["UNWATCH"] => :unwatch
-    ["ADD" | "REMOVE" | "SET" | "HOLD" | "RELEASE" | "TABLE" | "WATCH" | "UNWATCH", ..] =>
-      fail Rejection.args
+    ["ADD" | "REMOVE" | "SET" | "HOLD" | "RELEASE" | "PIN" | "UNPIN", ..] => fail Rejection.args
+    ["PINS" | "TABLE" | "WATCH" | "UNWATCH", ..] => fail Rejection.args
     else => fail Rejection.unknown
   }
 }

@@ -5,9 +5,10 @@ pub type Rejection =
   | bad          // An argument is malformed or out of range.
   | exists       // The budget already has that line.
   | nested       // The new line's department or expense is above or below one that has lines.
-  | full         // The budget has as many lines as it can.
-  | in_use       // The line can't be removed, because one of its details is held or isn't zero.
+  | full         // The budget has as many lines as it can, or as many pins.
+  | in_use       // The line has a detail that's held or isn't zero, or is a pin's last line.
   | missing      // No line of the budget matches.
+  | overlaps     // The new pin and another are neither apart, nor one inside the other.
   | too_large    // The whole budget would come to more than it can hold.
   | held         // The target can't be met, because every detail is held.
   | below_held   // The target can't be met, because the held details alone come to more.

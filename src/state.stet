@@ -7,6 +7,7 @@ import ./figures { Measure, Row, covers, is_below, is_in_order, rows_under, tall
 import ./lines { Cents, Detail, Line, LineKey }
 import ./names { Name }
 import ./periods { Period }
+import ./pins { PinChange, Pins }
 import ./rejection { Rejection }
 import ./views { Heading, Scope }
 
@@ -26,9 +27,10 @@ LineIndexes is store.Indexes<LineKey, Line> {
 pub data LineChange { key: LineKey, before: Line?, after: Line? }
 
 // `changes_before` counts the changes in all earlier edits since the server started.
-pub data Edit { editor: Text, changes: List<LineChange>, changes_before: Int }
+pub data Edit { editor: Text, changes: List<LineChange>, pin: PinChange?, changes_before: Int }
 
-fn Edit.changes_through(self) -> Int { @changes_before + @changes.size }
+// An edit that changes only a pin counts too, or any number of those would be remembered.
+fn Edit.changes_through(self) -> Int { @changes_before + max(@changes.size, 1) }
 
 pub type State {
   // The number of edits that have changed the budget.
@@ -36,6 +38,7 @@ pub type State {
   // What all of the lines add up to. It's kept only to bound them, and no table is made from it.
   pub readonly total: Cents = 0,
   pub readonly lines: store.Table<LineKey, Line, store.InMemory, LineIndexes> = store.Table(),
+  pub readonly pins: Pins = store.Table(),
   // The latest edits, by revision. Only watchers read them, and no watcher outlasts a restart.
   pub readonly recent_edits: store.Table<Int, Frozen<Edit>, store.Unsaved> = store.Table(),
 }
@@ -74,7 +77,8 @@ fn keeps_holds(before: Line?, after: Line?) -> Bool {
 }
 
 // Makes one edit. This is the only way to change the budget, so watchers can't miss one.
-pub fn State.apply(edit self, editor: Str, take changes: List<LineChange>) fails Rejection {
+pub fn State.apply(edit self, editor: Str, take changes: List<LineChange>, pin: PinChange? = none)
+    fails Rejection {
   proved require @can_take(changes)
   spec new_total = old @total + growth_of(old changes)
   claim if 0 <= new_total <= lines.max_cents { succeeds } else { fails :too_large }
@@ -109,9 +113,10 @@ pub fn State.apply(edit self, editor: Str, take changes: List<LineChange>) fails
     proof one_more_change(changes, at, (old @lines).entries(), earlier, @lines.entries())
   }
 
+  if pin is some(change) { @change_pin(change) }
   changes_before = @recent_edits.get(@revision)?.changes_through() else 0
   @revision += 1
-  @remember(Edit { editor, changes, changes_before }, max_recent_changes)
+  @remember(Edit { editor, changes, pin, changes_before }, max_recent_changes)
 }
 
 fn State.make(edit self, change: LineChange) {
@@ -129,6 +134,11 @@ fn State.make(edit self, change: LineChange) {
   }
 
   if change.after is some(line) { @lines.put(change.key, line) } else { @lines.remove(change.key) }
+}
+
+fn State.change_pin(edit self, change: PinChange) {
+  key = pins.key_of(change.figure)
+  if change.cents is some(cents) { @pins.put(key, cents) } else { @pins.remove(key) }
 }
 
 // Records the latest edit, and forgets the oldest until at most `max_changes` are left.
@@ -198,6 +208,12 @@ pub fn State.lines_in(self, scope: Scope) -> (List<LineKey>, List<Line>) {
   proof figures.rows_under_are_in_order(@lines.entries(), scope.heading())
   proof figures.same_rows(paired, rows)
   (keys, found)
+}
+
+pub fn State.pinned_amount(self, figure: Scope) -> Cents? { @pins.get(pins.key_of(figure)) }
+
+pub fn State.pinned_figures(self) -> List<Scope> {
+  @pins.all().keys().map(key => pins.figure_of(key))
 }
 
 // Returns whether a line here would make some department or expense both a group and a detail.

@@ -70,3 +70,11 @@ test "a watcher is told of each edit while it's up to 200,000 changed lines behi
   expect advance(edit in_time, state) == "CHANGED 102 ann 1\nCELL * * jan 0.00 free\n"
   expect advance(edit behind, state) == "RESET 2101 1\nCELL * * jan 1.00 free\n"
 }
+
+test "edits that change only a pin are forgotten too" {
+  var state = state_after(["ADD uk rent", "PIN * * year", "UNPIN * * year", "PIN * * year"])
+  latest = state.recent_edits.get(4) else panic("it was just made")
+  state.recent_edits.remove(4)
+  state.remember(latest.value, max_changes: 2)
+  expect state.recent_edits.all().keys() == [3, 4]
+}

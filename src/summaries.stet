@@ -2,7 +2,7 @@
 part messages, proofs/summaries
 
 import ./figures { Measure, Row, covers, is_in_order, rows_under, tally, total }
-import ./lines { Detail, Line, LineKey }
+import ./lines { Amount, Detail, Line, LineKey }
 import ./names
 import ./periods { Period }
 import ./state { Edit, LineChange, State, shift }

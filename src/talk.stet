@@ -6,6 +6,7 @@ import server/config
 import server/listener
 import server/rules
 import ./commands
+import ./pins
 import ./protocol { Command }
 import ./rejection { Rejection }
 import ./room
@@ -116,7 +117,19 @@ fn Session.respond(edit self, edit connection: listener.Connection, line: [u8]) 
       @watched = none
       connection.send("OK\n")
     }
+    :list_pins => send_pins(edit connection)
   }
+}
+
+// A copy of a table shares its rows. Holding the whole state would keep its old lines in memory for
+// as long as the client took to read.
+fn send_pins(edit connection: listener.Connection) {
+  (pinned, revision) = {
+    saved = database.state()
+    (copy saved.pins, saved.revision)
+  }
+
+  pins.write_listing(pinned, revision, piece => connection.send(piece))
 }
 
 // This borrows the whole KeptTable, so that its room is held until the message has been sent.

@@ -15,6 +15,21 @@ pub fn Scope.covers(self, key: LineKey) -> Bool {
   names.is_in(key.0, @department) and names.is_in(key.1, @expense)
 }
 
+// This goes by the names, whatever lines there are. A figure is inside itself.
+pub fn Scope.is_inside(self, other: Scope) -> Bool {
+  @period.is_in(other.period)
+    and names.is_in(@department, other.department)
+    and names.is_in(@expense, other.expense)
+}
+
+// Returns whether the two are neither apart, nor one inside the other.
+pub fn Scope.overlaps(self, other: Scope) -> Bool {
+  (@period.is_in(other.period) or other.period.is_in(@period))
+    and (names.is_in(@department, other.department) or names.is_in(other.department, @department))
+    and (names.is_in(@expense, other.expense) or names.is_in(other.expense, @expense))
+    and not (@is_inside(other) or other.is_inside(self))
+}
+
 // A way to break a figure down, for a table's rows or its columns.
 pub type Axis = department | expense | quarter | month
 
