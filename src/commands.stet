@@ -99,8 +99,15 @@ fn add(state: State, key: LineKey) -> List<LineChange> {
 // Only a blank line can go, so that a removal never moves a total.
 fn remove(state: State, key: LineKey) -> List<LineChange> {
   line = state.lines.get(key) else fail Rejection.missing
-  if line != Line {} { fail Rejection.in_use }
+  if line != Line {} or is_last_line_of_a_pin(state, key) { fail Rejection.in_use }
   [LineChange { key, before: line, after: none }]
+}
+
+// Each search may read the whole budget, and a line can be in every pin. But a pin has all the
+// lines of those inside it, so it's enough to search the innermost, of which there are at most 12.
+fn is_last_line_of_a_pin(state: State, key: LineKey) -> Bool {
+  over_line = state.pinned_figures().filter(figure => figure.covers(key))
+  pins.innermost(over_line).any(figure => not state.has_line_in(figure, besides: key))
 }
 
 // Its claims are about any budget that has these changes, since `run` makes them afterward.
@@ -180,7 +187,7 @@ fn pin(state: State, figure: Scope) -> PinChange? {
 }
 
 fn unpin(state: State, figure: Scope) -> PinChange? {
-  if state.lines_in(figure).0.is_empty() { fail Rejection.missing }
+  if not state.has_line_in(figure) { fail Rejection.missing }
   if state.pinned_amount(figure) is none { none } else { PinChange { figure, cents: none } }
 }
 

@@ -26,6 +26,11 @@ pub fn figure_of(key: PinKey) -> Scope {
   Scope { department: key.0, expense: key.1, period }
 }
 
+// Returns the figures that have none of the others inside them.
+pub fn innermost(among: [Scope]) -> List<Scope> {
+  among.filter(figure => not among.any(other => other.is_inside(figure) and other != figure))
+}
+
 const bytes_per_piece = 32 << 10
 
 // Writes the reply to PINS a piece at a time, so that a slow reader holds little memory.

@@ -53,3 +53,13 @@ test "there can be 1,000 pins, and a pin that overlaps is told so first" {
     == "PINS 1100 1000{figures.map(figure => "\nPIN {figure} 0.00").join("")}"
   send_all(edit state, ["UNPIN {figures[0]}", "PIN * * dec"])
 }
+
+test "a pin's last line can't be removed, though its others can" {
+  var state = state_after(["ADD de rent", "ADD uk pay", "ADD uk rent", "ADD us pay"])
+  send_all(edit state, ["PIN * * year", "PIN uk * jan", "PIN * rent feb", "REMOVE uk rent"])
+  for line in ["de rent", "uk pay"] { expect send(edit state, "REMOVE {line}") == "ERR in_use" }
+
+  send_all(edit state, ["REMOVE us pay", "UNPIN uk * jan", "REMOVE uk pay", "UNPIN * rent feb"])
+  expect send(edit state, "REMOVE de rent") == "ERR in_use"
+  send_all(edit state, ["ADD fr pay", "REMOVE de rent"])
+}

@@ -210,6 +210,14 @@ pub fn State.lines_in(self, scope: Scope) -> (List<LineKey>, List<Line>) {
   (keys, found)
 }
 
+pub fn State.has_line_in(self, scope: Scope, besides: LineKey? = none) -> Bool {
+  for row in @lines_near(scope) {
+    if scope.covers(row.key()) and besides != row.key() { return true }
+  }
+
+  false
+}
+
 pub fn State.pinned_amount(self, figure: Scope) -> Cents? { @pins.get(pins.key_of(figure)) }
 
 pub fn State.pinned_figures(self) -> List<Scope> {
