@@ -3,6 +3,7 @@ part proofs/commands
 
 import ./figures { covers, is_in_order, is_near_share, is_under, period_details, rows_under, total }
 import ./lines { Cents, Detail, Line, LineKey }
+import ./passing
 import ./periods { Period }
 import ./pins { PinChange, max_pins }
 import ./protocol { Command }
@@ -133,7 +134,9 @@ fn set(state: State, scope: Scope, target: Cents) -> List<LineChange> {
   (keys, before) = state.lines_in(scope)
   proof figures.count_details(before, scope.period)
   if keys.is_empty() { fail Rejection.missing }
-  spread = spreading.spread_over_lines(keys, before, scope.period, target)
+  spreading.check_holds(before, scope.period, target)
+  passed = state.pinned_figures().filter(figure => not scope.is_inside(figure))
+  spread = passing.spread_around(keys, before, scope.period, target, passed)
   changes = changes_between(keys, before, spread)
   proof growth_is_in_period(before, spread, scope.period)
   prove every after: State {

@@ -39,6 +39,13 @@ pub fn Line.with_details(self, period: Period, details: [Detail]) -> Line {
   line
 }
 
+// Returns the line with its own holds, and another's amounts.
+pub fn Line.with_amounts_of(self, other: Line) -> Line {
+  var line = self
+  for month, detail in other.months { line.months[month].cents = detail.cents }
+  line
+}
+
 // Returns the line with one period's details held, or else released.
 pub fn Line.with_holds(self, period: Period, is_held: Bool) -> Line {
   // That changes no amount, and no other month's hold.

@@ -1,4 +1,5 @@
-import ./helpers { send, send_all, state_after }
+import ./helpers { amounts, send, send_all, state_after }
+import ./state { State }
 
 test "a pin takes its figure's present total, and only the same three words remove it" {
   var state = state_after(["ADD uk rent", "SET * * year 1200"])
@@ -62,4 +63,37 @@ test "a pin's last line can't be removed, though its others can" {
   send_all(edit state, ["REMOVE us pay", "UNPIN uk * jan", "REMOVE uk pay", "UNPIN * rent feb"])
   expect send(edit state, "REMOVE de rent") == "ERR in_use"
   send_all(edit state, ["ADD fr pay", "REMOVE de rent"])
+}
+
+// Before these requests, every detail is 100.00 and the revision is 5.
+fn sample_after(requests: [Str]) -> State {
+  var state = state_after([
+    "ADD emea/de travel",
+    "ADD emea/uk rent",
+    "ADD emea/uk travel",
+    "ADD us/ny travel",
+    "SET * * year 4800",
+  ])
+  send_all(edit state, requests)
+  state
+}
+
+test "a SET passes over the pins that are inside its figure or cross it, and holds nothing" {
+  var state = sample_after(["PIN emea * year", "SET * * year 6000", "SET * travel mar 250"])
+  expect amounts(state, "emea * year month") == "3600.00{" 300.00".repeat(12)}"
+  expect amounts(state, "us * q1 month") == "450.00 200.00 200.00 50.00"
+  expect send(edit state, "TABLE * * year") == "TABLE 8 1\nCELL * * year 5850.00 free"
+}
+
+test "only real holds count for held and below_held, which come before pinned" {
+  var state = sample_after(["PIN emea * year", "HOLD us * year", "HOLD * rent year"])
+  expect send(edit state, "SET * rent jan 1") == "ERR held"
+  expect send(edit state, "SET * * jan 199.99") == "ERR below_held"
+  expect send(edit state, "SET * * jan {each("200", "399.99", "400.01")}") == "ERR pinned"
+  expect send(edit state, "SET * * jan 400") == "OK 8 unchanged"
+}
+
+test "the details that a SET can move share evenly if they're all zero, whatever is pinned" {
+  state = sample_after(["SET us * year 0", "PIN emea * year", "SET * * q1 930"])
+  expect amounts(state, "us * q1 month") == "30.00 10.00 10.00 10.00"
 }

@@ -12,6 +12,7 @@ pub type Rejection =
   | too_large    // The whole budget would come to more than it can hold.
   | held         // The target can't be met, because every detail is held.
   | below_held   // The target can't be met, because the held details alone come to more.
+  | pinned       // The target can't be met while every pinned total keeps its amount.
   | busy         // The server is too short of memory for that table.
   | not_saved    // The edit couldn't be saved, and nothing changed.
   | maybe_saved  // Saving went wrong partway, so the edit may or may not have happened.

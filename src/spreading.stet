@@ -74,6 +74,17 @@ pub fn spread_over_lines(
   spread_lines
 }
 
+// Fails as `spread_over_lines` would, without the work of spreading.
+pub fn check_holds(lines: [Line], period: Period, target: Cents) fails Rejection {
+  held = lines.sum(line => line.details_in(period).sum(detail => held_cents(detail)))
+  if target == held { return }
+  if lines.all(line => line.details_in(period).all(detail => detail.is_held)) {
+    fail Rejection.held
+  }
+
+  if target < held { fail Rejection.below_held }
+}
+
 fn details_of(lines: [Line], period: Period) -> List<Detail> {
   claim result == period_details(lines, period) and result.size == lines.size * period.month_count()
 
