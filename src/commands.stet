@@ -135,8 +135,13 @@ fn set(state: State, scope: Scope, target: Cents) -> List<LineChange> {
   proof figures.count_details(before, scope.period)
   if keys.is_empty() { fail Rejection.missing }
   spreading.check_holds(before, scope.period, target)
-  passed = state.pinned_figures().filter(figure => not scope.is_inside(figure))
+  pinned = state.pinned_figures()
+  passed = pinned.filter(figure => not scope.is_inside(figure))
   spread = passing.spread_around(keys, before, scope.period, target, passed)
+  if pins.innermost(pinned.filter(figure => scope.is_inside(figure))).first() is some(around) {
+    return spread_back(state, around, scope, spread, passed)
+  }
+
   changes = changes_between(keys, before, spread)
   proof growth_is_in_period(before, spread, scope.period)
   prove every after: State {
@@ -151,6 +156,34 @@ fn set(state: State, scope: Scope, target: Cents) -> List<LineChange> {
   }
 
   changes
+}
+
+// Returns the changes of both steps of a SET inside a pin. The first gave `scope` these new lines,
+// and the second takes the pin that's around it back to the total that it had.
+fn spread_back(
+  state: State,
+  around: Scope,
+  scope: Scope,
+  new_lines: [Line],
+  passed: [Scope],
+) -> List<LineChange> {
+  (keys, before) = state.lines_in(around)
+  pinned_total: Cents = lines.total_in(before, around.period)
+  between = with_new_lines(keys, before, scope, new_lines)
+  after = passing.spread_around(keys, between, around.period, pinned_total, passed + [scope])
+  changes_between(keys, before, after)
+}
+
+// Returns the lines, with `new_lines` in place of those that the scope covers.
+fn with_new_lines(keys: [LineKey], before: [Line], scope: Scope, new_lines: [Line]) -> List<Line> {
+  var after = copy before, used = 0
+  for at, key in keys {
+    if not scope.covers(key) { continue }
+    after[at] = new_lines[used]
+    used += 1
+  }
+
+  after
 }
 
 fn set_holds(state: State, scope: Scope, is_held: Bool) -> List<LineChange> {

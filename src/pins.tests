@@ -97,3 +97,41 @@ test "the details that a SET can move share evenly if they're all zero, whatever
   state = sample_after(["SET us * year 0", "PIN emea * year", "SET * * q1 930"])
   expect amounts(state, "us * q1 month") == "30.00 10.00 10.00 10.00"
 }
+
+test "the innermost pin makes up for a SET inside it, and no other helps it" {
+  var state = sample_after(["PIN * * year", "PIN emea/de * q1", "PIN emea * year"])
+  expect send(edit state, "SET emea/de travel jan 300.01") == "ERR pinned"
+  expect send(edit state, "SET emea/de travel jan 250") == "OK 9"
+  expect amounts(state, "emea/de * year month") == "1200.00 250.00 25.00 25.00{" 100.00".repeat(9)}"
+
+  expect send(edit state, "SET emea/uk * year 1500") == "OK 10"
+  expect amounts(state, "emea/de * year month") == "2100.00 250.00 25.00 25.00{" 200.00".repeat(9)}"
+  expect amounts(state, "* * year department") == "4800.00 3600.00 1200.00"
+}
+
+test "SET can't change a pinned total, by its own name or by another with the same details" {
+  var state = sample_after(["PIN us/ny * year"])
+  figure = each("us/ny * year", "us * year", "us/ny travel year", "us travel year")
+  expect send(edit state, "SET {figure} {each("1199.99", "1200.01")}") == "ERR pinned"
+  expect send(edit state, "SET {figure} 1200") == "OK 6 unchanged"
+}
+
+test "a pin whose other details are held refuses a SET inside it as pinned" {
+  var state = sample_after(["PIN us * q1", "HOLD us * feb", "HOLD us * mar"])
+  expect send(edit state, "SET us * jan {each(99, 101)}") == "ERR pinned"
+  send_all(edit state, ["RELEASE * * year", "SET us * jan 0"])
+  expect amounts(state, "us * q1 month") == "300.00 0.00 150.00 150.00"
+}
+
+test "too_large comes last, and is judged once both steps are done" {
+  largest = "999999999999999.99"
+  var state = state_after(["ADD a t", "ADD b t", "SET a t jan {largest}", "PIN a * year"])
+  expect send(edit state, "SET a t feb {largest}") == "OK 5"
+  expect amounts(state, "a t q1 month") == "{largest} 0.00 {largest} 0.00"
+  expect send(edit state, "SET a t q1 0") == "OK 6"
+  expect amounts(state, "* * year") == largest
+
+  expect send(edit state, "SET b t jan 1") == "ERR too_large"
+  send_all(edit state, ["PIN b * year"])
+  expect send(edit state, "SET b t jan 1") == "ERR pinned"
+}
