@@ -31,7 +31,7 @@ pub fn run(edit state: State, editor: Str, command: Command) -> Text fails Rejec
       :set(scope, _) => moves_only_free_amounts(old state, state, scope)
       :hold(scope) => marks_holds(old state, state, scope, true)
       :release(scope) => marks_holds(old state, state, scope, false)
-      :pin(_) | :unpin(_) => has_same_lines(old state, state)
+      :pin(_, _) | :unpin(_) => has_same_lines(old state, state)
     }
   }
 
@@ -78,10 +78,15 @@ pub fn run(edit state: State, editor: Str, command: Command) -> Text fails Rejec
   match command {
     :add(key) => changes = add(state, key)
     :remove(key) => changes = remove(state, key)
-    :set(scope, target) => changes = set(state, scope, target)
+    :set(scope, target) => changes = set(state, scope, target, state.pinned_figures())
     :hold(scope) => changes = set_holds(state, scope, is_held: true)
     :release(scope) => changes = set_holds(state, scope, is_held: false)
-    :pin(scope) => pin_change = pin(state, scope)
+    :pin(scope, amount) => {
+      pin_change = pin(state, scope, amount)
+      if amount is some(target) {
+        changes = set(state, scope, target, state.pinned_figures().filter(other => other != scope))
+      }
+    }
     :unpin(scope) => pin_change = unpin(state, scope)
   }
 
@@ -112,7 +117,7 @@ fn is_last_line_of_a_pin(state: State, key: LineKey) -> Bool {
 }
 
 // Its claims are about any budget that has these changes, since `run` makes them afterward.
-fn set(state: State, scope: Scope, target: Cents) -> List<LineChange> {
+fn set(state: State, scope: Scope, target: Cents, pinned: [Scope]) -> List<LineChange> {
   spec was = details(state, scope)
   claim if was.size == 0 {
     fails :missing
@@ -135,7 +140,6 @@ fn set(state: State, scope: Scope, target: Cents) -> List<LineChange> {
   proof figures.count_details(before, scope.period)
   if keys.is_empty() { fail Rejection.missing }
   spreading.check_holds(before, scope.period, target)
-  pinned = state.pinned_figures()
   passed = pinned.filter(figure => not scope.is_inside(figure))
   spread = passing.spread_around(keys, before, scope.period, target, passed)
   if pins.innermost(pinned.filter(figure => scope.is_inside(figure))).first() is some(around) {
@@ -208,9 +212,8 @@ fn set_holds(state: State, scope: Scope, is_held: Bool) -> List<LineChange> {
   changes_between(keys, before, marked)
 }
 
-fn pin(state: State, figure: Scope) -> PinChange? {
-  (keys, found) = state.lines_in(figure)
-  if keys.is_empty() { fail Rejection.missing }
+fn pin(state: State, figure: Scope, amount: Cents?) -> PinChange? {
+  if not state.has_line_in(figure) { fail Rejection.missing }
 
   pinned = state.pinned_amount(figure)
   if pinned is none {
@@ -218,7 +221,7 @@ fn pin(state: State, figure: Scope) -> PinChange? {
     if state.pins.size() >= max_pins { fail Rejection.full }
   }
 
-  cents: Cents = lines.total_in(found, figure.period)
+  cents: Cents = amount else lines.total_in(state.lines_in(figure).1, figure.period)
   if pinned == cents { none } else { PinChange { figure, cents } }
 }
 
@@ -286,7 +289,7 @@ spec fn refusal(state: State, command: Command) -> Rejection? {
       // A valid state's total is the sum of its lines, so this is never below zero.
       if 0 <= state.total - total(was) + target <= lines.max_cents { none } else { :too_large }
     }
-    :hold(scope) | :release(scope) | :pin(scope) | :unpin(scope) => if details(state, scope).size
+    :hold(scope) | :release(scope) | :pin(scope, _) | :unpin(scope) => if details(state, scope).size
         == 0 {
       :missing
     } else {

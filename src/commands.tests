@@ -33,6 +33,9 @@ test "a malformed request is told why" {
     ("PIN * *", "args"),
     ("PIN * * march", "bad"),
     ("PIN * * year", "missing"),
+    ("PIN * * year 1 2", "args"),
+    ("PIN * * year -1", "bad"),
+    ("PIN * * year 1", "missing"),
     ("UNPIN * * year 1", "args"),
     ("UNPIN * * year", "missing"),
     ("PINS *", "args"),

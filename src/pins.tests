@@ -49,6 +49,7 @@ test "there can be 1,000 pins, and a pin that overlaps is told so first" {
   expect send(edit state, "PIN * pay jan") == "ERR missing"
   expect send(edit state, "PIN * rent jan") == "ERR overlaps"
   expect send(edit state, "PIN * * dec") == "ERR full"
+  expect send(edit state, "PIN * * jan 1") == "ERR full"
   expect send(edit state, "PIN {figures[0]}") == "OK 1100 unchanged"
   expect send(edit state, "PINS")
     == "PINS 1100 1000{figures.map(figure => "\nPIN {figure} 0.00").join("")}"
@@ -134,4 +135,30 @@ test "too_large comes last, and is judged once both steps are done" {
   expect send(edit state, "SET b t jan 1") == "ERR too_large"
   send_all(edit state, ["PIN b * year"])
   expect send(edit state, "SET b t jan 1") == "ERR pinned"
+}
+
+test "PIN with an amount ignores its own pin, and keeps to those around it and inside it" {
+  var state = sample_after(["PIN * * year", "PIN emea/de * year"])
+  expect send(edit state, "PIN emea * year 2400") == "OK 8"
+  expect send(edit state, "PIN emea * year 1800") == "OK 9"
+  expect send(edit state, "PIN emea * year 1800") == "OK 9 unchanged"
+  expect amounts(state, "* * year department") == "4800.00 1800.00 3000.00"
+  expect amounts(state, "emea * year department") == "1800.00 1200.00 600.00"
+  expect send(edit state, "PIN us * year 3000") == "OK 10"
+}
+
+test "a PIN whose amount is refused makes no pin, and alters none" {
+  var state = sample_after(["PIN emea * year", "PIN emea/de * year", "HOLD * rent year"])
+  before = send(edit state, "PINS")
+  (request, reason) = each(
+    ("* rent year 1", "overlaps"),
+    ("emea/uk rent year 1", "held"),
+    ("emea * year 1199.99", "below_held"),
+    ("emea * year 2399.99", "pinned"),
+    ("emea/uk * year 1300", "pinned"),
+    ("emea * year 999999999999999.99", "too_large"),
+    ("us * year 999999999999999.99", "too_large"),
+  )
+  expect send(edit state, "PIN {request}") == "ERR {reason}"
+  expect send(edit state, "PINS") == before
 }

@@ -17,7 +17,7 @@ pub type Command =
   | set(Scope, Cents)
   | hold(Scope)
   | release(Scope)
-  | pin(Scope)
+  | pin(Scope, Cents?)
   | unpin(Scope)
 
 // Returns the token, if the line is a LOGIN.
@@ -38,7 +38,10 @@ pub fn parse(line: [u8]) -> Request {
       :command(:hold(parse_scope(department, expense, period)))
     ["RELEASE", department, expense, period] =>
       :command(:release(parse_scope(department, expense, period)))
-    ["PIN", department, expense, period] => :command(:pin(parse_scope(department, expense, period)))
+    ["PIN", department, expense, period] =>
+      :command(:pin(parse_scope(department, expense, period), none))
+    ["PIN", department, expense, period, amount] =>
+      :command(:pin(parse_scope(department, expense, period), parse_amount(amount)))
     ["UNPIN", department, expense, period] =>
       :command(:unpin(parse_scope(department, expense, period)))
     ["PINS"] => :list_pins
