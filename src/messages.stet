@@ -6,7 +6,7 @@ part of summaries
 pub type Message { header: Text, cells: List<ListedCell> }
 
 // `content` is none if the cell has gone.
-data ListedCell { heading: Frozen<Heading>, period: Period, content: Cell? }
+data ListedCell { heading: Frozen<Heading>, period: Period, is_pinned: Bool, content: Cell? }
 
 const cells_per_piece = 200  // With the longest names, that's about 60 KB.
 
@@ -23,7 +23,7 @@ pub fn Message.piece(self, number: Int) -> Text {
   for at, cell in cells {
     invariant text == header + text_of(cells[..at])
 
-    text.add(cell_line(cell.heading.value, cell.period, cell.content))
+    text.add(cell_line(cell.heading.value, cell.period, cell.content, cell.is_pinned))
   }
 
   text
@@ -59,7 +59,8 @@ fn Summary.listing_as(self, kind: Str) -> Message {
             or (place.0 == heading and periods[..column].has(place.1)))
       }
 
-      cells.push(ListedCell { heading: frozen, period, content: sums.cell(period) })
+      is_pinned = has_place(@pinned, heading, period)
+      cells.push(ListedCell { heading: frozen, period, is_pinned, content: sums.cell(period) })
       spec places = places + [(heading, period)]
     }
   }
@@ -73,6 +74,7 @@ fn Summary.listing_as(self, kind: Str) -> Message {
 fn Summary.news(
   self,
   earlier_sums: Map<Heading, Sums>,
+  earlier_pins: Set<Place>,
   editor: Str,
   was: ProofOnly<Summary>,
 ) -> Message? {
@@ -102,8 +104,13 @@ fn Summary.news(
       }
 
       content = after.cell(period)
-      if content == before.cell(period) { continue }
-      cells.push(ListedCell { heading: frozen, period, content })
+      is_pinned = has_place(@pinned, heading, period)
+      was_pinned = has_place(earlier_pins, heading, period)
+      if content == before.cell(period) and (content is none or is_pinned == was_pinned) {
+        continue
+      }
+
+      cells.push(ListedCell { heading: frozen, period, is_pinned, content })
       spec places = places + [(heading, period)]
     }
   }
@@ -118,12 +125,13 @@ fn Summary.news(
   message
 }
 
-fn cell_line(heading: Heading, period: Period, content: Cell?) -> Text {
-  claim result == cell_text(heading, period, as_exact(content))
+fn cell_line(heading: Heading, period: Period, content: Cell?, is_pinned: Bool) -> Text {
+  claim result == cell_text(heading, period, as_exact(content), is_pinned)
 
   cell = content else return "GONE {heading.0} {heading.1} {period.name}\n"
   amount = Amount.units(cell.cents).text()
-  "CELL {heading.0} {heading.1} {period.name} {amount} {cell.holding.name}\n"
+  mark = if is_pinned { " pinned" } else { "" }
+  "CELL {heading.0} {heading.1} {period.name} {amount} {cell.holding.name}{mark}\n"
 }
 
 // ## The terms of the claims
@@ -136,11 +144,11 @@ pub spec fn Message.first_pieces(self, count: Int) -> [u8] {
 }
 
 spec fn text_of(cells: [ListedCell]) -> [u8] {
-  cells.flat_map(cell => cell_text(cell.heading.value, cell.period, as_exact(cell.content)))
+  cells.flat_map(
+    cell => cell_text(cell.heading.value, cell.period, as_exact(cell.content), cell.is_pinned)
+  )
 }
 
-// Where a cell is in its table.
-type Place = (Heading, Period)
 spec data Places { list: List<Place> }
 
 // Whether the message has a line for each of the table's cells, and for nothing else.
@@ -176,15 +184,19 @@ spec fn Summary.tells(self, places: Places, message: Message?, was: Summary, edi
 
 spec fn Summary.has_changed(self, was: Summary, place: Place) -> Bool {
   @cell_at(place.0, place.1) != was.cell_at(place.0, place.1)
+    or (@cell_at(place.0, place.1) is not none and @pinned.has(place) != was.pinned.has(place))
 }
 
 spec fn Summary.lines_for(self, places: [Place]) -> [u8] {
-  places.flat_map(((heading, period)) => cell_text(heading, period, @cell_at(heading, period)))
+  places.flat_map(
+    place => cell_text(place.0, place.1, @cell_at(place.0, place.1), @pinned.has(place))
+  )
 }
 
-spec fn cell_text(heading: Heading, period: Period, content: ExactCell?) -> [u8] {
+spec fn cell_text(heading: Heading, period: Period, content: ExactCell?, is_pinned: Bool) -> [u8] {
   cell = content else return "GONE {heading.0} {heading.1} {period.name}\n"
   "CELL {heading.0} {heading.1} {period.name} ".bytes
     + fixed_point_text(cell.cents, 2)
-    + " {cell.holding.name}\n"
+    + " {cell.holding.name}"
+    + if is_pinned { " pinned\n" } else { "\n" }
 }

@@ -40,6 +40,13 @@ pub fn is_in(name: Str, group: Str) -> Bool {
 // Returns the first text that sorts after all of the names below a group, since '0' follows '/'.
 pub fn past_members(group: Str) -> Text { "{group}0" }
 
+pub fn is_one_level_below(name: Str, group: Str) -> Bool {
+  claim result == figures.is_member(name, group)
+
+  start = if group == everything { 0 } else { group.size + 1 }
+  name != group and is_in(name, group) and not name.bytes[start..].has('/')
+}
+
 // Returns the member of `group` that `name` is in. The name has to be below the group.
 pub fn one_level_below(group: Str, name: Name) -> Str {
   proved require name != group and figures.is_under(name, group)

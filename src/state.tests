@@ -72,9 +72,12 @@ test "a watcher is told of each edit while it's up to 200,000 changed lines behi
 }
 
 test "edits that change only a pin are forgotten too" {
-  var state = state_after(["ADD uk rent", "PIN * * year", "UNPIN * * year", "PIN * * year"])
+  var state = state_after(["ADD uk rent"])
+  var behind = summary_of(state, "* * year")
+  helpers.send_all(edit state, ["PIN * * year", "UNPIN * * year", "PIN * * year"])
   latest = state.recent_edits.get(4) else panic("it was just made")
   state.recent_edits.remove(4)
   state.remember(latest.value, max_changes: 2)
   expect state.recent_edits.all().keys() == [3, 4]
+  expect advance(edit behind, state) == "RESET 4 1\nCELL * * year 0.00 free pinned\n"
 }

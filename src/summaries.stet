@@ -5,8 +5,9 @@ import ./figures { Measure, Row, covers, is_in_order, rows_under, tally, total }
 import ./lines { Amount, Detail, Line, LineKey }
 import ./names
 import ./periods { Period }
+import ./pins { PinChange }
 import ./state { Edit, LineChange, State, shift }
-import ./views { Heading, View }
+import ./views { Heading, Scope, View }
 
 // What the lines under one heading add up to, in each month.
 data Sums { line_count: Int = 0, cents: [Int; 12] = [0; 12], held_counts: [Int; 12] = [0; 12] }
@@ -63,13 +64,22 @@ fn Sums.cell(self, period: Period) -> Cell? {
   Cell { cents: @cents[period.first..=period.last].sum(), holding }
 }
 
+// Where a cell is in its table.
+type Place = (Heading, Period)
+
 // A table as it stood at one revision.
-pub type Summary { view: View, pub readonly revision: Int, sums: Map<Heading, Sums> = Map() }
+pub type Summary {
+  view: View,
+  pub readonly revision: Int,
+  sums: Map<Heading, Sums> = Map(),
+  pinned: Set<Place>,
+}
 
 pub fn Summary.new(state: State, take view: View) -> Summary {
   claim result.view == old view and result.is_table_of(state)
 
-  var summary = Summary { view, revision: state.revision }
+  pinned = pinned_places(state, view)
+  var summary = Summary { view, revision: state.revision, pinned }
   spec shown = summary.view
   spec figure = shown.scope.heading()
   spec var done: [Row] = []
@@ -104,13 +114,26 @@ pub fn Summary.new(state: State, take view: View) -> Summary {
   summary
 }
 
+fn pinned_places(state: State, view: View) -> Set<Place> {
+  Set.of(state.pinned_figures().filter(pin => view.has_cell(pin)).map(pin => place_of(pin)))
+}
+
+fn place_of(figure: Scope) -> Place { ((figure.department, figure.expense), figure.period) }
+
+// Most tables have no pins, and so needn't copy and hash two names for each cell.
+fn has_place(places: Set<Place>, heading: Heading, period: Period) -> Bool {
+  not places.is_empty() and places.has((heading, period))
+}
+
 // These allow for long names, and for the spare room in a Map or a List.
 const bytes_per_heading = 900
 const bytes_per_cell = 60
+const bytes_per_pin = 500
 
 // About how much memory the table takes, along with the largest message that it can send.
 pub fn Summary.memory(self) -> Size {
   @sums.size * (bytes_per_heading + @view.periods().size * bytes_per_cell)
+    + @pinned.size * bytes_per_pin
 }
 
 // Counts a line under each of its headings.
@@ -168,8 +191,10 @@ pub fn Summary.advance(edit self, state: State) -> Message? {
   }
 
   spec was = self
-  earlier_sums = @apply(next)
-  message = @news(earlier_sums, next.editor, proof_only(was))
+  earlier_pins = copy @pinned
+  var earlier_sums = @apply(next)
+  if next.pin is some(change) { @apply_pin(change, edit earlier_sums) }
+  message = @news(earlier_sums, earlier_pins, next.editor, proof_only(was))
   spec applied = self
   @drop_empty(earlier_sums)
   proof same_news(applied, self, message, was, next.editor)
@@ -224,6 +249,17 @@ fn Summary.apply(edit self, next: Edit) -> Map<Heading, Sums> {
 
   @revision += 1
   earlier_sums
+}
+
+// Marks or unmarks the pin's cell, and counts its heading as one that the edit touches.
+fn Summary.apply_pin(edit self, change: PinChange, edit earlier_sums: Map<Heading, Sums>) {
+  if not @view.has_cell(change.figure) { return }
+
+  place = place_of(change.figure)
+  if change.cents is none { @pinned.swap_remove(place) } else { @pinned.add(place) }
+  if not earlier_sums.has(place.0) {
+    earlier_sums[place.0] = @sums.get_or_insert(place.0, Sums {})
+  }
 }
 
 // Forgets each of the touched headings whose last line has gone.

@@ -83,3 +83,16 @@ test "a long message comes in pieces, which have each of its cells once and in o
   expect listing_of(summary_of(state, "* * jan department"))
     == "TABLE {departments.size} {departments.size + 1}\nCELL * * jan 0.00 free\n{cells}"
 }
+
+test "only the cell with a pin's own three words says so, and a watcher hears when that changes" {
+  var state = state_after(["ADD uk rent", "HOLD uk rent jan"])
+  var summary = summary_of(state, "* * jan department")
+  helpers.send_all(edit state, ["PIN uk * jan", "PIN uk rent jan", "PIN uk * q1 3"])
+  expect send(edit state, "TABLE * * jan department")
+    == "TABLE 5 2\nCELL * * jan 0.00 held\nCELL uk * jan 0.00 held pinned"
+
+  helpers.send_all(edit state, ["UNPIN uk * jan"])
+  expect advance(edit summary, state) == "CHANGED 3 ann 1\nCELL uk * jan 0.00 held pinned\n"
+  for _ in 4..=5 { expect advance(edit summary, state) is none }
+  expect advance(edit summary, state) == "CHANGED 6 ann 1\nCELL uk * jan 0.00 held\n"
+}

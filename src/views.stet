@@ -77,6 +77,19 @@ pub fn View.headings_for(self, key: LineKey) -> List<Heading> {
   headings
 }
 
+// Returns whether the table has a cell for this figure, if there are lines there.
+pub fn View.has_cell(self, figure: Scope) -> Bool {
+  claim result == (@shows(figure.heading()) and @shows_period(figure.period))
+
+  is_part_shown(figure.department, @scope.department, @axes.has(:department))
+    and is_part_shown(figure.expense, @scope.expense, @axes.has(:expense))
+    and @periods().has(figure.period)
+}
+
+fn is_part_shown(name: Str, group: Str, is_broken_down: Bool) -> Bool {
+  name == group or (is_broken_down and names.is_one_level_below(name, group))
+}
+
 pub proof fn shown_keys_are_in_scope(view: View, key: LineKey) {
   claim every heading: Heading {
     if view.shows(heading) and figures.covers(heading, key) {
