@@ -1,5 +1,6 @@
 // Compares the budget with a slow, plain one that's written from the spec and README.md. The model
 // keeps a flat list of details, adds up each cell afresh, and calls none of the real code.
+import random
 import ./helpers { advance, listing_of, send, summary_of }
 import ./state { State }
 import ./summaries { Summary }
@@ -56,11 +57,16 @@ type Step =
   | fill(Place, i8)   // This takes the whole budget to its limit, or near it.
   | hold(Place)
   | release(Place)
+  | scale(Place, u8)  // This sets a total to a percentage of its current value.
+  | pin(Place, u8?)   // Its amount, if it has one, is such a percentage too.
+  | unpin(Place)
+  | unpin_one(u8)  // This picks one of the pins that there are.
 
+const everything = Place { department: :any, expense: :any, span: :year }
 const largest_budget = 999_999_999_999_999_99
 
 data Figure { department: Text, expense: Text, month: Text, cents: Int = 0, is_held: Bool = false }
-type Model { figures: List<Figure> = [], revision: Int = 0 }
+type Model { figures: List<Figure> = [], pins: Map<Place, Int> = Map(), revision: Int = 0 }
 
 fn is_under(name: Str, group: Str) -> Bool { group == "*" or "{name}/".starts_with("{group}/") }
 fn is_nested(a: Str, b: Str) -> Bool { a != b and (is_under(a, b) or is_under(b, a)) }
@@ -74,6 +80,21 @@ fn Figure.is_in(self, department: Str, expense: Str, span: Span) -> Bool {
 
 fn Place.has(self, figure: Figure) -> Bool { figure.is_in(@department.text, @expense.text, @span) }
 
+// Returns whether each of its three words is the same as the other's, or under it.
+fn Place.words_under(self, other: Place) -> [Bool; 3] {
+  [
+    is_under(@department.text, other.department.text),
+    is_under(@expense.text, other.expense.text),
+    other.span.months.contains(@span.months),
+  ]
+}
+
+fn Place.is_inside(self, other: Place) -> Bool { not @words_under(other).has(false) }
+
+fn Place.is_apart(self, other: Place) -> Bool {
+  [0, 1, 2].any(word => not @words_under(other)[word] and not other.words_under(self)[word])
+}
+
 fn Model.total(self, place: Place) -> Int { @figures.filter(f => place.has(f)).sum(f => f.cents) }
 
 fn Model.room_for(self, place: Place) -> Int {
@@ -81,7 +102,17 @@ fn Model.room_for(self, place: Place) -> Int {
 }
 
 // Each of the model's edits fails with the reason that the client should be given.
-type Refusal = bad | exists | nested | in_use | missing | too_large | held | below_held
+type Refusal =
+  | bad
+  | exists
+  | nested
+  | in_use
+  | missing
+  | too_large
+  | held
+  | below_held
+  | overlaps
+  | pinned
 
 fn Model.add(edit self, department: Str, expense: Str) {
   if department == "*" or expense == "*" { fail Refusal.bad }
@@ -100,6 +131,7 @@ fn Model.remove(edit self, department: Str, expense: Str) {
   if line.is_empty() { fail Refusal.missing }
   if line.any(f => f.is_held or f.cents != 0) { fail Refusal.in_use }
   @figures.retain(f => not line.has(f))
+  if @pins.keys().any(pin => not @figures.any(f => pin.has(f))) { fail Refusal.in_use }
 }
 
 fn Model.hold(edit self, place: Place, is_held: Bool) {
@@ -115,16 +147,50 @@ fn Model.set(edit self, place: Place, target: Int) {
   if inside.is_empty() { fail Refusal.missing }
   if target == @total(place) { return }
 
-  free = inside.filter(f => not f.is_held)
+  if inside.all(f => f.is_held) { fail Refusal.held }
+  if target < inside.filter(f => f.is_held).sum(f => f.cents) { fail Refusal.below_held }
+
+  passed = @pins.keys().filter(pin => not place.is_inside(pin))
+  around = @pins.keys().filter(pin => place.is_inside(pin))
+  @spread(place, target, passed)
+  for pin in around {
+    if around.all(other => pin.is_inside(other)) { @spread(pin, @pins[pin], passed + [place]) }
+  }
+
+  if @figures.sum(f => f.cents) > largest_budget { fail Refusal.too_large }
+}
+
+fn Model.pin(edit self, place: Place, amount: Int?) {
+  if amount is some(cents) and cents > largest_budget { fail Refusal.bad }
+  @unpin(place)
+  for pin, _ in @pins {
+    if not (pin.is_apart(place) or pin.is_inside(place) or place.is_inside(pin)) {
+      fail Refusal.overlaps
+    }
+  }
+
+  if amount is some(target) { @set(place, target) }
+  @pins[place] = @total(place)
+}
+
+fn Model.unpin(edit self, place: Place) {
+  if not @figures.any(f => place.has(f)) { fail Refusal.missing }
+  @pins.swap_remove(place)
+}
+
+fn Figure.can_move(self, place: Place, passed: [Place]) -> Bool {
+  place.has(self) and not @is_held and not passed.any(other => other.has(self))
+}
+
+fn Model.spread(edit self, place: Place, target: Int, passed: [Place]) {
+  free = @figures.filter(f => f.can_move(place, passed))
   free_total = free.sum(f => f.cents)
   to_share = target - (@total(place) - free_total)
-  if free.is_empty() { fail Refusal.held }
-  if to_share < 0 { fail Refusal.below_held }
-  if target > @room_for(place) { fail Refusal.too_large }
+  if to_share < 0 or (free.is_empty() and to_share > 0) { fail Refusal.pinned }
 
   var shares = List<Share>()
   for at, f in @figures {
-    if not place.has(f) or f.is_held { continue }
+    if not f.can_move(place, passed) { continue }
     exact = i128(to_share) * if free_total == 0 { 1 } else { f.cents }
     shares.push(Share { at, figure: f, exact })
   }
@@ -171,7 +237,7 @@ fn hand_out(
 
 // Returns the request for a step, and the reply that it should get.
 fn Model.take_step(edit self, step: Step) -> (Text, Text) {
-  before = @figures
+  before = self
   (request, refusal) = match step {
     :add(d, e) => ("ADD {d.text} {e.text}", refusal_of(() => @add(d.text, e.text)))
     :remove(d, e) => ("REMOVE {d.text} {e.text}", refusal_of(() => @remove(d.text, e.text)))
@@ -180,16 +246,44 @@ fn Model.take_step(edit self, step: Step) -> (Text, Text) {
     :fill(place, cents) => @try_set(place, max(@room_for(place) + cents, 0))
     :hold(place) => ("HOLD {place.text()}", refusal_of(() => @hold(place, true)))
     :release(place) => ("RELEASE {place.text()}", refusal_of(() => @hold(place, false)))
+    :scale(place, percent) => @try_set(place, @percent_of(place, percent))
+    :pin(place, percent) => @try_pin(place, percent.map(given => @percent_of(place, given)))
+    :unpin(place) => @try_unpin(place)
+    :unpin_one(n) =>
+      @try_unpin(if @pins.is_empty() { everything } else { @pins.keys()[n % @pins.size] })
   }
 
-  if refusal is some(reason) { return (request, "ERR {reason.name}") }
-  if @figures == before { return (request, "OK {@revision} unchanged") }
+  if refusal is some(reason) {
+    self = before
+    return (request, "ERR {reason.name}")
+  }
+
+  if self == before { return (request, "OK {@revision} unchanged") }
   @revision += 1
   (request, "OK {@revision}")
 }
 
 fn Model.try_set(edit self, place: Place, target: Int) -> (Text, Refusal?) {
   ("SET {place.text()} {money(target)}", refusal_of(() => @set(place, target)))
+}
+
+fn Model.try_pin(edit self, place: Place, amount: Int?) -> (Text, Refusal?) {
+  last_word = amount.map(cents => money(cents)) else ""
+  ("PIN {place.text()} {last_word}", refusal_of(() => @pin(place, amount)))
+}
+
+fn Model.try_unpin(edit self, place: Place) -> (Text, Refusal?) {
+  ("UNPIN {place.text()}", refusal_of(() => @unpin(place)))
+}
+
+fn Model.percent_of(self, place: Place, percent: u8) -> Int {
+  Int(i128(@total(place)) * percent / 100)
+}
+
+// Each amount is added up afresh, so a pinned total that had moved wouldn't match.
+fn Model.pin_listing(self) -> Text {
+  listed = @pins.keys().map(pin => "\nPIN {pin.text()} {money(@total(pin))}")
+  "PINS {@revision} {listed.size}{listed.sorted().join("")}"
 }
 
 fn refusal_of(make_edit: fn() fails Refusal) -> Refusal? {
@@ -208,6 +302,7 @@ fn Model.cells(self, place: Place, axes: [Axis]) -> List<Cell> {
     parts_of(place.department.text, @figures.map(f => f.department), axes.has(:department))
   expenses = parts_of(place.expense.text, @figures.map(f => f.expense), axes.has(:expense))
 
+  pinned = @pins.keys().map(pin => pin.text())
   var cells = List<Cell>()
   for department in departments {
     for expense in expenses {
@@ -224,7 +319,9 @@ fn Model.cells(self, place: Place, axes: [Axis]) -> List<Cell> {
         }
 
         amount = money(inside.sum(f => f.cents))
-        cells.push(("{department} {expense} {span.name}", "{amount} {holding}"))
+        words = "{department} {expense} {span.name}"
+        mark = if pinned.has(words) { " pinned" } else { "" }
+        cells.push((words, "{amount} {holding}{mark}"))
       }
     }
   }
@@ -269,7 +366,7 @@ const opening: List<Step> = [
   :add(:a_y, :rent),
   :add(:ab, :rent),
   :add(:ab, :t_air),
-  :set(Place { department: :any, expense: :any, span: :year }, 100_003),
+  :set(everything, 100_003),
 ]
 
 fn view_text(place: Place, axes: [Axis]) -> Text {
@@ -288,14 +385,48 @@ test "the budget and a watched table agree with the model" (
   watched: Place,
   axes: Axes,
 ) {
+  all_steps = if starts_empty { steps } else { opening.map(step => (step, false)) + steps }
+  compare_with_model(all_steps, watched, axes)
+}
+
+// Generated steps seldom put one pin inside another, so these are drawn from fewer periods.
+test "they agree where pins are crowded together" {
+  set_time_limit(120s)
+  var rng = random.new(each(0..60)), steps = copy opening
+  for _ in 0..80 {
+    place = Place {
+      department: Department.all[rng.below(Department.all.size)],
+      expense: [Expense.any, :any, :t, :t_air, :rent][rng.below(5)],
+      span: [Span.year, :year, :q1, :jan, :apr][rng.below(5)],
+    }
+
+    percent = u8(rng.below(150))
+    steps.push(match rng.below(16) {
+      0..=2 => :pin(place, none)
+      3..=4 => :pin(place, percent)
+      5 => :unpin_one(percent)
+      6 => if percent < 50 { :hold(place) } else { :release(place) }
+      7 => :add(place.department, place.expense)
+      8 => :remove(place.department, place.expense)
+      9 => :set(place, 0)
+      10 => if percent < 20 { :fill(place, 0) } else { :nudge(place, 1) }
+      else => :scale(place, percent)
+    })
+  }
+
+  axes: [Axis; 2] = [:department, Axis.all[rng.below(4)]]
+  compare_with_model(steps.map(step => (step, rng.below(2) == 0)), everything, axes)
+}
+
+fn compare_with_model(all_steps: [(Step, Bool)], watched: Place, axes: [Axis]) {
   var state = State.new(), model = Model {}
   var summary = summary_of(state, view_text(watched, axes)), unheard = List<Text>()
-  all_steps = if starts_empty { steps } else { opening.map(step => (step, false)) + steps }
   for at, (step, is_slow) in all_steps {
     before = model.cells(watched, axes)
     (request, reply) = model.take_step(step)
     expect send(edit state, request, editor: "editor{at}") == reply
     expect state.revision == model.revision
+    expect send(edit state, "PINS") == model.pin_listing()
 
     details = state.lines.all().to_list().flat_map(((key, line)) => {
       line.months.map(d => ("{key.0} {key.1}", Int(d.cents), d.is_held))
