@@ -28,34 +28,46 @@ pub fn spread_around(
   spread
 }
 
-data RankedFigure { departments: Span, expenses: Span, period: Period }
-
 fn with_figures_held(keys: [LineKey], lines: [Line], held: [Scope]) -> List<Line> {
   departments = Ranks(held.map(figure => figure.department))
   expenses = Ranks(held.map(figure => figure.expense))
-  ranked = held.map(figure => RankedFigure {
-    departments: departments.of_group(figure.department),
-    expenses: expenses.of_group(figure.expense),
-    period: figure.period,
-  })
+  department_ranks = keys.map(key => departments.of_name(key.0))
+  expense_ranks = keys.map(key => expenses.of_name(key.1))
 
-  var marked = List<Line>()
-  for at, key in keys {
-    marked.push(
-      with_ranks_held(lines[at], departments.of_name(key.0), expenses.of_name(key.1), ranked)
-    )
+  var marked = copy lines
+  for period in Period.all {
+    var is_covered = List.filled(keys.size, false)
+    for figure in held {
+      if figure.period != period { continue }
+      mark_covered(
+        edit is_covered,
+        department_ranks,
+        expense_ranks,
+        departments.of_group(figure.department),
+        expenses.of_group(figure.expense),
+      )
+    }
+
+    for at in 0..keys.size {
+      if is_covered[at] { marked[at] = marked[at].with_holds(period, true) }
+    }
   }
 
   marked
 }
 
-fn with_ranks_held(line: Line, department: Int, expense: Int, held: [RankedFigure]) -> Line {
-  var marked = line
-  for figure in held {
-    if figure.departments.has(department) and figure.expenses.has(expense) {
-      marked = marked.with_holds(figure.period, true)
-    }
-  }
+// This runs for every line and every pin, so it's kept simple enough to be vectorized.
+fn mark_covered(
+  edit is_covered: [Bool],
+  department_ranks: [i16],
+  expense_ranks: [i16],
+  departments: Span,
+  expenses: Span,
+) {
+  require department_ranks.size == is_covered.size and expense_ranks.size == is_covered.size
 
-  marked
+  for at in 0..is_covered.size {
+    (was_covered, department, expense) = (is_covered[at], department_ranks[at], expense_ranks[at])
+    is_covered[at] = was_covered or (departments.has(department) and expenses.has(expense))
+  }
 }

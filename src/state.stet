@@ -199,8 +199,9 @@ pub fn State.lines_in(self, scope: Scope) -> (List<LineKey>, List<Line>) {
       }
     }
 
-    if not scope.covers(row.key()) { continue }
-    keys.push(row.key())
+    row_key = row.key()
+    if not scope.covers(row_key) { continue }
+    keys.push(row_key)
     found.push(row.value())
   }
 

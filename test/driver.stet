@@ -8,7 +8,7 @@ const token: Literal = "0123456789abcdef0123"
 const loader_count = 100
 
 pub fn department(number: Int) -> Text { "team-{number}-".pad_end(128, 'd') }
-fn expense(number: Int) -> Text { "kind-{number % 10}/item-{number % 100}-".pad_end(128, 'e') }
+pub fn expense(number: Int) -> Text { "kind-{number % 10}/item-{number % 100}-".pad_end(128, 'e') }
 
 pub fn start_server(port: net.Port, memory: Setting) -> exec.Child {
   program = Env.get("PROGRAM") else panic("PROGRAM isn't set")

@@ -2,7 +2,7 @@
 // clients watch. It prints how long each part takes.
 import net
 import settings
-import ./driver { Client, fill_budget, start_server, stop_server }
+import ./driver { Client, department, expense, fill_budget, start_server, stop_server }
 
 const line_count = 50_000
 const watcher_count = 100
@@ -66,6 +66,37 @@ fn read_largest_table(edit client: Client, revision: Int) {
   expect_cells(edit client, cell_count, largest_amount, depth: 4)
 }
 
+// Makes 1,000 pins and takes 1,004 revisions, and leaves the total as it was.
+fn edit_among_pins(edit editor: Client) {
+  timed("pin 999 departments", () => {
+    for number in 0..999 { editor.ask("PIN {department(number)} * year", "OK") }
+  })
+
+  timed("spread around them", () => editor.ask("SET * * year 500000000000000", "OK"))
+  timed("set and pin all of it", () => editor.ask("PIN * * year {largest_amount}", "OK"))
+  editor.ask("PIN {department(999)} * year", "ERR full")
+  editor.ask("REMOVE {department(0)} {expense(0)}", "ERR in_use")
+  for (what, figure) in [
+    ("a detail", "{department(999)} * jan"),
+    ("an expense", "* kind-1 year"),
+    ("a quarter", "* * q2"),
+  ] {
+    timed(
+      "set {what}, and spread all the rest back",
+      () => editor.ask("SET {figure} 90000000000000", "OK"),
+    )
+  }
+}
+
+// Each pin's amount has to be what its details add up to.
+fn expect_pins(edit client: Client, revision: Int) {
+  client.ask("PINS", "PINS {revision} 1000")
+  pins = List.filled_by(1_000, _ => "CELL {client.read_line().trim_prefix("PIN ")} free pinned")
+  client.ask("TABLE * * year department", "TABLE {revision} {1 + line_count}")
+  cells = List.filled_by(1 + line_count, _ => client.read_line())
+  if cells.filter(cell => cell.ends_with("pinned")) != pins { panic("a pinned total has moved") }
+}
+
 fn main() {
   port = settings.port("PORT") else panic("PORT isn't set")
   server = start_server(port, memory: "1G")
@@ -80,13 +111,15 @@ fn main() {
   editor.ask("SET * * year 1", "ERR held")
   timed("release all of it", () => editor.ask("RELEASE * * year", "OK 50004"))
   timed("list the largest table", () => read_largest_table(edit editor, 50_004))
+  edit_among_pins(edit editor)
   stop_server(server)
 
   timed("restart", () => {
     restarted = start_server(port, memory: "1G")
     var reader = Client(port)
-    reader.ask("TABLE * * year", "TABLE 50004 1")
+    reader.ask("TABLE * * year", "TABLE 51008 1")
     expect_cells(edit reader, 1, largest_amount, depth: 1)
+    expect_pins(edit reader, 51_008)
     stop_server(restarted)
   })
 }

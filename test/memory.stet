@@ -149,9 +149,26 @@ fn watch_beside_slow_readers(port: net.Port) {
   for edit reader in readers { read_message(edit reader, "TABLE") }
 }
 
+fn edit_beside_slow_readers_of_pins(port: net.Port) {
+  fill_budget(port, line_count)
+  var editor = Client(port)
+  for number in 0..1_000 {
+    editor.ask("PIN {driver.department(number)} {driver.expense(number)} year", "OK")
+  }
+
+  var readers = List.filled_by(2 * crowd_size, _ => Client(port))
+  for edit reader in readers { reader.send("PINS") }
+  editor.ask("SET * * year 1000000", "OK")
+  for edit reader in readers {
+    reader.expect_line("PINS ")
+    for _ in 0..1_000 { reader.expect_line("PIN ") }
+  }
+}
+
 fn main() {
   port = settings.port("PORT") else panic("PORT isn't set")
   with_server(port, "slow readers", () => watch_beside_slow_readers(port))
+  with_server(port, "slow readers of pins", () => edit_beside_slow_readers_of_pins(port))
   for crowd in Crowd.all {
     for axes in ["department", "department expense", "department month"] {
       with_server(port, "{crowd.name} by {axes}", () => edit_in_a_crowd(port, crowd, axes))
