@@ -1,7 +1,9 @@
 // The commands that edit the budget. Each works out all of its changes before any is made.
 part proofs/commands
 
-import ./figures { covers, is_in_order, is_near_share, is_under, period_details, rows_under, total }
+import ./figures {
+  covers, has_detail, is_in_order, is_near_share, is_under, period_details, rows_under, total,
+}
 import ./lines { Cents, Detail, Line, LineKey }
 import ./passing
 import ./periods { Period }
@@ -300,10 +302,6 @@ spec fn refusal(state: State, command: Command) -> Rejection? {
 
 spec fn has_same_lines(before: State, after: State) -> Bool {
   every key: LineKey { after.lines.row(key) == before.lines.row(key) }
-}
-
-spec fn has_detail(scope: Scope, key: LineKey, month: Int) -> Bool {
-  covers(scope.heading(), key) and scope.period.first <= month <= scope.period.last
 }
 
 spec fn holds_stay_put(before: State, after: State, command: Command) -> Bool {

@@ -1,5 +1,6 @@
 // A line of the budget is what one department plans for one expense. It has a detail for each
 // month.
+import ./figures
 import ./names { Name }
 import ./periods { Period }
 
@@ -23,6 +24,8 @@ pub fn Line.total(self) -> Int { @months.sum(detail => detail.cents) }
 pub fn Line.details_in(self, period: Period) -> [Detail] { @months[period.first..=period.last] }
 
 pub fn total_in(lines: [Line], period: Period) -> Int {
+  claim result == figures.total(figures.period_details(lines, period))
+
   lines.sum(line => line.details_in(period).sum(detail => detail.cents))
 }
 
@@ -41,6 +44,10 @@ pub fn Line.with_details(self, period: Period, details: [Detail]) -> Line {
 
 // Returns the line with its own holds, and another's amounts.
 pub fn Line.with_amounts_of(self, other: Line) -> Line {
+  claim every month, was in @months {
+    result.months[month] == Detail { ..was, cents: other.months[month].cents }
+  }
+
   var line = self
   for month, detail in other.months { line.months[month].cents = detail.cents }
   line

@@ -78,7 +78,11 @@ fn Summary.news(
   editor: Str,
   was: ProofOnly<Summary>,
 ) -> Message? {
-  proved require @differs_only_at(was, earlier_sums)
+  proved require @differs_only_at(was, earlier_sums) and identical(earlier_pins, was.pinned)
+  proved require every place: Place {
+    earlier_sums.has(place.0) or @pinned.has(place) == was.pinned.has(place)
+  }
+
   claim @is_news(result, was, editor)
 
   periods = @view.periods()

@@ -1,9 +1,10 @@
 // Spreads a total while passing over some figures' details, as if they were held.
-import ./lines { Cents, Line, LineKey }
+import ./figures { covers, has_detail, period_details, total }
+import ./lines { Cents, Detail, Line, LineKey }
 import ./periods { Period }
 import ./ranks { Ranks, Span }
 import ./rejection { Rejection }
-import ./spreading
+import ./spreading { is_fair, refusal }
 import ./views { Scope }
 
 // Returns the lines, changed so that together they add up to `target` in one period, with no change
@@ -15,6 +16,21 @@ pub fn spread_around(
   target: Cents,
   passed: [Scope],
 ) -> List<Line> fails Rejection {
+  proved require lines.size == keys.size
+  spec basis = as_if_held(keys, lines, passed)
+  claim if refusal(period_details(basis, period), target) is some(reason) {
+    if passed.is_empty() { fails reason } else { fails :pinned }
+  } else {
+    succeeds
+  }
+
+  claim if succeeds { moves_only_others(keys, lines, result, period, passed) }
+  claim if succeeds { total(period_details(result, period)) == target }
+  claim if succeeds { is_fair(keys, basis, result, period, target) }
+  claim if target == total(period_details(lines, period)) { succeeds and result == lines }
+
+  prove if passed.is_empty() { basis == lines }
+  proof spreading.same_total(basis, lines, period)
   if passed.is_empty() {
     return spreading.spread_over_lines(keys, lines, period, target)
   }
@@ -24,20 +40,53 @@ pub fn spread_around(
     fail Rejection.pinned
   }
 
-  for at, was in lines { spread[at] = was.with_amounts_of(spread[at]) }
+  spec shares = spread
+  for at, was in lines {
+    invariant spread.size == lines.size and every n in at..lines.size { spread[n] == shares[n] }
+    invariant every n in 0..at {
+      every month in 0..12 {
+        spread[n].months[month]
+          == Detail { ..lines[n].months[month], cents: shares[n].months[month].cents }
+      }
+    }
+
+    spread[at] = was.with_amounts_of(spread[at])
+  }
+
+  proof spreading.same_total(shares, spread, period)
+  proof spreading.same_fairness(keys, basis, shares, spread, period, target)
   spread
 }
 
 fn with_figures_held(keys: [LineKey], lines: [Line], held: [Scope]) -> List<Line> {
+  proved require lines.size == keys.size
+  claim result == as_if_held(keys, lines, held)
+
   departments = Ranks(held.map(figure => figure.department))
   expenses = Ranks(held.map(figure => figure.expense))
   department_ranks = keys.map(key => departments.of_name(key.0))
   expense_ranks = keys.map(key => expenses.of_name(key.1))
 
   var marked = copy lines
-  for period in Period.all {
+  for done, period in Period.all {
+    invariant marked.size == keys.size
+    invariant every at, key in keys {
+      every month in 0..12 {
+        marked[at].months[month].cents == lines[at].months[month].cents
+          and marked[at].months[month].is_held
+            == (lines[at].months[month].is_held
+              or held.any(figure => Int(figure.period) < done and has_detail(figure, key, month)))
+      }
+    }
+
     var is_covered = List.filled(keys.size, false)
-    for figure in held {
+    for count, figure in held {
+      invariant is_covered.size == keys.size
+      invariant every at, key in keys {
+        is_covered[at]
+          == held[..count].any(each => each.period == period and covers(each.heading(), key))
+      }
+
       if figure.period != period { continue }
       mark_covered(
         edit is_covered,
@@ -65,9 +114,71 @@ fn mark_covered(
   expenses: Span,
 ) {
   require department_ranks.size == is_covered.size and expense_ranks.size == is_covered.size
+  claim every at in 0..is_covered.size {
+    is_covered[at]
+      == ((old is_covered)[at]
+        or (departments.has(department_ranks[at]) and expenses.has(expense_ranks[at])))
+  }
 
   for at in 0..is_covered.size {
     (was_covered, department, expense) = (is_covered[at], department_ranks[at], expense_ranks[at])
     is_covered[at] = was_covered or (departments.has(department) and expenses.has(expense))
+  }
+}
+
+// ## The terms of the claims
+
+pub spec fn is_passed(passed: [Scope], key: LineKey, month: Int) -> Bool {
+  passed.any(figure => has_detail(figure, key, month))
+}
+
+// The lines, with a hold on each detail that's passed over.
+pub spec fn as_if_held(keys: [LineKey], lines: [Line], passed: [Scope]) -> [Line] {
+  opaque
+
+  require lines.size == keys.size
+  claim result.size == keys.size
+  claim every at, key in keys {
+    every month in 0..12 {
+      result[at].months[month].cents == lines[at].months[month].cents
+        and result[at].months[month].is_held
+          == (lines[at].months[month].is_held or is_passed(passed, key, month))
+    }
+  }
+
+  range_list(0, keys.size).map(at => line_as_if_held(keys[at], lines[at], passed))
+}
+
+spec fn line_as_if_held(key: LineKey, line: Line, passed: [Scope]) -> Line {
+  opaque
+
+  claim every month, was in line.months {
+    result.months[month] == Detail { ..was, is_held: was.is_held or is_passed(passed, key, month) }
+  }
+
+  var marked = line
+  for month in 0..12 {
+    if is_passed(passed, key, month) { marked.months[month].is_held = true }
+  }
+
+  marked
+}
+
+// Whether nothing differs but free amounts that are in the period, and aren't passed over.
+pub spec fn moves_only_others(
+  keys: [LineKey],
+  was: [Line],
+  now: [Line],
+  period: Period,
+  passed: [Scope],
+) -> Bool {
+  was.size == keys.size and now.size == keys.size and every at, key in keys {
+    every month in 0..12 {
+      now[at].months[month] == was[at].months[month]
+        or (period.first <= month <= period.last
+          and not was[at].months[month].is_held
+          and not now[at].months[month].is_held
+          and not is_passed(passed, key, month))
+    }
   }
 }

@@ -1,5 +1,6 @@
 // A pin keeps a figure's total while money moves among its details.
 import server/store
+import ./figures { is_inside }
 import ./lines { Cents }
 import ./names { Group }
 import ./periods { Period }
@@ -22,12 +23,16 @@ pub data PinChange { figure: Scope, cents: Cents? }
 pub fn key_of(figure: Scope) -> PinKey { (figure.department, figure.expense, figure.period.name) }
 
 pub fn figure_of(key: PinKey) -> Scope {
+  claim result == figure_at(key)
+
   period = Period.from_name(key.2) else panic("a PeriodName names a period")
   Scope { department: key.0, expense: key.1, period }
 }
 
 // Returns the figures that have none of the others inside them.
 pub fn innermost(among: [Scope]) -> List<Scope> {
+  claim result == innermost_of(among)
+
   among.filter(figure => not among.any(other => other.is_inside(figure) and other != figure))
 }
 
@@ -43,4 +48,37 @@ pub fn write_listing<E>(pins: Pins, revision: Int, write: fn(Str) fails E) {
   }
 
   write(piece)
+}
+
+// ## The terms of the claims, and their lemmas
+
+pub spec fn figure_at(key: PinKey) -> Scope {
+  Scope { department: key.0, expense: key.1, period: Period.from_name(key.2) else :year }
+}
+
+pub proof fn each_figure_has_one_key(figure: Scope) {
+  claim every key: PinKey { (figure_at(key) == figure) == (key == key_of(figure)) }
+  claim every other: Scope { (key_of(other) == key_of(figure)) == (other == figure) }
+}
+
+pub spec fn innermost_of(among: [Scope]) -> [Scope] {
+  among.filter(figure => not among.any(other => is_inside(other, figure) and other != figure))
+}
+
+pub proof fn has_an_innermost(among: [Scope], figure: Scope) {
+  require among.has(figure)
+  claim innermost_of(among).any(inner => is_inside(inner, figure))
+
+  spec inner = narrowed(among, figure)
+  prove innermost_of(among).has(inner)
+}
+
+spec fn narrowed(among: [Scope], figure: Scope) -> Scope {
+  claim is_inside(result, figure) and (result == figure or among.has(result))
+  claim every other in among { other == result or not is_inside(other, result) }
+
+  last = among.last() else return figure
+  inner = narrowed(among[..among.size - 1], figure)
+  proof figures.inside_is_an_order(last, inner)
+  if is_inside(last, inner) { last } else { inner }
 }

@@ -76,7 +76,14 @@ pub fn spread_over_lines(
 
 // Fails as `spread_over_lines` would, without the work of spreading.
 pub fn check_holds(lines: [Line], period: Period, target: Cents) fails Rejection {
+  claim if refusal(period_details(lines, period), target) is some(reason) {
+    fails reason
+  } else {
+    succeeds
+  }
+
   held = lines.sum(line => line.details_in(period).sum(detail => held_cents(detail)))
+  prove held == held_total(period_details(lines, period))
   if target == held { return }
   if lines.all(line => line.details_in(period).all(detail => detail.is_held)) {
     fail Rejection.held
@@ -254,6 +261,21 @@ spec fn is_fair_to_detail(was: Detail, now: Detail, all: [Detail], target: Int) 
   is_near_share(now.cents, [was], all, target)
     and (target > total(all) or now.cents <= was.cents)
     and (target < total(all) or now.cents >= was.cents)
+}
+
+pub spec fn is_fair(
+  keys: [LineKey],
+  was: [Line],
+  now: [Line],
+  period: Period,
+  target: Int,
+) -> Bool {
+  was.size == keys.size
+    and now.size == keys.size
+    and is_fair_to_runs(keys, was, now, period, target)
+    and every at, line in was {
+      is_fair_to_line(line, now[at], period, period_details(was, period), target)
+    }
 }
 
 // Whether each run of whole departments is less than a cent from its exact share.

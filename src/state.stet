@@ -97,6 +97,17 @@ pub fn State.apply(edit self, editor: Str, take changes: List<LineChange>, pin: 
     @lines.count_in(:all) == (old @lines).count_in(:all) + lines_added(old changes)
   }
 
+  claim if succeeds {
+    accounts_for(old changes, (old @lines).entries(), @lines.entries())
+  }
+
+  claim if succeeds { @has_pins_of(old self, pin) }
+  claim if succeeds and pin is none { identical(@pins, old @pins) }
+  claim if succeeds and pin is some(change) {
+    @pins.count_in(:all)
+      <= (old @pins).count_in(:all) + if (old self).is_pinned(change.figure) { 0 } else { 1 }
+  }
+
   growth = changes.sum(change => (change.after?.total() else 0) - (change.before?.total() else 0))
   @total = Cents.of(@total + growth) else fail Rejection.too_large
   for at, change in changes {
@@ -137,6 +148,11 @@ fn State.make(edit self, change: LineChange) {
 }
 
 fn State.change_pin(edit self, change: PinChange) {
+  claim identical(self, State { ..old self, pins: @pins }) and @has_pins_of(old self, change)
+  claim @pins.count_in(:all)
+    <= (old @pins).count_in(:all) + if (old self).is_pinned(change.figure) { 0 } else { 1 }
+
+  proof pins.each_figure_has_one_key(change.figure)
   key = pins.key_of(change.figure)
   if change.cents is some(cents) { @pins.put(key, cents) } else { @pins.remove(key) }
 }
@@ -212,7 +228,16 @@ pub fn State.lines_in(self, scope: Scope) -> (List<LineKey>, List<Line>) {
 }
 
 pub fn State.has_line_in(self, scope: Scope, besides: LineKey? = none) -> Bool {
+  claim result == @has_line(scope, besides)
+
+  proof figures.keys_are_in_range(scope.heading())
   for row in @lines_near(scope) {
+    invariant every key: LineKey {
+      if covers(scope.heading(), key) and @lines.row(key) is not none and besides != key {
+        _rest.rows_left().has(key)
+      }
+    }
+
     if scope.covers(row.key()) and besides != row.key() { return true }
   }
 
@@ -222,6 +247,8 @@ pub fn State.has_line_in(self, scope: Scope, besides: LineKey? = none) -> Bool {
 pub fn State.pinned_amount(self, figure: Scope) -> Cents? { @pins.get(pins.key_of(figure)) }
 
 pub fn State.pinned_figures(self) -> List<Scope> {
+  claim result == @pin_list()
+
   @pins.all().keys().map(key => pins.figure_of(key))
 }
 
@@ -277,7 +304,59 @@ pub spec fn State.is_valid(self) -> Bool {
     and @is_unnested()
 }
 
-pub proof fn new_state_is_valid() { claim State.new().is_valid() }
+// That's true of this too. Each pin has a line, and its amount is what its details add up to.
+pub spec fn State.has_sound_pins(self) -> Bool {
+  @pins.count_in(:all) <= pins.max_pins and @has_nested_pins() and every figure: Scope {
+    if @pin_on(figure) is some(cents) {
+      @has_line(figure, none)
+        and cents == figures.total(@details_of(figure.heading(), figure.period))
+    }
+  }
+}
+
+pub proof fn new_state_is_valid() {
+  claim State.new().is_valid() and State.new().has_sound_pins()
+}
+
+pub spec fn State.pin_on(self, figure: Scope) -> Cents? { @pins.row(pins.key_of(figure)) }
+
+pub spec fn State.is_pinned(self, figure: Scope) -> Bool { @pin_on(figure) is not none }
+
+pub spec fn State.pin_list(self) -> [Scope] {
+  opaque
+
+  claim every figure: Scope { result.has(figure) == @is_pinned(figure) } by {
+    pins.each_figure_has_one_key(figure)
+  }
+
+  @pins.entries().map(row => pins.figure_at(row.0))
+}
+
+pub spec fn State.has_nested_pins(self) -> Bool {
+  every a: Scope {
+    every b: Scope {
+      if @is_pinned(a) and @is_pinned(b) { figures.can_both_be_pinned(a, b) }
+    }
+  }
+}
+
+// Whether the pins are those of `before`, with this change and no other.
+pub spec fn State.has_pins_of(self, before: State, pin: PinChange?) -> Bool {
+  every figure: Scope {
+    @pin_on(figure)
+      == if pin is some(change) and change.figure == figure {
+        change.cents
+      } else {
+        before.pin_on(figure)
+      }
+  }
+}
+
+pub spec fn State.has_line(self, figure: Scope, besides: LineKey?) -> Bool {
+  any key: LineKey {
+    @lines.row(key) is not none and covers(figure.heading(), key) and besides != key
+  }
+}
 
 // Whether no department or expense that has lines is also a group.
 pub spec fn State.is_unnested(self) -> Bool {
@@ -341,6 +420,7 @@ pub spec fn State.last_edit_is_by(self, editor: Str) -> Bool {
 // Whether this is the edit that took the budget from `before` to `after`.
 pub spec fn Edit.leads(self, before: State, after: State) -> Bool {
   after.revision == before.revision + 1
+    and after.has_pins_of(before, @pin)
     and accounts_for(@changes, before.lines.entries(), after.lines.entries())
 }
 

@@ -86,6 +86,7 @@ pub fn Summary.new(state: State, take view: View) -> Summary {
   proof figures.keys_are_in_range(figure)
   for row in state.lines_near(summary.view.scope) {
     invariant summary.view == shown and summary.revision == state.revision
+    invariant are_pins_shown(summary.pinned, state, shown)
     invariant summary.adds_up(done) and summary.has_no_empty_cells()
     invariant is_in_order(done.map(each => each.0))
     invariant every each in done { covers(figure, each.0) and state.lines.row(each.0) == each.1 }
@@ -115,6 +116,8 @@ pub fn Summary.new(state: State, take view: View) -> Summary {
 }
 
 fn pinned_places(state: State, view: View) -> Set<Place> {
+  claim are_pins_shown(result, state, view)
+
   Set.of(state.pinned_figures().filter(pin => view.has_cell(pin)).map(pin => place_of(pin)))
 }
 
@@ -138,7 +141,7 @@ pub fn Summary.memory(self) -> Size {
 
 // Counts a line under each of its headings.
 fn Summary.add(edit self, key: LineKey, line: Line) {
-  claim @view == old @view and @revision == old @revision
+  claim @view == old @view and @revision == old @revision and identical(@pinned, old @pinned)
   claim if (old self).has_no_empty_cells() { @has_no_empty_cells() }
   claim every heading: Heading {
     @sums_at(heading).has_moved(
@@ -193,7 +196,7 @@ pub fn Summary.advance(edit self, state: State) -> Message? {
   spec was = self
   earlier_pins = copy @pinned
   var earlier_sums = @apply(next)
-  if next.pin is some(change) { @apply_pin(change, edit earlier_sums) }
+  if next.pin is some(change) { @apply_pin(change, edit earlier_sums, proof_only(was)) }
   message = @news(earlier_sums, earlier_pins, next.editor, proof_only(was))
   spec applied = self
   @drop_empty(earlier_sums)
@@ -219,7 +222,7 @@ pub fn Summary.advance(edit self, state: State) -> Message? {
 
 // Returns what the sums were before, for each heading that the edit touches.
 fn Summary.apply(edit self, next: Edit) -> Map<Heading, Sums> {
-  claim @view == old @view and @revision == old @revision + 1
+  claim @view == old @view and @revision == old @revision + 1 and identical(@pinned, old @pinned)
   claim @has_shifted(old self, next.changes) and @differs_only_at(old self, result)
 
   var earlier_sums = Map<Heading, Sums>()
@@ -252,7 +255,30 @@ fn Summary.apply(edit self, next: Edit) -> Map<Heading, Sums> {
 }
 
 // Marks or unmarks the pin's cell, and counts its heading as one that the edit touches.
-fn Summary.apply_pin(edit self, change: PinChange, edit earlier_sums: Map<Heading, Sums>) {
+fn Summary.apply_pin(
+  edit self,
+  change: PinChange,
+  edit earlier_sums: Map<Heading, Sums>,
+  was: ProofOnly<Summary>,
+) {
+  proved require @differs_only_at(was, earlier_sums)
+  claim @view == old @view and @revision == old @revision and @differs_only_at(was, earlier_sums)
+  claim every heading: Heading { @sums_at(heading) == (old self).sums_at(heading) }
+  claim every place: Place {
+    @pinned.has(place)
+      == if place == place_of(change.figure)
+          and @view.shows(place.0)
+          and @view.shows_period(place.1) {
+            change.cents is not none
+          } else {
+            (old @pinned).has(place)
+          }
+  }
+
+  claim every place: Place {
+    earlier_sums.has(place.0) or @pinned.has(place) == (old @pinned).has(place)
+  }
+
   if not @view.has_cell(change.figure) { return }
 
   place = place_of(change.figure)
@@ -265,6 +291,7 @@ fn Summary.apply_pin(edit self, change: PinChange, edit earlier_sums: Map<Headin
 // Forgets each of the touched headings whose last line has gone.
 fn Summary.drop_empty(edit self, touched: Map<Heading, Sums>) {
   claim @view == old @view and @revision == old @revision and @has_dropped_empty(old self, touched)
+  claim identical(@pinned, old @pinned)
 
   for heading, _ in touched {
     invariant every each: Heading {
@@ -281,7 +308,20 @@ fn Summary.drop_empty(edit self, touched: Map<Heading, Sums>) {
 
 // Whether this is its view's table of that budget. `cell_is_right` says what that means.
 pub spec fn Summary.is_table_of(self, state: State) -> Bool {
-  @revision == state.revision and @adds_up(state.lines.entries()) and @has_no_empty_cells()
+  @revision == state.revision
+    and @adds_up(state.lines.entries())
+    and @has_no_empty_cells()
+    and are_pins_shown(@pinned, state, @view)
+}
+
+// Whether these are just the view's places whose three words are a pin's.
+spec fn are_pins_shown(places: Set<Place>, state: State, view: View) -> Bool {
+  every place: Place {
+    places.has(place)
+      == (view.shows(place.0) and view.shows_period(place.1) and any figure: Scope {
+        state.is_pinned(figure) and place == (figure.heading(), figure.period)
+      })
+  }
 }
 
 // A table has a cell for each figure that it shows and that has details. The cell is their sum, and
@@ -306,6 +346,13 @@ pub proof fn cell_is_right(summary: Summary, state: State, heading: Heading, per
     summary.sums_at(heading).measure(period, measure)
       == if summary.view.shows(heading) { measure.of_details(details) } else { 0 }
   }
+}
+
+// A cell is marked `pinned` exactly if its three words are a pin's.
+pub proof fn mark_is_right(summary: Summary, state: State, figure: Scope) {
+  require summary.is_table_of(state)
+  require summary.view.shows(figure.heading()) and summary.view.shows_period(figure.period)
+  claim summary.pinned.has((figure.heading(), figure.period)) == state.is_pinned(figure)
 }
 
 // A Cell whose amount can't overflow.

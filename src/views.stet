@@ -17,6 +17,8 @@ pub fn Scope.covers(self, key: LineKey) -> Bool {
 
 // This goes by the names, whatever lines there are. A figure is inside itself.
 pub fn Scope.is_inside(self, other: Scope) -> Bool {
+  claim result == figures.is_inside(self, other)
+
   @period.is_in(other.period)
     and names.is_in(@department, other.department)
     and names.is_in(@expense, other.expense)
@@ -24,6 +26,8 @@ pub fn Scope.is_inside(self, other: Scope) -> Bool {
 
 // Returns whether the two are neither apart, nor one inside the other.
 pub fn Scope.overlaps(self, other: Scope) -> Bool {
+  claim result == not figures.can_both_be_pinned(self, other)
+
   (@period.is_in(other.period) or other.period.is_in(@period))
     and (names.is_in(@department, other.department) or names.is_in(other.department, @department))
     and (names.is_in(@expense, other.expense) or names.is_in(other.expense, @expense))

@@ -6,7 +6,7 @@ pub spec fn is_in_range(name: Str, group: Str) -> Bool {
 }
 
 // The byte after '/' is '0', so the names below a group are a range.
-proof fn below_is_a_range(name: Str, group: Str) {
+pub proof fn below_is_a_range(name: Str, group: Str) {
   claim is_below(name, group) == is_in_range(name, group)
 }
 
@@ -93,6 +93,30 @@ pub proof fn group_is_one_run(keys: [LineKey], name: Str) {
 
 pub proof fn under_is_transitive(name: Str, group: Str, wider: Str) {
   claim if is_under(name, group) and is_under(group, wider) { is_under(name, wider) }
+}
+
+pub proof fn inside_is_an_order(a: Scope, b: Scope) {
+  claim if is_inside(a, b) and is_inside(b, a) { a == b }
+  claim every c: Scope {
+    if is_inside(a, b) and is_inside(b, c) { is_inside(a, c) }
+  } by {
+    under_is_transitive(a.department, b.department, c.department)
+    under_is_transitive(a.expense, b.expense, c.expense)
+  }
+
+  claim every c: Scope {
+    if is_inside(c, a) and is_inside(a, b) { is_inside(c, b) }
+  } by {
+    under_is_transitive(c.department, a.department, b.department)
+    under_is_transitive(c.expense, a.expense, b.expense)
+  }
+
+  claim every key: LineKey {
+    if is_inside(a, b) and covers(a.heading(), key) { covers(b.heading(), key) }
+  } by {
+    under_is_transitive(key.0, a.department, b.department)
+    under_is_transitive(key.1, a.expense, b.expense)
+  }
 }
 
 pub proof fn rows_of_run(rows: [Row], heading: Heading, name: Text, start: Int, end: Int) {

@@ -101,3 +101,52 @@ proof fn runs_of_lines_are_fair(
     }
   }
 }
+
+// ## Lines that differ only in their holds, or in other months
+
+pub spec fn have_same_amounts(a: [Line], b: [Line], period: Period) -> Bool {
+  a.size == b.size and every at in 0..a.size {
+    every month in period.first..=period.last {
+      a[at].months[month].cents == b[at].months[month].cents
+    }
+  }
+}
+
+pub proof fn same_total(a: [Line], b: [Line], period: Period) {
+  require have_same_amounts(a, b, period)
+  claim total(period_details(a, period)) == total(period_details(b, period))
+
+  if a.size > 0 {
+    spec last = a.size - 1
+    same_total(a[..last], b[..last], period)
+    prove total(a[last].months[period.first..=period.last])
+      == total(b[last].months[period.first..=period.last])
+  }
+}
+
+pub proof fn same_fairness(
+  keys: [LineKey],
+  was: [Line],
+  a: [Line],
+  b: [Line],
+  period: Period,
+  target: Int,
+) {
+  require is_fair(keys, was, a, period, target) and have_same_amounts(a, b, period)
+  claim is_fair(keys, was, b, period, target)
+
+  prove every end in 0..=keys.size {
+    every start in 0..=end {
+      total(period_details(a[start..end], period)) == total(period_details(b[start..end], period))
+    }
+  } by {
+    same_total(a[start..end], b[start..end], period)
+  }
+
+  prove every at, line in was {
+    is_fair_to_line(line, b[at], period, period_details(was, period), target)
+  } by {
+    prove is_fair_to_line(line, a[at], period, period_details(was, period), target)
+    same_total([a[at]], [b[at]], period)
+  }
+}

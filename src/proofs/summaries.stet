@@ -161,6 +161,7 @@ proof fn follows_edit(
 // A message depends only on the cells, so it's still true once the empty headings have gone.
 proof fn same_news(a: Summary, b: Summary, message: Message?, was: Summary, editor: Str) {
   require a.view == b.view and a.revision == b.revision and a.is_news(message, was, editor)
+  require identical(a.pinned, b.pinned)
   require every heading: Heading {
     every period: Period { a.cell_at(heading, period) == b.cell_at(heading, period) }
   }
