@@ -1,17 +1,18 @@
 // The commands that edit the budget. Each works out all of its changes before any is made.
-part proofs/commands
+part setting, proofs/commands, proofs/setting
 
 import ./figures {
-  covers, has_detail, is_in_order, is_near_share, is_under, period_details, rows_under, total,
+  covers, has_detail, is_in_order, is_inside, is_near_share, is_under, period_details, rows_under,
+  total,
 }
 import ./lines { Cents, Detail, Line, LineKey }
-import ./passing
+import ./passing { as_if_held, is_passed, moves_only_others }
 import ./periods { Period }
 import ./pins { PinChange, max_pins }
 import ./protocol { Command }
 import ./rejection { Rejection }
 import ./rounding { is_between_departments }
-import ./spreading { is_fair_to_line, is_fair_to_runs }
+import ./spreading { is_fair, is_fair_to_line, is_fair_to_runs }
 import ./state { LineChange, State, growth_of, lines_added, max_lines }
 import ./views { Heading, Scope }
 
@@ -25,42 +26,25 @@ pub fn run(edit state: State, editor: Str, command: Command) -> Text fails Rejec
   // command is a RELEASE of a figure that has it.
   claim holds_stay_put(old state, state, command)
 
-  // **Each command** does what it says, to its own line or figure, and leaves the rest alone.
-  claim if succeeds {
-    match command {
-      :add(key) => swaps_line(old state, state, key, none, Line {})
-      :remove(key) => swaps_line(old state, state, key, Line {}, none)
-      :set(scope, _) => moves_only_free_amounts(old state, state, scope)
-      :hold(scope) => marks_holds(old state, state, scope, true)
-      :release(scope) => marks_holds(old state, state, scope, false)
-      :pin(_, _) | :unpin(_) => has_same_lines(old state, state)
-    }
-  }
+  // **Pins.** A pinned total keeps its amount to the cent, under every command but a PIN or an
+  // UNPIN of that very figure. That relies on pins being nested, which they always are.
+  claim if (old state).has_nested_pins() { pinned_totals_stay_put(old state, state, command) }
+  claim if (old state).has_sound_pins() { state.has_sound_pins() }
 
-  // **Totals.** A figure that's set adds up to its target, to the cent.
-  claim if succeeds and command is :set(scope, target) { total(details(state, scope)) == target }
-
-  // **Shares.** Each of its lines and details is less than a cent from its exact share. A cut never
-  // raises a detail, and a raise never cuts one.
-  claim if succeeds and command is :set(scope, target) {
-    lines_get_their_shares(old state, state, scope, target)
-  }
-
-  // **Departments.** Each department and each group of them, at every level, is less than a cent
-  // from its exact share too.
-  claim if succeeds and command is :set(scope, target) and (old state).is_unnested() {
-    departments_get_their_shares(old state, state, scope, target)
-  }
+  // **Each command** does what it says, and leaves the rest alone. For SET, `is_set` has the rules
+  // on totals and shares.
+  claim if succeeds { is_carried_out(old state, state, command) }
+  claim if succeeds { updates_pins(old state, state, command) }
 
   // **No surprises.** Setting a total to its current value changes nothing.
   claim if command is :set(scope, target) and target == total(details(old state, scope)) {
     identical(state, old state)
   }
 
-  // **Replies.** An edit takes the next revision exactly if it changes a line, and its reply says
-  // so.
+  // **Replies.** An edit takes the next revision exactly if it changes a line or a pin, and its
+  // reply says so.
   claim if succeeds {
-    if has_same_lines(old state, state) {
+    if has_same_lines(old state, state) and state.has_pins_of(old state, none) {
       identical(state, old state) and result == "OK {state.revision} unchanged\n"
     } else {
       state.revision == old state.revision + 1 and result == "OK {state.revision}\n"
@@ -93,7 +77,30 @@ pub fn run(edit state: State, editor: Str, command: Command) -> Text fails Rejec
   }
 
   if changes.is_empty() and pin_change is none { return "OK {state.revision} unchanged\n" }
+  spec made = changes
   state.apply(editor, changes, pin_change)
+  prove is_made_by(old state, state, made) and is_carried_out(old state, state, command)
+  prove every scope: Scope {
+    if command == :pin(scope, none) { keeps_total(old state, state, scope) }
+  } by {
+    untouched_total_is_kept(old state, state, made, scope)
+  }
+
+  prove updates_pins(old state, state, command)
+  prove every figure: Scope {
+    if (old state).has_nested_pins()
+        and (old state).is_pinned(figure)
+        and not is_about_pin(command, figure) {
+      keeps_total(old state, state, figure)
+    }
+  } by {
+    command_keeps_pin(old state, state, command, made, figure)
+  }
+
+  prove if (old state).has_sound_pins() { state.has_sound_pins() } by {
+    pins_stay_sound(old state, state, command)
+  }
+
   "OK {state.revision}\n"
 }
 
@@ -114,82 +121,18 @@ fn remove(state: State, key: LineKey) -> List<LineChange> {
 // Each search may read the whole budget, and a line can be in every pin. But a pin has all the
 // lines of those inside it, so it's enough to search the innermost, of which there are at most 12.
 fn is_last_line_of_a_pin(state: State, key: LineKey) -> Bool {
+  claim result == is_needed_by_a_pin(state, key)
+
   over_line = state.pinned_figures().filter(figure => figure.covers(key))
-  pins.innermost(over_line).any(figure => not state.has_line_in(figure, besides: key))
-}
-
-// Its claims are about any budget that has these changes, since `run` makes them afterward.
-fn set(state: State, scope: Scope, target: Cents, pinned: [Scope]) -> List<LineChange> {
-  spec was = details(state, scope)
-  claim if was.size == 0 {
-    fails :missing
-  } else if spreading.refusal(was, target) is some(reason) {
-    fails reason
-  } else {
-    succeeds
-  }
-
-  claim if succeeds { growth_of(result) == target - total(was) }
-  claim if succeeds and target == total(was) { result.is_empty() }
-  claim if succeeds { state.can_take(result) and lines_added(result) == 0 }
-  claim if succeeds {
-    every after: State {
-      if after.follows(state, result) { is_set(state, after, scope, target) }
+  prove every figure in over_line {
+    if not state.has_line(figure, key) {
+      pins.innermost_of(over_line).any(inner => not state.has_line(inner, key))
     }
-  }
-
-  (keys, before) = state.lines_in(scope)
-  proof figures.count_details(before, scope.period)
-  if keys.is_empty() { fail Rejection.missing }
-  spreading.check_holds(before, scope.period, target)
-  passed = pinned.filter(figure => not scope.is_inside(figure))
-  spread = passing.spread_around(keys, before, scope.period, target, passed)
-  if pins.innermost(pinned.filter(figure => scope.is_inside(figure))).first() is some(around) {
-    return spread_back(state, around, scope, spread, passed)
-  }
-
-  changes = changes_between(keys, before, spread)
-  proof growth_is_in_period(before, spread, scope.period)
-  prove every after: State {
-    if after.follows(state, changes) { rewrites(state, after, keys, spread) }
-  }
-
-  prove every after: State {
-    if rewrites(state, after, keys, spread) { is_set(state, after, scope, target) }
   } by {
-    rows_are_rewritten(state, after, scope.heading(), keys, spread)
-    if state.is_unnested() { departments_are_fair(state, after, scope, target) }
+    an_innermost_lacks_lines(state, over_line, figure, key)
   }
 
-  changes
-}
-
-// Returns the changes of both steps of a SET inside a pin. The first gave `scope` these new lines,
-// and the second takes the pin that's around it back to the total that it had.
-fn spread_back(
-  state: State,
-  around: Scope,
-  scope: Scope,
-  new_lines: [Line],
-  passed: [Scope],
-) -> List<LineChange> {
-  (keys, before) = state.lines_in(around)
-  pinned_total: Cents = lines.total_in(before, around.period)
-  between = with_new_lines(keys, before, scope, new_lines)
-  after = passing.spread_around(keys, between, around.period, pinned_total, passed + [scope])
-  changes_between(keys, before, after)
-}
-
-// Returns the lines, with `new_lines` in place of those that the scope covers.
-fn with_new_lines(keys: [LineKey], before: [Line], scope: Scope, new_lines: [Line]) -> List<Line> {
-  var after = copy before, used = 0
-  for at, key in keys {
-    if not scope.covers(key) { continue }
-    after[at] = new_lines[used]
-    used += 1
-  }
-
-  after
+  pins.innermost(over_line).any(figure => not state.has_line_in(figure, besides: key))
 }
 
 fn set_holds(state: State, scope: Scope, is_held: Bool) -> List<LineChange> {
@@ -215,6 +158,18 @@ fn set_holds(state: State, scope: Scope, is_held: Bool) -> List<LineChange> {
 }
 
 fn pin(state: State, figure: Scope, amount: Cents?) -> PinChange? {
+  spec wanted = if amount is some(target) { Int(target) } else { total(details(state, figure)) }
+  claim if refusal_of_pin(state, figure) is some(reason) { fails reason } else { succeeds }
+  claim if succeeds {
+    match result {
+      some(change) => change.figure == figure
+        and change.cents != state.pin_on(figure)
+        and change.cents is some(now)
+        and now == wanted
+      none => state.pin_on(figure) is some(was) and was == wanted
+    }
+  }
+
   if not state.has_line_in(figure) { fail Rejection.missing }
 
   pinned = state.pinned_amount(figure)
@@ -235,17 +190,9 @@ fn unpin(state: State, figure: Scope) -> PinChange? {
 // Returns a change for each line that differs.
 fn changes_between(keys: [LineKey], before: [Line], after: [Line]) -> List<LineChange> {
   proved require before.size == keys.size and after.size == keys.size and is_in_order(keys)
-  claim result.all_distinct(change => change.key)
+  claim result.all_distinct(change => change.key) and lines_added(result) == 0
   claim growth_of(result) == after.sum(line => line.total()) - before.sum(line => line.total())
-  claim every change in result {
-    any at in 0..keys.size {
-      change == change_at(keys, before, after, at) and after[at] != before[at]
-    }
-  }
-
-  claim every at in 0..keys.size {
-    after[at] == before[at] or result.has(change_at(keys, before, after, at))
-  }
+  claim are_differences(result, keys, before, after)
 
   var changes = List<LineChange>()
   for at, key in keys {
@@ -281,23 +228,89 @@ spec fn refusal(state: State, command: Command) -> Rejection? {
     }
     :remove(key) => {
       line = state.lines.row(key) else return :missing
-      if line.months.any(detail => detail.is_held or detail.cents > 0) { :in_use } else { none }
+      if line.months.any(detail => detail.is_held or detail.cents > 0) { return :in_use }
+      if is_needed_by_a_pin(state, key) { :in_use } else { none }
     }
-    :set(scope, target) => {
-      was = details(state, scope)
-      if was.size == 0 { return :missing }
-      if spreading.refusal(was, target) is some(reason) { return reason }
+    :set(scope, target) => refusal_of_amount(state, scope, target, state.pin_list())
+    :hold(scope) | :release(scope) => if details(state, scope).size == 0 { :missing } else { none }
+    :pin(scope, amount) => {
+      if refusal_of_pin(state, scope) is some(reason) { return reason }
+      target = amount else return none
+      refusal_of_amount(state, scope, target, other_pins(state, scope))
+    }
+    :unpin(scope) => if state.has_line(scope, none) { none } else { :missing }
+  }
+}
 
-      // A valid state's total is the sum of its lines, so this is never below zero.
-      if 0 <= state.total - total(was) + target <= lines.max_cents { none } else { :too_large }
-    }
-    :hold(scope) | :release(scope) | :pin(scope, _) | :unpin(scope) => if details(state, scope).size
-        == 0 {
-      :missing
+spec fn refusal_of_amount(state: State, scope: Scope, target: Int, pinned: [Scope]) -> Rejection? {
+  if refusal_of_spread(state, scope, target, pinned) is some(reason) { return reason }
+
+  // A valid state's total is the sum of its lines, so this is never below zero.
+  new_total = state.total + growth_of_set(state, scope, target, pinned)
+  if 0 <= new_total <= lines.max_cents { none } else { :too_large }
+}
+
+spec fn refusal_of_pin(state: State, figure: Scope) -> Rejection? {
+  if not state.has_line(figure, none) { return :missing }
+  if state.is_pinned(figure) { return none }
+  if state.pin_list().any(other => not figures.can_both_be_pinned(other, figure)) {
+    return :overlaps
+  }
+
+  if state.pins.count_in(:all) >= 1_000 { :full } else { none }
+}
+
+spec fn is_carried_out(before: State, after: State, command: Command) -> Bool {
+  match command {
+    :add(key) => swaps_line(before, after, key, none, Line {})
+    :remove(key) => swaps_line(before, after, key, Line {}, none)
+    :set(scope, target) => is_set(before, after, scope, target, before.pin_list())
+    :pin(scope, some(target)) => is_set(before, after, scope, target, other_pins(before, scope))
+    :hold(scope) => marks_holds(before, after, scope, true)
+    :release(scope) => marks_holds(before, after, scope, false)
+    :pin(_, none) | :unpin(_) => has_same_lines(before, after)
+  }
+}
+
+// Whether a PIN has pinned its figure's new total, an UNPIN has removed its pin, and no other pin
+// has changed.
+spec fn updates_pins(before: State, after: State, command: Command) -> Bool {
+  every figure: Scope {
+    if not is_about_pin(command, figure) {
+      after.pin_on(figure) == before.pin_on(figure)
+    } else if command is :unpin(_) {
+      not after.is_pinned(figure)
     } else {
-      none
+      after.pin_on(figure) is some(cents) and cents == total(details(after, figure))
     }
   }
+}
+
+spec fn is_needed_by_a_pin(state: State, key: LineKey) -> Bool {
+  state.pin_list().any(figure => covers(figure.heading(), key) and not state.has_line(figure, key))
+}
+
+spec fn other_pins(state: State, figure: Scope) -> [Scope] {
+  state.pin_list().filter(other => other != figure)
+}
+
+spec fn is_about_pin(command: Command, figure: Scope) -> Bool {
+  match command {
+    :pin(scope, _) | :unpin(scope) => scope == figure
+    else => false
+  }
+}
+
+spec fn pinned_totals_stay_put(before: State, after: State, command: Command) -> Bool {
+  every figure: Scope {
+    if before.is_pinned(figure) and not is_about_pin(command, figure) {
+      keeps_total(before, after, figure)
+    }
+  }
+}
+
+spec fn keeps_total(before: State, after: State, figure: Scope) -> Bool {
+  total(details(after, figure)) == total(details(before, figure))
 }
 
 spec fn has_same_lines(before: State, after: State) -> Bool {
@@ -346,37 +359,4 @@ spec fn marks_holds(before: State, after: State, scope: Scope, is_held: Bool) ->
   every_detail(before, after, (key, month, was, now) => {
     now == if has_detail(scope, key, month) { Detail { ..was, is_held } } else { was }
   })
-}
-
-spec fn moves_only_free_amounts(before: State, after: State, scope: Scope) -> Bool {
-  every_detail(before, after, (key, month, was, now) => {
-    now == was or (has_detail(scope, key, month) and not was.is_held and not now.is_held)
-  })
-}
-
-spec fn lines_get_their_shares(before: State, after: State, scope: Scope, target: Int) -> Bool {
-  every key: LineKey {
-    if covers(scope.heading(), key) and before.lines.row(key) is some(was) {
-      after.lines.row(key) is some(now)
-        and is_fair_to_line(was, now, scope.period, details(before, scope), target)
-    }
-  }
-}
-
-spec fn departments_get_their_shares(
-  before: State,
-  after: State,
-  scope: Scope,
-  target: Int,
-) -> Bool {
-  every name: Text {
-    if is_under(name, scope.department) {
-      is_near_share(
-        total(after.details_of((name, scope.expense), scope.period)),
-        before.details_of((name, scope.expense), scope.period),
-        details(before, scope),
-        target,
-      )
-    }
-  }
 }

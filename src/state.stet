@@ -64,6 +64,7 @@ pub State is saved_state.Stored {
     // These are only proved, since testing them would mean reading every line.
     if not tx.skips_proof {
       proved require if before.is_valid() { after.is_valid() }
+      proved require if before.has_sound_pins() { after.has_sound_pins() }
       proved require identical(after, before) or after.has_recorded_edit_of(before)
     }
   }

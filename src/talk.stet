@@ -41,6 +41,7 @@ unique type Session { name: Text, watched: KeptTable? = none }
 pub fn handle_connection(edit connection: listener.Connection, tokens: config.Tokens) {
   // Nothing is shown or edited before a sign-in, and an edit goes under the name that signed in.
   claim before Summary.new(_, _) { sign_in.identify returned some(_) }
+  claim before send_pins(_) { sign_in.identify returned some(_) }
   claim before commands.run(_, editor, _) {
     any sign_in.identify(_, _) returned some(name) { name == editor }
   }

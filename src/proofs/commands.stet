@@ -1,112 +1,195 @@
-// Lemmas that carry what's known of a figure's new lines over to the budget that has them.
+// Lemmas that show that each command keeps the pins.
 part of commands
 
-spec fn change_at(keys: [LineKey], before: [Line], after: [Line], at: Int) -> LineChange {
-  require 0 <= at < keys.size and before.size == keys.size and after.size == keys.size
+proof fn an_innermost_lacks_lines(state: State, among: [Scope], figure: Scope, key: LineKey) {
+  require among.has(figure) and not state.has_line(figure, key)
+  claim pins.innermost_of(among).any(inner => not state.has_line(inner, key))
 
-  LineChange { key: keys[at], before: before[at], after: after[at] }
+  pins.has_an_innermost(among, figure)
+  prove every inner in pins.innermost_of(among) {
+    if is_inside(inner, figure) { not state.has_line(inner, key) }
+  } by {
+    figures.inside_is_an_order(inner, figure)
+  }
 }
 
-// All that `run` claims of the budget after a SET.
-spec fn is_set(before: State, after: State, scope: Scope, target: Int) -> Bool {
-  moves_only_free_amounts(before, after, scope)
-    and total(details(after, scope)) == target
-    and lines_get_their_shares(before, after, scope, target)
-    and (not before.is_unnested() or departments_get_their_shares(before, after, scope, target))
+spec fn is_made_by(before: State, after: State, changes: [LineChange]) -> Bool {
+  before.can_take(changes)
+    and after.follows(before, changes)
+    and state.accounts_for(changes, before.lines.entries(), after.lines.entries())
 }
 
-// Whether `after` is `before` with other lines under these keys.
-spec fn rewrites(before: State, after: State, keys: [LineKey], new_lines: [Line]) -> Bool {
-  new_lines.size == keys.size
-    and (every at, key in keys { after.lines.row(key) == new_lines[at] })
-    and every key: LineKey {
-      keys.has(key) or after.lines.row(key) == before.lines.row(key)
+spec fn cents_at(line: Line?, month: Int) -> Int {
+  if line is some(found) and 0 <= month < 12 { found.months[month].cents } else { 0 }
+}
+
+spec fn keeps_amounts(before: State, after: State, figure: Scope) -> Bool {
+  every key: LineKey {
+    every month in 0..12 {
+      if has_detail(figure, key, month) {
+        cents_at(after.lines.row(key), month) == cents_at(before.lines.row(key), month)
+      }
     }
+  }
 }
 
-proof fn rows_are_rewritten(
+proof fn total_follows_changes(before: State, after: State, changes: [LineChange], figure: Scope) {
+  require is_made_by(before, after, changes)
+  claim total(details(after, figure))
+    == total(details(before, figure))
+      + state.shift(changes, figure.heading(), figure.period, :cents)
+
+  figures.tally_is_of_details(before.lines.entries(), figure.heading(), figure.period, :cents)
+  figures.tally_is_of_details(after.lines.entries(), figure.heading(), figure.period, :cents)
+}
+
+proof fn change_misses_figure(change: LineChange, figure: Scope) {
+  require every month in 0..12 {
+    if has_detail(figure, change.key, month) {
+      cents_at(change.after, month) == cents_at(change.before, month)
+    }
+  }
+
+  claim change.shift(figure.heading(), figure.period, :cents) == 0
+
+  line_adds_up(change.before, figure.period)
+  line_adds_up(change.after, figure.period)
+}
+
+proof fn line_adds_up(line: Line?, period: Period) {
+  claim figures.Measure.cents.of_line(line, period)
+    == range_list(period.first, period.last + 1).sum(month => cents_at(line, month))
+}
+
+proof fn untouched_total_is_kept(
   before: State,
   after: State,
-  heading: Heading,
-  keys: [LineKey],
-  new_lines: [Line],
+  changes: [LineChange],
+  figure: Scope,
 ) {
-  spec rows = rows_under(after.lines.entries(), heading)
+  require is_made_by(before, after, changes) and keeps_amounts(before, after, figure)
+  claim keeps_total(before, after, figure)
 
-  require keys == rows_under(before.lines.entries(), heading).map(row => row.0)
-    and is_in_order(keys)
-  require every key in keys { covers(heading, key) }
-  require every key: LineKey {
-    if covers(heading, key) and before.lines.row(key) is not none { keys.has(key) }
+  total_follows_changes(before, after, changes, figure)
+  prove every change in changes { change.shift(figure.heading(), figure.period, :cents) == 0 } by {
+    change_misses_figure(change, figure)
   }
-
-  require rewrites(before, after, keys, new_lines)
-
-  claim rows.map(row => row.0) == keys and rows.map(row => row.1) == new_lines
-
-  spec paired = range_list(0, keys.size).map(at => (keys[at], new_lines[at]))
-  figures.rows_under_are_in_order(after.lines.entries(), heading)
-  figures.same_rows(paired, rows)
 }
 
-proof fn departments_are_fair(before: State, after: State, scope: Scope, target: Int) {
-  spec was = rows_under(before.lines.entries(), scope.heading())
-  spec now = rows_under(after.lines.entries(), scope.heading())
-  spec keys = was.map(row => row.0)
+proof fn change_is_in_both(change: LineChange, inner: Scope, outer: Scope) {
+  require is_inside(inner, outer)
+  require change.before is some(was) and change.after is some(now) and every month in 0..12 {
+    now.months[month] == was.months[month] or has_detail(inner, change.key, month)
+  }
 
-  require before.is_unnested() and keys == now.map(row => row.0) and is_in_order(keys)
-  require every key in keys { before.lines.row(key) is not none }
-  require is_fair_to_runs(keys, was.map(row => row.1), now.map(row => row.1), scope.period, target)
+  claim change.shift(outer.heading(), outer.period, :cents)
+    == change.shift(inner.heading(), inner.period, :cents)
 
-  claim departments_get_their_shares(before, after, scope, target)
+  figures.inside_is_an_order(inner, outer)
+  if not covers(inner.heading(), change.key) {
+    change_misses_figure(change, outer)
+  } else if change.before is some(was) and change.after is some(now) {
+    growth_of_line(was, now, inner.period)
+    growth_of_line(was, now, outer.period)
+  }
+}
 
-  prove every name: Text {
-    if is_under(name, scope.department) {
-      is_near_share(
-        total(after.details_of((name, scope.expense), scope.period)),
-        before.details_of((name, scope.expense), scope.period),
-        details(before, scope),
-        target,
-      )
-    }
+proof fn outer_total_is_kept(
+  before: State,
+  after: State,
+  changes: [LineChange],
+  inner: Scope,
+  outer: Scope,
+  passed: [Scope],
+) {
+  require is_made_by(before, after, changes) and is_inside(inner, outer)
+  require moves_only_free_amounts(before, after, inner, passed)
+    and keeps_total(before, after, inner)
+  claim keeps_total(before, after, outer)
+
+  total_follows_changes(before, after, changes, inner)
+  total_follows_changes(before, after, changes, outer)
+  prove every change in changes {
+    change.shift(outer.heading(), outer.period, :cents)
+      == change.shift(inner.heading(), inner.period, :cents)
   } by {
-    spec start = figures.run_start(keys, name)
-    spec end = figures.run_end(keys, name)
-
-    figures.group_is_one_run(keys, name)
-    figures.rows_of_run(after.lines.entries(), scope.heading(), name, start, end)
-    prove is_between_departments(keys, start) and is_between_departments(keys, end)
-    prove was[start..end].map(row => row.1) == was.map(row => row.1)[start..end]
-    prove now[start..end].map(row => row.1) == now.map(row => row.1)[start..end]
+    change_is_in_both(change, inner, outer)
   }
 }
 
-proof fn growth_is_in_period(before: [Line], after: [Line], period: Period) {
-  require after.size == before.size
-  require every at, was in before {
-    every month in 0..12 {
-      period.first <= month <= period.last or after[at].months[month] == was.months[month]
+// A pin is either passed over, or has the innermost one inside it.
+proof fn set_keeps_pin(
+  before: State,
+  after: State,
+  changes: [LineChange],
+  scope: Scope,
+  target: Int,
+  pinned: [Scope],
+  figure: Scope,
+) {
+  require is_made_by(before, after, changes) and is_set(before, after, scope, target, pinned)
+  require pinned.has(figure) and every other in pinned { figures.can_both_be_pinned(other, figure) }
+  claim keeps_total(before, after, figure)
+
+  spec passed = passed_by(scope, pinned)
+  if not is_inside(scope, figure) {
+    prove passed.has(figure)
+    untouched_total_is_kept(before, after, changes, figure)
+  } else {
+    pin_around_is_innermost(scope, pinned, figure)
+    if pin_around(scope, pinned) is some(around) {
+      outer_total_is_kept(before, after, changes, around, figure, passed)
     }
   }
+}
 
-  claim after.sum(line => line.total()) - before.sum(line => line.total())
-    == total(period_details(after, period)) - total(period_details(before, period))
+proof fn command_keeps_pin(
+  before: State,
+  after: State,
+  command: Command,
+  changes: [LineChange],
+  figure: Scope,
+) {
+  require is_made_by(before, after, changes) and is_carried_out(before, after, command)
+  require before.has_nested_pins()
+    and before.is_pinned(figure)
+    and not is_about_pin(command, figure)
+  claim keeps_total(before, after, figure)
 
-  if before.size > 0 {
-    spec last = before.size - 1
-    growth_is_in_period(before[..last], after[..last], period)
-    growth_of_line(before[last], after[last], period)
+  match command {
+    :set(scope, target) =>
+      set_keeps_pin(before, after, changes, scope, target, before.pin_list(), figure)
+    :pin(scope, some(target)) =>
+      set_keeps_pin(before, after, changes, scope, target, other_pins(before, scope), figure)
+    else => untouched_total_is_kept(before, after, changes, figure)
   }
 }
 
-proof fn growth_of_line(was: Line, now: Line, period: Period) {
-  require every month in 0..12 {
-    period.first <= month <= period.last or now.months[month] == was.months[month]
+proof fn command_keeps_a_line(before: State, after: State, command: Command, figure: Scope) {
+  require is_carried_out(before, after, command) and before.has_line(figure, none)
+  require if command is :remove(key) {
+    before.is_pinned(figure) and not is_needed_by_a_pin(before, key)
   }
 
-  claim now.total() - was.total()
-    == total(now.months[period.first..=period.last]) - total(was.months[period.first..=period.last])
+  claim after.has_line(figure, none)
 
-  prove now.months[..period.first] == was.months[..period.first]
-  prove now.months[period.last + 1..] == was.months[period.last + 1..]
+  prove every key: LineKey {
+    if before.lines.row(key) is not none and command != :remove(key) {
+      after.lines.row(key) is not none
+    }
+  }
+}
+
+proof fn pins_stay_sound(before: State, after: State, command: Command) {
+  require before.has_sound_pins() and refusal(before, command) is none
+  require is_carried_out(before, after, command) and updates_pins(before, after, command)
+  require pinned_totals_stay_put(before, after, command) and after.pins.count_in(:all) <= max_pins
+  claim after.has_sound_pins()
+
+  prove after.has_nested_pins()
+  prove every figure: Scope {
+    if after.is_pinned(figure) { after.has_line(figure, none) }
+  } by {
+    command_keeps_a_line(before, after, command, figure)
+  }
 }

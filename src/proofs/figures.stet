@@ -119,6 +119,20 @@ pub proof fn inside_is_an_order(a: Scope, b: Scope) {
   }
 }
 
+// Two figures that have a third inside them aren't apart.
+pub proof fn pins_around_are_nested(figure: Scope, a: Scope, b: Scope) {
+  require is_inside(figure, a) and is_inside(figure, b) and can_both_be_pinned(a, b)
+  claim is_inside(a, b) or is_inside(b, a)
+
+  groups_over_are_nested(figure.department, a.department, b.department)
+  groups_over_are_nested(figure.expense, a.expense, b.expense)
+}
+
+proof fn groups_over_are_nested(name: Str, a: Str, b: Str) {
+  require is_under(name, a) and is_under(name, b)
+  claim is_under(a, b) or is_under(b, a)
+}
+
 pub proof fn rows_of_run(rows: [Row], heading: Heading, name: Text, start: Int, end: Int) {
   spec found = rows_under(rows, heading)
 
