@@ -194,10 +194,13 @@ pub fn Summary.advance(edit self, state: State) -> Message? {
   }
 
   spec was = self
-  earlier_pins = copy @pinned
-  var earlier_sums = @apply(next)
-  if next.pin is some(change) { @apply_pin(change, edit earlier_sums, proof_only(was)) }
-  message = @news(earlier_sums, earlier_pins, next.editor, proof_only(was))
+  var earlier_sums = @apply(next), earlier_pins: Set<Place>? = none
+  if next.pin is some(change) {
+    earlier_pins = @pinned
+    @apply_pin(change, edit earlier_sums, proof_only(was))
+  }
+
+  message = @news(earlier_sums, earlier_pins else @pinned, next.editor, proof_only(was))
   spec applied = self
   @drop_empty(earlier_sums)
   proof same_news(applied, self, message, was, next.editor)
