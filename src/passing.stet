@@ -53,7 +53,6 @@ pub fn spread_around(
     spread[at] = was.with_amounts_of(spread[at])
   }
 
-  proof spreading.same_total(shares, spread, period)
   proof spreading.same_fairness(keys, basis, shares, spread, period, target)
   spread
 }

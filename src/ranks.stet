@@ -37,8 +37,6 @@ pub fn Ranks.of_group(self, group: Str) -> Span {
     (@rank(group.bytes + ['/']) <= @rank(name.bytes + ['/']) < @rank(group.bytes + ['0']))
       == is_under(name, group)
   } by {
-    rank_keeps_order(self, group.bytes + ['/'], name.bytes + ['/'])
-    rank_keeps_order(self, group.bytes + ['0'], name.bytes + ['/'])
     under_is_a_range(name, group)
   }
 
@@ -67,11 +65,6 @@ pub spec fn Ranks.is_span_of(self, span: Span, group: Str) -> Bool {
   every name: Text {
     (span.start <= @rank(name.bytes + ['/']) < span.end) == is_under(name, group)
   }
-}
-
-proof fn rank_keeps_order(ranks: Ranks, bound: [u8], text: [u8]) {
-  require ranks.has_bound(bound)
-  claim (ranks.rank(text) < ranks.rank(bound)) == text.less(bound)
 }
 
 proof fn under_is_a_range(name: Str, group: Str) {

@@ -6,11 +6,6 @@ proof fn an_innermost_lacks_lines(state: State, among: [Scope], figure: Scope, k
   claim pins.innermost_of(among).any(inner => not state.has_line(inner, key))
 
   pins.has_an_innermost(among, figure)
-  prove every inner in pins.innermost_of(among) {
-    if is_inside(inner, figure) { not state.has_line(inner, key) }
-  } by {
-    figures.inside_is_an_order(inner, figure)
-  }
 }
 
 spec fn is_made_by(before: State, after: State, changes: [LineChange]) -> Bool {
@@ -85,10 +80,9 @@ proof fn change_is_in_both(change: LineChange, inner: Scope, outer: Scope) {
   claim change.shift(outer.heading(), outer.period, :cents)
     == change.shift(inner.heading(), inner.period, :cents)
 
-  figures.inside_is_an_order(inner, outer)
-  if not covers(inner.heading(), change.key) {
-    change_misses_figure(change, outer)
-  } else if change.before is some(was) and change.after is some(now) {
+  if covers(inner.heading(), change.key)
+      and change.before is some(was)
+      and change.after is some(now) {
     growth_of_line(was, now, inner.period)
     growth_of_line(was, now, outer.period)
   }
@@ -172,12 +166,6 @@ proof fn command_keeps_a_line(before: State, after: State, command: Command, fig
   }
 
   claim after.has_line(figure, none)
-
-  prove every key: LineKey {
-    if before.lines.row(key) is not none and command != :remove(key) {
-      after.lines.row(key) is not none
-    }
-  }
 }
 
 proof fn pins_stay_sound(before: State, after: State, command: Command) {

@@ -6,7 +6,7 @@ pub spec fn is_in_range(name: Str, group: Str) -> Bool {
 }
 
 // The byte after '/' is '0', so the names below a group are a range.
-pub proof fn below_is_a_range(name: Str, group: Str) {
+proof fn below_is_a_range(name: Str, group: Str) {
   claim is_below(name, group) == is_in_range(name, group)
 }
 
@@ -99,23 +99,14 @@ pub proof fn inside_is_an_order(a: Scope, b: Scope) {
   claim if is_inside(a, b) and is_inside(b, a) { a == b }
   claim every c: Scope {
     if is_inside(a, b) and is_inside(b, c) { is_inside(a, c) }
-  } by {
-    under_is_transitive(a.department, b.department, c.department)
-    under_is_transitive(a.expense, b.expense, c.expense)
   }
 
   claim every c: Scope {
     if is_inside(c, a) and is_inside(a, b) { is_inside(c, b) }
-  } by {
-    under_is_transitive(c.department, a.department, b.department)
-    under_is_transitive(c.expense, a.expense, b.expense)
   }
 
   claim every key: LineKey {
     if is_inside(a, b) and covers(a.heading(), key) { covers(b.heading(), key) }
-  } by {
-    under_is_transitive(key.0, a.department, b.department)
-    under_is_transitive(key.1, a.expense, b.expense)
   }
 }
 
@@ -123,14 +114,6 @@ pub proof fn inside_is_an_order(a: Scope, b: Scope) {
 pub proof fn pins_around_are_nested(figure: Scope, a: Scope, b: Scope) {
   require is_inside(figure, a) and is_inside(figure, b) and can_both_be_pinned(a, b)
   claim is_inside(a, b) or is_inside(b, a)
-
-  groups_over_are_nested(figure.department, a.department, b.department)
-  groups_over_are_nested(figure.expense, a.expense, b.expense)
-}
-
-proof fn groups_over_are_nested(name: Str, a: Str, b: Str) {
-  require is_under(name, a) and is_under(name, b)
-  claim is_under(a, b) or is_under(b, a)
 }
 
 pub proof fn rows_of_run(rows: [Row], heading: Heading, name: Text, start: Int, end: Int) {

@@ -225,9 +225,6 @@ proof fn next_covered_key(keys: [LineKey], heading: Heading, at: Int) {
   require 0 <= at < keys.size and covers(heading, keys[at])
   claim keys.filter(key => covers(heading, key)).get(keys[..at].count(key => covers(heading, key)))
     == keys[at]
-
-  filter_join(keys[..at + 1], keys[at + 1..], key => covers(heading, key))
-  filter_join(keys[..at], [keys[at]], key => covers(heading, key))
 }
 
 proof fn inner_keys(rows: [figures.Row], inner: Scope, outer: Scope) {
@@ -292,18 +289,11 @@ proof fn same_room(a: [Line], b: [Line], period: Period) {
   if a.size > 0 {
     spec last = a.size - 1
     same_room(a[..last], b[..last], period)
-    spec x = a[last].months[period.first..=period.last]
-    spec y = b[last].months[period.first..=period.last]
-    prove figures.free_total(x) == figures.free_total(y)
-    prove figures.free_count(x) == figures.free_count(y)
   }
 }
 
 proof fn refusal_is_lack_of_room(all: [Detail], target: Int) {
   claim (spreading.refusal(all, target) is none) == can_move_by(all, target - total(all))
-
-  prove total(all) == figures.held_total(all) + figures.free_total(all)
-  prove if figures.free_count(all) == 0 { figures.free_total(all) == 0 }
 }
 
 proof fn second_refusal(

@@ -146,7 +146,6 @@ pub proof fn same_fairness(
   prove every at, line in was {
     is_fair_to_line(line, b[at], period, period_details(was, period), target)
   } by {
-    prove is_fair_to_line(line, a[at], period, period_details(was, period), target)
     same_total([a[at]], [b[at]], period)
   }
 }
