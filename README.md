@@ -1,6 +1,6 @@
 # Budget totals that spread
 
-A TCP server where finance staff edit one year's budget at any level. A changed total spreads over its details in proportion to their sizes, and held details stay put. Each caller can watch a summary table of their own, and is sent its changed cells along with whose edit moved them.
+A TCP server where finance staff edit one year's budget at any level. A changed total spreads over its details in proportion to their sizes, and held details stay put. A pinned total keeps its amount while money moves within it. Each caller can watch a summary table of their own, and is sent its changed cells along with whose edit moved them.
 
 ## Running it
     stet build
@@ -8,7 +8,7 @@ A TCP server where finance staff edit one year's budget at any level. A changed 
 
 TOKENS has a name and a token for each person. Make real tokens from 16 random bytes. The connection isn't encrypted, so put a TLS tunnel in front of it if it leaves the machine.
 
-Give the server at least 512 MB, and 1 GB for the largest budget. Its limit is `STET_MEMORY`, or else the container's or the machine's. Clients' tables may take a third of that, and the recent edits that it keeps for watchers grow to between 100 and 200 MB, however small the budget is.
+Give the server at least 512 MB, and 1 GB for the largest budget. Its limit is `STET_MEMORY`, or else the container's or the machine's. Clients' tables may take a third of that, and the recent edits that it keeps for watchers grow to between 100 and 220 MB, however small the budget is.
 
 Connect with a tool such as `nc 127.0.0.1 7000`, and type the lines that are marked `>`:
 
@@ -57,6 +57,9 @@ A request is one line of words. A *line* of the budget is one department's plan 
 | `REMOVE department expense` | Removes a line whose details are all zero and free. |
 | `SET figure amount` | Spreads the amount, such as `1200` or `1200.50`, over the figure's details. |
 | `HOLD figure`, `RELEASE figure` | Holds or releases each of the figure's details. |
+| `PIN figure [amount]` | Pins the figure's total. With an amount, it first sets the figure as SET would, ignoring its own pin. |
+| `UNPIN figure` | Removes the pin that has those same three words. |
+| `PINS` | Lists the pins. |
 | `TABLE figure [axis [axis]]` | Lists the figure and its parts. An axis is `department` or `expense`, which go one level down, or `quarter` or `month`. |
 | `WATCH figure [axis [axis]]` | Lists the same table and then sends its changes, in place of any earlier watch. |
 | `UNWATCH` | Ends the watch. |
@@ -70,14 +73,53 @@ Edits happen one after another, and each that changes something takes the next *
 | `TABLE revision n` | The table's n cells follow. |
 | `CHANGED revision editor n` | That person's edit changed the n cells that follow. It can come between any two replies, but never inside one. |
 | `RESET revision n` | The watcher fell too far behind to be told of each edit. The n cells that follow replace its table. |
-| `CELL figure amount holding` | One cell. Its details are `free`, `partly_held` or `held`. |
+| `CELL figure amount holding [pinned]` | One cell. Its details are `free`, `partly_held` or `held`. It ends with `pinned` if its three words are a pin's. |
 | `GONE figure` | A cell's last line was removed. |
+| `PINS revision n` | The n pins follow, each as `PIN figure amount`, in byte order. |
 | `BYE reason` | The server is closing the connection: `busy`, `shutdown`, `idle` or `too_long`. |
 
 A failed sign-in gets `ERR login_first`, `ERR denied` or `ERR busy`. The server closes the connection after those, and after `ERR unknown`.
 
+## Pins
+A hold stops details from moving. A pin lets them move, and keeps their total. On a new budget:
+
+    > ADD emea/de travel
+    OK 1
+    > ADD emea/uk travel
+    OK 2
+    > PIN emea * year 2400
+    OK 3
+    > SET emea/uk travel mar 560
+    OK 4
+    > TABLE emea * year department
+    TABLE 4 3
+    CELL emea * year 2400.00 free pinned
+    CELL emea/de * year 960.00 free
+    CELL emea/uk * year 1440.00 free
+    > SET emea * year 2000
+    ERR pinned
+    > PIN emea * year 2000
+    OK 5
+    > PINS
+    PINS 5 1
+    PIN emea * year 2000.00
+    > UNPIN emea * year
+    OK 6
+
+March went from 100.00 to 560.00, so the region's other 23 details each went from 100.00 to 80.00.
+
+A figure is *inside* another if each of its three words is the same as the other's or under it, as `mar` is under `q1`. Two figures are *apart* if in department, expense or period they differ and neither is under the other. Both go by names, whatever lines there are. A SET has two steps, which are one edit:
+1. It spreads over its figure, and passes over the details of every pin that the figure isn't inside, as if they were held.
+2. If the figure is inside any pins, the innermost is spread back to its amount, passing over those same details and the figure's own. Nothing outside that pin moves.
+
+If either step can't meet its target, the answer is `ERR pinned`. `held` and `below_held` count only real holds, and come first. `too_large` comes last, and is judged on the final result.
+
+PIN and UNPIN get `missing` if no line matches. Any two pins have to be apart, or one inside the other, or the new one gets `overlaps`. After 1,000, it gets `full`. A line that's added under a pin counts toward it, and removing a pin's last line gets `in_use`. HOLD and RELEASE don't affect pins.
+
+Data from before there were pins opens as it is. Back it up first if you may go back, since the older server refuses data that has the table of pins.
+
 ## Rounding
-A total's *exact share* of a SET is its held details, plus the unrounded shares of its free ones. Counted over the figure's expenses and period, these are **guaranteed** to be less than a cent from their exact shares, so a share that's a whole number of cents is met exactly:
+A total's *exact share* of a SET is its held details, plus the unrounded shares of its free ones. With pins, this section is about each step separately, and what a step passes over counts as held. Counted over the figure's expenses and period, these are **guaranteed** to be less than a cent from their exact shares, so a share that's a whole number of cents is met exactly:
 - each department, and each group of departments at every level
 - each line, and each detail
 
@@ -91,21 +133,22 @@ NOTES.md has the rule for who gets an odd cent.
 
 ## What's proved
 **Edits.** These are the claims on `run` in src/commands.stet, which is the only way to edit one.
-- An edit is refused exactly when one of the reasons from `exists` to `below_held` in src/rejection.stet applies, and gets that reason. A refused edit changes nothing.
+- An edit is refused exactly when one of the reasons from `exists` to `pinned` in src/rejection.stet applies, and gets that reason. A refused edit changes nothing.
 - A held detail keeps its amount under every command, and stays held until a RELEASE covers it.
-- SET changes only the free amounts of its own figure, which then adds up to the target exactly.
-- After a SET, each group of departments, department, line and detail is less than a cent from its exact share, even in a spread over zeros.
-- A cut never raises a detail, a raise never cuts one, and the current total changes nothing.
-- HOLD and RELEASE mark just their figure's details, and change no amount. ADD and REMOVE touch one line, which is blank.
-- An edit takes the next revision exactly if it changes a line, and the reply says which.
-- A budget that began empty never passes its limits on lines or money, and never has a name that's both a group and a line's. The claim on departments and groups relies on that last fact, which isn't checked again when saved data is loaded.
+- A pinned total keeps its amount to the cent under every command but a PIN or UNPIN of that very figure. PIN pins its figure's new total, UNPIN removes that pin, and nothing else changes a pin.
+- SET, and PIN with an amount, change only the free amounts of their own figure or of the innermost pin around it, and none that they pass over. The figure then adds up to the target exactly.
+- In each of the two steps, each group of departments, department, line and detail is less than a cent from its exact share, even in a spread over zeros.
+- In each step, a cut never raises a detail, and a raise never cuts one. A SET to the current total changes nothing.
+- HOLD and RELEASE mark just their figure's details, and change no amount. ADD and REMOVE touch one line, which is blank. UNPIN, and PIN with no amount, touch none.
+- An edit takes the next revision exactly if it changes a line or a pin, and the reply says which.
+- A budget that began empty never passes its limits on lines, pins or money. Each pin has a line, and its amount is what its details add up to. Its pins always nest, and no name is both a group and a line's. The claims on pinned totals, and on departments and groups, rely on those last two facts, which aren't checked again when saved data is loaded.
 
 **Tables and watchers.** These are in src/summaries.stet, src/messages.stet and src/proofs/watching.stet.
-- A table has a cell for each figure that it shows and that has details, and no others. Each cell is the sum of its details, and says rightly whether none, some or all are held.
+- A table has a cell for each figure that it shows and that has details, and no others. Each cell is the sum of its details, and says rightly whether none, some or all are held, and whether it's pinned.
 - That's still so after each edit that a watcher follows, however far behind it is, and after a RESET.
 - TABLE and RESET list just those cells. CHANGED lists just the cells that the edit changed, with their new amounts and that edit's editor, and there's no message if none changed.
 
-**Connections.** No table is made and no edit is run before a sign-in, and an edit goes under the name that goes with that sign-in's token. Each message that's worked out for a watcher is handed to its connection, whole and in order, unless the connection ends first.
+**Connections.** No table is made, no pins are listed and no edit is run before a sign-in, and an edit goes under the name that goes with that sign-in's token. Each message that's worked out for a watcher is handed to its connection, whole and in order, unless the connection ends first.
 
 **Room for tables.** The room that's given out never comes to more than there is, and more is refused only if it wouldn't fit. That every table asks for enough, and gives it back, is only tested.
 
@@ -114,18 +157,18 @@ NOTES.md has the rule for who gets an odd cent.
 **Checked at every edit** too, before anything is saved: no held detail changed or was removed, and the whole budget's total moved by as much as its details did.
 
 **Only tested:** the rest.
-- A plain model is compared with each reply, table and message. That covers parsing, the months of each period, who gets an odd cent, and that a message lists its cells once each and in order.
+- A plain model is compared with each reply, table and message. That covers parsing, the months of each period, who gets an odd cent, the reply to PINS, and that a message lists its cells once each and in order.
 - Drawn budgets compare each month and expense with its exact share, where all departments have the same ones.
 - Examples cover the timeouts, a request's size, and how far behind a watcher may fall before a RESET.
 - Simulations cover sign-in, edits that race, that watchers are woken and see only what's saved, stalled watchers, a full disk, a failed sync and crashes.
-- test/largest.stet runs the built server on 600,000 details with 100 watchers. Spreading over all of them takes 0.3 to 0.5 s, and the run needs about 300 MB.
+- test/largest.stet runs the built server on 600,000 details with 100 watchers. Spreading over all of them takes 0.3 to 0.5 s, and the run needs about 300 MB. It then makes 1,000 pins, and both steps over the whole budget take about as long. By hand, with names 62 levels deep and every pin over every line, they took 0.6 s.
 - test/memory.stet runs it in little memory, among slow readers and crowds that want more large tables than fit. Every edit is still confirmed, and each client is served in full or told `busy`.
 
 **Neither proved nor tested:** `ERR busy` at sign-in, and `BYE busy` when there are too many connections.
 
 ## The code
 - **main**, **sign_in** and **talk** start the server and handle connections. **protocol** parses requests.
-- **commands** works out an edit's changes, with **spreading** and **rounding**. **state** saves them, and remembers the latest for watchers.
+- **commands** works out an edit's changes, with **setting** for the two steps of a SET. Each step uses **passing** and **ranks** to find the details that it passes over, and then **spreading** and **rounding**. **state** saves the changes, and remembers the latest for watchers.
 - **summaries** adds up a table, and follows it from one edit to the next. **messages** writes its cells out, and **room** limits the memory that tables take.
-- **names**, **periods**, **lines** and **views** have the budget's terms.
+- **names**, **periods**, **lines**, **pins** and **views** have the budget's terms.
 - **figures** says what a figure stands for, in terms that only claims use. src/proofs/ has the lemmas.
