@@ -1,12 +1,12 @@
 # Notes
 
 ## Open questions about the spec
-None.
+1. Should a pin follow a department that's moved? The ticket for MOVE doesn't mention pins, and pins go by names, so rules 10 and 11 decide: MOVE changes no pin, and is refused where it would break one. So a department that has a pin of its own can't be renamed until that's unpinned, and money can't be moved into or out of a pinned group. To do either, UNPIN, MOVE and PIN again.
 
 ## Rules that must always hold
 1. Every total that I see equals the sum of its details, to the cent.
 2. When I set a total, it becomes exactly that amount, and the details that a spread moves keep their proportions to within a cent.
-3. A held figure stays put until someone releases it.
+3. A held figure stays put until someone releases it. If its department is moved, it keeps its amount and its hold under the new name.
 4. A target that can't be met is refused, and a refused edit changes nothing.
 5. Setting a total to its current value changes nothing.
 6. I'm sent each cell of my table that changes, in order, and never with the wrong person's name.
@@ -15,6 +15,8 @@ None.
 9. In a spread, a cut never raises a detail, and a raise never cuts one.
 10. A pinned total keeps its amount to the cent, under every request but a PIN or UNPIN of that very figure.
 11. Any two pins are apart, or one is inside the other, and each has a line.
+12. A move changes no detail's amount, and never loses or doubles a line, even in a crash.
+13. After a move, as after any edit, each watcher's table is the same as a fresh one.
 
 An edit inside a pin makes two spreads: one over its own figure, and one that takes the innermost pin back to its amount. Rules 2, 8 and 9 hold of each separately.
 
@@ -30,11 +32,12 @@ An edit inside a pin makes two spreads: one over its own figure, and one that ta
 - Another year's budget is another server, with its own data folder.
 - A held detail can't be set directly either, until it's released.
 - A SET that only a pin's other details could make up for gets `pinned` when they can't, even if that's because they're held. `held` and `below_held` are about the figure's own details.
+- After the refusals that are about its names, a MOVE gets `pinned` if it would change a pinned total, and then `in_use` if it would leave a pin with no line. Details that are zero may enter or leave a pin.
 - A malformed or out-of-range amount gets `bad` before any other refusal, in PIN as in SET.
 - A name has up to 128 bytes of `a`-`z`, digits, `-` and `_`, with `/` between its levels. A department or an expense that has lines can't also be a group.
 - The budget holds up to 50,000 lines, and comes to at most 999,999,999,999,999.99. An amount has no sign, no commas and at most two decimal places.
 - A table has cells only where there are lines, so one that matches nothing is empty, and can be watched. An edit that matches nothing is refused.
-- A watcher is told of each edit while it's no more than 200,000 changed lines behind. A PIN or UNPIN that changes no line counts as one. Past that it gets RESET, which names no editors. Who made an edit isn't saved.
+- A watcher is told of each edit while it's no more than 200,000 changed lines behind. A PIN or UNPIN that changes no line counts as one, and a line that's moved counts as two. Past that it gets RESET, which names no editors. Who made an edit isn't saved.
 - A connection is closed if it's silent for a minute before signing in, or for 12 hours after unless it's watching. So is one that leaves its messages unread for a minute.
 - All clients' tables together may take a third of the server's memory, at about 1 KB for each pair of a department and an expense, or 2 KB by month. Past that, TABLE or WATCH gets `ERR busy` and any earlier watch goes on, and a watcher whose table outgrows the room gets `BYE busy`. A table of up to 128 KB doesn't count.
 - A request has at most 1,024 bytes, and has to arrive within 30 seconds of its first.
