@@ -1,11 +1,11 @@
 // The commands that edit the budget. Each works out all of its changes before any is made.
-part setting, proofs/commands, proofs/setting
+part moving, setting, proofs/commands, proofs/setting
 
 import ./figures {
   covers, has_detail, is_in_order, is_inside, is_near_share, is_under, period_details, rows_under,
   total,
 }
-import ./lines { Cents, Detail, Line, LineKey }
+import ./lines { Cents, Detail, Line, LineKey, Move }
 import ./passing { as_if_held, is_passed, moves_only_others }
 import ./periods { Period }
 import ./pins { PinChange, max_pins }
@@ -23,7 +23,7 @@ pub fn run(edit state: State, editor: Str, command: Command) -> Text fails Rejec
   claim if fails { identical(state, old state) }
 
   // **Holds.** Under every command, a held detail keeps its amount. It stays held, unless the
-  // command is a RELEASE of a figure that has it.
+  // command is a RELEASE of a figure that has it. A MOVE takes it along with its line.
   claim holds_stay_put(old state, state, command)
 
   // **Pins.** A pinned total keeps its amount to the cent, under every command but a PIN or an
@@ -64,6 +64,7 @@ pub fn run(edit state: State, editor: Str, command: Command) -> Text fails Rejec
   match command {
     :add(key) => changes = add(state, key)
     :remove(key) => changes = remove(state, key)
+    :move(move) => changes = move_department(state, move)
     :set(scope, target) => changes = set(state, scope, target, state.pinned_figures())
     :hold(scope) => changes = set_holds(state, scope, is_held: true)
     :release(scope) => changes = set_holds(state, scope, is_held: false)
@@ -231,6 +232,7 @@ spec fn refusal(state: State, command: Command) -> Rejection? {
       if line.months.any(detail => detail.is_held or detail.cents > 0) { return :in_use }
       if is_needed_by_a_pin(state, key) { :in_use } else { none }
     }
+    :move(move) => refusal_of_move(state, move)
     :set(scope, target) => refusal_of_amount(state, scope, target, state.pin_list())
     :hold(scope) | :release(scope) => if details(state, scope).size == 0 { :missing } else { none }
     :pin(scope, amount) => {
@@ -264,6 +266,7 @@ spec fn is_carried_out(before: State, after: State, command: Command) -> Bool {
   match command {
     :add(key) => swaps_line(before, after, key, none, Line {})
     :remove(key) => swaps_line(before, after, key, Line {}, none)
+    :move(move) => is_moved(before, after, move)
     :set(scope, target) => is_set(before, after, scope, target, before.pin_list())
     :pin(scope, some(target)) => is_set(before, after, scope, target, other_pins(before, scope))
     :hold(scope) => marks_holds(before, after, scope, true)
@@ -322,7 +325,8 @@ spec fn holds_stay_put(before: State, after: State, command: Command) -> Bool {
     if before.lines.row(key) is some(was) {
       every month in 0..12 {
         if was.months[month].is_held {
-          after.lines.row(key) is some(now)
+          after.lines.row(if command is :move(move) { move.key_after(key) } else { key })
+              is some(now)
             and now.months[month].cents == was.months[month].cents
             and (now.months[month].is_held
               or (command is :release(scope) and has_detail(scope, key, month)))

@@ -20,6 +20,13 @@ test "a malformed request is told why" {
     ("ADD uk", "args"),
     ("ADD UK rent", "bad"),
     ("ADD uk *", "bad"),
+    ("MOVE", "args"),
+    ("MOVE UK", "args"),
+    ("MOVE uk gb de", "args"),
+    ("MOVE * gb", "bad"),
+    ("MOVE uk *", "bad"),
+    ("MOVE uk gb/", "bad"),
+    ("MOVE uk uk", "missing"),
     ("SET * * year", "args"),
     ("SET * * year -1", "bad"),
     ("SET * * year 1e3", "bad"),

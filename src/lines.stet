@@ -19,6 +19,14 @@ pub data Line { months: [Detail; 12] = [Detail {}; 12] }
 // A line's department, and then its expense.
 pub type LineKey = (Name, Name)
 
+// A department's old name and its new one.
+pub data Move { source: Name, target: Name }
+
+// The key that a line has afterward.
+pub spec fn Move.key_after(self, key: LineKey) -> LineKey {
+  if key.0 == @source { (@target, key.1) } else { key }
+}
+
 pub fn Line.total(self) -> Int { @months.sum(detail => detail.cents) }
 
 pub fn Line.details_in(self, period: Period) -> [Detail] { @months[period.first..=period.last] }

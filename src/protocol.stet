@@ -1,6 +1,6 @@
 // Parses a line of input into a request. README.md lists the commands.
 import decimal
-import ./lines { Cents, LineKey }
+import ./lines { Cents, LineKey, Move }
 import ./names { Group, Name }
 import ./periods { Period }
 import ./rejection { Rejection }
@@ -14,6 +14,7 @@ pub type Request = command(Command) | show(View) | watch(View) | unwatch | list_
 pub type Command =
   | add(LineKey)
   | remove(LineKey)
+  | move(Move)
   | set(Scope, Cents)
   | hold(Scope)
   | release(Scope)
@@ -32,6 +33,8 @@ pub fn parse(line: [u8]) -> Request {
   match words[..] {
     ["ADD", department, expense] => :command(:add(parse_key(department, expense)))
     ["REMOVE", department, expense] => :command(:remove(parse_key(department, expense)))
+    ["MOVE", source, target] =>
+      :command(:move(Move { source: parse_name(source), target: parse_name(target) }))
     ["SET", department, expense, period, amount] =>
       :command(:set(parse_scope(department, expense, period), parse_amount(amount)))
     ["HOLD", department, expense, period] =>
@@ -50,8 +53,8 @@ pub fn parse(line: [u8]) -> Request {
     ["WATCH", department, expense, period, ..] =>
       :watch(parse_view(parse_scope(department, expense, period), words[4..]))
     ["UNWATCH"] => :unwatch
-    ["ADD" | "REMOVE" | "SET" | "HOLD" | "RELEASE" | "PIN" | "UNPIN", ..] => fail Rejection.args
-    ["PINS" | "TABLE" | "WATCH" | "UNWATCH", ..] => fail Rejection.args
+    ["ADD" | "REMOVE" | "MOVE" | "SET" | "HOLD" | "RELEASE", ..] => fail Rejection.args
+    ["PIN" | "UNPIN" | "PINS" | "TABLE" | "WATCH" | "UNWATCH", ..] => fail Rejection.args
     else => fail Rejection.unknown
   }
 }

@@ -3,8 +3,8 @@ pub type Rejection =
   | unknown      // There's no such command.
   | args         // It has the wrong number of arguments.
   | bad          // An argument is malformed or out of range.
-  | exists       // The budget already has that line.
-  | nested       // The new line's department or expense is above or below one that has lines.
+  | exists       // The budget already has that line, or the department that a move would make.
+  | nested       // The new department or expense is above or below one that has lines.
   | full         // The budget has as many lines as it can, or as many pins.
   | in_use       // The line has a detail that's held or isn't zero, or is a pin's last line.
   | missing      // No line of the budget matches.

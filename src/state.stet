@@ -4,7 +4,7 @@ part proofs/state
 import server/saved_state
 import server/store
 import ./figures { Measure, Row, covers, is_below, is_in_order, rows_under, tally }
-import ./lines { Cents, Detail, Line, LineKey }
+import ./lines { Cents, Detail, Line, LineKey, Move }
 import ./names { Name }
 import ./periods { Period }
 import ./pins { PinChange, Pins }
@@ -57,7 +57,10 @@ pub State is saved_state.Stored {
       tx.keeps_rule("the total is the sum of the details", growth == after.total - before.total)
     proved require kept_total
 
-    holds_are_kept = after.lines.all_changes(before.lines, (_, was, now) => keeps_holds(was, now))
+    holds_are_kept = after.lines.all_changes(before.lines, (key, was, now) => {
+      keeps_holds(was, now) or (now is none and has_arrived(before, after, key.1, was))
+    })
+
     kept_holds = tx.keeps_rule("a held figure stays put", holds_are_kept)
     proved require kept_holds
 
@@ -75,6 +78,14 @@ fn keeps_holds(before: Line?, after: Line?) -> Bool {
   every month, detail in was.months {
     not detail.is_held or (after is some(now) and now.months[month].cents == detail.cents)
   }
+}
+
+// Returns whether a department has gained this very line, as it does in a move.
+fn has_arrived(before: State, after: State, expense: Name, line: Line?) -> Bool {
+  after.lines
+    .all_with_key(it => it.expense, expense)
+    .keys()
+    .any(key => not before.lines.has(key) and after.lines.get(key) == line)
 }
 
 // Makes one edit. This is the only way to change the budget, so watchers can't miss one.
@@ -264,7 +275,15 @@ pub fn State.would_nest(self, department: Name, expense: Name) -> Bool {
     or names.ancestors(expense).any(group => @has_expense(group))
 }
 
-fn State.has_department(self, name: Str) -> Bool {
+// Returns whether the new name is above or below a department other than the one that's moving.
+pub fn State.would_nest_after(self, move: Move) -> Bool {
+  claim result == @nests_after(move)
+
+  names.ancestors(move.target).any(group => group != move.source and @has_department(group))
+    or @has_department_below(move.target, besides: move.source)
+}
+
+pub fn State.has_department(self, name: Str) -> Bool {
   claim result == any key: LineKey { @lines.row(key) is not none and key.0 == name }
 
   @lines.count_under(name) > 0
@@ -276,11 +295,17 @@ fn State.has_expense(self, name: Str) -> Bool {
   @lines.count_by(it => it.expense, name) > 0
 }
 
-fn State.has_department_below(self, group: Str) -> Bool {
-  claim result == any key: LineKey { @lines.row(key) is not none and is_below(key.0, group) }
+fn State.has_department_below(self, group: Str, besides: Name? = none) -> Bool {
+  claim result == any key: LineKey {
+    @lines.row(key) is not none and is_below(key.0, group) and besides != key.0
+  }
 
   proof figures.keys_below_are_a_range(group)
-  @lines.all().from("{group}/").before(names.past_members(group)).first() is not none
+  for row in @lines.all().from("{group}/").before(names.past_members(group)) {
+    if besides != row.key().0 { return true }
+  }
+
+  false
 }
 
 fn State.has_expense_below(self, group: Str) -> Bool {
@@ -390,6 +415,12 @@ pub spec fn lines_added(changes: [LineChange]) -> Int {
 pub spec fn State.nests(self, key: LineKey) -> Bool {
   any other: LineKey {
     @lines.row(other) is not none and (is_nested(key.0, other.0) or is_nested(key.1, other.1))
+  }
+}
+
+pub spec fn State.nests_after(self, move: Move) -> Bool {
+  any other: LineKey {
+    @lines.row(other) is not none and other.0 != move.source and is_nested(move.target, other.0)
   }
 }
 

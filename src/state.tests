@@ -36,6 +36,28 @@ test "a held detail can't be changed or removed" {
   })
 }
 
+test "a held line may leave only if it arrives elsewhere, as it was and with the same expense" {
+  expect is_allowed(state => move_rent(edit state, ("gb", "rent"), _ => {}))
+  expect not is_allowed(state => move_rent(edit state, ("gb", "pay"), _ => {}))
+  expect not is_allowed(state => {
+    move_rent(edit state, ("gb", "rent"), line => { line.months[0].is_held = false })
+  })
+
+  expect not is_allowed(state => {
+    move_rent(edit state, ("gb", "rent"), line => {
+      line.months[0].cents += 1
+      line.months[1].cents -= 1
+    })
+  })
+}
+
+fn move_rent(edit state: State, key: LineKey, alter: fn(edit Line)) {
+  var line = state.lines.get(rent) else panic("the budget has the rent")
+  alter(edit line)
+  state.lines.remove(rent)
+  state.lines.put(key, line)
+}
+
 test "the oldest edits are forgotten, and a watcher who needed them gets the whole table" {
   var state = state_after(["ADD de rent", "ADD uk rent"])
   var behind = summary_of(state, "* * year")
