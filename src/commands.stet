@@ -2,14 +2,16 @@
 part moving, setting, proofs/commands, proofs/setting
 
 import ./figures {
-  covers, has_detail, is_in_order, is_inside, is_near_share, is_under, period_details, rows_under,
-  total,
+  Row, covers, has_detail, is_in_order, is_inside, is_near_share, is_under, period_details,
+  rows_under, total,
 }
 import ./lines { Cents, Detail, Line, LineKey, Move }
+import ./names { Name }
 import ./passing { as_if_held, is_passed, moves_only_others }
 import ./periods { Period }
 import ./pins { PinChange, max_pins }
 import ./protocol { Command }
+import ./ranks { Ranks }
 import ./rejection { Rejection }
 import ./rounding { is_between_departments }
 import ./spreading { is_fair, is_fair_to_line, is_fair_to_runs }

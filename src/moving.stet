@@ -8,6 +8,8 @@ fn move_department(state: State, move: Move) -> List<LineChange> {
   if state.would_nest_after(move) { fail Rejection.nested }
 
   rows = state.lines.all().under(move.source).to_list()
+  check_pins(state, move, rows)
+
   var changes = List<LineChange>()
   for (key, line) in rows {
     changes.push(LineChange { key, before: line, after: none })
@@ -17,13 +19,75 @@ fn move_department(state: State, move: Move) -> List<LineChange> {
   changes
 }
 
+// Pins go by names, and a move changes neither a pin nor an amount. So it can't take money into or
+// out of one, or take away its last line.
+fn check_pins(state: State, move: Move, rows: [Row]) {
+  pinned = state.pinned_figures()
+  left = pinned.filter(figure => is_only_over(figure, move.source, move.target))
+  entered = pinned.filter(figure => is_only_over(figure, move.target, move.source))
+  if has_money_in(rows, move.source, left) or has_money_in(rows, move.target, entered) {
+    fail Rejection.pinned
+  }
+
+  if left.is_empty() { return }
+  staying = state.lines.all().keys().filter(key => key.0 != move.source)
+  if not all_have_lines(left, staying) { fail Rejection.in_use }
+}
+
+fn is_only_over(figure: Scope, department: Str, other: Str) -> Bool {
+  names.is_in(department, figure.department) and not names.is_in(other, figure.department)
+}
+
+// Returns whether these lines, under this department's name, have money in any of the figures.
+fn has_money_in(rows: [Row], department: Name, among: [Scope]) -> Bool {
+  if among.is_empty() { return false }
+  keys: List<LineKey> = rows.map(row => (department, row.0.1))
+  released = rows.map(row => row.1.with_holds(:year, false))
+  passing.with_figures_held(keys, released, among)
+    .any(line => line.months.any(detail => detail.is_held and detail.cents > 0))
+}
+
+// There may be 1,000 figures and 50,000 keys, so this compares ranks and not names.
+fn all_have_lines(among: [Scope], keys: [LineKey]) -> Bool {
+  departments = Ranks(among.map(figure => figure.department))
+  expenses = Ranks(among.map(figure => figure.expense))
+  ranked = keys.map(key => (departments.of_name(key.0), expenses.of_name(key.1)))
+  for figure in among {
+    (rows, columns) = (departments.of_group(figure.department), expenses.of_group(figure.expense))
+    if not ranked.any(((row, column)) => rows.has(row) and columns.has(column)) { return false }
+  }
+
+  true
+}
+
 // ## The terms of the claims
 
 spec fn refusal_of_move(state: State, move: Move) -> Rejection? {
   if not has_lines(state, move.source) { return :missing }
   if move.target == move.source { return none }
   if has_lines(state, move.target) { return :exists }
-  if state.nests_after(move) { :nested } else { none }
+  if state.nests_after(move) { return :nested }
+  if state.pin_list().any(figure => moves_money_across(state, move, figure)) { return :pinned }
+  if state.pin_list().any(figure => leaves_no_line(state, move, figure)) { :in_use } else { none }
+}
+
+// Whether a detail that isn't zero would enter the figure, or leave it.
+spec fn moves_money_across(state: State, move: Move, figure: Scope) -> Bool {
+  any key: LineKey {
+    state.lines.row(key) is some(line) and any month in 0..12 {
+      line.months[month].cents > 0
+        and has_detail(figure, key, month) != has_detail(figure, move.key_after(key), month)
+    }
+  }
+}
+
+// Whether the department would leave the figure, and no other has a line there.
+spec fn leaves_no_line(state: State, move: Move, figure: Scope) -> Bool {
+  is_under(move.source, figure.department)
+    and not is_under(move.target, figure.department)
+    and not any key: LineKey {
+      state.lines.row(key) is not none and key.0 != move.source and covers(figure.heading(), key)
+    }
 }
 
 spec fn has_lines(state: State, department: Str) -> Bool {

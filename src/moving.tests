@@ -78,3 +78,48 @@ test "a watcher hears of a move once, and only if its table changes" {
   expect (advance(edit summary, state) else "") == news
   expect listing_of(summary) == listing_of(summary_of(state, view))
 }
+
+// ## Pins
+
+test "a move can't take money into or out of a pin, whether it's held or free" {
+  figure = each("emea * year", "emea rent dec", "emea/uk * q1", "us * jan", "us travel q4")
+  var state = sample_after(["PIN {figure}", each("HOLD * * year", "RELEASE * * year")])
+  expect_refusal(edit state, "MOVE emea/uk us/uk", "pinned")
+  expect_refusal(edit state, "MOVE emea/uk us/ny", "exists")
+  expect_refusal(edit state, "MOVE emea/uk us", "nested")
+  expect send(edit state, "MOVE emea/uk emea/uk") == "OK {state.revision} unchanged"
+}
+
+test "a department can move within the pins that it's under, and SET keeps to them afterward" {
+  var state = sample_after(["PIN * * year", "PIN emea * year", "PIN emea/uk * q1", "PIN us * jan"])
+  pinned = send(edit state, "PINS").lines()[1..].join("\n")
+  send_all(edit state, ["MOVE emea/de emea/dach/de", "MOVE emea/uk emea/uk/sales"])
+  expect send(edit state, "PINS") == "PINS 11 4\n{pinned}"
+
+  send_all(edit state, ["SET emea/uk/sales rent q1 450"])
+  expect amounts(state, "emea/uk * q1 expense") == "600.00 450.00 150.00"
+  expect_refusal(edit state, "MOVE emea/uk/sales emea/gb", "pinned")
+}
+
+test "a department can enter or leave a pin in which it has nothing" {
+  var state = sample_after(["SET emea/uk travel q1 0", "HOLD emea/uk * year"])
+  send_all(edit state, ["PIN emea travel q1", "PIN us travel feb", "MOVE emea/uk us/uk"])
+  expect amounts(state, "emea travel q1") == "300.00"
+    and amounts(state, "us travel feb") == "100.00"
+
+  send_all(edit state, ["RELEASE * * year", "SET us/uk travel mar 0.01"])
+  expect_refusal(edit state, "MOVE us/uk emea/uk", "pinned")
+}
+
+test "a move can't take away a pin's last line, even where the pin is zero" {
+  var state = sample_after(["SET emea/uk * year 0"])
+  figure = each("emea/uk * year", "emea/uk travel jan", "emea rent q1")
+  send_all(edit state, ["PIN {figure}"])
+  expect_refusal(edit state, "MOVE emea/uk us/uk", "in_use")
+  send_all(edit state, ["UNPIN {figure}", "MOVE emea/uk us/uk"])
+}
+
+test "a move that would change one pin and empty another is told pinned" {
+  var state = sample_after(["SET emea/uk * jan 0", "PIN emea/uk * jan", "PIN us * feb"])
+  expect_refusal(edit state, "MOVE emea/uk us/uk", "pinned")
+}

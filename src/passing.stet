@@ -57,7 +57,7 @@ pub fn spread_around(
   spread
 }
 
-fn with_figures_held(keys: [LineKey], lines: [Line], held: [Scope]) -> List<Line> {
+pub fn with_figures_held(keys: [LineKey], lines: [Line], held: [Scope]) -> List<Line> {
   proved require lines.size == keys.size
   claim result == as_if_held(keys, lines, held)
 

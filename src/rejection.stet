@@ -6,13 +6,13 @@ pub type Rejection =
   | exists       // The budget already has that line, or the department that a move would make.
   | nested       // The new department or expense is above or below one that has lines.
   | full         // The budget has as many lines as it can, or as many pins.
-  | in_use       // The line has a detail that's held or isn't zero, or is a pin's last line.
+  | in_use       // The line has a detail that's held or isn't zero, or a pin would have no line.
   | missing      // No line of the budget matches.
   | overlaps     // The new pin and another are neither apart, nor one inside the other.
   | too_large    // The whole budget would come to more than it can hold.
   | held         // The target can't be met, because every detail is held.
   | below_held   // The target can't be met, because the held details alone come to more.
-  | pinned       // The target can't be met while every pinned total keeps its amount.
+  | pinned       // The target can't be met, or the move made, while pinned totals stay put.
   | busy         // The server is too short of memory for that table.
   | not_saved    // The edit couldn't be saved, and nothing changed.
   | maybe_saved  // Saving went wrong partway, so the edit may or may not have happened.
