@@ -52,6 +52,7 @@ type Target = Int where 0 <= it <= 1_000_000_000_000
 type Step =
   | add(Department, Expense)
   | remove(Department, Expense)
+  | move(Department, Department)
   | set(Place, Target)
   | nudge(Place, i8)  // This sets a total to its current value, or near it.
   | fill(Place, i8)   // This takes the whole budget to its limit, or near it.
@@ -131,6 +132,24 @@ fn Model.remove(edit self, department: Str, expense: Str) {
   if line.is_empty() { fail Refusal.missing }
   if line.any(f => f.is_held or f.cents != 0) { fail Refusal.in_use }
   @figures.retain(f => not line.has(f))
+  if @pins.keys().any(pin => not @figures.any(f => pin.has(f))) { fail Refusal.in_use }
+}
+
+fn Model.move(edit self, from_name: Str, to_name: Str) {
+  if from_name == "*" or to_name == "*" { fail Refusal.bad }
+  if not @figures.any(f => f.department == from_name) { fail Refusal.missing }
+  if to_name == from_name { return }
+  if @figures.any(f => f.department == to_name) { fail Refusal.exists }
+  if @figures.any(f => f.department != from_name and is_nested(f.department, to_name)) {
+    fail Refusal.nested
+  }
+
+  for edit f in @figures {
+    if f.department == from_name { f.department = to_name }
+  }
+
+  @figures.sort_by(f => (f.department[..], f.expense[..]))
+  if @pins.any((pin, cents) => @total(pin) != cents) { fail Refusal.pinned }
   if @pins.keys().any(pin => not @figures.any(f => pin.has(f))) { fail Refusal.in_use }
 }
 
@@ -241,6 +260,7 @@ fn Model.take_step(edit self, step: Step) -> (Text, Text) {
   (request, refusal) = match step {
     :add(d, e) => ("ADD {d.text} {e.text}", refusal_of(() => @add(d.text, e.text)))
     :remove(d, e) => ("REMOVE {d.text} {e.text}", refusal_of(() => @remove(d.text, e.text)))
+    :move(d, to) => ("MOVE {d.text} {to.text}", refusal_of(() => @move(d.text, to.text)))
     :set(place, target) => @try_set(place, target)
     :nudge(place, cents) => @try_set(place, max(@total(place) + cents, 0))
     :fill(place, cents) => @try_set(place, max(@room_for(place) + cents, 0))
@@ -416,6 +436,33 @@ test "they agree where pins are crowded together" {
 
   axes: [Axis; 2] = [:department, Axis.all[rng.below(4)]]
   compare_with_model(steps.map(step => (step, rng.below(2) == 0)), everything, axes)
+}
+
+// Few pins are kept at a time, and many totals are zero, so that some moves get past them.
+test "they agree where departments move among pins" {
+  set_time_limit(120s)
+  var rng = random.new(each(0..60)), steps = copy opening
+  for _ in 0..80 {
+    place = Place {
+      department: Department.all[rng.below(Department.all.size)],
+      expense: [Expense.any, :any, :t, :t_air, :rent][rng.below(5)],
+      span: [Span.year, :q1, :jan][rng.below(3)],
+    }
+
+    steps.push(match rng.below(16) {
+      0..=2 => :pin(place, none)
+      3 => :unpin_one(u8(rng.below(256)))
+      4 => if rng.below(2) == 0 { :hold(place) } else { :release(place) }
+      5 => :add(place.department, place.expense)
+      6..=7 => :set(place, 0)
+      8 => :nudge(place, 1)
+      else => :move(place.department, Department.all[rng.below(Department.all.size)])
+    })
+  }
+
+  watched = Place { ..everything, department: [Department.any, :a, :a_x][rng.below(3)] }
+  axes: [Axis; 2] = [:department, Axis.all[rng.below(4)]]
+  compare_with_model(steps.map(step => (step, rng.below(2) == 0)), watched, axes)
 }
 
 fn compare_with_model(all_steps: [(Step, Bool)], watched: Place, axes: [Axis]) {
