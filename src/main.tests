@@ -399,16 +399,18 @@ fn expect_months(line: Str, first_months: Str) {
 }
 
 test "a region keeps its pinned year while money moves within it, and after a power failure" {
-  with_server(() => {
-    pin_a_region_and_raise_a_month()
-    refuse_or_pass_over_the_region()
-    move_money_around_an_inner_pin()
-    add_a_line_under_the_pin()
-    power_loss()
-    start([])
-    for name in ["ann", "bo"] { reconnect(name) }
-    unpin_the_region()
-  })
+  with_server(() => pin_and_unpin_a_region())
+}
+
+fn pin_and_unpin_a_region() {
+  pin_a_region_and_raise_a_month()
+  refuse_or_pass_over_the_region()
+  move_money_around_an_inner_pin()
+  add_a_line_under_the_pin()
+  power_loss()
+  start([])
+  for name in ["ann", "bo"] { reconnect(name) }
+  unpin_the_region()
 }
 
 fn pin_a_region_and_raise_a_month() {
@@ -558,4 +560,130 @@ test "whatever fails, a PIN's spread and its pin are saved together or not at al
     expect send("bo", "PINS") == if is_saved { "PINS 4 1\nPIN * * year 600.00" } else { "PINS 3 0" }
     if is_saved { expect reply != "ERR not_saved" }
   })
+}
+
+// ## Moves
+
+test "departments are renamed and change regions, and stay so after a power failure" {
+  with_server(() => {
+    pin_and_unpin_a_region()
+    _ = receive("bo")
+    rename_a_department_and_move_another()
+    refuse_moves_and_make_room_for_a_team()
+    reuse_the_old_name()
+    power_loss()
+    start([])
+    reconnect("ann")
+    expect send("ann", "TABLE * * year department").lines() == [
+      "TABLE 30 3",
+      "CELL * * year 6640.00 partly_held",
+      "CELL emea * year 1200.00 free",
+      "CELL us * year 5440.00 partly_held",
+    ]
+    expect_year("us/uk rent", "480.00 held")
+    expect send("ann", "TABLE emea/fr * year") == "TABLE 30 0"
+  })
+}
+
+fn expect_year(heading: Str, shown: Str) {
+  expect send("ann", "TABLE {heading} year").lines()[1..] == ["CELL {heading} year {shown}"]
+}
+
+fn rename_a_department_and_move_another() {
+  expect send("ann", "MOVE emea/fr emea/france") == "OK 23"
+  expect receive("bo").lines()
+    == ["CHANGED 23 ann 2", "GONE emea/fr * year", "CELL emea/france * year 870.00 free"]
+  expect_months("emea/france travel", "760.00 10.00")
+
+  expect send("ann", "MOVE emea/uk us/uk") == "OK 24"
+  expect receive("bo").lines()
+    == ["CHANGED 24 ann 2", "CELL emea * year 1200.00 free", "GONE emea/uk * year"]
+  expect_year("us *", "2960.00 partly_held")
+  expect_year("* *", "4160.00 partly_held")
+  expect send("ann", "SET us/uk rent year 500") == "ERR held"
+}
+
+fn refuse_moves_and_make_room_for_a_team() {
+  expect_replies([
+    ("MOVE us/uk", "ERR args"),
+    ("MOVE us/uk *", "ERR bad"),
+    ("MOVE emea/uk emea/gb", "ERR missing"),
+    ("MOVE us americas", "ERR missing"),
+    ("MOVE us/uk us/ny", "ERR exists"),
+    ("MOVE us/uk us", "ERR nested"),
+    ("MOVE us/uk us/ny/uk", "ERR nested"),
+    ("MOVE us/uk us/uk", "OK 24 unchanged"),
+    ("MOVE us/ny us/ny/sales", "OK 25"),
+    ("ADD us/ny/ops travel", "OK 26"),
+    ("MOVE us/ny/sales us/ny", "ERR nested"),
+    ("MOVE us/ny/ops us/ops", "OK 27"),
+    ("MOVE us/ny/sales us/ny", "OK 28"),
+  ])
+  expect receive("bo") == ""
+}
+
+fn reuse_the_old_name() {
+  expect send("ann", "ADD emea/uk travel") == "OK 29"
+  expect receive("bo") == "CHANGED 29 ann 1\nCELL emea/uk * year 0.00 free"
+  expect send("ann", "SET us * year 5440") == "OK 30"
+  expect_year("us/ny *", "4520.00 free")
+  expect_year("us/ops *", "0.00 free")
+  expect_year("us/uk rent", "480.00 held")
+  expect_year("us/uk travel", "440.00 free")
+}
+
+test "of two moves and a pin that are sent at once, only those that still can happen do" {
+  with_server(() => {
+    add_sample()
+    replies = simulate(
+      only: [],
+      () => tasks.all(
+        () => send("ann", "MOVE emea/uk uk"),
+        () => send("bo", "MOVE emea/de uk"),
+        () => send("cy", "PIN emea * year"),
+      ),
+    )
+
+    (revision, emea) = match replies {
+      ("ERR pinned", "ERR pinned", "OK 4") => (4, "2400.00")
+      ("OK 4", "ERR exists", "OK 5") | ("ERR exists", "OK 4", "OK 5") => (5, "1200.00")
+      else => panic("no order of the three gives {replies}")
+    }
+
+    expect send("di", "PINS") == "PINS {revision} 1\nPIN emea * year {emea}"
+    expect_year("emea *", "{emea} free pinned")
+    expect_year("* *", "2400.00 free")
+  })
+}
+
+test "whatever fails, a move takes all of its lines or none, and is kept if anyone heard of it" {
+  with_server(() => {
+    add_sample()
+    expect_replies([("ADD emea/uk rent", "OK 4"), ("HOLD emea/uk travel year", "OK 5")])
+    _ = send("cy", "WATCH * * year department")
+    (reply, news) =
+      simulate(() => tasks.all(() => send("ann", "MOVE emea/uk emea2"), () => receive("cy")))
+
+    reconnect("bo")
+    if reply == "OK 6" or news.contains("emea2") { expect has_moved() }
+    wait(1s)  // An edit whose reply was lost may still be on its way to the disk.
+    if has_moved() { expect reply != "ERR not_saved" }
+  })
+}
+
+// Expects the department's lines to be under just one of its names, and returns if it's the new
+// one.
+fn has_moved() -> Bool {
+  listing = send("bo", "TABLE emea/uk * year expense\nTABLE emea2 * year expense")
+  is_moved = listing.starts_with("TABLE 6")
+  cells = "CELL uk * year 1200.00 partly_held\nCELL uk rent year 0.00 free\n"
+    + "CELL uk travel year 1200.00 held"
+  expect listing
+    == if is_moved {
+      "TABLE 6 0\nTABLE 6 3\n{cells.replace("uk", "emea2")}"
+    } else {
+      "TABLE 5 3\n{cells.replace("uk", "emea/uk")}\nTABLE 5 0"
+    }
+
+  is_moved
 }
