@@ -305,6 +305,9 @@ fn Summary.drop_empty(edit self, touched: Map<Heading, Sums>) {
 
     if @sums[heading].line_count == 0 { @sums.swap_remove(heading) }
   }
+
+  // A move can take most of a table away at once, and `memory` counts only what's left.
+  if @sums.size < touched.size { @sums.shrink_to_fit() }
 }
 
 // ## The terms of the claims

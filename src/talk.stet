@@ -33,7 +33,9 @@ fn KeptTable.new(view: View) -> KeptTable {
   kept
 }
 
-fn KeptTable.make_room(self) -> Bool { @share.resize(@summary.memory()) }
+fn KeptTable.make_room(self, at_least: Size = 0) -> Bool {
+  @share.resize(max(@summary.memory(), at_least))
+}
 
 // `watched` is the table as the client last heard of it.
 unique type Session { name: Text, watched: KeptTable? = none }
@@ -91,13 +93,16 @@ fn send_changes(edit connection: listener.Connection, edit watched: KeptTable) {
 
   latest = database.state().revision
   while watched.summary.revision < latest {
+    // A message lists the cells that have gone, so their room is kept until it has been sent.
+    earlier_memory = watched.summary.memory()
     news = watched.summary.advance(database.state())
-    if not watched.make_room() {
+    if not watched.make_room(at_least: earlier_memory) {
       connection.mark_idle()  // Or the listener would reset the connection, and lose the BYE.
       fail listener.EndReason.full
     }
 
     if news is some(message) { send_message(edit connection, message) }
+    _ = watched.make_room()  // This can only give room back.
   }
 }
 

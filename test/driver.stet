@@ -57,10 +57,17 @@ pub fn Client.ask(edit self, request: Str, reply_start: Str) {
 
 // Adds lines with the longest names, each in a department of its own.
 pub fn fill_budget(port: net.Port, line_count: Int) {
+  add_lines(port, line_count, line => "{department(line)} {expense(line)}")
+}
+
+// Adds lines with the longest names, all in the first department.
+pub fn fill_department(port: net.Port, line_count: Int) {
+  add_lines(port, line_count, line => "{department(0)} {"item-{line}-".pad_end(128, 'e')}")
+}
+
+fn add_lines(port: net.Port, line_count: Int, names_of: fn(Int) -> Text) {
   _ = tasks.map_index(loader_count, loader => {
     var client = Client(port)
-    for line in loader..line_count by loader_count {
-      client.ask("ADD {department(line)} {expense(line)}", "OK")
-    }
+    for line in loader..line_count by loader_count { client.ask("ADD {names_of(line)}", "OK") }
   })
 }

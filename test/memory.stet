@@ -72,11 +72,11 @@ fn edit_in_a_crowd(port: net.Port, crowd: Crowd, axes: Str) {
 }
 
 // Returns as many watchers as the server has room for.
-fn watch_until_busy(port: net.Port) -> List<Client> {
+fn watch_until_busy(port: net.Port, view: Str = "* * year department") -> List<Client> {
   var watchers = List<Client>()
   for _ in 0..crowd_size {
     var watcher = Client(port)
-    watcher.send("WATCH * * year department")
+    watcher.send("WATCH {view}")
     header = watcher.read_line()
     if header == "ERR busy" { return watchers }
     _ = read_cells(edit watcher, header)
@@ -165,6 +165,30 @@ fn edit_beside_slow_readers_of_pins(port: net.Port) {
   }
 }
 
+// Their tables are then empty, but the messages that say so are as large as the tables were.
+fn move_away_from_slow_watchers(port: net.Port) {
+  driver.fill_department(port, line_count)
+  (source, target) = (driver.department(0), driver.department(1))
+  cell_count = (1 + line_count) * (1 + 12)
+  var watchers = watch_until_busy(port, "{source} * year expense month"), editor = Client(port)
+  editor.ask("MOVE {source} {target}", "OK {line_count + 1}")
+  for edit watcher in watchers {
+    watcher.expect_line("CHANGED {line_count + 1} ann {cell_count}")
+  }
+
+  editor.ask("TABLE {target} * year expense month", "ERR busy")
+
+  for edit watcher in watchers {
+    for _ in 0..cell_count { watcher.expect_line("GONE {source} ") }
+    watcher.ask("PINS", "PINS ")  // The reply shows that the server is done with the message.
+  }
+
+  newcomers = watch_until_busy(port, "{target} * year expense month")
+  if newcomers.size != watchers.size {
+    panic("{watchers.size} tables went, which made room for {newcomers.size}")
+  }
+}
+
 fn main() {
   port = settings.port("PORT") else panic("PORT isn't set")
   with_server(port, "slow readers", () => watch_beside_slow_readers(port))
@@ -178,4 +202,5 @@ fn main() {
   with_server(port, "watchers who come one by one", () => edit_while_busy(port))
   with_server(port, "watchers who leave", () => reuse_room(port))
   with_server(port, "a watcher who adds too many lines", () => outgrow_room(port))
+  with_server(port, "watchers whose department moves", () => move_away_from_slow_watchers(port))
 }
