@@ -9,6 +9,7 @@ const loader_count = 100
 
 pub fn department(number: Int) -> Text { "team-{number}-".pad_end(128, 'd') }
 pub fn expense(number: Int) -> Text { "kind-{number % 10}/item-{number % 100}-".pad_end(128, 'e') }
+pub fn own_expense(number: Int) -> Text { "item-{number}-".pad_end(128, 'e') }
 
 pub fn start_server(port: net.Port, memory: Setting) -> exec.Child {
   program = Env.get("PROGRAM") else panic("PROGRAM isn't set")
@@ -26,6 +27,12 @@ pub fn start_server(port: net.Port, memory: Setting) -> exec.Child {
 
 pub fn stop_server(server: exec.Child) {
   if exec.stop(server, :term, 20s) is not :exited(0) { panic("the server didn't stop cleanly") }
+}
+
+pub fn timed<E>(what: Str, work: fn() fails E) {
+  began = Clock.monotonic()
+  work()
+  Console.print("{what}: {(Clock.monotonic() - began).ms()} ms")
 }
 
 pub unique type Client { socket: net.Conn, connection: listener.Connection }
@@ -61,8 +68,8 @@ pub fn fill_budget(port: net.Port, line_count: Int) {
 }
 
 // Adds lines with the longest names, all in the first department.
-pub fn fill_department(port: net.Port, line_count: Int) {
-  add_lines(port, line_count, line => "{department(0)} {"item-{line}-".pad_end(128, 'e')}")
+pub fn fill_department(port: net.Port, line_count: Int, first: Int = 0) {
+  add_lines(port, line_count, line => "{department(0)} {own_expense(first + line)}")
 }
 
 fn add_lines(port: net.Port, line_count: Int, names_of: fn(Int) -> Text) {

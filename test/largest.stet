@@ -2,7 +2,7 @@
 // clients watch. It prints how long each part takes.
 import net
 import settings
-import ./driver { Client, department, expense, fill_budget, start_server, stop_server }
+import ./driver { Client, department, expense, fill_budget, start_server, stop_server, timed }
 
 const line_count = 50_000
 const watcher_count = 100
@@ -21,12 +21,6 @@ fn expect_cells(edit client: Client, count: Int, total: Str, depth: Int) {
 
 fn cents_of(amount: Str) -> Int {
   amount.replace(".", "").to_int() else panic("bad amount {amount}")
-}
-
-fn timed<E>(what: Str, work: fn() fails E) {
-  began = Clock.monotonic()
-  work()
-  Console.print("{what}: {(Clock.monotonic() - began).ms()} ms")
 }
 
 fn expect_equal_departments(edit client: Client) {
