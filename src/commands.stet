@@ -1,5 +1,5 @@
 // The commands that edit the budget. Each works out all of its changes before any is made.
-part moving, setting, proofs/commands, proofs/setting
+part moving, setting, proofs/commands, proofs/moving, proofs/setting
 
 import ./figures {
   Row, covers, has_detail, is_in_order, is_inside, is_near_share, is_under, period_details,
@@ -15,7 +15,7 @@ import ./ranks { Ranks }
 import ./rejection { Rejection }
 import ./rounding { is_between_departments }
 import ./spreading { is_fair, is_fair_to_line, is_fair_to_runs }
-import ./state { LineChange, State, growth_of, lines_added, max_lines }
+import ./state { LineChange, State, growth_of, lines_added, max_lines, shift }
 import ./views { Heading, Scope }
 
 // Returns the reply.
@@ -26,7 +26,7 @@ pub fn run(edit state: State, editor: Str, command: Command) -> Text fails Rejec
 
   // **Holds.** Under every command, a held detail keeps its amount. It stays held, unless the
   // command is a RELEASE of a figure that has it. A MOVE takes it along with its line.
-  claim holds_stay_put(old state, state, command)
+  claim if succeeds { holds_stay_put(old state, state, command) }
 
   // **Pins.** A pinned total keeps its amount to the cent, under every command but a PIN or an
   // UNPIN of that very figure. That relies on pins being nested, which they always are.
@@ -37,6 +37,12 @@ pub fn run(edit state: State, editor: Str, command: Command) -> Text fails Rejec
   // on totals and shares.
   claim if succeeds { is_carried_out(old state, state, command) }
   claim if succeeds { updates_pins(old state, state, command) }
+
+  // **Moves.** No money is gained or lost, and no line is lost or doubled.
+  claim if command is :move(_) {
+    state.total == old state.total
+      and state.lines.count_in(:all) == (old state.lines).count_in(:all)
+  }
 
   // **No surprises.** Setting a total to its current value changes nothing.
   claim if command is :set(scope, target) and target == total(details(old state, scope)) {
@@ -58,6 +64,7 @@ pub fn run(edit state: State, editor: Str, command: Command) -> Text fails Rejec
     or (state.has_recorded_edit_of(old state) and state.last_edit_is_by(editor))
 
   // These are what the store's rules need.
+  claim if succeeds and command is :move(_) { state.has_every_line_of(old state) }
   claim if (old state).is_valid() { state.is_valid() }
   claim state.lines.sum_change(old state.lines, line => line.total())
     == state.total - old state.total
@@ -87,6 +94,12 @@ pub fn run(edit state: State, editor: Str, command: Command) -> Text fails Rejec
     if command == :pin(scope, none) { keeps_total(old state, state, scope) }
   } by {
     untouched_total_is_kept(old state, state, made, scope)
+  }
+
+  prove if command is :move(_) {
+    state.has_every_line_of(old state) and (not (old state).is_unnested() or state.is_unnested())
+  } by {
+    if command is :move(move) { move_keeps_the_budget(old state, state, move) }
   }
 
   prove updates_pins(old state, state, command)

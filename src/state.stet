@@ -82,6 +82,8 @@ fn keeps_holds(before: Line?, after: Line?) -> Bool {
 
 // Returns whether a department has gained this very line, as it does in a move.
 fn has_arrived(before: State, after: State, expense: Name, line: Line?) -> Bool {
+  claim if line is not none { result == after.has_gained(before, expense, line) }
+
   after.lines
     .all_with_key(it => it.expense, expense)
     .keys()
@@ -400,6 +402,21 @@ pub spec fn State.can_take(self, changes: [LineChange]) -> Bool {
 pub spec fn State.follows(self, before: State, changes: [LineChange]) -> Bool {
   (every change in changes { @lines.row(change.key) == change.after }) and every key: LineKey {
     @lines.row(key) == before.lines.row(key) or changes.any(change => change.key == key)
+  }
+}
+
+// Whether each line of `before` is here as it was, or has gone to another department.
+pub spec fn State.has_every_line_of(self, before: State) -> Bool {
+  every key: LineKey {
+    if before.lines.row(key) is some(line) {
+      @lines.row(key) == line or (@lines.row(key) is none and @has_gained(before, key.1, line))
+    }
+  }
+}
+
+pub spec fn State.has_gained(self, before: State, expense: Str, line: Line?) -> Bool {
+  any key: LineKey {
+    key.1 == expense and before.lines.row(key) is none and @lines.row(key) == line
   }
 }
 

@@ -148,6 +148,7 @@ proof fn command_keeps_pin(
   require before.has_nested_pins()
     and before.is_pinned(figure)
     and not is_about_pin(command, figure)
+  require if command is :move(_) { shifts_no_pin(before, changes) }
   claim keeps_total(before, after, figure)
 
   match command {
@@ -155,6 +156,7 @@ proof fn command_keeps_pin(
       set_keeps_pin(before, after, changes, scope, target, before.pin_list(), figure)
     :pin(scope, some(target)) =>
       set_keeps_pin(before, after, changes, scope, target, other_pins(before, scope), figure)
+    :move(_) => total_follows_changes(before, after, changes, figure)
     else => untouched_total_is_kept(before, after, changes, figure)
   }
 }
@@ -165,7 +167,13 @@ proof fn command_keeps_a_line(before: State, after: State, command: Command, fig
     before.is_pinned(figure) and not is_needed_by_a_pin(before, key)
   }
 
+  require if command is :move(_) {
+    before.is_pinned(figure) and refusal(before, command) is none
+  }
+
   claim after.has_line(figure, none)
+
+  if command is :move(move) { move_keeps_a_line(before, after, move, figure) }
 }
 
 proof fn pins_stay_sound(before: State, after: State, command: Command) {
