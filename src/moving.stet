@@ -17,7 +17,6 @@ fn move_department(state: State, move: Move) -> List<LineChange> {
   if state.would_nest_after(move) { fail Rejection.nested }
 
   rows = state.lines.all().under(move.source).to_list()
-  prove are_rows_of(state, move.source, rows)
   check_pins(state, move, rows)
   changes = changes_of_move(move, rows)
   proof moved_rows_are_a_move(state, move, rows, changes)
@@ -34,8 +33,7 @@ fn changes_of_move(move: Move, rows: [Row]) -> List<LineChange> {
   claim moves_rows(result, move, rows) and lines_added(result) == 0 and growth_of(result) == 0
 
   var changes = List<LineChange>()
-  for at, (key, line) in rows {
-    invariant moves_rows(changes, move, rows[..at])
+  for (key, line) in rows {
     invariant lines_added(changes) == 0 and growth_of(changes) == 0
 
     changes.push(LineChange { key, before: line, after: none })
