@@ -55,6 +55,7 @@ A request is one line of words. A *line* of the budget is one department's plan 
 | `LOGIN token` | Signs in. It has to come first. |
 | `ADD department expense` | Adds a line, whose details are zero. |
 | `REMOVE department expense` | Removes a line whose details are all zero and free. |
+| `MOVE old new` | Renames a department, or moves it to another group, with all of its lines. |
 | `SET figure amount` | Spreads the amount, such as `1200` or `1200.50`, over the figure's details. |
 | `HOLD figure`, `RELEASE figure` | Holds or releases each of the figure's details. |
 | `PIN figure [amount]` | Pins the figure's total. With an amount, it first sets the figure as SET would, ignoring its own pin. |
@@ -74,7 +75,7 @@ Edits happen one after another, and each that changes something takes the next *
 | `CHANGED revision editor n` | That person's edit changed the n cells that follow. It can come between any two replies, but never inside one. |
 | `RESET revision n` | The watcher fell too far behind to be told of each edit. The n cells that follow replace its table. |
 | `CELL figure amount holding [pinned]` | One cell. Its details are `free`, `partly_held` or `held`. It ends with `pinned` if its three words are a pin's. |
-| `GONE figure` | A cell's last line was removed. |
+| `GONE figure` | A cell's last line was removed, or moved away. |
 | `PINS revision n` | The n pins follow, each as `PIN figure amount`, in byte order. |
 | `BYE reason` | The server is closing the connection: `busy`, `shutdown`, `idle` or `too_long`. |
 
@@ -118,6 +119,41 @@ PIN and UNPIN get `missing` if no line matches. Any two pins have to be apart, o
 
 Data from before there were pins opens as it is. Back it up first if you may go back, since the older server refuses data that has the table of pins.
 
+## Moving a department
+`MOVE old new` makes each line of the department `old` a line of `new`, in one edit. Each detail keeps its amount, and a held one is still held. The department then counts toward the groups of its new name, and the old name is free to use again. On a new budget:
+
+    > ADD emea/de travel
+    OK 1
+    > ADD emea/uk travel
+    OK 2
+    > SET emea * year 2400
+    OK 3
+    > WATCH emea * year department
+    TABLE 3 3
+    CELL emea * year 2400.00 free
+    CELL emea/de * year 1200.00 free
+    CELL emea/uk * year 1200.00 free
+    > MOVE emea/uk us/uk
+    OK 4
+    CHANGED 4 ann 2
+    CELL emea * year 1200.00 free
+    GONE emea/uk * year
+
+These are checked in order:
+
+| Answer | When |
+|-|-|
+| `ERR args` | There aren't two arguments. |
+| `ERR bad` | A name is malformed, or is `*`. |
+| `ERR missing` | No line has exactly the department `old`. So a group can't be moved in one request. |
+| `OK revision unchanged` | `new` is the same as `old`. |
+| `ERR exists` | `new` has lines. Departments aren't merged. |
+| `ERR nested` | `new` is above or below a department that has lines, other than `old`. So `us/ny` can become `us/ny/sales`. |
+| `ERR pinned` | A pinned total would change, because a detail that isn't zero would enter or leave it. |
+| `ERR in_use` | A pin would be left with no line. |
+
+**Pins stay with their names,** and don't follow a department. With `emea * year` pinned, `emea/fr` can become `emea/france`, but can't take its money to `us`. With `emea/fr * year` pinned, it can't be renamed either. UNPIN first, and PIN again afterward.
+
 ## Rounding
 A total's *exact share* of a SET is its held details, plus the unrounded shares of its free ones. With pins, this section is about each step separately, and what a step passes over counts as held. Counted over the figure's expenses and period, these are **guaranteed** to be less than a cent from their exact shares, so a share that's a whole number of cents is met exactly:
 - each department, and each group of departments at every level
@@ -134,12 +170,13 @@ NOTES.md has the rule for who gets an odd cent.
 ## What's proved
 **Edits.** These are the claims on `run` in src/commands.stet, which is the only way to edit one.
 - An edit is refused exactly when one of the reasons from `exists` to `pinned` in src/rejection.stet applies, and gets that reason. A refused edit changes nothing.
-- A held detail keeps its amount under every command, and stays held until a RELEASE covers it.
+- A held detail keeps its amount under every command, and stays held until a RELEASE covers it. A MOVE takes it along with its line.
 - A pinned total keeps its amount to the cent under every command but a PIN or UNPIN of that very figure. PIN pins its figure's new total, UNPIN removes that pin, and nothing else changes a pin.
 - SET, and PIN with an amount, change only the free amounts of their own figure or of the innermost pin around it, and none that they pass over. The figure then adds up to the target exactly.
 - In each of the two steps, each group of departments, department, line and detail is less than a cent from its exact share, even in a spread over zeros.
 - In each step, a cut never raises a detail, and a raise never cuts one. A SET to the current total changes nothing.
 - HOLD and RELEASE mark just their figure's details, and change no amount. ADD and REMOVE touch one line, which is blank. UNPIN, and PIN with no amount, touch none.
+- MOVE gives the new name just the lines that the old one had, with the same expenses, amounts and holds, and touches no others. The old name is left with none, and the budget has as many lines and as much money as before.
 - An edit takes the next revision exactly if it changes a line or a pin, and the reply says which.
 - A budget that began empty never passes its limits on lines, pins or money. Each pin has a line, and its amount is what its details add up to. Its pins always nest, and no name is both a group and a line's. The claims on pinned totals, and on departments and groups, rely on those last two facts, which aren't checked again when saved data is loaded.
 
@@ -154,7 +191,7 @@ NOTES.md has the rule for who gets an odd cent.
 
 **Where the proofs stop.** They cover calls that return, so they don't rule out a panic or running out of memory. They begin with a parsed request, end before its reply is sent, and take the months of each period from src/periods.stet. They assume that the store's tables work as documented, and say nothing of the disk or the network.
 
-**Checked at every edit** too, before anything is saved: no held detail changed or was removed, and the whole budget's total moved by as much as its details did.
+**Checked at every edit** too, before anything is saved: no held detail changed or was removed, unless another department gained its line just as it was, and the whole budget's total moved by as much as its details did.
 
 **Only tested:** the rest.
 - A plain model is compared with each reply, table and message. That covers parsing, the months of each period, who gets an odd cent, the reply to PINS, and that a message lists its cells once each and in order.
@@ -162,13 +199,14 @@ NOTES.md has the rule for who gets an odd cent.
 - Examples cover the timeouts, a request's size, and how far behind a watcher may fall before a RESET.
 - Simulations cover sign-in, edits that race, that watchers are woken and see only what's saved, stalled watchers, a full disk, a failed sync and crashes.
 - test/largest.stet runs the built server on 600,000 details with 100 watchers. Spreading over all of them takes 0.3 to 0.5 s, and the run needs about 300 MB. It then makes 1,000 pins, and both steps over the whole budget take about as long. By hand, with names 62 levels deep and every pin over every line, they took 0.6 s.
+- test/largest_move.stet moves a department that has all 50,000 lines, with the longest names, and then kills the server. By hand, such a move took 1.5 to 3 s, during which other requests wait, and a run of them needed about 550 MB. Moving 1,000 lines in a full budget with 1,000 pins took under 0.2 s.
 - test/memory.stet runs it in little memory, among slow readers and crowds that want more large tables than fit. Every edit is still confirmed, and each client is served in full or told `busy`.
 
 **Neither proved nor tested:** `ERR busy` at sign-in, and `BYE busy` when there are too many connections.
 
 ## The code
 - **main**, **sign_in** and **talk** start the server and handle connections. **protocol** parses requests.
-- **commands** works out an edit's changes, with **setting** for the two steps of a SET. Each step uses **passing** and **ranks** to find the details that it passes over, and then **spreading** and **rounding**. **state** saves the changes, and remembers the latest for watchers.
+- **commands** works out an edit's changes, with **moving** for a MOVE and **setting** for the two steps of a SET. Each step uses **passing** and **ranks** to find the details that it passes over, and then **spreading** and **rounding**. **state** saves the changes, and remembers the latest for watchers.
 - **summaries** adds up a table, and follows it from one edit to the next. **messages** writes its cells out, and **room** limits the memory that tables take.
 - **names**, **periods**, **lines**, **pins** and **views** have the budget's terms.
 - **figures** says what a figure stands for, in terms that only claims use. src/proofs/ has the lemmas.
