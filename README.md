@@ -168,17 +168,18 @@ For example, give 1,000 departments `rent` and `travel`, spread 1000010 over the
 NOTES.md has the rule for who gets an odd cent.
 
 ## What's proved
-**Edits.** These are the claims on `run` in src/commands.stet, which is the only way to edit one.
+**Edits.** These are the claims on `run` in src/commands.stet, which is the only way to edit the budget.
 - An edit is refused exactly when one of the reasons from `exists` to `pinned` in src/rejection.stet applies, and gets that reason. A refused edit changes nothing.
-- A held detail keeps its amount under every command, and stays held until a RELEASE covers it. A MOVE takes it along with its line.
+- A held detail keeps its amount under every command, and stays held until a RELEASE covers it. A MOVE takes it along with its line. That's about details, and not a held group's total, which changes if a department moves in or out.
 - A pinned total keeps its amount to the cent under every command but a PIN or UNPIN of that very figure. PIN pins its figure's new total, UNPIN removes that pin, and nothing else changes a pin.
 - SET, and PIN with an amount, change only the free amounts of their own figure or of the innermost pin around it, and none that they pass over. The figure then adds up to the target exactly.
 - In each of the two steps, each group of departments, department, line and detail is less than a cent from its exact share, even in a spread over zeros.
 - In each step, a cut never raises a detail, and a raise never cuts one. A SET to the current total changes nothing.
 - HOLD and RELEASE mark just their figure's details, and change no amount. ADD and REMOVE touch one line, which is blank. UNPIN, and PIN with no amount, touch none.
 - MOVE gives the new name just the lines that the old one had, with the same expenses, amounts and holds, and touches no others. The old name is left with none, and the budget has as many lines and as much money as before.
-- An edit takes the next revision exactly if it changes a line or a pin, and the reply says which.
-- A budget that began empty never passes its limits on lines, pins or money. Each pin has a line, and its amount is what its details add up to. Its pins always nest, and no name is both a group and a line's. The claims on pinned totals, and on departments and groups, rely on those last two facts, which aren't checked again when saved data is loaded.
+- An edit takes the next revision if it changes a line or a pin. If it's accepted and changes neither, its reply ends with `unchanged`.
+- A budget that began empty never passes its limits on lines, pins or money. Each pin has a line, and its amount is what its details add up to.
+- In such a budget, any two pins are apart or one is inside the other, and no department or expense that has lines is also a group. The claims on pinned totals, and on the shares of departments and groups, rely on that. It isn't checked again when saved data is loaded.
 
 **Tables and watchers.** These are in src/summaries.stet, src/messages.stet and src/proofs/watching.stet.
 - A table has a cell for each figure that it shows and that has details, and no others. Each cell is the sum of its details, and says rightly whether none, some or all are held, and whether it's pinned.
@@ -187,11 +188,11 @@ NOTES.md has the rule for who gets an odd cent.
 
 **Connections.** No table is made, no pins are listed and no edit is run before a sign-in, and an edit goes under the name that goes with that sign-in's token. Each message that's worked out for a watcher is handed to its connection, whole and in order, unless the connection ends first.
 
-**Room for tables.** The room that's given out never comes to more than there is, and more is refused only if it wouldn't fit. That every table asks for enough, and gives it back, is only tested.
+**Room for tables.** Tables are never granted more than their part of the memory, and one is refused room only if it wouldn't fit. That every table asks for enough, and gives it back, is only tested. A table is built or grown before it asks, so the server can still run out of memory. A very large MOVE beside large watched tables has done that, and cut off its editor or watchers with no message (see REVIEWS.md).
 
-**Where the proofs stop.** They cover calls that return, so they don't rule out a panic or running out of memory. They begin with a parsed request, end before its reply is sent, and take the months of each period from src/periods.stet. They assume that the store's tables work as documented, and say nothing of the disk or the network.
+**Where the proofs stop.** They cover calls that return, so they don't rule out a panic or running out of memory. They don't cover parsing a request, handing it to the right code or sending its reply, and they take the months of each period from src/periods.stet. They assume that the store's tables work as documented, and say nothing of the disk or the network.
 
-**Checked at every edit** too, before anything is saved: no held detail changed or was removed, unless another department gained its line just as it was, and the whole budget's total moved by as much as its details did.
+**Checked at every edit** too, before anything is saved: the whole budget's total moved by as much as its details did, and each held detail kept its amount, either where it was or in a line that moved to another department.
 
 **Only tested:** the rest.
 - A plain model is compared with each reply, table and message. That covers parsing, the months of each period, who gets an odd cent, the reply to PINS, and that a message lists its cells once each and in order.
@@ -200,7 +201,7 @@ NOTES.md has the rule for who gets an odd cent.
 - Simulations cover sign-in, edits that race, that watchers are woken and see only what's saved, stalled watchers, a full disk, a failed sync and crashes.
 - test/largest.stet runs the built server on 600,000 details with 100 watchers. Spreading over all of them takes 0.3 to 0.5 s, and the run needs about 300 MB. It then makes 1,000 pins, and both steps over the whole budget take about as long. By hand, with names 62 levels deep and every pin over every line, they took 0.6 s.
 - test/largest_move.stet moves a department that has all 50,000 lines, with the longest names, and then kills the server. By hand, such a move took 1.5 to 3 s, during which other requests wait, and a run of them needed about 550 MB. Moving 1,000 lines in a full budget with 1,000 pins took under 0.2 s.
-- test/memory.stet runs it in little memory, among slow readers and crowds that want more large tables than fit. Every edit is still confirmed, and each client is served in full or told `busy`.
+- test/memory.stet runs it in little memory, among slow readers and crowds that want more large tables than fit. In those runs, every edit is still confirmed, and each client is served in full or told `busy`.
 
 **Neither proved nor tested:** `ERR busy` at sign-in, and `BYE busy` when there are too many connections.
 
