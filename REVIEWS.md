@@ -30,3 +30,36 @@ Both were seen with `STET_MEMORY=1G`, which README.md gives for the largest budg
 - Four editors racing MOVE and SET inside a pin, through 30 kills and shutdowns. No confirmed edit, line or hold was lost. A data file that's emptied, removed or has a flipped bit was either refused or did no harm.
 - 50,000 lines in four shapes, with 1,000 pins, 200 watchers, stalled watchers and crowds that want large tables.
 - README.md's example of an expense that rounding puts 2.50 out. It's as described, and the pins ticket accepts it.
+
+## 2027-01-08, of fb40a0e (the same code, looking where the first review didn't)
+Two more bugs. They're like the two above, but need no MOVE. I saw no wrong amount, and no data lost by the program.
+
+### Bugs
+Both were seen with `STET_MEMORY=512M`, which is all that README.md asks for short of the largest budget. The budget has 40,000 lines: departments `d0-` to `d3999-`, each with expenses `e0-` to `e9-`, all padded with `x` to 128 bytes. It was given `SET * * year 123456789.01`. I saw neither bug with names of 96, 64 or 32 bytes, nor with 50,000 lines in 1 GB.
+
+**1. After many small edits, nobody can set the whole budget while large tables are watched.**
+- Input: 200,000 edits of one detail each, with no restart. Edit `n`, from 0, is `SET department expense mar` with the amount `1000 + n`, taking the lines in turn. Four clients then send `WATCH * * year department expense`, are accepted, and read all that they're sent. Then `SET * * year 200000000`.
+- Right answer: `OK 240002`, with a CHANGED for each watcher. The target can be met, and by NOTES.md it's tables that get `busy` when they don't fit.
+- What it did: in five of six runs, the editor's connection was reset with no `ERR` or `BYE`, and the edit wasn't made. The log says `task stopped: Memory`. In three of them it stayed that way: four tries over 40 s all failed, and so did `HOLD * * jan`, until a watcher sent UNWATCH. A SET of one detail still worked.
+- Also seen with 30,000 lines, six large tables and 600 small ones. Not seen with three watchers, or after 150,000 edits.
+
+**2. A plain SET cuts off a watcher with no message, though its table hasn't grown.**
+- Input: the same four watchers, without the small edits. Then `SET * * year 200000000`, `300000000` and `400000000`, 3 s apart.
+- Right answer: each watcher gets three CHANGED messages, by rule 6 of NOTES.md. Its table was given room and is the same size, and it's never more than one edit behind. At worst, it should get `BYE busy`.
+- What it did: each SET got `OK`, but at the third one watcher was reset, in each of three runs. The log says `task stopped: Memory`.
+- Also seen with 30,000 lines and five watchers after 50,000 small edits, and with 15,000 lines and 11 watchers after 200,000.
+
+### For the owner to decide
+- **Taking back a slip inside a pin can leave other departments' money moved.** Give `emea/de` 12000.00, `emea/uk` 1200.00 and `emea/fr` nothing, with a line each, and `PIN emea * year`. `SET emea/fr * year 13200` and then `SET emea/fr * year 0` leave the other two at 6600.00 each. That's the rule on zeros, but there's no undo or saved history to get the old amounts from.
+- **One expense's month can be well out, and a later raise multiplies that.** With regions `r0` to `r9`, each with 500 departments that have `e0` to `e9`, `SET * * year 6003000` over zeros gives `e0` 50050.00 in each of January to June and 50000.00 in the rest. Its share is 50025.00. After a tenfold raise, January is 250.00 out. README.md gives no guarantee here, but its example is 2.50.
+- **A blank line closes the connection.** So does `set` in lower case. Each gets `ERR unknown`, so a stray Enter in `nc` ends the sign-in and the watch, and a file of requests stops at its first blank line. If a file's last line has no newline, that edit is dropped with no reply.
+- **When the room is full, a watcher can't change to a smaller table.** With 5,000 departments of ten lines in 1 GB, one that had `* * year department expense` got `ERR busy` for `WATCH * * year department`, which is a tenth of the size. It was accepted after UNWATCH.
+- **Restoring a backup under a running server can lose edits that it then confirms.** After `cp backup/* data/`, five SETs got `OK`, and the next start refused the data as damaged. When I swapped the folder for a copy, one SET got `OK` in one of four tries, and was missing after a restart. README.md doesn't say how to back up or restore.
+
+### What I tried
+- Long runs: 230,000 changed lines in edits of 1 to 17 lines, and as many PINs. The history's memory stayed within README.md's 220 MB.
+- Spreads over 5,000 to 50,000 lines in 512 MB and 1 GB, with the room full of tables and up to 1,000 small ones besides. Up to 60 editors set the whole budget at once.
+- 2,000 pipelined requests that each read the whole budget, which held no other edit up for 0.1 s. Pipelined edits from a client that has closed its sending side, and requests sent in pieces for 80 s, with and without a watch.
+- Data written by 2c2e898 and f9b1be1, after a kill and after a shutdown. It opens unchanged, and those builds refuse it once it has a pin, as README.md says.
+- Six takeovers by `STET_TAKE_OVER`, among 270,000 edits. No revision was lost or given twice.
+- A limit on file size that's reached and then lifted, a data folder behind a link, and one that's removed, moved or overwritten while in use.
