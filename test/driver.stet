@@ -1,5 +1,6 @@
 // Starts the built server and talks to it, for the scripts in this folder.
 import exec
+import io
 import net
 import tasks
 import server/listener
@@ -7,6 +8,7 @@ import server/listener
 const token: Literal = "0123456789abcdef0123"
 const loader_count = 100
 
+pub fn padded(name: Str) -> Text { name.pad_end(128, 'x') }
 pub fn department(number: Int) -> Text { "team-{number}-".pad_end(128, 'd') }
 pub fn expense(number: Int) -> Text { "kind-{number % 10}/item-{number % 100}-".pad_end(128, 'e') }
 pub fn own_expense(number: Int) -> Text { "item-{number}-".pad_end(128, 'e') }
@@ -27,6 +29,14 @@ pub fn start_server(port: net.Port, memory: Setting) -> exec.Child {
 
 pub fn stop_server(server: exec.Child) {
   if exec.stop(server, :term, 20s) is not :exited(0) { panic("the server didn't stop cleanly") }
+}
+
+// Runs a server for as long as `work` takes, and then removes its data.
+pub fn run_server<E>(port: net.Port, memory: Setting, work: fn() fails E) {
+  server = start_server(port, memory)
+  work()
+  stop_server(server)
+  io.remove_tree("data")
 }
 
 pub fn timed<E>(what: Str, work: fn() fails E) {
@@ -62,6 +72,47 @@ pub fn Client.ask(edit self, request: Str, reply_start: Str) {
   @expect_line(reply_start)
 }
 
+// A message's first line, and its first cell if it has one.
+pub data Heard { header: Text, first_cell: Text = "" }
+
+// Reads a whole message, or else a `busy` that comes in its place.
+pub fn Client.hear(edit self) -> Heard {
+  var heard = Heard { header: @read_line() }
+  if heard.header is "ERR busy" | "BYE busy" { return heard }
+
+  count = heard.header.words().last()?.to_int() else panic("expected cells, but got {heard.header}")
+  for at in 0..count {
+    line = @read_line()
+    if line.first_bytes(5) is not "CELL " | "GONE " { panic("expected a cell, but got {line}") }
+    if at == 0 { heard.first_cell = line }
+  }
+
+  heard
+}
+
+pub fn Client.expect_message(edit self, header: Str, first_cell: Str? = none) {
+  heard = @hear()
+  if heard.header != header or (first_cell is some(cell) and heard.first_cell != cell) {
+    panic("expected {header}, but got {heard}")
+  }
+}
+
+// Has up to `count` clients watch a table, one after another, until one is told `busy`. Returns those
+// that were accepted.
+pub fn start_watchers(port: net.Port, view: Str, count: Int) -> List<Client> {
+  var watchers = List<Client>()
+  for _ in 0..count {
+    var watcher = Client(port)
+    watcher.send("WATCH {view}")
+    header = watcher.hear().header
+    if header == "ERR busy" { break }
+    if not header.starts_with("TABLE ") { panic("expected a table, but got {header}") }
+    watchers.push(watcher)
+  }
+
+  watchers
+}
+
 // Adds lines with the longest names, each in a department of its own.
 pub fn fill_budget(port: net.Port, line_count: Int) {
   add_lines(port, line_count, line => "{department(line)} {expense(line)}")
@@ -72,9 +123,14 @@ pub fn fill_department(port: net.Port, line_count: Int, first: Int = 0) {
   add_lines(port, line_count, line => "{department(0)} {own_expense(first + line)}")
 }
 
-fn add_lines(port: net.Port, line_count: Int, names_of: fn(Int) -> Text) {
+pub fn add_lines(port: net.Port, line_count: Int, names_of: fn(Int) -> Text) {
+  make_edits(port, line_count, line => "ADD {names_of(line)}")
+}
+
+// Many clients share the work, so that their edits share the waits for the disk.
+pub fn make_edits(port: net.Port, count: Int, request_of: fn(Int) -> Text) {
   _ = tasks.map_index(loader_count, loader => {
     var client = Client(port)
-    for line in loader..line_count by loader_count { client.ask("ADD {names_of(line)}", "OK") }
+    for number in loader..count by loader_count { client.ask(request_of(number), "OK") }
   })
 }

@@ -1,11 +1,10 @@
 // Runs the built server on a tenth of the largest budget, in a tenth of the memory, while a crowd
 // asks for more large tables than can fit. Whatever the crowd does, every edit has to be confirmed,
 // a small table has to be served, and each of the crowd has to be served in full or told `busy`.
-import io
 import net
 import settings
 import tasks
-import ./driver { Client, fill_budget, start_server, stop_server }
+import ./driver { Client, fill_budget }
 
 const line_count = 5_000
 const crowd_size = 40
@@ -46,10 +45,7 @@ fn is_served(port: net.Port, request: Str) -> Bool {
 
 fn with_server<E>(port: net.Port, name: Str, work: fn() fails E) {
   Console.print(name)
-  server = start_server(port, memory: "100M")
-  work()
-  stop_server(server)
-  io.remove_tree("data")
+  driver.run_server(port, "100M", work)
 }
 
 fn edit_in_a_crowd(port: net.Port, crowd: Crowd, axes: Str) {
