@@ -97,8 +97,8 @@ pub fn Client.expect_message(edit self, header: Str, first_cell: Str? = none) {
   }
 }
 
-// Has up to `count` clients watch a table, one after another, until one is told `busy`. Returns those
-// that were accepted.
+// Has up to `count` clients watch a table, one after another, until one is told `busy`. Returns
+// those that were accepted.
 pub fn start_watchers(port: net.Port, view: Str, count: Int) -> List<Client> {
   var watchers = List<Client>()
   for _ in 0..count {
