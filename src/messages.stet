@@ -6,7 +6,7 @@ part of summaries
 pub type Message { header: Text, cells: List<ListedCell> }
 
 // `content` is none if the cell has gone.
-data ListedCell { heading: Frozen<Heading>, period: Period, is_pinned: Bool, content: Cell? }
+data ListedCell { heading: SharedHeading, period: Period, is_pinned: Bool, content: Cell? }
 
 const cells_per_piece = 200  // With the longest names, that's about 60 KB.
 
@@ -43,6 +43,7 @@ fn Summary.listing_as(self, kind: Str) -> Message {
   var cells = List<ListedCell>()
   spec var places: [Place] = []
   headings = @sums.keys().sorted()
+  cells.reserve(headings.size * periods.size)
   for row, heading in headings {
     invariant text_of(cells) == @lines_for(places) and cells.size == places.size
     invariant every place: Place {
@@ -50,7 +51,6 @@ fn Summary.listing_as(self, kind: Str) -> Message {
     }
 
     sums = @sums[heading]
-    frozen = Frozen.of(heading)
     for column, period in periods {
       invariant text_of(cells) == @lines_for(places) and cells.size == places.size
       invariant every place: Place {
@@ -60,7 +60,7 @@ fn Summary.listing_as(self, kind: Str) -> Message {
       }
 
       is_pinned = has_place(@pinned, heading, period)
-      cells.push(ListedCell { heading: frozen, period, is_pinned, content: sums.cell(period) })
+      cells.push(ListedCell { heading, period, is_pinned, content: sums.cell(period) })
       spec places = places + [(heading, period)]
     }
   }
@@ -73,7 +73,7 @@ fn Summary.listing_as(self, kind: Str) -> Message {
 // Returns the message that lists the cells that differ from these earlier ones, if any do.
 fn Summary.news(
   self,
-  earlier_sums: Map<Heading, Sums>,
+  earlier_sums: Map<SharedHeading, Sums>,
   earlier_pins: Set<Place>,
   editor: Str,
   was: ProofOnly<Summary>,
@@ -88,6 +88,7 @@ fn Summary.news(
   periods = @view.periods()
   headings = earlier_sums.keys().sorted()
   var cells = List<ListedCell>()
+  cells.reserve(headings.size * periods.size)
   spec var places: [Place] = []
   for row, heading in headings {
     invariant text_of(cells) == @lines_for(places) and cells.size == places.size
@@ -97,7 +98,6 @@ fn Summary.news(
     }
 
     (before, after) = (earlier_sums[heading], @sums[heading])
-    frozen = Frozen.of(heading)
     for column, period in periods {
       invariant text_of(cells) == @lines_for(places) and cells.size == places.size
       invariant every place: Place {
@@ -114,7 +114,7 @@ fn Summary.news(
         continue
       }
 
-      cells.push(ListedCell { heading: frozen, period, is_pinned, content })
+      cells.push(ListedCell { heading, period, is_pinned, content })
       spec places = places + [(heading, period)]
     }
   }
@@ -164,7 +164,7 @@ spec fn Summary.lists(self, places: Places, message: Message, kind: Str) -> Bool
   message.text() == "{kind} {@revision} {places.list.size}\n" + @lines_for(places.list)
     and every place: Place {
       places.list.has(place)
-        == (@view.shows_period(place.1) and @cell_at(place.0, place.1) is not none)
+        == (@view.shows_period(place.1) and @cell_at(place.0.value, place.1) is not none)
     }
 }
 
@@ -187,13 +187,14 @@ spec fn Summary.tells(self, places: Places, message: Message?, was: Summary, edi
 }
 
 spec fn Summary.has_changed(self, was: Summary, place: Place) -> Bool {
-  @cell_at(place.0, place.1) != was.cell_at(place.0, place.1)
-    or (@cell_at(place.0, place.1) is not none and @pinned.has(place) != was.pinned.has(place))
+  @cell_at(place.0.value, place.1) != was.cell_at(place.0.value, place.1)
+    or (@cell_at(place.0.value, place.1) is not none
+      and @pinned.has(place) != was.pinned.has(place))
 }
 
 spec fn Summary.lines_for(self, places: [Place]) -> [u8] {
   places.flat_map(
-    place => cell_text(place.0, place.1, @cell_at(place.0, place.1), @pinned.has(place))
+    place => cell_text(place.0.value, place.1, @cell_at(place.0.value, place.1), @pinned.has(place))
   )
 }
 

@@ -10,14 +10,14 @@ import ./state { Edit, LineChange, State, shift }
 import ./views { Heading, Scope, View }
 
 // What the lines under one heading add up to, in each month.
-data Sums { line_count: Int = 0, cents: [Int; 12] = [0; 12], held_counts: [Int; 12] = [0; 12] }
+data Sums { line_count: Int = 0, cents: [Int; 12] = [0; 12], held_counts: [i32; 12] = [0; 12] }
 
 // Whether none, some or all of a cell's details are held.
 type Holding = free | partly_held | held
 
 data Cell { cents: Int, holding: Holding }
 
-type Sign = Int where it == 1 or it == -1
+type Sign = i32 where it == 1 or it == -1
 
 // With a sign of -1, this takes the line out again.
 fn Sums.add(edit self, line: Line, sign: Sign) {
@@ -64,29 +64,30 @@ fn Sums.cell(self, period: Period) -> Cell? {
   Cell { cents: @cents[period.first..=period.last].sum(), holding }
 }
 
+// Names take most of a table's memory, so its sums, pins and messages share one copy of each.
+type SharedHeading = Frozen<Heading>
+
 // Where a cell is in its table.
-type Place = (Heading, Period)
+type Place = (SharedHeading, Period)
 
 // A table as it stood at one revision.
 pub type Summary {
   view: View,
   pub readonly revision: Int,
-  sums: Map<Heading, Sums> = Map(),
-  pinned: Set<Place>,
+  sums: Map<SharedHeading, Sums> = Map(),
+  pinned: Set<Place> = Set(),
 }
 
 pub fn Summary.new(state: State, take view: View) -> Summary {
   claim result.view == old view and result.is_table_of(state)
 
-  pinned = pinned_places(state, view)
-  var summary = Summary { view, revision: state.revision, pinned }
+  var summary = Summary { view, revision: state.revision }
   spec shown = summary.view
   spec figure = shown.scope.heading()
   spec var done: [Row] = []
   proof figures.keys_are_in_range(figure)
   for row in state.lines_near(summary.view.scope) {
     invariant summary.view == shown and summary.revision == state.revision
-    invariant are_pins_shown(summary.pinned, state, shown)
     invariant summary.adds_up(done) and summary.has_no_empty_cells()
     invariant is_in_order(done.map(each => each.0))
     invariant every each in done { covers(figure, each.0) and state.lines.row(each.0) == each.1 }
@@ -109,34 +110,41 @@ pub fn Summary.new(state: State, take view: View) -> Summary {
     spec done = if covers(figure, key) { done + [(key, line)] } else { done }
   }
 
+  summary.sums.shrink_to_fit()
+  summary.pinned = summary.pinned_places(state)
   proof figures.rows_under_are_in_order(state.lines.entries(), figure)
   proof figures.same_rows(done, rows_under(state.lines.entries(), figure))
   proof other_rows_add_nothing(summary, state.lines.entries())
   summary
 }
 
-fn pinned_places(state: State, view: View) -> Set<Place> {
-  claim are_pins_shown(result, state, view)
+fn Summary.pinned_places(self, state: State) -> Set<Place> {
+  claim are_pins_shown(result, state, @view)
 
-  Set.of(state.pinned_figures().filter(pin => view.has_cell(pin)).map(pin => place_of(pin)))
+  Set.of(state.pinned_figures().filter(pin => @view.has_cell(pin)).map(pin => @place_of(pin)))
 }
 
-fn place_of(figure: Scope) -> Place { ((figure.department, figure.expense), figure.period) }
+fn Summary.place_of(self, figure: Scope) -> Place {
+  claim result == (Frozen.of(figure.heading()), figure.period)
 
-// Most tables have no pins, and so needn't copy and hash two names for each cell.
-fn has_place(places: Set<Place>, heading: Heading, period: Period) -> Bool {
+  heading: SharedHeading = Frozen.of((figure.department, figure.expense))
+  position = @sums.position(heading) else return (heading, figure.period)
+  (@sums.key_at(position), figure.period)
+}
+
+// Most tables have no pins, and so needn't hash two names for each cell.
+fn has_place(places: Set<Place>, heading: SharedHeading, period: Period) -> Bool {
   not places.is_empty() and places.has((heading, period))
 }
 
 // These allow for long names, and for the spare room in a Map or a List.
 const bytes_per_heading = 900
 const bytes_per_cell = 60
-const bytes_per_pin = 500
 
-// About how much memory the table takes, along with the largest message that it can send.
+// About how much memory the table takes, along with the largest message that it can send. It allows
+// for a pin on any cell, so only more cells need more room.
 pub fn Summary.memory(self) -> Size {
   @sums.size * (bytes_per_heading + @view.periods().size * bytes_per_cell)
-    + @pinned.size * bytes_per_pin
 }
 
 // Counts a line under each of its headings.
@@ -160,7 +168,7 @@ fn Summary.add(edit self, key: LineKey, line: Line) {
       @sums_at(each).has_moved((old self).sums_at(each), headings[..at].has(each), none, line)
     }
 
-    @sums.get_or_insert(heading, Sums {}).add(line, 1)
+    @sums.get_or_insert(Frozen.of(heading), Sums {}).add(line, 1)
   }
 }
 
@@ -224,11 +232,11 @@ pub fn Summary.advance(edit self, state: State) -> Message? {
 }
 
 // Returns what the sums were before, for each heading that the edit touches.
-fn Summary.apply(edit self, next: Edit) -> Map<Heading, Sums> {
+fn Summary.apply(edit self, next: Edit) -> Map<SharedHeading, Sums> {
   claim @view == old @view and @revision == old @revision + 1 and identical(@pinned, old @pinned)
   claim @has_shifted(old self, next.changes) and @differs_only_at(old self, result)
 
-  var earlier_sums = Map<Heading, Sums>()
+  var earlier_sums = Map<SharedHeading, Sums>()
   for at, change in next.changes {
     invariant @view == old @view and @revision == old @revision
     invariant @has_shifted(old self, next.changes[..at])
@@ -244,8 +252,9 @@ fn Summary.apply(edit self, next: Edit) -> Map<Heading, Sums> {
           .has_moved(earlier.sums_at(each), headings[..done].has(each), change.before, change.after)
       }
 
-      edit sums = @sums.get_or_insert(heading, Sums {})
-      if not earlier_sums.has(heading) { earlier_sums[heading] = sums }
+      position = @sums.position_or_insert(Frozen.of(heading), Sums {})
+      _ = earlier_sums.get_or_insert(@sums.key_at(position), @sums.value_at(position))
+      edit sums = @sums.value_at(position)
       if change.before is some(line) { sums.add(line, -1) }
       if change.after is some(line) { sums.add(line, 1) }
     }
@@ -261,7 +270,7 @@ fn Summary.apply(edit self, next: Edit) -> Map<Heading, Sums> {
 fn Summary.apply_pin(
   edit self,
   change: PinChange,
-  edit earlier_sums: Map<Heading, Sums>,
+  edit earlier_sums: Map<SharedHeading, Sums>,
   was: ProofOnly<Summary>,
 ) {
   proved require @differs_only_at(was, earlier_sums)
@@ -269,8 +278,8 @@ fn Summary.apply_pin(
   claim every heading: Heading { @sums_at(heading) == (old self).sums_at(heading) }
   claim every place: Place {
     @pinned.has(place)
-      == if place == place_of(change.figure)
-          and @view.shows(place.0)
+      == if place == (Frozen.of(change.figure.heading()), change.figure.period)
+          and @view.shows(place.0.value)
           and @view.shows_period(place.1) {
             change.cents is not none
           } else {
@@ -284,7 +293,7 @@ fn Summary.apply_pin(
 
   if not @view.has_cell(change.figure) { return }
 
-  place = place_of(change.figure)
+  place = @place_of(change.figure)
   if change.cents is none { @pinned.swap_remove(place) } else { @pinned.add(place) }
   if not earlier_sums.has(place.0) {
     earlier_sums[place.0] = @sums.get_or_insert(place.0, Sums {})
@@ -292,14 +301,14 @@ fn Summary.apply_pin(
 }
 
 // Forgets each of the touched headings whose last line has gone.
-fn Summary.drop_empty(edit self, touched: Map<Heading, Sums>) {
+fn Summary.drop_empty(edit self, touched: Map<SharedHeading, Sums>) {
   claim @view == old @view and @revision == old @revision and @has_dropped_empty(old self, touched)
   claim identical(@pinned, old @pinned)
 
   for heading, _ in touched {
-    invariant every each: Heading {
+    invariant every each: SharedHeading {
       is_dropped =
-        touched.has(each) and not _rest.has(each) and (old self).sums_at(each).line_count == 0
+        touched.has(each) and not _rest.has(each) and (old self).sums_at(each.value).line_count == 0
       @sums.get(each) == if is_dropped { none } else { (old @sums).get(each) }
     }
 
@@ -324,8 +333,8 @@ pub spec fn Summary.is_table_of(self, state: State) -> Bool {
 spec fn are_pins_shown(places: Set<Place>, state: State, view: View) -> Bool {
   every place: Place {
     places.has(place)
-      == (view.shows(place.0) and view.shows_period(place.1) and any figure: Scope {
-        state.is_pinned(figure) and place == (figure.heading(), figure.period)
+      == (view.shows(place.0.value) and view.shows_period(place.1) and any figure: Scope {
+        state.is_pinned(figure) and place == (Frozen.of(figure.heading()), figure.period)
       })
   }
 }
@@ -358,7 +367,7 @@ pub proof fn cell_is_right(summary: Summary, state: State, heading: Heading, per
 pub proof fn mark_is_right(summary: Summary, state: State, figure: Scope) {
   require summary.is_table_of(state)
   require summary.view.shows(figure.heading()) and summary.view.shows_period(figure.period)
-  claim summary.pinned.has((figure.heading(), figure.period)) == state.is_pinned(figure)
+  claim summary.pinned.has((Frozen.of(figure.heading()), figure.period)) == state.is_pinned(figure)
 }
 
 // A Cell whose amount can't overflow.
@@ -400,11 +409,13 @@ spec fn Summary.adds_up(self, rows: [Row]) -> Bool {
 
 spec fn Summary.has_no_empty_cells(self) -> Bool {
   every heading: Heading {
-    if @sums.get(heading) is some(sums) { sums.line_count > 0 }
+    if @sums.get(Frozen.of(heading)) is some(sums) { sums.line_count > 0 }
   }
 }
 
-spec fn Summary.sums_at(self, heading: Heading) -> Sums { @sums.get(heading) else Sums {} }
+spec fn Summary.sums_at(self, heading: Heading) -> Sums {
+  @sums.get(Frozen.of(heading)) else Sums {}
+}
 
 spec fn Sums.measure(self, period: Period, measure: Measure) -> Int {
   match measure {

@@ -96,3 +96,10 @@ test "only the cell with a pin's own three words says so, and a watcher hears wh
   for _ in 4..=5 { expect advance(edit summary, state) is none }
   expect advance(edit summary, state) == "CHANGED 6 ann 1\nCELL uk * jan 0.00 held\n"
 }
+
+test "a table needs no more room when its cells are pinned" {
+  var state = state_after(["ADD uk rent"])
+  bytes = summary_of(state, "* * year department").memory()
+  helpers.send_all(edit state, ["PIN * * year", "PIN uk * year"])
+  expect summary_of(state, "* * year department").memory() == bytes
+}

@@ -80,19 +80,23 @@ spec fn Summary.has_shifted(self, was: Summary, changes: [LineChange]) -> Bool {
 }
 
 // Whether `earlier_sums` has what `was` had, under each heading where the two may differ.
-spec fn Summary.differs_only_at(self, was: Summary, earlier_sums: Map<Heading, Sums>) -> Bool {
-  every heading: Heading {
+spec fn Summary.differs_only_at(
+  self,
+  was: Summary,
+  earlier_sums: Map<SharedHeading, Sums>,
+) -> Bool {
+  every heading: SharedHeading {
     match earlier_sums.get(heading) {
-      some(sums) => sums == was.sums_at(heading) and @sums.has(heading)
+      some(sums) => sums == was.sums_at(heading.value) and @sums.has(heading)
       none => @sums.get(heading) == was.sums.get(heading)
     }
   }
 }
 
-spec fn Summary.has_dropped_empty(self, was: Summary, touched: Map<Heading, Sums>) -> Bool {
-  every heading: Heading {
+spec fn Summary.has_dropped_empty(self, was: Summary, touched: Map<SharedHeading, Sums>) -> Bool {
+  every heading: SharedHeading {
     @sums.get(heading)
-      == if touched.has(heading) and was.sums_at(heading).line_count == 0 {
+      == if touched.has(heading) and was.sums_at(heading.value).line_count == 0 {
         none
       } else {
         was.sums.get(heading)
@@ -124,7 +128,7 @@ proof fn follows_edit(
   was: Summary,
   applied: Summary,
   now: Summary,
-  touched: Map<Heading, Sums>,
+  touched: Map<SharedHeading, Sums>,
   changes: [LineChange],
   before: [Row],
   after: [Row],
