@@ -39,7 +39,7 @@ An edit inside a pin makes two spreads: one over its own figure, and one that ta
 - A table has cells only where there are lines, so one that matches nothing is empty, and can be watched. An edit that matches nothing is refused.
 - A watcher is told of each edit while it's no more than 200,000 changed lines behind. A PIN or UNPIN that changes no line counts as one, and a line that's moved counts as two. Past that it gets RESET, which names no editors. Who made an edit isn't saved.
 - A connection is closed if it's silent for a minute before signing in, or for 12 hours after unless it's watching. So is one that leaves its messages unread for a minute.
-- All clients' tables together may take a third of the server's memory, at about 1 KB for each pair of a department and an expense, or 2 KB by month. Past that, TABLE or WATCH gets `ERR busy` and any earlier watch goes on, and a watcher whose table outgrows the room gets `BYE busy`. Cells that have gone count until their watcher has been sent them. A table of up to 128 KB doesn't count.
+- All clients' tables together may take a fifth of the server's memory, at about 1 KB for each pair of a department and an expense, or 2 KB by month. Past that, TABLE or WATCH gets `ERR busy` and any earlier watch goes on, and a watcher whose table outgrows the room gets `BYE busy`. Cells that have gone count until their watcher has been sent them. A table of up to 128 KB doesn't count.
 - A request has at most 1,024 bytes, and has to arrive within 30 seconds of its first.
 - A person's name in TOKENS is one word of printable ASCII. A token with a space in it can't be used to sign in. Changing TOKENS takes a restart.
 - Guesses at a token are limited only from a public address, and so not behind a tunnel.

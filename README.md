@@ -8,7 +8,7 @@ A TCP server where finance staff edit one year's budget at any level. A changed 
 
 TOKENS has a name and a token for each person. Make real tokens from 16 random bytes. The connection isn't encrypted, so put a TLS tunnel in front of it if it leaves the machine.
 
-Give the server at least 512 MB, and 1 GB for the largest budget. Its limit is `STET_MEMORY`, or else the container's or the machine's. Clients' tables may take a third of that, and the recent edits that it keeps for watchers grow to between 100 and 220 MB, however small the budget is.
+Give the server at least 512 MB, and 1 GB for the largest budget. Its limit is `STET_MEMORY`, or else the container's or the machine's. Clients' tables may take a fifth of that, and the recent edits that it keeps for watchers grow to between 100 and 220 MB, however small the budget is.
 
 Connect with a tool such as `nc 127.0.0.1 7000`, and type the lines that are marked `>`:
 

@@ -14,10 +14,11 @@ pub type Ledger { capacity: Size, free: Size, given: Map<u64, Size> = Map(), las
   // No room is given twice, and none is lost.
   claim @free + @given.values().sum() == @capacity
 
-// Tables get a third of the process's memory.
+// Tables get a fifth of the process's memory. The runtime stops large tasks once three quarters is
+// in use, and the budget, its recent edits and the largest edit need most of that.
 pub fn new() -> Ledger {
   limit = runtime.read(:memory_limit) else Size.max_items()
-  capacity = Size.of(limit / 3) else panic("a limit on memory is a size")
+  capacity = Size.of(limit / 5) else panic("a limit on memory is a size")
   Ledger { capacity, free: capacity }
 }
 

@@ -97,7 +97,7 @@ fn edit_while_busy(port: net.Port) {
 fn reuse_room(port: net.Port) {
   fill_budget(port, line_count)
   var watchers = watch_until_busy(port)
-  if watchers.size < 7 { panic("there was room for only {watchers.size} watchers") }
+  if watchers.size < 4 { panic("there was room for only {watchers.size} watchers") }
 
   // A watcher who's refused another table keeps the first.
   watchers[0].ask("WATCH * * year department month", "ERR busy")
@@ -116,7 +116,7 @@ fn reuse_room(port: net.Port) {
 // The last edit has to be confirmed before its editor is told that there's no room to go on
 // watching.
 fn outgrow_room(port: net.Port) {
-  fill_budget(port, 18_000)  // With these, the table nearly fills the room.
+  fill_budget(port, 10_800)  // With these, the table nearly fills the room.
   var client = Client(port)
   client.send("WATCH * * year department expense")
   read_message(edit client, "TABLE")
@@ -132,7 +132,7 @@ fn outgrow_room(port: net.Port) {
 
 // Nobody should have to wait for the slow readers, and they shouldn't be dropped to make room.
 fn watch_beside_slow_readers(port: net.Port) {
-  view = "* * year department month"
+  view = "* * year department quarter"
   fill_budget(port, line_count)
   var watcher = Client(port), editor = Client(port)
   watcher.send("WATCH {view}")
