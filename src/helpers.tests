@@ -4,6 +4,8 @@ import ./protocol
 import ./state { State }
 import ./summaries { Message, Summary }
 
+const ample_room = 1 << 30
+
 // Handles a request as talk.stet does, but without a disk or a connection.
 pub fn send(edit state: State, line: Str, editor: Str = "ann") -> Text {
   reply = respond(edit state, line, editor) catch reason { "ERR {reason.name}" }
@@ -13,7 +15,7 @@ pub fn send(edit state: State, line: Str, editor: Str = "ann") -> Text {
 fn respond(edit state: State, line: Str, editor: Str) -> Text {
   match protocol.parse(line) {
     :command(command) => commands.run(edit state, editor, command)
-    :show(view) => listing_of(Summary(state, view))
+    :show(view) => listing_of(Summary(state, view, ample_room))
     :list_pins => {
       var listing = ""
       pins.write_listing(state.pins, state.revision, piece => listing.add(piece))
@@ -33,9 +35,9 @@ pub fn state_after(requests: [Str]) -> State {
   state
 }
 
-pub fn summary_of(state: State, view: Str) -> Summary {
+pub fn summary_of(state: State, view: Str, max_bytes: Size = ample_room) -> Summary {
   :show(parsed) = protocol.parse("TABLE {view}") else panic("TABLE shows a view")
-  Summary(state, parsed)
+  Summary(state, parsed, max_bytes)
 }
 
 fn text_of(message: Message) -> Text {
@@ -45,8 +47,8 @@ fn text_of(message: Message) -> Text {
 pub fn listing_of(summary: Summary) -> Text { text_of(summary.listing()) }
 
 // Moves a watcher on by one edit, and returns what it's told.
-pub fn advance(edit summary: Summary, state: State) -> Text? {
-  summary.advance(state).map(message => text_of(message))
+pub fn advance(edit summary: Summary, state: State, max_bytes: Size = ample_room) -> Text? {
+  summary.advance(state, max_bytes).map(message => text_of(message))
 }
 
 // Returns just the amounts in a table.

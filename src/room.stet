@@ -7,7 +7,7 @@ import runtime
 // A table this small comes out of its connection's own memory, so large ones can't shut it out.
 const small_table_bytes = 128 << 10
 
-pub shared port Room = Ledger { new_id, resize, release }
+pub shared port Room = Ledger { new_id, available, resize, release }
 
 // The bytes that each table has been given, by its share's id.
 pub type Ledger { capacity: Size, free: Size, given: Map<u64, Size> = Map(), last_id: u64 = 0 }
@@ -27,13 +27,15 @@ fn Ledger.new_id(edit self) -> u64 {
   @last_id
 }
 
+fn Ledger.available(self, id: u64) -> Size { @free + (@given.get(id) else 0) }
+
 fn Ledger.resize(edit self, id: u64, bytes: Size) -> Bool {
   // It's refused only if it wouldn't fit beside the others.
   spec others = (old @given).values().sum() - ((old @given).get(id) else 0)
   claim result == (others + bytes <= @capacity)
   claim if result { @given.get(id) == bytes } else { identical(self, old self) }
 
-  left = @free + (@given.get(id) else 0) - bytes
+  left = @available(id) - bytes
   if left < 0 { return false }
   @free = left
   @given[id] = bytes
@@ -46,6 +48,9 @@ fn Ledger.release(edit self, id: u64) { @free += @given.swap_remove(id) else 0 }
 pub unique type Share { id: u64 } cleanup Room.release(id)
 
 pub fn Share.new() -> Share { Share { id: Room.new_id() } }
+
+// The largest that its table could be just now.
+pub fn Share.max_bytes(self) -> Size { max(Room.available(@id), small_table_bytes) }
 
 // Returns false if there's no room for a table of this size.
 pub fn Share.resize(self, bytes: Size) -> Bool {

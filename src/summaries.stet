@@ -6,6 +6,7 @@ import ./lines { Amount, Detail, Line, LineKey }
 import ./names
 import ./periods { Period }
 import ./pins { PinChange }
+import ./rejection { Rejection }
 import ./state { Edit, LineChange, State, shift }
 import ./views { Heading, Scope, View }
 
@@ -78,9 +79,12 @@ pub type Summary {
   pinned: Set<Place> = Set(),
 }
 
-pub fn Summary.new(state: State, take view: View) -> Summary {
-  claim result.view == old view and result.is_table_of(state)
+// Gives up as soon as the table passes `max_bytes`, so one that's too large is never built.
+pub fn Summary.new(state: State, take view: View, max_bytes: Size) -> Summary fails Rejection {
+  claim if succeeds { result.view == old view and result.is_table_of(state) }
+  claim if succeeds { result.memory() <= max_bytes } else { fails :busy }
 
+  max_headings = max_bytes / heading_memory(view)
   var summary = Summary { view, revision: state.revision }
   spec shown = summary.view
   spec figure = shown.scope.heading()
@@ -88,6 +92,7 @@ pub fn Summary.new(state: State, take view: View) -> Summary {
   proof figures.keys_are_in_range(figure)
   for row in state.lines_near(summary.view.scope) {
     invariant summary.view == shown and summary.revision == state.revision
+    invariant summary.sums.size <= max_headings
     invariant summary.adds_up(done) and summary.has_no_empty_cells()
     invariant is_in_order(done.map(each => each.0))
     invariant every each in done { covers(figure, each.0) and state.lines.row(each.0) == each.1 }
@@ -106,6 +111,7 @@ pub fn Summary.new(state: State, take view: View) -> Summary {
     (key, line) = (row.key(), row.value())
     spec earlier = summary
     summary.add(key, line)
+    if summary.sums.size > max_headings { fail Rejection.busy }
     proof one_more_row(earlier, summary, done, key, line)
     spec done = if covers(figure, key) { done + [(key, line)] } else { done }
   }
@@ -143,9 +149,9 @@ const bytes_per_cell = 60
 
 // About how much memory the table takes, along with the largest message that it can send. It allows
 // for a pin on any cell, so only more cells need more room.
-pub fn Summary.memory(self) -> Size {
-  @sums.size * (bytes_per_heading + @view.periods().size * bytes_per_cell)
-}
+pub fn Summary.memory(self) -> Size { @sums.size * heading_memory(@view) }
+
+fn heading_memory(view: View) -> Size { bytes_per_heading + view.periods().size * bytes_per_cell }
 
 // Counts a line under each of its headings.
 fn Summary.add(edit self, key: LineKey, line: Line) {
@@ -174,35 +180,41 @@ fn Summary.add(edit self, key: LineKey, line: Line) {
 
 // Moves on by one edit, and returns the message that tells a watcher of it, if any cell changed.
 // If the state has forgotten that edit, it skips ahead to the present and lists every cell.
-pub fn Summary.advance(edit self, state: State) -> Message? {
+// It fails if the table outgrows `max_bytes`, and the table is then of no use.
+pub fn Summary.advance(edit self, state: State, max_bytes: Size) -> Message? fails Rejection {
   require @revision < state.revision
+  claim if succeeds { @memory() <= max_bytes } else { fails :busy }
 
   // A table that was right before an edit is right after it, and so is one that has skipped ahead.
   claim @view == old @view
-  claim if state.recent_edits.row(old @revision + 1) is some(next) {
-    every before: State {
-      every after: State {
-        if (old self).is_table_of(before) and next.leads(before, after) { @is_table_of(after) }
+  claim fails
+    or if state.recent_edits.row(old @revision + 1) is some(next) {
+      every before: State {
+        every after: State {
+          if (old self).is_table_of(before) and next.leads(before, after) { @is_table_of(after) }
+        }
       }
+    } else {
+      @is_table_of(state)
     }
-  } else {
-    @is_table_of(state)
-  }
 
   // The message has just the cells that the edit changed, and names its editor.
-  claim if state.recent_edits.row(old @revision + 1) is some(next) {
-    @is_news(result, old self, next.editor)
-  } else {
-    result is some(message) and @is_listed_by(message, "RESET")
-  }
+  claim fails
+    or if state.recent_edits.row(old @revision + 1) is some(next) {
+      @is_news(result, old self, next.editor)
+    } else {
+      result is some(message) and @is_listed_by(message, "RESET")
+    }
 
   next = state.recent_edits.get(@revision + 1) else {
-    self = Summary(state, @view)
+    @sums = Map()  // There's room for only one of the two tables.
+    self = Summary(state, @view, max_bytes)
     return @listing_as("RESET")
   }
 
   spec was = self
-  var earlier_sums = @apply(next), earlier_pins: Set<Place>? = none
+  max_headings = max_bytes / heading_memory(@view)
+  var earlier_sums = @apply(next, max_headings), earlier_pins: Set<Place>? = none
   if next.pin is some(change) {
     earlier_pins = @pinned
     @apply_pin(change, edit earlier_sums, proof_only(was))
@@ -211,6 +223,7 @@ pub fn Summary.advance(edit self, state: State) -> Message? {
   message = @news(earlier_sums, earlier_pins else @pinned, next.editor, proof_only(was))
   spec applied = self
   @drop_empty(earlier_sums)
+  if @sums.size > max_headings { fail Rejection.busy }
   proof same_news(applied, self, message, was, next.editor)
   prove every before: State {
     every after: State {
@@ -231,11 +244,16 @@ pub fn Summary.advance(edit self, state: State) -> Message? {
   message
 }
 
-// Returns what the sums were before, for each heading that the edit touches.
-fn Summary.apply(edit self, next: Edit) -> Map<SharedHeading, Sums> {
-  claim @view == old @view and @revision == old @revision + 1 and identical(@pinned, old @pinned)
-  claim @has_shifted(old self, next.changes) and @differs_only_at(old self, result)
+// Returns what the sums were before, for each heading that the edit touches. It gives up once the
+// new headings alone are too many, since any of the old ones may be about to go.
+fn Summary.apply(edit self, next: Edit, max_headings: Size) -> Map<SharedHeading, Sums> {
+  claim @view == old @view and identical(@pinned, old @pinned)
+  claim if succeeds { @revision == old @revision + 1 } else { fails :busy }
+  claim if succeeds {
+    @has_shifted(old self, next.changes) and @differs_only_at(old self, result)
+  }
 
+  old_count = @sums.size
   var earlier_sums = Map<SharedHeading, Sums>()
   for at, change in next.changes {
     invariant @view == old @view and @revision == old @revision
@@ -259,6 +277,7 @@ fn Summary.apply(edit self, next: Edit) -> Map<SharedHeading, Sums> {
       if change.after is some(line) { sums.add(line, 1) }
     }
 
+    if @sums.size - old_count > max_headings { fail Rejection.busy }
     proof one_more_change(old self, earlier, self, next.changes, at)
   }
 

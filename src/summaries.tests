@@ -1,3 +1,4 @@
+import random
 import ./helpers { advance, listing_of, send, state_after, summary_of }
 
 // Returns the department, expense and period of each cell in a table.
@@ -102,4 +103,48 @@ test "a table needs no more room when its cells are pinned" {
   bytes = summary_of(state, "* * year department").memory()
   helpers.send_all(edit state, ["PIN * * year", "PIN uk * year"])
   expect summary_of(state, "* * year department").memory() == bytes
+}
+
+const some_departments: List<Text> = ["a/x", "a/y", "b/x", "b/y", "c"]
+
+const some_views: List<Text> = [
+  "* * year department expense",
+  "a * year department expense",
+  "b * q1 expense month",
+  "c * year expense",
+]
+
+fn pick(edit rng: random.Rng, among: [Text]) -> Text { among[rng.below(among.size)] }
+
+test "a table is refused, or given up, exactly when it needs more than its room" (seed: Int) {
+  var state = State.new(), rng = random.new(seed)
+  for _ in 0..20 {
+    view = pick(edit rng, some_views)
+    (one, other) = (pick(edit rng, some_departments), pick(edit rng, some_departments))
+    request = match rng.below(4) {
+      0 => "MOVE {one} {other}"
+      1 => "REMOVE {one} e{rng.below(3)}"
+      else => "ADD {one} e{rng.below(3)}"
+    }
+
+    var snug = summary_of(state, view), cramped = summary_of(state, view)
+    _ = send(edit state, request)
+    if state.revision == snug.revision { continue }
+
+    needed = summary_of(state, view).memory()
+    _ = advance(edit snug, state, needed)
+    expect listing_of(snug) == listing_of(summary_of(state, view, needed))
+    if needed == 0 { continue }
+    expect summary_of(state, view, needed - 1) fails :busy
+    expect advance(edit cramped, state, needed - 1) fails :busy
+  }
+}
+
+test "a move that would fill an empty table is given up before the table is built" {
+  var state = State.new()
+  for n in 0..100 { helpers.send_all(edit state, ["ADD old e{n}"]) }
+  var summary = summary_of(state, "new * year expense")
+  helpers.send_all(edit state, ["MOVE old new"])
+  expect advance(edit summary, state, 10 * heading_memory(summary.view)) fails :busy
+  expect summary.sums.size == 11
 }

@@ -28,13 +28,17 @@ pub const options: listener.Options = listener.Options {
 unique type KeptTable { summary: Summary, share: room.Share }
 
 fn KeptTable.new(view: View) -> KeptTable {
-  kept = KeptTable { summary: Summary(database.state(), view), share: room.Share() }
-  if not kept.make_room() { fail Rejection.busy }
+  share = room.Share()
+  summary = Summary(database.state(), view, share.max_bytes())
+  kept = KeptTable { summary, share }
+  kept.hold_room()
   kept
 }
 
-fn KeptTable.make_room(self, at_least: Size = 0) -> Bool {
-  @share.resize(max(@summary.memory(), at_least))
+fn KeptTable.hold_room(self, at_least: Size = 0) {
+  if not @share.resize(max(@summary.memory(), at_least)) {
+    panic("the table was made to fit, and no other task has run since")
+  }
 }
 
 // `watched` is the table as the client last heard of it.
@@ -42,7 +46,7 @@ unique type Session { name: Text, watched: KeptTable? = none }
 
 pub fn handle_connection(edit connection: listener.Connection, tokens: config.Tokens) {
   // Nothing is shown or edited before a sign-in, and an edit goes under the name that signed in.
-  claim before Summary.new(_, _) { sign_in.identify returned some(_) }
+  claim before Summary.new(_, _, _) { sign_in.identify returned some(_) }
   claim before send_pins(_) { sign_in.identify returned some(_) }
   claim before commands.run(_, editor, _) {
     any sign_in.identify(_, _) returned some(name) { name == editor }
@@ -88,21 +92,21 @@ fn Session.next_line(edit self, edit connection: listener.Connection) -> List<u8
 fn send_changes(edit connection: listener.Connection, edit watched: KeptTable) {
   // No message is dropped, unless the connection ends.
   claim if succeeds {
-    after Summary.advance(_, _) returned some(message) { send_message(_, message) returned _ }
+    after Summary.advance(_, _, _) returned some(message) { send_message(_, message) returned _ }
   }
 
   latest = database.state().revision
   while watched.summary.revision < latest {
     // A message lists the cells that have gone, so their room is kept until it has been sent.
     earlier_memory = watched.summary.memory()
-    news = watched.summary.advance(database.state())
-    if not watched.make_room(at_least: earlier_memory) {
+    news = watched.summary.advance(database.state(), watched.share.max_bytes()) catch _ {
       connection.mark_idle()  // Or the listener would reset the connection, and lose the BYE.
       fail listener.EndReason.full
     }
 
+    watched.hold_room(at_least: earlier_memory)
     if news is some(message) { send_message(edit connection, message) }
-    _ = watched.make_room()  // This can only give room back.
+    watched.hold_room()  // This can only give room back.
   }
 }
 

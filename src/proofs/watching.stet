@@ -8,11 +8,11 @@ import ../views { View }
 
 pub type Event = command(Text, Command) | advance
 
-pub fn watch(edit state: State, view: View, events: [Event]) -> Summary {
+pub fn watch(edit state: State, view: View, max_bytes: Size, events: [Event]) -> Summary {
   // However far behind the watcher has been, once it catches up its table is the budget's.
-  claim if result.revision == state.revision { result.is_table_of(state) }
+  claim if succeeds and result.revision == state.revision { result.is_table_of(state) }
 
-  var summary = Summary(state, view)
+  var summary = Summary(state, view, max_bytes)
   spec first = state.revision
   spec var history: [State] = [state]
   for event in events {
@@ -26,7 +26,7 @@ pub fn watch(edit state: State, view: View, events: [Event]) -> Summary {
         _ = commands.run(edit state, editor, command) catch _ {}
         spec history = if state.revision == revision { history } else { history + [state] }
       }
-      :advance => if summary.revision < state.revision { _ = summary.advance(state) }
+      :advance => if summary.revision < state.revision { _ = summary.advance(state, max_bytes) }
     }
   }
 
