@@ -8,6 +8,7 @@ import tasks
 import server/config
 import server/listener
 import server/saved_state
+import ./bookmarks
 import ./commands
 import ./room
 import ./sign_in
@@ -39,7 +40,9 @@ fn main() {
   options = cli.read<Options>("budget")
   tokens = sign_in.read_tokens()
   folder: Path = options.data?.path() else "data"
-  with saved_state.Store = database.open_in(folder), room.Room = room.new() {
+  with saved_state.Store = database.open_in(folder),
+      room.Room = room.new(),
+      bookmarks.Bookmarks = bookmarks.new() {
     database.upkeep().run(() => serve(options.listen, tokens))
   }
 }

@@ -264,6 +264,30 @@ test "a watcher who stops reading holds nobody up, and misses nothing" {
   })
 }
 
+test "a watch that begins among racing edits hears of each one after its table" {
+  with_server(() => {
+    add_sample()
+    if each(true, false) { _ = send("di", "WATCH * * jan") }
+    (table, _, _) = simulate(
+      only: [],
+      () => tasks.all(
+        () => send("cy", "WATCH * * year"),
+        () => send("ann", "SET * * year 1\nSET * * year 2"),
+        () => send("bo", "SET * * year 3\nSET * * year 4"),
+      ),
+    )
+
+    headers = "{table}\n{receive("cy")}".lines()
+      .filter(line => not line.starts_with("CELL"))
+      .map(line => line.words().list()[..2].join(" "))
+    first = 8 - headers.size
+    expect headers == List.filled_by(
+      headers.size,
+      at => "{if at == 0 { "TABLE" } else { "CHANGED" }} {first + at}",
+    )
+  })
+}
+
 test "a watcher who leaves its messages unread for a minute is dropped" {
   with_server(() => {
     long_name = "x".repeat(100)
@@ -372,7 +396,12 @@ test "an edit whose sync fails is never shown, and the next goes under its own e
 
 test "while the budget itself fills the memory, a new watch or line is refused and an old watch lasts" {
   with_server(() => {
-    add_sample()
+    // The last edit is small, so forgetting it doesn't make up for a new line.
+    expect_replies([
+      ("ADD de rent", "OK 1"),
+      ("SET * * year 2400", "OK 2"),
+      ("ADD uk rent", "OK 3"),
+    ])
     _ = send("cy", "WATCH * * year")
     runtime.simulate_memory_shortage(true)
     expect send("cy", "WATCH * * jan") == "ERR busy"

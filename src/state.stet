@@ -16,6 +16,9 @@ pub const max_lines = 50_000
 // How far behind a watcher may fall, counted in changes to lines, and still be told of each edit.
 const max_recent_changes = 4 * max_lines
 
+// When a watcher who's far behind leaves, no one edit should have to forget all that it had kept.
+const max_forgotten_at_once = 1_000
+
 data LineIndexes { expense: store.Index<Text> }
 
 LineIndexes is store.Indexes<LineKey, Line> {
@@ -182,6 +185,21 @@ fn State.remember(edit self, take latest: Edit, max_changes: Int) {
   @recent_edits.insert(@revision, Frozen.of(latest))
   while @recent_edits.all().limit(1).to_list() is [(revision, oldest)]
       and oldest.changes_before < first_kept {
+    @recent_edits.remove(revision)
+  }
+}
+
+// Forgets some of the oldest edits, but none after the revision `last`.
+pub fn State.forget_through(edit self, last: Int) {
+  claim identical(self, State { ..old self, recent_edits: @recent_edits })
+  claim every revision: Int {
+    identical(@recent_edits.row(revision), (old @recent_edits).row(revision))
+      or (revision <= last and @recent_edits.row(revision) is none)
+  }
+
+  // The edits that are remembered are always the latest, with no gaps.
+  oldest = @revision - @recent_edits.size() + 1
+  for revision in oldest..min(last + 1, oldest + max_forgotten_at_once) {
     @recent_edits.remove(revision)
   }
 }

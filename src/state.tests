@@ -103,3 +103,16 @@ test "edits that change only a pin are forgotten too" {
   expect state.recent_edits.all().keys() == [3, 4]
   expect advance(edit behind, state) == "RESET 4 1\nCELL * * year 0.00 free pinned\n"
 }
+
+test "edits that have been heard of are forgotten, 1,000 at a time, and later ones are kept" {
+  var state = state_after(["ADD uk rent"])
+  for n in 2..=1_002 { helpers.send_all(edit state, ["SET uk rent jan {n}"]) }
+  var summary = summary_of(state, "* * jan")
+  helpers.send_all(edit state, ["SET uk rent jan 0"])
+
+  state.forget_through(summary.revision)
+  expect state.recent_edits.all().keys() == [1_001, 1_002, 1_003]
+  state.forget_through(summary.revision)
+  expect state.recent_edits.all().keys() == [1_003]
+  expect advance(edit summary, state) == "CHANGED 1003 ann 1\nCELL * * jan 0.00 free\n"
+}

@@ -208,7 +208,7 @@ pub fn Summary.advance(edit self, state: State, max_bytes: Size) -> Message? fai
 
   next = state.recent_edits.get(@revision + 1) else {
     @sums = Map()  // There's room for only one of the two tables.
-    self = Summary(state, @view, max_bytes)
+    self = Summary(state, copy @view, max_bytes)
     return @listing_as("RESET")
   }
 

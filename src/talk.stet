@@ -5,6 +5,7 @@ import net
 import server/config
 import server/listener
 import server/rules
+import ./bookmarks { Bookmark, Bookmarks }
 import ./commands
 import ./pins
 import ./protocol { Command }
@@ -41,8 +42,10 @@ fn KeptTable.hold_room(self, at_least: Size = 0) {
   }
 }
 
-// `watched` is the table as the client last heard of it.
-unique type Session { name: Text, watched: KeptTable? = none }
+// `table` is as the client last heard of it, and `bookmark` keeps the edits that came after.
+unique type Watch { table: KeptTable, bookmark: Bookmark }
+
+unique type Session { name: Text, watch: Watch? = none }
 
 pub fn handle_connection(edit connection: listener.Connection, tokens: config.Tokens) {
   // Nothing is shown or edited before a sign-in, and an edit goes under the name that signed in.
@@ -67,7 +70,7 @@ pub fn handle_connection(edit connection: listener.Connection, tokens: config.To
 
 // Waits for the client's next request, and meanwhile sends it the changes to its table.
 fn Session.next_line(edit self, edit connection: listener.Connection) -> List<u8> {
-  edit watched = @watched else {
+  edit watch = @watch else {
     connection.idle_timeout = staff_idle_timeout
     connection.mark_idle()
     return connection.read_line(protocol.max_request_size)
@@ -75,8 +78,8 @@ fn Session.next_line(edit self, edit connection: listener.Connection) -> List<u8
 
   connection.idle_timeout = forever  // A watcher may only listen. TCP keepalive drops a dead one.
   loop {
-    send_changes(edit connection, edit watched)
-    seen = watched.summary.revision
+    send_changes(edit connection, edit watch)
+    seen = watch.table.summary.revision
     news = database.watch(state => state.revision > seen) catch _ {
       fail listener.EndReason.aborted
     }
@@ -89,24 +92,25 @@ fn Session.next_line(edit self, edit connection: listener.Connection) -> List<u8
 
 // This stops at the edits that were saved when it began, so that a stream of new ones can't keep
 // the client's own requests waiting.
-fn send_changes(edit connection: listener.Connection, edit watched: KeptTable) {
+fn send_changes(edit connection: listener.Connection, edit watch: Watch) {
   // No message is dropped, unless the connection ends.
   claim if succeeds {
     after Summary.advance(_, _, _) returned some(message) { send_message(_, message) returned _ }
   }
 
   latest = database.state().revision
-  while watched.summary.revision < latest {
+  while watch.table.summary.revision < latest {
     // A message lists the cells that have gone, so their room is kept until it has been sent.
-    earlier_memory = watched.summary.memory()
-    news = watched.summary.advance(database.state(), watched.share.max_bytes()) catch _ {
+    earlier_memory = watch.table.summary.memory()
+    news = watch.table.summary.advance(database.state(), watch.table.share.max_bytes()) catch _ {
       connection.mark_idle()  // Or the listener would reset the connection, and lose the BYE.
       fail listener.EndReason.full
     }
 
-    watched.hold_room(at_least: earlier_memory)
+    watch.table.hold_room(at_least: earlier_memory)
+    watch.bookmark = Bookmarks.add(watch.table.summary.revision)
     if news is some(message) { send_message(edit connection, message) }
-    watched.hold_room()  // This can only give room back.
+    watch.table.hold_room()  // This can only give room back.
   }
 }
 
@@ -119,12 +123,13 @@ fn Session.respond(edit self, edit connection: listener.Connection, line: [u8]) 
     :show(view) => send_listing(edit connection, KeptTable(view))
     :watch(view) => {
       if not config.has_memory_for_growth() { fail Rejection.busy }
-      kept = KeptTable(view)
-      send_listing(edit connection, kept)
-      @watched = kept
+      table = KeptTable(view)
+      bookmark = Bookmarks.add(table.summary.revision)
+      send_listing(edit connection, table)
+      @watch = Watch { table, bookmark }
     }
     :unwatch => {
-      @watched = none
+      @watch = none
       connection.send("OK\n")
     }
     :list_pins => send_pins(edit connection)
@@ -166,10 +171,14 @@ fn send_message(edit connection: listener.Connection, message: Message) {
 }
 
 fn save(editor: Str, command: Command) -> Text fails Rejection {
-  database.change(
-    rules.no_caller(),
-    (state, _) => commands.run(edit state, editor, command),
-  ) catch error.Error(failure) {
+  // A watch that begins after this can't begin at an earlier revision.
+  heard = Bookmarks.earliest() else database.state().revision
+  database.change(rules.no_caller(), (state, _) => {
+    revision = state.revision
+    reply = commands.run(edit state, editor, command)
+    if state.revision > revision { state.forget_through(heard) }
+    reply
+  }) catch error.Error(failure) {
     Log.line("can't save an edit: {failure}")
     fail if failure.had_no_effect() { Rejection.not_saved } else { Rejection.maybe_saved }
   }

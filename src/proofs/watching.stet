@@ -1,12 +1,12 @@
 // Joins what's proved of edits to what's proved of tables. The server never calls this. It stands
-// for any order in which people may edit, and a watcher may catch up.
+// for any order in which people may edit, old edits may be forgotten, and a watcher may catch up.
 import ../commands
 import ../protocol { Command }
 import ../state { State }
 import ../summaries { Summary }
 import ../views { View }
 
-pub type Event = command(Text, Command) | advance
+pub type Event = command(Text, Command) | forget(Int) | advance
 
 pub fn watch(edit state: State, view: View, max_bytes: Size, events: [Event]) -> Summary {
   // However far behind the watcher has been, once it catches up its table is the budget's.
@@ -25,6 +25,10 @@ pub fn watch(edit state: State, view: View, max_bytes: Size, events: [Event]) ->
         spec revision = state.revision
         _ = commands.run(edit state, editor, command) catch _ {}
         spec history = if state.revision == revision { history } else { history + [state] }
+      }
+      :forget(last) => {
+        state.forget_through(last)
+        spec history = history[..history.size - 1] + [state]
       }
       :advance => if summary.revision < state.revision { _ = summary.advance(state, max_bytes) }
     }
