@@ -29,7 +29,8 @@ LineIndexes is store.Indexes<LineKey, Line> {
 // it.
 pub data LineChange { key: LineKey, before: Line?, after: Line? }
 
-// `changes_before` counts the changes in all earlier edits since the server started.
+// `changes_before` counts the changes in all earlier edits since the server started. Tables only
+// mark a pin, so to save memory, `pin` leaves out one that has just been given another amount.
 pub data Edit { editor: Text, changes: List<LineChange>, pin: PinChange?, changes_before: Int }
 
 // An edit that changes only a pin counts too, or any number of those would be remembered.
@@ -141,10 +142,15 @@ pub fn State.apply(edit self, editor: Str, take changes: List<LineChange>, pin: 
     proof one_more_change(changes, at, (old @lines).entries(), earlier, @lines.entries())
   }
 
-  if pin is some(change) { @change_pin(change) }
+  var marked: PinChange? = none
+  if pin is some(change) {
+    if change.cents is none or @pinned_amount(change.figure) is none { marked = change }
+    @change_pin(change)
+  }
+
   changes_before = @recent_edits.get(@revision)?.changes_through() else 0
   @revision += 1
-  @remember(Edit { editor, changes, pin, changes_before }, max_recent_changes)
+  @remember(Edit { editor, changes, pin: marked, changes_before }, max_recent_changes)
 }
 
 fn State.make(edit self, change: LineChange) {
@@ -398,6 +404,18 @@ pub spec fn State.has_pins_of(self, before: State, pin: PinChange?) -> Bool {
   }
 }
 
+// The same, but only as to which figures are pinned.
+spec fn State.has_marks_of(self, before: State, pin: PinChange?) -> Bool {
+  every figure: Scope {
+    @is_pinned(figure)
+      == if pin is some(change) and change.figure == figure {
+        change.cents is not none
+      } else {
+        before.is_pinned(figure)
+      }
+  }
+}
+
 pub spec fn State.has_line(self, figure: Scope, besides: LineKey?) -> Bool {
   any key: LineKey {
     @lines.row(key) is not none and covers(figure.heading(), key) and besides != key
@@ -487,7 +505,7 @@ pub spec fn State.last_edit_is_by(self, editor: Str) -> Bool {
 // Whether this is the edit that took the budget from `before` to `after`.
 pub spec fn Edit.leads(self, before: State, after: State) -> Bool {
   after.revision == before.revision + 1
-    and after.has_pins_of(before, @pin)
+    and after.has_marks_of(before, @pin)
     and accounts_for(@changes, before.lines.entries(), after.lines.entries())
 }
 

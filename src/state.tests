@@ -116,3 +116,11 @@ test "edits that have been heard of are forgotten, 1,000 at a time, and later on
   expect state.recent_edits.all().keys() == [1_003]
   expect advance(edit summary, state) == "CHANGED 1003 ann 1\nCELL * * jan 0.00 free\n"
 }
+
+test "a pin's new amount is remembered only as changes to its lines" {
+  var state = state_after(["ADD uk rent", "PIN uk * jan"])
+  var summary = summary_of(state, "uk * jan")
+  helpers.send_all(edit state, ["PIN uk * jan 5"])
+  expect state.recent_edits.get(3) is some(latest) and latest.pin is none
+  expect advance(edit summary, state) == "CHANGED 3 ann 1\nCELL uk * jan 5.00 free pinned\n"
+}
