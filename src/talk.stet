@@ -2,6 +2,7 @@
 // watchers see only what's on disk.
 import error
 import net
+import serving
 import server/config
 import server/listener
 import server/rules
@@ -24,6 +25,9 @@ pub const options: listener.Options = listener.Options {
   shutdown_timeout: 4s,
   memory_per_connection: 256 << 10,
 }
+
+// This is 1 while part of a message may be unsent. Unlike a variable, it outlasts a stopped task.
+const is_mid_message = serving.Note.new(:connection)
 
 // A table that a connection keeps while it waits, and the room that it takes.
 unique type KeptTable { summary: Summary, share: room.Share }
@@ -144,7 +148,9 @@ fn send_pins(edit connection: listener.Connection) {
     (copy saved.pins, saved.revision)
   }
 
+  is_mid_message.set(1)
   pins.write_listing(pinned, revision, piece => connection.send(piece))
+  end_message(edit connection)
 }
 
 // This borrows the whole KeptTable, so that its room is held until the message has been sent.
@@ -163,11 +169,19 @@ fn send_message(edit connection: listener.Connection, message: Message) {
     message.first_pieces(listener.Connection.send.calls.size) == message.text()
   }
 
+  is_mid_message.set(1)
   for number in 0..message.piece_count() {
     invariant listener.Connection.send.calls.size == number
 
     connection.send(message.piece(number))
   }
+
+  end_message(edit connection)
+}
+
+fn end_message(edit connection: listener.Connection) {
+  connection.flush()  // A task that's stopped loses what it has held back.
+  is_mid_message.set(0)
 }
 
 fn save(editor: Str, command: Command) -> Text fails Rejection {
@@ -187,6 +201,7 @@ fn save(editor: Str, command: Command) -> Text fails Rejection {
 pub fn send_goodbye(socket: net.Conn, reason: listener.EndReason) {
   word = match reason {
     :full => "busy"
+    :stopped(:memory) if is_mid_message.get() == 0 => "busy"
     :draining => "shutdown"
     :idle => "idle"
     :too_long => "too_long"

@@ -185,6 +185,16 @@ fn move_away_from_slow_watchers(port: net.Port) {
   }
 }
 
+// No room can make up for too little memory, but the client has to be told.
+fn run_out_of_memory(port: net.Port) {
+  driver.fill_department(port, 15_000)
+  var watcher = Client(port), editor = Client(port)
+  watcher.send("WATCH * * year")
+  read_message(edit watcher, "TABLE")
+  watcher.ask("MOVE {driver.department(0)} {driver.department(1)}", "BYE busy")
+  editor.ask("ADD hq rent", "OK 15001")
+}
+
 fn main() {
   port = settings.port("PORT") else panic("PORT isn't set")
   with_server(port, "slow readers", () => watch_beside_slow_readers(port))
@@ -199,4 +209,5 @@ fn main() {
   with_server(port, "watchers who leave", () => reuse_room(port))
   with_server(port, "a watcher who adds too many lines", () => outgrow_room(port))
   with_server(port, "watchers whose department moves", () => move_away_from_slow_watchers(port))
+  with_server(port, "a move that can't fit", () => run_out_of_memory(port))
 }
