@@ -63,6 +63,34 @@ test "a line that isn't a command closes the connection, and the lines after it 
   })
 }
 
+test "a blank line gets no reply, and the connection and its watch go on" {
+  with_server(() => {
+    requests = "ADD emea/de travel\nWATCH emea * year\n\n  \t\n\r\nSET emea * year 1200"
+    expect send("ann", requests).lines() == [
+      "OK 1",
+      "TABLE 1 1",
+      "CELL emea * year 0.00 free",
+      "OK 2",
+      "CHANGED 2 ann 1",
+      "CELL emea * year 1200.00 free",
+    ]
+    expect send("ann", " ".repeat(1_024)) == ""
+    expect send("ann", " ".repeat(1_025)) == "BYE too_long"
+  })
+}
+
+test "any other unknown line still closes the connection, and so does a blank one before sign-in" {
+  with_server(() => {
+    unknown = each("add emea/de travel", " \u{b}", "\u{c}", "\u{a0}", "\u{0}")
+    reply = write_bytes("ann", "\n{unknown}\nADD emea/uk travel\n", 1s)
+    expect reply.bytes() == "ERR unknown\n" and reply.is_closed()
+    expect send("bo", "TABLE * * year") == "TABLE 0 0"
+
+    refusal = write_bytes("stranger", "\n", 1s)
+    expect refusal.bytes() == "ERR login_first\n" and refusal.is_closed()
+  })
+}
+
 test "a client is told why its connection ends" {
   with_server(() => {
     expect send("ann", "ADD uk {"x".repeat(2_000)}") == "BYE too_long"
