@@ -1,4 +1,5 @@
 // These tests run the real main on a simulated network, disk and clock.
+import random
 import runtime
 import tasks
 import server/scenarios {
@@ -77,6 +78,46 @@ test "a blank line gets no reply, and the connection and its watch go on" {
     expect send("ann", " ".repeat(1_024)) == ""
     expect send("ann", " ".repeat(1_025)) == "BYE too_long"
   })
+}
+
+const assorted_requests: List<Text> = [
+  "ADD uk rent",
+  "SET * * year 12",
+  "SET uk * jan 5",
+  "HOLD * * q1",
+  "PIN uk * year",
+  "PINS",
+  "MOVE uk gb",
+  "TABLE * * q1 month",
+  "WATCH * * year department",
+  "UNWATCH",
+  "SET",
+  "ADD * *",
+]
+
+test "blank lines among requests change none of their answers" (seed: Int) {
+  var rng = random.new(seed), plain = "", spaced = ""
+  for _ in 0..12 {
+    request = assorted_requests[rng.below(assorted_requests.size)]
+    plain.add("{request}\n")
+    for _ in 0..rng.below(3) {
+      for _ in 0..rng.below(4) { spaced.add([" ", "\t", "\r"][rng.below(3)]) }
+      spaced.add("\n")
+    }
+
+    spaced.add("{request}\n")
+  }
+
+  expect answers_to(spaced) == answers_to(plain)
+}
+
+fn answers_to(requests: Str) -> Text {
+  var answers = ""
+  with_server(() => {
+    answers = write_bytes("ann", requests, 10s).bytes().utf8_lossy()
+  })
+
+  answers
 }
 
 test "any other unknown line still closes the connection, and so does a blank one before sign-in" {
