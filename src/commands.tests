@@ -15,7 +15,6 @@ test "a department or an expense is either a group or has lines, and never both"
 test "a malformed request is told why" {
   var state = State.new()
   for (request, reason) in [
-    ("", "unknown"),
     ("add uk rent", "unknown"),
     ("ADD uk", "args"),
     ("ADD UK rent", "bad"),

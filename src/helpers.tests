@@ -21,6 +21,7 @@ fn respond(edit state: State, line: Str, editor: Str) -> Text {
       pins.write_listing(state.pins, state.revision, piece => listing.add(piece))
       listing
     }
+    :blank => ""
     :watch(_) | :unwatch => panic("only a connection can watch")
   }
 }

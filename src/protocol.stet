@@ -8,7 +8,7 @@ import ./views { Axis, Scope, View }
 
 pub const max_request_size = 1_024
 
-pub type Request = command(Command) | show(View) | watch(View) | unwatch | list_pins
+pub type Request = command(Command) | show(View) | watch(View) | unwatch | list_pins | blank
 
 // A request to edit the budget.
 pub type Command =
@@ -28,6 +28,7 @@ pub fn parse_login(line: [u8]) -> Text? {
 }
 
 pub fn parse(line: [u8]) -> Request {
+  if line.all(c => c is ' ' | '\t' | '\r') { return :blank }
   text = line.utf8() else fail Rejection.unknown
   words = text.words().list()
   match words[..] {

@@ -137,6 +137,7 @@ fn Session.respond(edit self, edit connection: listener.Connection, line: [u8]) 
       connection.send("OK\n")
     }
     :list_pins => send_pins(edit connection)
+    :blank => {}
   }
 }
 
