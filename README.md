@@ -8,7 +8,7 @@ A TCP server where finance staff edit one year's budget at any level. A changed 
 
 TOKENS has a name and a token for each person. Make real tokens from 16 random bytes. The connection isn't encrypted, so put a TLS tunnel in front of it if it leaves the machine.
 
-Give the server at least 512 MB, and 1 GB for the largest budget. Its limit is `STET_MEMORY`, or else the container's or the machine's. Clients' tables may take a fifth of that, and the recent edits that it keeps for watchers grow to between 100 and 220 MB, however small the budget is.
+Give the server at least 512 MB, and 1 GB if any one department has more than 25,000 lines (see Memory, below).
 
 Connect with a tool such as `nc 127.0.0.1 7000`, and type the lines that are marked `>`:
 
@@ -45,7 +45,7 @@ Connect with a tool such as `nc 127.0.0.1 7000`, and type the lines that are mar
     ERR below_held
 
 ## The protocol
-A request is one line of words. A *line* of the budget is one department's plan for one expense, and has a *detail* for each month. A *figure* is three words, and stands for all of the details that they cover:
+A request is one line of words. After sign-in, one that has nothing but spaces, tabs and carriage returns is passed over, with no reply. A *line* of the budget is one department's plan for one expense, and has a *detail* for each month. A *figure* is three words, and stands for all of the details that they cover:
 - a department, such as `emea/sales/uk`, a group of them, such as `emea`, or `*` for all
 - an expense, which is written the same way, as in `travel/air`, `travel` or `*`
 - a period, which is `year`, `q1` to `q4`, or `jan` to `dec`
@@ -167,6 +167,27 @@ For example, give 1,000 departments `rent` and `travel`, spread 1000010 over the
 
 NOTES.md has the rule for who gets an odd cent.
 
+## Memory
+The server's limit is `STET_MEMORY`, or else the container's or the machine's. 512 MB is enough for 50,000 lines, however many edits there have been. **A budget needs 1 GB if one department has more than 25,000 lines,** because a MOVE briefly takes about 7 KB for each.
+
+**Tables share a room,** which is a fifth of the limit. A table takes 900 bytes for each pair of a department and an expense that it shows, and 60 for each cell. One of up to 128 KB is *small*, and needs no room.
+
+| | Size | Pairs, with one period | Pairs, by month |
+|-|-|-|-|
+| A small table | 128 KB | 136 | 78 |
+| The room in 512 MB | 102 MB | 111,848 | 63,913 |
+| The room in 1 GB | 204 MB | 223,696 | 127,826 |
+
+A TABLE or WATCH that doesn't fit gets `ERR busy`. A watcher keeps its room until its table grows, and if that no longer fits, it gets `BYE busy` in place of the CHANGED.
+
+**One limit remains.** Two things take memory outside the room, since neither may be refused. With the longest names:
+- A watcher that's far behind keeps the edits that it has yet to hear of, which come to about 160 MB at 200,000 changed lines.
+- Each of the largest small tables takes about 80 KB, and there can be two connections for each MB of the limit.
+
+512 MB has space for either of those beside a full room, if the budget has up to 40,000 lines and no department has more than 10,000. For a larger budget, or both at once, allow 1 GB. Even that is too little for a MOVE of 50,000 lines beside a full room and 2,000 such tables, though it's enough with 900.
+
+If memory does run out, the client whose work it stopped gets `BYE busy`, unless it's partway through a message. That's usually whoever is making a very large edit, who should then check whether it was made.
+
 ## What's proved
 **Edits.** These are the claims on `run` in src/commands.stet, which is the only way to edit the budget.
 - An edit is refused exactly when one of the reasons from `exists` to `pinned` in src/rejection.stet applies, and gets that reason. A refused edit changes nothing.
@@ -188,7 +209,7 @@ NOTES.md has the rule for who gets an odd cent.
 
 **Connections.** No table is made, no pins are listed and no edit is run before a sign-in, and an edit goes under the name that goes with that sign-in's token. Each message that's worked out for a watcher is handed to its connection, whole and in order, unless the connection ends first.
 
-**Room for tables.** Tables are never granted more than their part of the memory, and one is refused room only if it wouldn't fit. That every table asks for enough, and gives it back, is only tested. A table is built or grown before it asks, so the server can still run out of memory. A very large MOVE beside large watched tables has done that, and cut off its editor or watchers with no message (see REVIEWS.md).
+**Room for tables.** Tables are never granted more than their part of the memory, and room is refused only if it wouldn't fit. A table that's made, or has followed an edit, is within the size that it was allowed. It's only tested that a table is given up just when it's too large, and that it takes and gives back the right room. Those sizes are estimates, so nothing is proved about the memory that the server really uses.
 
 **Where the proofs stop.** They cover calls that return, so they don't rule out a panic or running out of memory. They don't cover parsing a request, handing it to the right code or sending its reply, and they take the months of each period from src/periods.stet. They assume that the store's tables work as documented, and say nothing of the disk or the network.
 
@@ -198,16 +219,19 @@ NOTES.md has the rule for who gets an odd cent.
 - A plain model is compared with each reply, table and message. That covers parsing, the months of each period, who gets an odd cent, the reply to PINS, and that a message lists its cells once each and in order.
 - Drawn budgets compare each month and expense with its exact share, where all departments have the same ones.
 - Examples cover the timeouts, a request's size, and how far behind a watcher may fall before a RESET.
-- Simulations cover sign-in, edits that race, that watchers are woken and see only what's saved, stalled watchers, a full disk, a failed sync and crashes.
+- Drawn requests show that blank lines change no answer.
+- Simulations cover sign-in, edits that race, that watchers are woken and see only what's saved, that an edit is kept until they've all heard of it, stalled watchers, a full disk, a failed sync and crashes.
 - test/largest.stet runs the built server on 600,000 details with 100 watchers. Spreading over all of them takes 0.3 to 0.5 s, and the run needs about 300 MB. It then makes 1,000 pins, and both steps over the whole budget take about as long. By hand, with names 62 levels deep and every pin over every line, they took 0.6 s.
 - test/largest_move.stet moves a department that has all 50,000 lines, with the longest names, and then kills the server. By hand, such a move took 1.5 to 3 s, during which other requests wait, and a run of them needed about 550 MB. Moving 1,000 lines in a full budget with 1,000 pins took under 0.2 s.
 - test/memory.stet runs it in little memory, among slow readers and crowds that want more large tables than fit. In those runs, every edit is still confirmed, and each client is served in full or told `busy`.
+- test/wide_budget.stet and test/deep_budget.stet make the largest edits beside large watched tables, in 512 MB and 1 GB. test/crowding.stet and slow/mixes.stet fill the room and race such edits, for budgets of each shape, in the memory that's asked for above. A watcher that's far behind and a crowd of small tables were tried together only by hand.
 
-**Neither proved nor tested:** `ERR busy` at sign-in, and `BYE busy` when there are too many connections.
+**Neither proved nor tested:** `ERR busy` at sign-in, `BYE busy` when there are too many connections, and that none is sent if memory runs out partway through a message.
 
 ## The code
 - **main**, **sign_in** and **talk** start the server and handle connections. **protocol** parses requests.
 - **commands** works out an edit's changes, with **moving** for a MOVE and **setting** for the two steps of a SET. Each step uses **passing** and **ranks** to find the details that it passes over, and then **spreading** and **rounding**. **state** saves the changes, and remembers the latest for watchers.
-- **summaries** adds up a table, and follows it from one edit to the next. **messages** writes its cells out, and **room** limits the memory that tables take.
+- **summaries** adds up a table, and follows it from one edit to the next. **messages** writes its cells out, and **room** limits the memory that tables take. **bookmarks** knows which edits the watchers still need.
 - **names**, **periods**, **lines**, **pins** and **views** have the budget's terms.
 - **figures** says what a figure stands for, in terms that only claims use. src/proofs/ has the lemmas.
+- test/ has the scripts that run the built server, and slow/ has one that's too slow for the gate.
