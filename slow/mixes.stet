@@ -1,5 +1,5 @@
 // Runs test/crowding.stet for each budget and each company, with drawn tables and earlier edits. It
-// takes about 15 minutes. After `stet build`, run it in an empty folder, with the built program's
+// takes about 20 minutes. After `stet build`, run it in an empty folder, with the built program's
 // path in PROGRAM and a free port in PORT.
 import settings
 import ../test/crowding { Axes, Budget, Company, History, Mix }
