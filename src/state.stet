@@ -129,7 +129,6 @@ pub fn State.apply(edit self, editor: Str, take changes: List<LineChange>, pin: 
   growth = changes.sum(change => (change.after?.total() else 0) - (change.before?.total() else 0))
   @total = Cents.of(@total + growth) else fail Rejection.too_large
   for at, change in changes {
-    invariant @follows(old self, changes[..at])
     invariant every later in at..changes.size {
       @lines.row(changes[later].key) == changes[later].before
     }

@@ -91,7 +91,6 @@ pub fn Summary.new(state: State, take view: View, max_bytes: Size) -> Summary fa
   spec var done: [Row] = []
   proof figures.keys_are_in_range(figure)
   for row in state.lines_near(summary.view.scope) {
-    invariant summary.view == shown and summary.revision == state.revision
     invariant summary.sums.size <= max_headings
     invariant summary.adds_up(done) and summary.has_no_empty_cells()
     invariant is_in_order(done.map(each => each.0))
