@@ -36,6 +36,19 @@ pub fn state_after(requests: [Str]) -> State {
   state
 }
 
+// Before these requests, every detail is 100.00 and the revision is 5.
+pub fn sample_after(requests: [Str]) -> State {
+  var state = state_after([
+    "ADD emea/de travel",
+    "ADD emea/uk rent",
+    "ADD emea/uk travel",
+    "ADD us/ny travel",
+    "SET * * year 4800",
+  ])
+  send_all(edit state, requests)
+  state
+}
+
 pub fn summary_of(state: State, view: Str, max_bytes: Size = ample_room) -> Summary {
   :show(parsed) = protocol.parse("TABLE {view}") else panic("TABLE shows a view")
   Summary(state, parsed, max_bytes)

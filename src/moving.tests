@@ -1,18 +1,7 @@
-import ./helpers { advance, amounts, listing_of, send, send_all, state_after, summary_of }
-import ./state { State }
-
-// Before these requests, every detail is 100.00 and the revision is 5.
-fn sample_after(requests: [Str]) -> State {
-  var state = state_after([
-    "ADD emea/de travel",
-    "ADD emea/uk rent",
-    "ADD emea/uk travel",
-    "ADD us/ny travel",
-    "SET * * year 4800",
-  ])
-  send_all(edit state, requests)
-  state
+import ./helpers {
+  advance, amounts, listing_of, sample_after, send, send_all, state_after, summary_of,
 }
+import ./state { State }
 
 fn expect_refusal(edit state: State, request: Str, reason: Str) {
   before = (state.revision, state.lines.all().to_list(), send(edit state, "PINS"))

@@ -1,5 +1,4 @@
-import ./helpers { amounts, send, send_all, state_after }
-import ./state { State }
+import ./helpers { amounts, sample_after, send, send_all, state_after }
 
 test "a pin takes its figure's present total, and only the same three words remove it" {
   var state = state_after(["ADD uk rent", "SET * * year 1200"])
@@ -64,19 +63,6 @@ test "a pin's last line can't be removed, though its others can" {
   send_all(edit state, ["REMOVE us pay", "UNPIN uk * jan", "REMOVE uk pay", "UNPIN * rent feb"])
   expect send(edit state, "REMOVE de rent") == "ERR in_use"
   send_all(edit state, ["ADD fr pay", "REMOVE de rent"])
-}
-
-// Before these requests, every detail is 100.00 and the revision is 5.
-fn sample_after(requests: [Str]) -> State {
-  var state = state_after([
-    "ADD emea/de travel",
-    "ADD emea/uk rent",
-    "ADD emea/uk travel",
-    "ADD us/ny travel",
-    "SET * * year 4800",
-  ])
-  send_all(edit state, requests)
-  state
 }
 
 test "a SET passes over the pins that are inside its figure or cross it, and holds nothing" {
