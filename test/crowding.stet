@@ -9,17 +9,18 @@
 import net
 import settings
 import tasks
-import ./driver { Client, padded, start_watchers }
+import ./budgets { expense, long_name, wide_line }
+import ./driver { Client, send_edit, start_watchers }
 
 // `moved` of the lines are in one department. The others' departments have `width` lines each.
-pub table Budget | moved: Int | others: Int | width: Int {
-  wide           | 1          | 39_800      | 10
-  mixed          | 10_000     | 29_800      | 100
-  widest         | 1          | 49_800      | 10
-  scattered      | 1          | 49_800      | 1
-  deep           | 25_000     | 0           | 1
-  lopsided       | 25_000     | 24_800      | 10
-  deepest        | 49_800     | 0           | 1
+pub table Budget     | moved: Int | others: Int | width: Int {
+  wide               | 1          | 39_800      | 10
+  mixed              | 10_000     | 29_800      | 100
+  widest             | 1          | 49_800      | 10
+  scattered          | 1          | 49_800      | 1
+  large_department   | 25_000     | 0           | 1
+  lopsided           | 25_000     | 24_800      | 10
+  largest_department | 49_800     | 0           | 1
 }
 
 fn Budget.line_count(self) -> Int { @moved + @others }
@@ -57,19 +58,15 @@ const regions: List<Text> = ["east".pad_end(126, 'x'), "west".pad_end(126, 'x')]
 // A table of these departments is the largest that needs no room.
 const team_group: Text = "teams".pad_end(124, 'x')
 const team_count = 135
-const rent: Text = padded("rent")
+const rent: Text = long_name("rent")
 
 fn team_line(number: Int) -> Text { "{team_group}/{number.zero_pad(3)} {rent}" }
 
 fn fill(port: net.Port, budget: Budget) {
   driver.add_lines(port, team_count, team_line)
   driver.add_lines(port, regions.size, n => "{regions[n]}/s {rent}")
-  driver.add_lines(port, budget.moved, n => "{regions[0]}/m {padded("e{n}-")}")
-  driver.add_lines(
-    port,
-    budget.others,
-    n => "{padded("d{n / budget.width}-")} {padded("e{n % budget.width}-")}",
-  )
+  driver.add_lines(port, budget.moved, n => "{regions[0]}/m {expense(n)}")
+  driver.add_lines(port, budget.others, n => wide_line(n, budget.width))
 
   send_edit(port, "SET * * year 123456789012.34", "OK ")
 }
@@ -107,7 +104,7 @@ fn gather(port: net.Port, mix: Mix) -> List<Watcher> {
 // A round's last edit changes every table. Its others may not.
 fn Watcher.follow_round(edit self, last_revision: Int) {
   while not @has_left {
-    header = @client.hear().header
+    header = @client.hear(cells_may_go: true).header
     if header.starts_with("CHANGED {last_revision} ") { return }
     @has_left = @may_grow and header == "BYE busy"
     if not (@has_left or header.starts_with("CHANGED ")) { panic("a watcher got {header}") }
@@ -118,7 +115,7 @@ fn Watcher.follow_round(edit self, last_revision: Int) {
 fn play_round(port: net.Port, edit watchers: List<Watcher>, racing: [Text], last: Str) {
   var asker = Client(port)
   asker.send("TABLE * * year")
-  revision = asker.hear().header.words().get(1)?.to_int() else panic("a small table was refused")
+  revision = asker.hear().revision()
   last_revision = revision + racing.size + 1
   _ = tasks.all(
     () => tasks.each(edit watchers, (_, watcher) => watcher.follow_round(last_revision)),
@@ -127,11 +124,6 @@ fn play_round(port: net.Port, edit watchers: List<Watcher>, racing: [Text], last
       send_edit(port, last, "OK {last_revision}")
     },
   )
-}
-
-fn send_edit(port: net.Port, request: Str, reply: Str) {
-  var editor = Client(port)
-  editor.ask(request, reply)
 }
 
 pub fn run(port: net.Port, mix: Mix) {
@@ -162,6 +154,12 @@ pub fn run(port: net.Port, mix: Mix) {
 
 fn main() {
   port = settings.port("PORT") else panic("PORT isn't set")
-  run(port, Mix { budget: :deep, history: :small_sets, axes: :by_both, company: :growing_watchers })
+  run(port, Mix {
+    budget: :large_department,
+    history: :small_sets,
+    axes: :by_both,
+    company: :growing_watchers,
+  })
+
   run(port, Mix { budget: :wide, history: :small_pins, axes: :by_both, company: :stalled_watcher })
 }

@@ -2,32 +2,23 @@
 import net
 import settings
 import tasks
-import ./driver { Client, padded, start_watchers }
-
-const source: Text = padded("d00000-")
-const target: Text = padded("d00001-")
-
-fn with_deep_budget<E>(port: net.Port, work: fn() fails E) {
-  server = driver.start_server(port, memory: "1G")
-  driver.add_lines(port, 50_000, line => "{source} {padded("e{line.zero_pad(5)}-")}")
-  var editor = Client(port)
-  editor.ask("SET * * year 123456789012.34", "OK 50001")
-  driver.stop_server(server)
-  driver.run_server(port, "1G", work)
-}
+import ./budgets { department, watch_every_line, with_largest_department }
+import ./driver { Client }
 
 fn move_there_and_back(port: net.Port) {
+  (source, target) = (department(0), department(1))
   var client = Client(port)
   for round in 1..=5 {
     client.ask("SET * * year {round}000000", "OK {50_001 + round}")
   }
 
-  var watchers = start_watchers(port, "* * year department expense", 3)
-  if watchers.size < 2 { panic("there was room for only {watchers.size} watchers") }
+  var watchers = watch_every_line(port, 3)
   _ = tasks.all(
     // A new name leaves these tables as large as they were, so they keep their room.
     () => tasks.each(edit watchers, (_, watcher) => {
-      for revision in [50_007, 50_008] { watcher.expect_message("CHANGED {revision} ann 100002") }
+      for revision in [50_007, 50_008] {
+        watcher.expect_message("CHANGED {revision} ann 100002", cells_may_go: true)
+      }
     }),
     () => {
       var editor = Client(port)
@@ -42,6 +33,7 @@ fn move_there_and_back(port: net.Port) {
 }
 
 fn move_into_empty_tables(port: net.Port, watcher_count: Int) {
+  (source, target) = (department(0), department(1))
   var watchers = List.filled_by(watcher_count, _ => Client(port))
   for edit watcher in watchers {
     watcher.ask("WATCH {target} * year expense month", "TABLE 50001 0")
@@ -66,8 +58,8 @@ fn move_into_empty_tables(port: net.Port, watcher_count: Int) {
 
 fn main() {
   port = settings.port("PORT") else panic("PORT isn't set")
-  with_deep_budget(port, () => move_there_and_back(port))
+  with_largest_department(port, () => move_there_and_back(port))
   for count in [10, 60] {
-    with_deep_budget(port, () => move_into_empty_tables(port, count))
+    with_largest_department(port, () => move_into_empty_tables(port, count))
   }
 }

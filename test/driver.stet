@@ -8,11 +8,6 @@ import server/listener
 const token: Literal = "0123456789abcdef0123"
 const loader_count = 100
 
-pub fn padded(name: Str) -> Text { name.pad_end(128, 'x') }
-pub fn department(number: Int) -> Text { "team-{number}-".pad_end(128, 'd') }
-pub fn expense(number: Int) -> Text { "kind-{number % 10}/item-{number % 100}-".pad_end(128, 'e') }
-pub fn own_expense(number: Int) -> Text { "item-{number}-".pad_end(128, 'e') }
-
 pub fn start_server(port: net.Port, memory: Setting) -> exec.Child {
   program = Env.get("PROGRAM") else panic("PROGRAM isn't set")
   command = exec.any_program(program, ["--listen", "127.0.0.1:{port}"])
@@ -37,6 +32,12 @@ pub fn run_server<E>(port: net.Port, memory: Setting, work: fn() fails E) {
   work()
   stop_server(server)
   io.remove_tree("data")
+}
+
+// A few tables of 5,000 lines fill this server's room, so it's quick to test with.
+pub fn with_little_memory<E>(port: net.Port, title: Str, work: fn() fails E) {
+  Console.print(title)
+  run_server(port, "100M", work)
 }
 
 pub fn timed<E>(what: Str, work: fn() fails E) {
@@ -75,23 +76,41 @@ pub fn Client.ask(edit self, request: Str, reply_start: Str) {
 // A message's first line, and its first cell if it has one.
 pub data Heard { header: Text, first_cell: Text = "" }
 
+pub fn Heard.is_busy(self) -> Bool { @header is "ERR busy" | "BYE busy" }
+
+pub fn Heard.revision(self) -> Int {
+  @header.words().get(1)?.to_int() else panic("expected a revision, but got {@header}")
+}
+
 // Reads a whole message, or else a `busy` that comes in its place.
-pub fn Client.hear(edit self) -> Heard {
+pub fn Client.hear(edit self, cells_may_go: Bool = false) -> Heard {
   var heard = Heard { header: @read_line() }
-  if heard.header is "ERR busy" | "BYE busy" { return heard }
+  if heard.is_busy() { return heard }
 
   count = heard.header.words().last()?.to_int() else panic("expected cells, but got {heard.header}")
   for at in 0..count {
     line = @read_line()
-    if line.first_bytes(5) is not "CELL " | "GONE " { panic("expected a cell, but got {line}") }
+    is_cell = line.starts_with("CELL ") or (cells_may_go and line.starts_with("GONE "))
+    if not is_cell { panic("expected a cell, but got {line}") }
     if at == 0 { heard.first_cell = line }
   }
 
   heard
 }
 
-pub fn Client.expect_message(edit self, header: Str, first_cell: Str? = none) {
-  heard = @hear()
+// Reads a whole message, whose first word has to be `kind`.
+pub fn Client.expect_any(edit self, kind: Str) {
+  header = @hear().header
+  if not header.starts_with("{kind} ") { panic("expected {kind}, but got {header}") }
+}
+
+pub fn Client.expect_message(
+  edit self,
+  header: Str,
+  first_cell: Str? = none,
+  cells_may_go: Bool = false,
+) {
+  heard = @hear(cells_may_go)
   if heard.header != header or (first_cell is some(cell) and heard.first_cell != cell) {
     panic("expected {header}, but got {heard}")
   }
@@ -113,14 +132,17 @@ pub fn start_watchers(port: net.Port, view: Str, count: Int) -> List<Client> {
   watchers
 }
 
-// Adds lines with the longest names, each in a department of its own.
-pub fn fill_budget(port: net.Port, line_count: Int) {
-  add_lines(port, line_count, line => "{department(line)} {expense(line)}")
+// Returns as many watchers as the server has room for, which has to be fewer than 40.
+pub fn fill_room(port: net.Port, view: Str = "* * year department") -> List<Client> {
+  too_many = 40
+  watchers = start_watchers(port, view, too_many)
+  if watchers.size == too_many { panic("nobody was told that the server is busy") }
+  watchers
 }
 
-// Adds lines with the longest names, all in the first department.
-pub fn fill_department(port: net.Port, line_count: Int, first: Int = 0) {
-  add_lines(port, line_count, line => "{department(0)} {own_expense(first + line)}")
+pub fn send_edit(port: net.Port, request: Str, reply: Str) {
+  var editor = Client(port)
+  editor.ask(request, reply)
 }
 
 pub fn add_lines(port: net.Port, line_count: Int, names_of: fn(Int) -> Text) {

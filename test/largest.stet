@@ -2,7 +2,8 @@
 // clients watch. It prints how long each part takes.
 import net
 import settings
-import ./driver { Client, department, expense, fill_budget, start_server, stop_server, timed }
+import ./budgets { department, fill_scattered, scattered_line }
+import ./driver { Client, start_server, stop_server, timed }
 
 const line_count = 50_000
 const watcher_count = 100
@@ -69,7 +70,7 @@ fn edit_among_pins(edit editor: Client) {
   timed("spread around them", () => editor.ask("SET * * year 500000000000000", "OK"))
   timed("set and pin all of it", () => editor.ask("PIN * * year {largest_amount}", "OK"))
   editor.ask("PIN {department(999)} * year", "ERR full")
-  editor.ask("REMOVE {department(0)} {expense(0)}", "ERR in_use")
+  editor.ask("REMOVE {scattered_line(0)}", "ERR in_use")
   for (what, figure) in [
     ("a detail", "{department(999)} * jan"),
     ("an expense", "* kind-1 year"),
@@ -94,7 +95,7 @@ fn expect_pins(edit client: Client, revision: Int) {
 fn main() {
   port = settings.port("PORT") else panic("PORT isn't set")
   server = start_server(port, memory: "1G")
-  timed("add 50,000 lines", () => fill_budget(port, line_count))
+  timed("add 50,000 lines", () => fill_scattered(port, line_count))
 
   var editor = Client(port)
   editor.ask("ADD one more", "ERR full")

@@ -2,9 +2,8 @@
 // longest names, every detail held and 1,000 pins. It prints how long each part takes.
 import exec
 import settings
-import ./driver {
-  Client, department, fill_department, own_expense, start_server, stop_server, timed,
-}
+import ./budgets { department, expense, fill_department }
+import ./driver { Client, start_server, stop_server, timed }
 
 const line_count = 50_000
 const pin_count = 1_000
@@ -27,8 +26,8 @@ fn main() {
   fill_department(port, pin_count)
   var editor = Client(port), watcher = Client(port)
   editor.ask("SET * * year 1000000", "OK")
-  for number in 1..pin_count { editor.ask("PIN * {own_expense(number)} year", "OK") }
-  editor.ask("PIN {source} {own_expense(0)} dec", "OK")
+  for number in 1..pin_count { editor.ask("PIN * {expense(number)} year", "OK") }
+  editor.ask("PIN {source} {expense(0)} dec", "OK")
   timed(
     "add the other lines",
     () => fill_department(port, line_count - pin_count, first: pin_count),
@@ -37,8 +36,8 @@ fn main() {
   editor.ask("HOLD * * year", "OK 51003")
 
   timed("refuse a move", () => editor.ask("MOVE {source} {target}", "ERR pinned"))
-  editor.ask("UNPIN {source} {own_expense(0)} dec", "OK 51004")
-  editor.ask("PIN * {own_expense(0)} year", "OK 51005")
+  editor.ask("UNPIN {source} {expense(0)} dec", "OK 51004")
+  editor.ask("PIN * {expense(0)} year", "OK 51005")
 
   watcher.ask("WATCH {source} * year expense", "TABLE 51005 {1 + line_count}")
   before = read_cells(edit watcher, "CELL", source)

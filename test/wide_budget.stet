@@ -2,28 +2,12 @@
 import net
 import settings
 import tasks
-import ./driver { Client, padded, run_server }
-
-const line_count = 40_000
-
-fn names_of(line: Int) -> Text { "{padded("d{line / 10}-")} {padded("e{line % 10}-")}" }
-
-fn fill(port: net.Port) {
-  driver.add_lines(port, line_count, names_of)
-  var editor = Client(port)
-  editor.ask("SET * * year 123456789.01", "OK 40001")
-}
-
-fn start_large_watches(port: net.Port) -> List<Client> {
-  watchers = driver.start_watchers(port, "* * year department expense", 4)
-  if watchers.size < 2 { panic("there was room for only {watchers.size} watchers") }
-  watchers
-}
+import ./budgets { watch_every_line, wide_line, with_wide_budget }
+import ./driver { Client }
 
 fn set_after_many_small_edits(port: net.Port) {
-  fill(port)
-  driver.make_edits(port, 200_000, n => "SET {names_of(n % line_count)} mar {1_000 + n}")
-  var watchers = start_large_watches(port)
+  driver.make_edits(port, 200_000, n => "SET {wide_line(n % 40_000)} mar {1_000 + n}")
+  var watchers = watch_every_line(port, 4)
   _ = tasks.all(
     () => tasks.each(edit watchers, (_, watcher) => {
       watcher.expect_message("CHANGED 240002 ann 44011")
@@ -39,8 +23,7 @@ fn set_after_many_small_edits(port: net.Port) {
 }
 
 fn set_three_times(port: net.Port) {
-  fill(port)
-  var watchers = start_large_watches(port)
+  var watchers = watch_every_line(port, 4)
   _ = tasks.all(
     () => tasks.each(edit watchers, (_, watcher) => {
       for round in 2..=4 { watcher.expect_message("CHANGED 4000{round} ann 44011") }
@@ -59,6 +42,6 @@ fn set_three_times(port: net.Port) {
 
 fn main() {
   port = settings.port("PORT") else panic("PORT isn't set")
-  run_server(port, "512M", () => set_after_many_small_edits(port))
-  run_server(port, "512M", () => set_three_times(port))
+  with_wide_budget(port, () => set_after_many_small_edits(port))
+  with_wide_budget(port, () => set_three_times(port))
 }
