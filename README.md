@@ -221,10 +221,10 @@ If memory does run out, the client whose work it stopped gets `BYE busy`, unless
 - Examples cover the timeouts, a request's size, and how far behind a watcher may fall before a RESET.
 - Drawn requests show that blank lines change no answer.
 - Simulations cover sign-in, edits that race, that watchers are woken and see only what's saved, that an edit is kept until they've all heard of it, stalled watchers, a full disk, a failed sync and crashes.
-- test/largest.stet runs the built server on 600,000 details with 100 watchers. Spreading over all of them takes 0.3 to 0.5 s, and the run needs about 300 MB. It then makes 1,000 pins, and both steps over the whole budget take about as long. By hand, with names 62 levels deep and every pin over every line, they took 0.6 s.
-- test/largest_move.stet moves a department that has all 50,000 lines, with the longest names, and then kills the server. By hand, such a move took 1.5 to 3 s, during which other requests wait, and a run of them needed about 550 MB. Moving 1,000 lines in a full budget with 1,000 pins took under 0.2 s.
-- test/memory.stet runs it in little memory, among slow readers and crowds that want more large tables than fit. In those runs, every edit is still confirmed, and each client is served in full or told `busy`.
-- test/wide_budget.stet and test/deep_budget.stet make the largest edits beside large watched tables, in 512 MB and 1 GB. test/crowding.stet and slow/mixes.stet fill the room and race such edits, for budgets of each shape, in the memory that's asked for above. A watcher that's far behind and a crowd of small tables were tried together only by hand.
+- test/limits.stet runs the built server on 600,000 details with 100 watchers. Spreading over all of them takes 0.3 to 0.5 s, and the run needs about 300 MB. It then makes 1,000 pins, and both steps over the whole budget take about as long. By hand, with names 62 levels deep and every pin over every line, they took 0.6 s.
+- It also moves a department that has all 50,000 lines, with the longest names, and then kills the server. By hand, such a move took 1.5 to 3 s, during which other requests wait, and a run of them needed about 550 MB. Moving 1,000 lines in a full budget with 1,000 pins took under 0.2 s.
+- The scripts test/memory_*.stet run it in little memory, among slow readers and crowds that want more large tables than fit. In those runs, every edit is still confirmed, and each client is served in full or told `busy`.
+- They also make the largest edits beside large watched tables, in 512 MB and 1 GB. test/memory_mixes.stet and slow/mixes.stet fill the room and race such edits, for budgets of each shape, in the memory that's asked for above. A watcher that's far behind and a crowd of small tables were tried together only by hand.
 
 **Neither proved nor tested:** `ERR busy` at sign-in, `BYE busy` when there are too many connections, and that none is sent if memory runs out partway through a message.
 
@@ -235,3 +235,8 @@ If memory does run out, the client whose work it stopped gets `BYE busy`, unless
 - **names**, **periods**, **lines**, **pins** and **views** have the budget's terms.
 - **figures** says what a figure stands for, in terms that only claims use. src/proofs/ has the lemmas.
 - test/ has the scripts that run the built server, and slow/ has one that's too slow for the gate.
+
+To run slow/mixes.stet:
+
+    stet build && stet build slow/mixes.stet -o tmp/mixes
+    (cd tmp && PROGRAM=$PWD/main PORT=7100 ./mixes)

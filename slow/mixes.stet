@@ -1,8 +1,7 @@
-// Runs test/crowding.stet for each budget and each company, with drawn tables and earlier edits. It
-// takes about 20 minutes. After `stet build`, run it in an empty folder, with the built program's
-// path in PROGRAM and a free port in PORT.
+// Runs test/memory_mixes.stet for each budget and each company, with drawn tables and earlier
+// edits. It takes about 20 minutes. README.md has the command that runs it.
 import settings
-import ../test/crowding { Axes, Budget, Company, History, Mix }
+import ../test/memory_mixes { Axes, Budget, Company, History, Mix }
 
 fn main() {
   port = settings.port("PORT") else panic("PORT isn't set")
@@ -10,7 +9,7 @@ fn main() {
     for company in Company.all {
       history = History.all[Random.below(History.all.size)]
       axes = Axes.all[Random.below(Axes.all.size)]
-      crowding.run(port, Mix { budget, history, axes, company })
+      memory_mixes.run(port, Mix { budget, history, axes, company })
     }
   }
 }

@@ -1,13 +1,17 @@
-// Runs the built server on the largest budget, with the longest names and amounts, while many
-// clients watch. It prints how long each part takes.
+// The server works right up to each of its limits, with the longest names. This prints how long the
+// largest edits and tables take.
+import exec
 import net
 import settings
-import ./budgets { department, fill_scattered, scattered_line }
+import ./budgets { department, expense, fill_department, fill_scattered, scattered_line }
 import ./driver { Client, start_server, stop_server, timed }
 
 const line_count = 50_000
+const pin_count = 1_000
 const watcher_count = 100
 const largest_amount = "999999999999999.99"
+
+// ## The largest budget
 
 // Reads a table's cells, and checks that the first is `total`. Each detail is in `depth`
 // cells, so all of them together have to come to that many times as much.
@@ -67,7 +71,7 @@ fn edit_among_pins(edit editor: Client) {
     for number in 0..999 { editor.ask("PIN {department(number)} * year", "OK") }
   })
 
-  timed("spread around them", () => editor.ask("SET * * year 500000000000000", "OK"))
+  timed("spread, passing over them", () => editor.ask("SET * * year 500000000000000", "OK"))
   timed("set and pin all of it", () => editor.ask("PIN * * year {largest_amount}", "OK"))
   editor.ask("PIN {department(999)} * year", "ERR full")
   editor.ask("REMOVE {scattered_line(0)}", "ERR in_use")
@@ -92,8 +96,8 @@ fn expect_pins(edit client: Client, revision: Int) {
   if cells.filter(cell => cell.ends_with("pinned")) != pins { panic("a pinned total has moved") }
 }
 
-fn main() {
-  port = settings.port("PORT") else panic("PORT isn't set")
+// The budget has as many lines and pins as it can, and as much money, while many clients watch.
+fn edit_largest_budget(port: net.Port) {
   server = start_server(port, memory: "1G")
   timed("add 50,000 lines", () => fill_scattered(port, line_count))
 
@@ -109,12 +113,67 @@ fn main() {
   edit_among_pins(edit editor)
   stop_server(server)
 
-  timed("restart", () => {
-    restarted = start_server(port, memory: "1G")
+  timed("restart", () => driver.run_server(port, "1G", () => {
     var reader = Client(port)
     reader.ask("TABLE * * year", "TABLE 51008 1")
     expect_cells(edit reader, 1, largest_amount, depth: 1)
     expect_pins(edit reader, 51_008)
-    stop_server(restarted)
+  }))
+}
+
+// ## The largest move
+
+// Returns the cells of a department and its lines, each without the department's name.
+fn read_department(edit client: Client, kind: Str, name: Str) -> List<Text> {
+  List.filled_by(1 + line_count, _ => {
+    line = client.read_line()
+    copy (line.strip_prefix("{kind} {name} ") else panic("expected {kind} {name}, but got {line}"))
   })
+}
+
+// A full budget is all one department, with every detail held and as many pins as it can have.
+fn make_largest_move(port: net.Port) {
+  (source, target) = (department(0), department(1))
+  server = start_server(port, memory: "1G")
+
+  // A PIN reads each of its department's lines, so the pins are made while there are few.
+  fill_department(port, pin_count)
+  var editor = Client(port), watcher = Client(port)
+  editor.ask("SET * * year 1000000", "OK")
+  for number in 1..pin_count { editor.ask("PIN * {expense(number)} year", "OK") }
+  editor.ask("PIN {source} {expense(0)} dec", "OK")
+  timed(
+    "add the other lines",
+    () => fill_department(port, line_count - pin_count, first: pin_count),
+  )
+  editor.ask("SET * * year {largest_amount}", "OK 51002")
+  editor.ask("HOLD * * year", "OK 51003")
+
+  timed("refuse a move", () => editor.ask("MOVE {source} {target}", "ERR pinned"))
+  editor.ask("UNPIN {source} {expense(0)} dec", "OK 51004")
+  editor.ask("PIN * {expense(0)} year", "OK 51005")
+
+  watcher.ask("WATCH {source} * year expense", "TABLE 51005 {1 + line_count}")
+  before = read_department(edit watcher, "CELL", source)
+  timed("move all of it", () => editor.ask("MOVE {source} {target}", "OK 51006"))
+  watcher.expect_line("CHANGED 51006 ann {1 + line_count}")
+  _ = read_department(edit watcher, "GONE", source)
+  _ = exec.stop(server, :kill, 20s)
+
+  driver.run_server(port, "1G", () => {
+    var reader = Client(port)
+    reader.ask("TABLE * * year department", "TABLE 51006 2")
+    for name in ["*", target] {
+      reader.expect_line("CELL {name} * year {largest_amount} held")
+    }
+
+    reader.ask("TABLE {target} * year expense", "TABLE 51006 {1 + line_count}")
+    if read_department(edit reader, "CELL", target) != before { panic("a line has changed") }
+  })
+}
+
+fn main() {
+  port = settings.port("PORT") else panic("PORT isn't set")
+  edit_largest_budget(port)
+  make_largest_move(port)
 }
