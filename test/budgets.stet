@@ -1,7 +1,14 @@
-// The large budgets that the scripts in this folder start from. All of their names are as long as
-// a name can be, since names take most of the server's memory.
+// The budgets that the scripts in this folder start from. In the large ones, each name is as long
+// as it can be, since names take most of the server's memory.
 import net
 import ./driver { Client, add_lines, send_edit }
+
+// After this, the revision is 3, and both departments have 100 a month.
+pub fn add_sample(edit editor: Client) {
+  editor.ask("ADD emea/de travel", "OK 1")
+  editor.ask("ADD emea/uk travel", "OK 2")
+  editor.ask("SET emea * year 2400", "OK 3")
+}
 
 pub fn long_name(stem: Str) -> Text { "{stem}-".pad_end(128, 'x') }
 

@@ -5,13 +5,13 @@ import net
 import tasks
 import server/listener
 
-const token: Literal = "0123456789abcdef0123"
+const secret: Literal = "0123456789abcdef0123"
 const loader_count = 100
 
 pub fn start_server(port: net.Port, memory: Setting) -> exec.Child {
   program = Env.get("PROGRAM") else panic("PROGRAM isn't set")
   command = exec.any_program(program, ["--listen", "127.0.0.1:{port}"])
-  tokens = exec.EnvVar { name: "TOKENS", value: "ann:{token}" }
+  tokens = exec.EnvVar { name: "TOKENS", value: "ann:ann-{secret},bo:bo-{secret}" }
   :started(server) = exec.start(command, exec.Start {
     output: :pipe,
     error: :inherit,
@@ -48,12 +48,17 @@ pub fn timed<E>(what: Str, work: fn() fails E) {
 
 pub unique type Client { socket: net.Conn, connection: listener.Connection }
 
-pub fn Client.new(port: net.Port) -> Client {
+pub fn Client.new(port: net.Port, name: Str = "ann") -> Client {
+  var client = connect(port)
+  client.ask("LOGIN {name}-{secret}", "OK {name}")
+  client
+}
+
+// Returns a client that hasn't signed in.
+pub fn connect(port: net.Port) -> Client {
   socket = net.connect("127.0.0.1", port)
   connection = listener.wrap_outgoing(socket.id(), 2m)
-  var client = Client { socket, connection }
-  client.ask("LOGIN {token}", "OK ann")
-  client
+  Client { socket, connection }
 }
 
 pub fn Client.send(edit self, request: Str) {

@@ -3,7 +3,10 @@
 import exec
 import net
 import settings
-import ./budgets { department, expense, fill_department, fill_scattered, scattered_line }
+import tasks
+import ./budgets {
+  add_sample, department, expense, fill_department, fill_scattered, scattered_line,
+}
 import ./driver { Client, start_server, stop_server, timed }
 
 const line_count = 50_000
@@ -172,8 +175,53 @@ fn make_largest_move(port: net.Port) {
   })
 }
 
+// ## The most connections
+
+// There can be two for each MB of memory.
+fn fill_connections(port: net.Port) {
+  var editor = Client(port)
+  add_sample(edit editor)
+  var others = List.filled_by(199, _ => Client(port, "bo")), refused = driver.connect(port)
+  refused.expect_line("BYE busy")
+
+  editor.ask("SET emea * year 1200", "OK 4")
+  for edit other in others { other.ask("PINS", "PINS 4 0") }
+
+  _ = others.pop()
+  _ = tasks.sleep(1s)
+  others.push(Client(port, "bo"))
+}
+
+// ## The furthest that a watcher may fall behind
+
+// Returns a watcher that read its table only after this many edits of 10,000 lines each.
+fn fall_behind(port: net.Port, edit_count: Int) -> Client {
+  var editor = Client(port), watcher = Client(port, "bo")
+  add_sample(edit editor)
+  driver.add_lines(port, 10_000, line => "big/{line.zero_pad(120)} travel")
+  watcher.ask("WATCH big * year department month", "TABLE 10003 130013")
+  for n in 1..=edit_count { editor.ask("SET big * jan {n * 10_000}", "OK {10_003 + n}") }
+  for _ in 0..130_013 { watcher.expect_line("CELL big") }
+  watcher
+}
+
+fn hear_of_each_edit(port: net.Port) {
+  var watcher = fall_behind(port, 20)
+  for revision in 10_004..=10_023 { watcher.expect_message("CHANGED {revision} ann 20002") }
+  watcher.ask("PINS", "PINS 10023 0")
+}
+
+fn hear_only_a_reset(port: net.Port) {
+  var watcher = fall_behind(port, 21)
+  watcher.expect_message("RESET 10024 130013", "CELL big * year 210000.00 free")
+  watcher.ask("PINS", "PINS 10024 0")
+}
+
 fn main() {
   port = settings.port("PORT") else panic("PORT isn't set")
   edit_largest_budget(port)
   make_largest_move(port)
+  driver.run_server(port, "100M", () => fill_connections(port))
+  driver.run_server(port, "512M", () => hear_of_each_edit(port))
+  driver.run_server(port, "512M", () => hear_only_a_reset(port))
 }

@@ -1,7 +1,7 @@
 // How requests are read, and why a connection ends.
 import random
 import server/scenarios { close, send_sigterm, wait, write_bytes }
-import ./stage { add_sample, receive, send, with_server }
+import ./stage { add_sample, expect_replies, receive, send, with_server }
 
 with scenarios
 
@@ -11,6 +11,22 @@ test "a line that isn't a command closes the connection, and the lines after it 
     expect reply.bytes() == "ERR unknown\n"
     expect reply.is_closed()
     expect send("bo", "ADD uk rent") == "OK 1"
+  })
+}
+
+test "a request may have extra spaces and tabs, and an amount may be written loosely" {
+  with_server(() => {
+    add_sample()
+    expect_replies([
+      ("  SET\temea/uk  travel\tjan  150 \r", "OK 4"),
+      ("TABLE emea/uk travel jan", "TABLE 4 1\nCELL emea/uk travel jan 150.00 free"),
+      ("SET emea/uk travel jan 007", "OK 5"),
+      ("TABLE emea/uk travel jan", "TABLE 5 1\nCELL emea/uk travel jan 7.00 free"),
+      ("SET emea/uk travel jan .5", "OK 6"),
+      ("TABLE emea/uk travel jan", "TABLE 6 1\nCELL emea/uk travel jan 0.50 free"),
+      ("SET emea/uk travel jan 12.", "OK 7"),
+      ("TABLE emea/uk travel jan", "TABLE 7 1\nCELL emea/uk travel jan 12.00 free"),
+    ])
   })
 }
 

@@ -87,6 +87,23 @@ fn reuse_the_old_name() {
   expect_year("us/uk travel", "2400.00 free")
 }
 
+test "a department that moves into a held region stays free, and takes all of its next cut" {
+  with_server(() => {
+    add_sample()
+    expect_replies([
+      ("ADD us/ny travel", "OK 4"),
+      ("SET us * year 1200", "OK 5"),
+      ("HOLD emea * year", "OK 6"),
+      ("MOVE us/ny emea/ny", "OK 7"),
+    ])
+    expect_year("emea *", "3600.00 partly_held")
+
+    expect send("ann", "SET emea * year 3000") == "OK 8"
+    for heading in ["emea/de *", "emea/uk *"] { expect_year(heading, "1200.00 held") }
+    expect_year("emea/ny *", "600.00 free")
+  })
+}
+
 test "of two moves and a pin that are sent at once, only those that still can happen do" {
   with_server(() => {
     add_sample()

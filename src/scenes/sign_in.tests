@@ -1,6 +1,6 @@
 // Who may sign in.
 import server/scenarios { checkpoint, send_sigterm, start, write_bytes }
-import ./stage { send, token_of, with_server }
+import ./stage { add_sample, receive, send, token_of, with_server }
 
 with scenarios
 
@@ -25,5 +25,19 @@ test "the server won't start with a name that would break up a line of the proto
     since = checkpoint()
     start(["TOKENS=ann lee:{token_of("ann")}"])
     expect since.exit_codes() == [2]
+  })
+}
+
+test "one person may have two connections, but a connection can't sign in twice" {
+  with_server(() => {
+    add_sample()
+    expect send("second", "LOGIN {token_of("ann")}") == "OK ann"
+    _ = send("second", "WATCH emea * year")
+    expect send("ann", "SET emea * year 1200") == "OK 4"
+    expect receive("second") == "CHANGED 4 ann 1\nCELL emea * year 1200.00 free"
+
+    reply = write_bytes("ann", "LOGIN {token_of("bo")}\n", 1s)
+    expect reply.bytes() == "ERR unknown\n" and reply.is_closed()
+    expect send("second", "PINS") == "PINS 4 0"
   })
 }

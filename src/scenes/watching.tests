@@ -63,6 +63,16 @@ test "a watch lasts through silence, until another one or UNWATCH ends it" {
   })
 }
 
+test "a watcher who asks for another table goes on watching the first" {
+  with_server(() => {
+    add_sample()
+    _ = send("bo", "WATCH emea * jan")
+    expect send("bo", "TABLE emea * feb") == "TABLE 3 1\nCELL emea * feb 200.00 free"
+    expect send("ann", "SET emea * q1 300") == "OK 4"
+    expect receive("bo") == "CHANGED 4 ann 1\nCELL emea * jan 100.00 free"
+  })
+}
+
 test "edits that are sent at once reach a watcher one by one, each under its own editor's name" {
   with_server(() => {
     add_sample()
