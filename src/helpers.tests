@@ -1,5 +1,5 @@
 import ./commands
-import ./pins
+import ./long_replies { LongReply }
 import ./protocol
 import ./state { State }
 import ./summaries { Message, Summary }
@@ -16,11 +16,7 @@ fn respond(edit state: State, line: Str, editor: Str) -> Text {
   match protocol.parse(line) {
     :command(command) => commands.run(edit state, editor, command)
     :show(view) => listing_of(Summary(state, view, ample_room))
-    :list_pins => {
-      var listing = ""
-      pins.write_listing(state.pins, state.revision, piece => listing.add(piece))
-      listing
-    }
+    :list_pins => text_of(state.pin_listing())
     :blank => ""
     :watch(_) | :unwatch => panic("only a connection can watch")
   }
@@ -54,8 +50,9 @@ pub fn summary_of(state: State, view: Str, max_bytes: Size = ample_room) -> Summ
   Summary(state, parsed, max_bytes)
 }
 
-fn text_of(message: Message) -> Text {
-  List.filled_by(message.piece_count(), number => message.piece(number)).join("")
+fn text_of(reply: any LongReply, row: Size = 0) -> Text {
+  piece = reply.piece_from(row)
+  if piece.next_row is some(next) { piece.text + text_of(reply, next) } else { piece.text }
 }
 
 pub fn listing_of(summary: Summary) -> Text { text_of(summary.listing()) }

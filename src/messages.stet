@@ -1,8 +1,8 @@
 // Writes the messages that list a table, and that tell a watcher what changed in it.
 part of summaries
 
-// A message's text repeats two names on each line, and can be many times the size of its table. So
-// it's written out a piece at a time, as the client reads it.
+// A message keeps its cells and not its text, which repeats two names on each line, and can be many
+// times the size of its table.
 pub type Message { header: Text, cells: List<ListedCell> }
 
 // `content` is none if the cell has gone.
@@ -10,23 +10,24 @@ data ListedCell { heading: SharedHeading, period: Period, is_pinned: Bool, conte
 
 const cells_per_piece = 200  // With the longest names, that's about 60 KB.
 
-pub fn Message.piece_count(self) -> Int { max(@cells.size.ceil_div(cells_per_piece), 1) }
+pub Message is LongReply {
+  fn piece_from(self, row: Size) -> Piece {
+    // Each piece carries on from the one before, and the last completes the message's text.
+    claim @text_before(row) + result.text
+      == if result.next_row is some(next) { @text_before(next) } else { @text() }
 
-pub fn Message.piece(self, number: Int) -> Text {
-  require 0 <= number < @piece_count()
-  claim @first_pieces(number + 1) == @first_pieces(number) + result
+    cells = @cells[row..].first_items(cells_per_piece)
+    var text = if row == 0 { copy @header } else { "" }
+    spec header = text
+    for at, cell in cells {
+      invariant text == header + text_of(cells[..at])
 
-  start = number * cells_per_piece
-  cells = @cells[start..].first_items(cells_per_piece)
-  var text = if number == 0 { copy @header } else { "" }
-  spec header = text
-  for at, cell in cells {
-    invariant text == header + text_of(cells[..at])
+      text.add(cell_line(cell.heading.value, cell.period, cell.content, cell.is_pinned))
+    }
 
-    text.add(cell_line(cell.heading.value, cell.period, cell.content, cell.is_pinned))
+    end = row + cells.size
+    Piece { text, next_row: if end < @cells.size { end } else { none } }
   }
-
-  text
 }
 
 // Returns the message that lists every cell. A total comes before its parts.
@@ -142,9 +143,9 @@ fn cell_line(heading: Heading, period: Period, content: Cell?, is_pinned: Bool) 
 
 pub spec fn Message.text(self) -> [u8] { @header.bytes + text_of(@cells) }
 
-pub spec fn Message.first_pieces(self, count: Int) -> [u8] {
-  if count <= 0 { return [] }
-  @header.bytes + text_of(@cells[..min(count * cells_per_piece, @cells.size)])
+spec fn Message.text_before(self, row: Int) -> [u8] {
+  if row <= 0 { return [] }
+  @header.bytes + text_of(@cells[..min(row, @cells.size)])
 }
 
 spec fn text_of(cells: [ListedCell]) -> [u8] {

@@ -2,6 +2,7 @@
 import server/store
 import ./figures { is_inside }
 import ./lines { Cents }
+import ./long_replies { LongReply, Piece }
 import ./names { Group }
 import ./periods { Period }
 import ./views { Scope }
@@ -36,18 +37,23 @@ pub fn innermost(among: [Scope]) -> List<Scope> {
   among.filter(figure => not among.any(other => other.is_inside(figure) and other != figure))
 }
 
-const bytes_per_piece = 32 << 10
+// The reply to PINS. Its copy of the table shares the budget's rows.
+pub data Listing { revision: Int, pins: Pins }
 
-// Writes the reply to PINS a piece at a time, so that a slow reader holds little memory.
-pub fn write_listing<E>(pins: Pins, revision: Int, write: fn(Str) fails E) {
-  var piece = "PINS {revision} {pins.size()}\n"
-  for row in pins.all() {
-    if piece.size >= bytes_per_piece { write(replace(edit piece, "")) }
-    (department, expense, period) = row.key()
-    piece.add("PIN {department} {expense} {period} {lines.Amount.units(row.value()).text()}\n")
+const bytes_per_piece = 56 << 10  // That's about as large as a piece of a table's message.
+
+pub Listing is LongReply {
+  fn piece_from(self, row: Size) -> Piece {
+    var text = if row == 0 { "PINS {@revision} {@pins.size()}\n" } else { "" }
+    for at, pin in @pins.all() {
+      if at < row { continue }
+      if text.size >= bytes_per_piece { return Piece { text, next_row: at } }
+      (department, expense, period) = pin.key()
+      text.add("PIN {department} {expense} {period} {lines.Amount.units(pin.value()).text()}\n")
+    }
+
+    Piece { text, next_row: none }
   }
-
-  write(piece)
 }
 
 // ## The terms of the claims, and their lemmas

@@ -283,6 +283,10 @@ pub fn State.has_line_in(self, scope: Scope, besides: LineKey? = none) -> Bool {
 
 pub fn State.pinned_amount(self, figure: Scope) -> Cents? { @pins.get(pins.key_of(figure)) }
 
+pub fn State.pin_listing(self) -> pins.Listing {
+  pins.Listing { revision: @revision, pins: copy @pins }
+}
+
 pub fn State.pinned_figures(self) -> List<Scope> {
   claim result == @pin_list()
 

@@ -3,6 +3,7 @@ part messages, proofs/summaries
 
 import ./figures { Measure, Row, covers, is_in_order, rows_under, tally, total }
 import ./lines { Amount, Detail, Line, LineKey }
+import ./long_replies { LongReply, Piece }
 import ./names
 import ./periods { Period }
 import ./pins { PinChange }

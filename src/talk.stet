@@ -2,12 +2,12 @@
 // watchers see only what's on disk.
 import error
 import net
-import serving
 import server/config
 import server/listener
 import server/rules
 import ./bookmarks { Bookmark, Bookmarks }
 import ./commands
+import ./long_replies
 import ./pins
 import ./protocol { Command }
 import ./rejection { Rejection }
@@ -25,9 +25,6 @@ pub const options: listener.Options = listener.Options {
   shutdown_timeout: 4s,
   memory_per_connection: 256 << 10,
 }
-
-// This is 1 while part of a message may be unsent. Unlike a variable, it outlasts a stopped task.
-const is_mid_message = serving.Note.new(:connection)
 
 // A table that a connection keeps while it waits, and the room that it takes.
 unique type KeptTable { summary: Summary, share: room.Share }
@@ -99,7 +96,9 @@ fn Session.next_line(edit self, edit connection: listener.Connection) -> List<u8
 fn send_changes(edit connection: listener.Connection, edit watch: Watch) {
   // No message is dropped, unless the connection ends.
   claim if succeeds {
-    after Summary.advance(_, _, _) returned some(message) { send_message(_, message) returned _ }
+    after Summary.advance(_, _, _) returned some(message) {
+      long_replies.send<Message>(_, message) returned _
+    }
   }
 
   latest = database.state().revision
@@ -113,7 +112,7 @@ fn send_changes(edit connection: listener.Connection, edit watch: Watch) {
 
     watch.table.hold_room(at_least: earlier_memory)
     watch.bookmark = Bookmarks.add(watch.table.summary.revision)
-    if news is some(message) { send_message(edit connection, message) }
+    if news is some(message) { long_replies.send(edit connection, message) }
     watch.table.hold_room()  // This can only give room back.
   }
 }
@@ -141,48 +140,16 @@ fn Session.respond(edit self, edit connection: listener.Connection, line: [u8]) 
   }
 }
 
-// A copy of a table shares its rows. Holding the whole state would keep its old lines in memory for
-// as long as the client took to read.
 fn send_pins(edit connection: listener.Connection) {
-  (pinned, revision) = {
-    saved = database.state()
-    (copy saved.pins, saved.revision)
-  }
-
-  is_mid_message.set(1)
-  pins.write_listing(pinned, revision, piece => connection.send(piece))
-  end_message(edit connection)
+  // Holding the whole state would keep its old lines in memory for as long as the client took to
+  // read.
+  listing = database.state().pin_listing()
+  long_replies.send(edit connection, listing)
 }
 
 // This borrows the whole KeptTable, so that its room is held until the message has been sent.
 fn send_listing(edit connection: listener.Connection, kept: KeptTable) {
-  send_message(edit connection, kept.summary.listing())
-}
-
-fn send_message(edit connection: listener.Connection, message: Message) {
-  // The connection is given all of the message's text, in order, and nothing else.
-  claim before listener.Connection.send(_, bytes) {
-    message.first_pieces(listener.Connection.send.calls.size) + bytes
-      == message.first_pieces(listener.Connection.send.calls.size + 1)
-  }
-
-  claim if succeeds {
-    message.first_pieces(listener.Connection.send.calls.size) == message.text()
-  }
-
-  is_mid_message.set(1)
-  for number in 0..message.piece_count() {
-    invariant listener.Connection.send.calls.size == number
-
-    connection.send(message.piece(number))
-  }
-
-  end_message(edit connection)
-}
-
-fn end_message(edit connection: listener.Connection) {
-  connection.flush()  // A task that's stopped loses what it has held back.
-  is_mid_message.set(0)
+  long_replies.send(edit connection, kept.summary.listing())
 }
 
 fn save(editor: Str, command: Command) -> Text fails Rejection {
@@ -202,7 +169,7 @@ fn save(editor: Str, command: Command) -> Text fails Rejection {
 pub fn send_goodbye(socket: net.Conn, reason: listener.EndReason) {
   word = match reason {
     :full => "busy"
-    :stopped(:memory) if is_mid_message.get() == 0 => "busy"
+    :stopped(:memory) if not long_replies.is_partway() => "busy"
     :draining => "shutdown"
     :idle => "idle"
     :too_long => "too_long"
