@@ -5,17 +5,15 @@ import net
 import server/config
 import server/listener
 import server/rules
-import ./bookmarks { Bookmark, Bookmarks }
+import ./bookmarks { Bookmarks }
 import ./commands
 import ./long_replies
-import ./pins
 import ./protocol { Command }
 import ./rejection { Rejection }
-import ./room
 import ./sign_in
 import ./state { database }
 import ./summaries { Message, Summary }
-import ./views { View }
+import ./watches { KeptTable, Watch }
 
 // Staff stop to think between edits. A client that hasn't signed in gets the listener's minute.
 const staff_idle_timeout = 12h
@@ -25,26 +23,6 @@ pub const options: listener.Options = listener.Options {
   shutdown_timeout: 4s,
   memory_per_connection: 256 << 10,
 }
-
-// A table that a connection keeps while it waits, and the room that it takes.
-unique type KeptTable { summary: Summary, share: room.Share }
-
-fn KeptTable.new(view: View) -> KeptTable {
-  share = room.Share()
-  summary = Summary(database.state(), view, share.max_bytes())
-  kept = KeptTable { summary, share }
-  kept.hold_room()
-  kept
-}
-
-fn KeptTable.hold_room(self, at_least: Size = 0) {
-  if not @share.resize(max(@summary.memory(), at_least)) {
-    panic("the table was made to fit, and no other task has run since")
-  }
-}
-
-// `table` is as the client last heard of it, and `bookmark` keeps the edits that came after.
-unique type Watch { table: KeptTable, bookmark: Bookmark }
 
 unique type Session { name: Text, watch: Watch? = none }
 
@@ -80,7 +58,7 @@ fn Session.next_line(edit self, edit connection: listener.Connection) -> List<u8
   connection.idle_timeout = forever  // A watcher may only listen. TCP keepalive drops a dead one.
   loop {
     send_changes(edit connection, edit watch)
-    seen = watch.table.summary.revision
+    seen = watch.revision()
     news = database.watch(state => state.revision > seen) catch _ {
       fail listener.EndReason.aborted
     }
@@ -102,18 +80,11 @@ fn send_changes(edit connection: listener.Connection, edit watch: Watch) {
   }
 
   latest = database.state().revision
-  while watch.table.summary.revision < latest {
-    // A message lists the cells that have gone, so their room is kept until it has been sent.
-    earlier_memory = watch.table.summary.memory()
-    news = watch.table.summary.advance(database.state(), watch.table.share.max_bytes()) catch _ {
+  while watch.revision() < latest {
+    watch.advance(message => long_replies.send(edit connection, message)) catch Rejection(_) {
       connection.mark_idle()  // Or the listener would reset the connection, and lose the BYE.
       fail listener.EndReason.full
     }
-
-    watch.table.hold_room(at_least: earlier_memory)
-    watch.bookmark = Bookmarks.add(watch.table.summary.revision)
-    if news is some(message) { long_replies.send(edit connection, message) }
-    watch.table.hold_room()  // This can only give room back.
   }
 }
 
@@ -125,11 +96,9 @@ fn Session.respond(edit self, edit connection: listener.Connection, line: [u8]) 
     }
     :show(view) => send_listing(edit connection, KeptTable(view))
     :watch(view) => {
-      if not config.has_memory_for_growth() { fail Rejection.busy }
-      table = KeptTable(view)
-      bookmark = Bookmarks.add(table.summary.revision)
-      send_listing(edit connection, table)
-      @watch = Watch { table, bookmark }
+      watch = Watch(view)
+      send_listing(edit connection, watch.table)
+      @watch = watch
     }
     :unwatch => {
       @watch = none
@@ -149,7 +118,7 @@ fn send_pins(edit connection: listener.Connection) {
 
 // This borrows the whole KeptTable, so that its room is held until the message has been sent.
 fn send_listing(edit connection: listener.Connection, kept: KeptTable) {
-  long_replies.send(edit connection, kept.summary.listing())
+  long_replies.send(edit connection, kept.listing())
 }
 
 fn save(editor: Str, command: Command) -> Text fails Rejection {
