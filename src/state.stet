@@ -1,5 +1,5 @@
 // The stored budget, and the rules that every change to it has to follow.
-part proofs/state
+part history, searching, proofs/state
 
 import server/saved_state
 import server/store
@@ -13,12 +13,6 @@ import ./views { Heading, Scope }
 
 pub const max_lines = 50_000
 
-// How far behind a watcher may fall, counted in changes to lines, and still be told of each edit.
-const max_recent_changes = 4 * max_lines
-
-// When a watcher who's far behind leaves, no one edit should have to forget all that it had kept.
-const max_forgotten_at_once = 1_000
-
 data LineIndexes { expense: store.Index<Text> }
 
 LineIndexes is store.Indexes<LineKey, Line> {
@@ -28,13 +22,6 @@ LineIndexes is store.Indexes<LineKey, Line> {
 // What an edit does to one line. `before` is none if it adds the line, and `after` if it removes
 // it.
 pub data LineChange { key: LineKey, before: Line?, after: Line? }
-
-// `changes_before` counts the changes in all earlier edits since the server started. Tables only
-// mark a pin, so to save memory, `pin` leaves out one that has just been given another amount.
-pub data Edit { editor: Text, changes: List<LineChange>, pin: PinChange?, changes_before: Int }
-
-// An edit that changes only a pin counts too, or any number of those would be remembered.
-fn Edit.changes_through(self) -> Int { @changes_before + max(@changes.size, 1) }
 
 pub type State {
   // The number of edits that have changed the budget.
@@ -179,108 +166,6 @@ fn State.change_pin(edit self, change: PinChange) {
   if change.cents is some(cents) { @pins.put(key, cents) } else { @pins.remove(key) }
 }
 
-// Records the latest edit, and forgets the oldest until at most `max_changes` are left.
-fn State.remember(edit self, take latest: Edit, max_changes: Int) {
-  claim identical(self, State { ..old self, recent_edits: @recent_edits })
-  claim @recent_edits.row(@revision) is none
-    or @recent_edits.row(@revision) is some(kept) and identical(kept.value, old latest)
-  claim @has_no_new_edits_but_last(old self)
-
-  first_kept = latest.changes_through() - max_changes
-  @recent_edits.insert(@revision, Frozen.of(latest))
-  while @recent_edits.all().limit(1).to_list() is [(revision, oldest)]
-      and oldest.changes_before < first_kept {
-    @recent_edits.remove(revision)
-  }
-}
-
-// Forgets some of the oldest edits, but none after the revision `last`.
-pub fn State.forget_through(edit self, last: Int) {
-  claim identical(self, State { ..old self, recent_edits: @recent_edits })
-  claim every revision: Int {
-    identical(@recent_edits.row(revision), (old @recent_edits).row(revision))
-      or (revision <= last and @recent_edits.row(revision) is none)
-  }
-
-  // The edits that are remembered are always the latest, with no gaps.
-  oldest = @revision - @recent_edits.size() + 1
-  for revision in oldest..min(last + 1, oldest + max_forgotten_at_once) {
-    @recent_edits.remove(revision)
-  }
-}
-
-// Walks, in order, a range that has all of the scope's lines. It may have others too. The range is
-// given by its ends, here and below, because a proof doesn't know what `with_prefix` leaves out.
-pub fn State.lines_near(self, scope: Scope) -> store.Iter<LineKey, Line> {
-  from self
-
-  if scope.department == names.everything { return @lines.all() }
-  @lines.all().from(scope.department).before(names.past_members(scope.department))
-}
-
-// Returns the keys of the scope's lines, and the lines themselves.
-pub fn State.lines_in(self, scope: Scope) -> (List<LineKey>, List<Line>) {
-  // It finds all of them and no others, once each and in order.
-  spec rows = rows_under(@lines.entries(), scope.heading())
-  claim result.0 == rows.map(row => row.0) and result.1 == rows.map(row => row.1)
-  claim is_in_order(result.0)
-  claim every at, key in result.0 {
-    covers(scope.heading(), key) and @lines.row(key) == result.1[at]
-  }
-
-  claim every key: LineKey {
-    if covers(scope.heading(), key) and @lines.row(key) is not none { result.0.has(key) }
-  }
-
-  var keys = List<LineKey>(), found = List<Line>()
-  proof figures.keys_are_in_range(scope.heading())
-  for row in @lines_near(scope) {
-    invariant keys.size == found.size and is_in_order(keys)
-    invariant every at, key in keys {
-      covers(scope.heading(), key) and @lines.row(key) == found[at]
-    }
-
-    invariant every key: LineKey {
-      if covers(scope.heading(), key) and @lines.row(key) is not none {
-        keys.has(key) or _rest.rows_left().has(key)
-      }
-    }
-
-    invariant every key: LineKey {
-      if _rest.rows_left().has(key) {
-        every done in keys { done < key }
-      }
-    }
-
-    row_key = row.key()
-    if not scope.covers(row_key) { continue }
-    keys.push(row_key)
-    found.push(row.value())
-  }
-
-  spec paired = range_list(0, keys.size).map(at => (keys[at], found[at]))
-  proof figures.rows_under_are_in_order(@lines.entries(), scope.heading())
-  proof figures.same_rows(paired, rows)
-  (keys, found)
-}
-
-pub fn State.has_line_in(self, scope: Scope, besides: LineKey? = none) -> Bool {
-  claim result == @has_line(scope, besides)
-
-  proof figures.keys_are_in_range(scope.heading())
-  for row in @lines_near(scope) {
-    invariant every key: LineKey {
-      if covers(scope.heading(), key) and @lines.row(key) is not none and besides != key {
-        _rest.rows_left().has(key)
-      }
-    }
-
-    if scope.covers(row.key()) and besides != row.key() { return true }
-  }
-
-  false
-}
-
 pub fn State.pinned_amount(self, figure: Scope) -> Cents? { @pins.get(pins.key_of(figure)) }
 
 pub fn State.pin_listing(self) -> pins.Listing {
@@ -291,58 +176,6 @@ pub fn State.pinned_figures(self) -> List<Scope> {
   claim result == @pin_list()
 
   @pins.all().keys().map(key => pins.figure_of(key))
-}
-
-// Returns whether a line here would make some department or expense both a group and a detail.
-// That group's total would then be more than the sum of the rows that a table shows under it.
-pub fn State.would_nest(self, department: Name, expense: Name) -> Bool {
-  claim result == @nests((department, expense))
-
-  @has_department_below(department)
-    or @has_expense_below(expense)
-    or names.ancestors(department).any(group => @has_department(group))
-    or names.ancestors(expense).any(group => @has_expense(group))
-}
-
-// Returns whether the new name is above or below a department other than the one that's moving.
-pub fn State.would_nest_after(self, move: Move) -> Bool {
-  claim result == @nests_after(move)
-
-  names.ancestors(move.target).any(group => group != move.source and @has_department(group))
-    or @has_department_below(move.target, besides: move.source)
-}
-
-pub fn State.has_department(self, name: Str) -> Bool {
-  claim result == any key: LineKey { @lines.row(key) is not none and key.0 == name }
-
-  @lines.count_under(name) > 0
-}
-
-fn State.has_expense(self, name: Str) -> Bool {
-  claim result == any key: LineKey { @lines.row(key) is not none and key.1 == name }
-
-  @lines.count_by(it => it.expense, name) > 0
-}
-
-fn State.has_department_below(self, group: Str, besides: Name? = none) -> Bool {
-  claim result == any key: LineKey {
-    @lines.row(key) is not none and is_below(key.0, group) and besides != key.0
-  }
-
-  proof figures.keys_below_are_a_range(group)
-  for row in @lines.all().from("{group}/").before(names.past_members(group)) {
-    if besides != row.key().0 { return true }
-  }
-
-  false
-}
-
-fn State.has_expense_below(self, group: Str) -> Bool {
-  claim result == any key: LineKey { @lines.row(key) is not none and is_below(key.1, group) }
-
-  proof figures.keys_below_are_a_range(group)
-  @lines.all_by(it => it.expense).from("{group}/").before(names.past_members(group)).first()
-    is not none
 }
 
 // ## The terms of the claims
@@ -407,24 +240,6 @@ pub spec fn State.has_pins_of(self, before: State, pin: PinChange?) -> Bool {
   }
 }
 
-// The same, but only as to which figures are pinned.
-spec fn State.has_marks_of(self, before: State, pin: PinChange?) -> Bool {
-  every figure: Scope {
-    @is_pinned(figure)
-      == if pin is some(change) and change.figure == figure {
-        change.cents is not none
-      } else {
-        before.is_pinned(figure)
-      }
-  }
-}
-
-pub spec fn State.has_line(self, figure: Scope, besides: LineKey?) -> Bool {
-  any key: LineKey {
-    @lines.row(key) is not none and covers(figure.heading(), key) and besides != key
-  }
-}
-
 // Whether no department or expense that has lines is also a group.
 pub spec fn State.is_unnested(self) -> Bool {
   every key: LineKey { @lines.row(key) is none or not @nests(key) }
@@ -465,78 +280,4 @@ pub spec fn growth_of(changes: [LineChange]) -> Int {
 
 pub spec fn lines_added(changes: [LineChange]) -> Int {
   changes.count(change => change.before is none) - changes.count(change => change.after is none)
-}
-
-// Whether some line's department or expense is above or below this key's.
-pub spec fn State.nests(self, key: LineKey) -> Bool {
-  any other: LineKey {
-    @lines.row(other) is not none and (is_nested(key.0, other.0) or is_nested(key.1, other.1))
-  }
-}
-
-pub spec fn State.nests_after(self, move: Move) -> Bool {
-  any other: LineKey {
-    @lines.row(other) is not none and other.0 != move.source and is_nested(move.target, other.0)
-  }
-}
-
-spec fn is_nested(a: Str, b: Str) -> Bool { is_below(a, b) or is_below(b, a) }
-
-// ## What watchers rely on
-
-// Whether this is one revision on from `before`, and what it remembers of that edit is true.
-pub spec fn State.has_recorded_edit_of(self, before: State) -> Bool {
-  @revision == before.revision + 1
-    and @has_no_new_edits_but_last(before)
-    and (@recent_edits.row(@revision) is none
-      or (@recent_edits.row(@revision) is some(latest) and latest.leads(before, self)))
-}
-
-// An earlier edit may be forgotten, but is never altered.
-spec fn State.has_no_new_edits_but_last(self, before: State) -> Bool {
-  every revision: Int {
-    revision == @revision
-      or @recent_edits.row(revision) is none
-      or identical(@recent_edits.row(revision), before.recent_edits.row(revision))
-  }
-}
-
-pub spec fn State.last_edit_is_by(self, editor: Str) -> Bool {
-  if @recent_edits.row(@revision) is some(latest) { latest.editor == editor } else { true }
-}
-
-// Whether this is the edit that took the budget from `before` to `after`.
-pub spec fn Edit.leads(self, before: State, after: State) -> Bool {
-  after.revision == before.revision + 1
-    and after.has_marks_of(before, @pin)
-    and accounts_for(@changes, before.lines.entries(), after.lines.entries())
-}
-
-// Whether every figure has moved by just what these changes did to it.
-pub spec fn accounts_for(changes: [LineChange], before: [Row], after: [Row]) -> Bool {
-  every heading: Heading {
-    every period: Period {
-      every measure: Measure {
-        tally(after, heading, period, measure)
-          == tally(before, heading, period, measure) + shift(changes, heading, period, measure)
-      }
-    }
-  }
-}
-
-pub spec fn shift(
-  changes: [LineChange],
-  heading: Heading,
-  period: Period,
-  measure: Measure,
-) -> Int {
-  changes.sum(change => change.shift(heading, period, measure))
-}
-
-pub spec fn LineChange.shift(self, heading: Heading, period: Period, measure: Measure) -> Int {
-  if covers(heading, @key) {
-    measure.of_line(@after, period) - measure.of_line(@before, period)
-  } else {
-    0
-  }
 }
