@@ -7,24 +7,47 @@ const max_recent_changes = 4 * max_lines
 // When a watcher who's far behind leaves, no one edit should have to forget all that it had kept.
 const max_forgotten_at_once = 1_000
 
-// `changes_before` counts the changes in all earlier edits since the server started. Tables only
-// mark a pin, so to save memory, `pin` leaves out one that has just been given another amount.
-pub data Edit { editor: Text, changes: List<LineChange>, pin: PinChange?, changes_before: Int }
+// A figure that an edit pinned or unpinned. A table marks a pin's cell, but takes its amount from
+// the lines.
+pub data MarkChange { figure: Scope, is_pinned: Bool }
+
+// `changes_before` counts the changes in all earlier edits since the server started.
+pub data Edit { editor: Text, changes: List<LineChange>, mark: MarkChange?, changes_before: Int }
 
 // An edit that changes only a pin counts too, or any number of those would be remembered.
 fn Edit.changes_through(self) -> Int { @changes_before + max(@changes.size, 1) }
 
-// Records the latest edit, and forgets the oldest until at most `max_changes` are left.
-fn State.remember(edit self, take latest: Edit, max_changes: Int) {
+// Returns what this change would do to a pin's mark. A new amount does nothing to it.
+fn State.mark_change(self, pin: PinChange?) -> MarkChange? {
+  change = try pin
+  is_pinned = change.cents is not none
+  was_pinned = @pinned_amount(change.figure) is not none
+  if is_pinned == was_pinned { none } else { MarkChange { figure: change.figure, is_pinned } }
+}
+
+// Records the edit that made this revision.
+fn State.remember(edit self, editor: Str, take changes: List<LineChange>, take mark: MarkChange?) {
   claim identical(self, State { ..old self, recent_edits: @recent_edits })
-  claim @recent_edits.row(@revision) is none
-    or @recent_edits.row(@revision) is some(kept) and identical(kept.value, old latest)
+  claim if @recent_edits.row(@revision) is some(kept) {
+    kept.editor == editor and kept.changes == old changes and kept.mark == old mark
+  }
+
   claim @has_no_new_edits_but_last(old self)
 
-  first_kept = latest.changes_through() - max_changes
+  changes_before = @recent_edits.get(@revision - 1)?.changes_through() else 0
+  latest = Edit { editor, changes, mark, changes_before }
+  first_kept = latest.changes_through() - max_recent_changes
   @recent_edits.insert(@revision, Frozen.of(latest))
-  while @recent_edits.all().limit(1).to_list() is [(revision, oldest)]
-      and oldest.changes_before < first_kept {
+  @forget_first_changes(first_kept)
+}
+
+fn State.oldest_edit(self) -> (Int, Frozen<Edit>)? {
+  @recent_edits.all().first().map(row => (row.key(), row.value()))
+}
+
+// Forgets each edit that has one of the first `count` changes since the server started.
+fn State.forget_first_changes(edit self, count: Int) {
+  while @oldest_edit() is some((revision, oldest)) and oldest.changes_before < count {
     @recent_edits.remove(revision)
   }
 }
@@ -37,8 +60,7 @@ pub fn State.forget_through(edit self, last: Int) {
       or (revision <= last and @recent_edits.row(revision) is none)
   }
 
-  // The edits that are remembered are always the latest, with no gaps.
-  oldest = @revision - @recent_edits.size() + 1
+  (oldest, _) = @oldest_edit() else return
   for revision in oldest..min(last + 1, oldest + max_forgotten_at_once) {
     @recent_edits.remove(revision)
   }
@@ -70,16 +92,16 @@ pub spec fn State.last_edit_is_by(self, editor: Str) -> Bool {
 // Whether this is the edit that took the budget from `before` to `after`.
 pub spec fn Edit.leads(self, before: State, after: State) -> Bool {
   after.revision == before.revision + 1
-    and after.has_marks_of(before, @pin)
+    and after.has_marks_of(before, @mark)
     and accounts_for(@changes, before.lines.entries(), after.lines.entries())
 }
 
-// The same, but only as to which figures are pinned.
-spec fn State.has_marks_of(self, before: State, pin: PinChange?) -> Bool {
+// Whether the same figures are pinned as in `before`, but for this change.
+spec fn State.has_marks_of(self, before: State, mark: MarkChange?) -> Bool {
   every figure: Scope {
     @is_pinned(figure)
-      == if pin is some(change) and change.figure == figure {
-        change.cents is not none
+      == if mark is some(change) and change.figure == figure {
+        change.is_pinned
       } else {
         before.is_pinned(figure)
       }

@@ -128,15 +128,10 @@ pub fn State.apply(edit self, editor: Str, take changes: List<LineChange>, pin: 
     proof one_more_change(changes, at, (old @lines).entries(), earlier, @lines.entries())
   }
 
-  var marked: PinChange? = none
-  if pin is some(change) {
-    if change.cents is none or @pinned_amount(change.figure) is none { marked = change }
-    @change_pin(change)
-  }
-
-  changes_before = @recent_edits.get(@revision)?.changes_through() else 0
+  mark = @mark_change(pin)
+  if pin is some(change) { @change_pin(change) }
   @revision += 1
-  @remember(Edit { editor, changes, pin: marked, changes_before }, max_recent_changes)
+  @remember(editor, changes, mark)
 }
 
 fn State.make(edit self, change: LineChange) {

@@ -66,10 +66,8 @@ test "the oldest edits are forgotten, and a watcher who needed them gets the who
   _ = helpers.send(edit state, "SET * * year 48")
   expect state.recent_edits.all().keys() == [1, 2, 3, 4]
 
-  // The last two edits changed two lines each, so there's room for only one of them.
-  latest = state.recent_edits.get(4) else panic("it was just listed")
-  state.recent_edits.remove(4)
-  state.remember(latest.value, max_changes: 3)
+  // Each ADD made one change, and each SET two. An edit goes whole, even for one of its changes.
+  state.forget_first_changes(3)
   expect state.recent_edits.all().keys() == [4]
 
   expect advance(edit in_time, state) == "CHANGED 4 ann 1\nCELL * * year 48.00 free\n"
@@ -97,9 +95,7 @@ test "edits that change only a pin are forgotten too" {
   var state = state_after(["ADD uk rent"])
   var behind = summary_of(state, "* * year")
   helpers.send_all(edit state, ["PIN * * year", "UNPIN * * year", "PIN * * year"])
-  latest = state.recent_edits.get(4) else panic("it was just made")
-  state.recent_edits.remove(4)
-  state.remember(latest.value, max_changes: 2)
+  state.forget_first_changes(2)
   expect state.recent_edits.all().keys() == [3, 4]
   expect advance(edit behind, state) == "RESET 4 1\nCELL * * year 0.00 free pinned\n"
 }
@@ -121,6 +117,6 @@ test "a pin's new amount is remembered only as changes to its lines" {
   var state = state_after(["ADD uk rent", "PIN uk * jan"])
   var summary = summary_of(state, "uk * jan")
   helpers.send_all(edit state, ["PIN uk * jan 5"])
-  expect state.recent_edits.get(3) is some(latest) and latest.pin is none
+  expect state.recent_edits.get(3) is some(latest) and latest.mark is none
   expect advance(edit summary, state) == "CHANGED 3 ann 1\nCELL uk * jan 5.00 free pinned\n"
 }

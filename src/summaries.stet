@@ -6,9 +6,8 @@ import ./lines { Amount, Detail, Line, LineKey }
 import ./long_replies { LongReply, Piece }
 import ./names
 import ./periods { Period }
-import ./pins { PinChange }
 import ./rejection { Rejection }
-import ./state { Edit, LineChange, State, shift }
+import ./state { Edit, LineChange, MarkChange, State, shift }
 import ./views { Heading, Scope, View }
 
 // What the lines under one heading add up to, in each month.
@@ -215,9 +214,9 @@ pub fn Summary.advance(edit self, state: State, max_bytes: Size) -> Message? fai
   spec was = self
   max_headings = max_bytes / heading_memory(@view)
   var earlier_sums = @apply(next, max_headings), earlier_pins: Set<Place>? = none
-  if next.pin is some(change) {
+  if next.mark is some(change) {
     earlier_pins = @pinned
-    @apply_pin(change, edit earlier_sums, proof_only(was))
+    @apply_mark(change, edit earlier_sums, proof_only(was))
   }
 
   message = @news(earlier_sums, earlier_pins else @pinned, next.editor, proof_only(was))
@@ -286,9 +285,9 @@ fn Summary.apply(edit self, next: Edit, max_headings: Size) -> Map<SharedHeading
 }
 
 // Marks or unmarks the pin's cell, and counts its heading as one that the edit touches.
-fn Summary.apply_pin(
+fn Summary.apply_mark(
   edit self,
-  change: PinChange,
+  change: MarkChange,
   edit earlier_sums: Map<SharedHeading, Sums>,
   was: ProofOnly<Summary>,
 ) {
@@ -300,7 +299,7 @@ fn Summary.apply_pin(
       == if place == (Frozen.of(change.figure.heading()), change.figure.period)
           and @view.shows(place.0.value)
           and @view.shows_period(place.1) {
-            change.cents is not none
+            change.is_pinned
           } else {
             (old @pinned).has(place)
           }
@@ -313,7 +312,7 @@ fn Summary.apply_pin(
   if not @view.has_cell(change.figure) { return }
 
   place = @place_of(change.figure)
-  if change.cents is none { @pinned.swap_remove(place) } else { @pinned.add(place) }
+  if change.is_pinned { @pinned.add(place) } else { @pinned.swap_remove(place) }
   if not earlier_sums.has(place.0) {
     earlier_sums[place.0] = @sums.get_or_insert(place.0, Sums {})
   }
