@@ -16,7 +16,7 @@ import ./rejection { Rejection }
 import ./rounding { is_between_departments }
 import ./spreading { is_fair, is_fair_to_line, is_fair_to_runs }
 import ./state { LineChange, State, growth_of, lines_added, max_lines, shift }
-import ./views { Heading, Scope }
+import ./views { Heading, Figure }
 
 // Returns the reply.
 pub fn run(edit state: State, editor: Str, command: Command) -> Text fails Rejection {
@@ -45,7 +45,7 @@ pub fn run(edit state: State, editor: Str, command: Command) -> Text fails Rejec
   }
 
   // **No surprises.** Setting a total to its current value changes nothing.
-  claim if command is :set(scope, target) and target == total(details(old state, scope)) {
+  claim if command is :set(figure, target) and target == total(details(old state, figure)) {
     identical(state, old state)
   }
 
@@ -74,26 +74,27 @@ pub fn run(edit state: State, editor: Str, command: Command) -> Text fails Rejec
     :add(key) => changes = add(state, key)
     :remove(key) => changes = remove(state, key)
     :move(move) => changes = move_department(state, move)
-    :set(scope, target) => changes = set(state, scope, target, state.pinned_figures())
-    :hold(scope) => changes = set_holds(state, scope, is_held: true)
-    :release(scope) => changes = set_holds(state, scope, is_held: false)
-    :pin(scope, amount) => {
-      pin_change = pin(state, scope, amount)
+    :set(figure, target) => changes = set(state, figure, target, state.pinned_figures())
+    :hold(figure) => changes = set_holds(state, figure, is_held: true)
+    :release(figure) => changes = set_holds(state, figure, is_held: false)
+    :pin(figure, amount) => {
+      pin_change = pin(state, figure, amount)
       if amount is some(target) {
-        changes = set(state, scope, target, state.pinned_figures().filter(other => other != scope))
+        changes =
+          set(state, figure, target, state.pinned_figures().filter(other => other != figure))
       }
     }
-    :unpin(scope) => pin_change = unpin(state, scope)
+    :unpin(figure) => pin_change = unpin(state, figure)
   }
 
   if changes.is_empty() and pin_change is none { return "OK {state.revision} unchanged\n" }
   spec made = changes
   state.apply(editor, changes, pin_change)
   prove is_made_by(old state, state, made) and is_carried_out(old state, state, command)
-  prove every scope: Scope {
-    if command == :pin(scope, none) { keeps_total(old state, state, scope) }
+  prove every figure: Figure {
+    if command == :pin(figure, none) { keeps_total(old state, state, figure) }
   } by {
-    untouched_total_is_kept(old state, state, made, scope)
+    untouched_total_is_kept(old state, state, made, figure)
   }
 
   prove if command is :move(_) {
@@ -103,7 +104,7 @@ pub fn run(edit state: State, editor: Str, command: Command) -> Text fails Rejec
   }
 
   prove updates_pins(old state, state, command)
-  prove every figure: Scope {
+  prove every figure: Figure {
     if (old state).has_nested_pins()
         and (old state).is_pinned(figure)
         and not is_about_pin(command, figure) {
@@ -151,8 +152,8 @@ fn is_last_line_of_a_pin(state: State, key: LineKey) -> Bool {
   pins.innermost(over_line).any(figure => not state.has_line_in(figure, besides: key))
 }
 
-fn set_holds(state: State, scope: Scope, is_held: Bool) -> List<LineChange> {
-  claim if details(state, scope).size == 0 {
+fn set_holds(state: State, figure: Figure, is_held: Bool) -> List<LineChange> {
+  claim if details(state, figure).size == 0 {
     fails :missing
   } else {
     succeeds and growth_of(result) == 0
@@ -161,19 +162,19 @@ fn set_holds(state: State, scope: Scope, is_held: Bool) -> List<LineChange> {
   claim if succeeds { state.can_take(result) and lines_added(result) == 0 }
   claim if succeeds {
     every after: State {
-      if after.follows(state, result) { marks_holds(state, after, scope, is_held) }
+      if after.follows(state, result) { marks_holds(state, after, figure, is_held) }
     }
   }
 
-  (keys, before) = state.lines_in(scope)
-  proof figures.count_details(before, scope.period)
+  (keys, before) = state.lines_in(figure)
+  proof figures.count_details(before, figure.period)
   if keys.is_empty() { fail Rejection.missing }
-  marked = before.map(line => line.with_holds(scope.period, is_held))
+  marked = before.map(line => line.with_holds(figure.period, is_held))
   prove every at, line in before { marked[at].total() == line.total() }  // Holds move no money.
   changes_between(keys, before, marked)
 }
 
-fn pin(state: State, figure: Scope, amount: Cents?) -> PinChange? {
+fn pin(state: State, figure: Figure, amount: Cents?) -> PinChange? {
   spec wanted = if amount is some(target) { Int(target) } else { total(details(state, figure)) }
   claim if refusal_of_pin(state, figure) is some(reason) { fails reason } else { succeeds }
   claim if succeeds {
@@ -198,7 +199,7 @@ fn pin(state: State, figure: Scope, amount: Cents?) -> PinChange? {
   if pinned == cents { none } else { PinChange { figure, cents } }
 }
 
-fn unpin(state: State, figure: Scope) -> PinChange? {
+fn unpin(state: State, figure: Figure) -> PinChange? {
   if not state.has_line_in(figure) { fail Rejection.missing }
   if state.pinned_amount(figure) is none { none } else { PinChange { figure, cents: none } }
 }
@@ -230,8 +231,8 @@ fn changes_between(keys: [LineKey], before: [Line], after: [Line]) -> List<LineC
 
 // ## The terms of the claims
 
-spec fn details(state: State, scope: Scope) -> [Detail] {
-  state.details_of(scope.heading(), scope.period)
+spec fn details(state: State, figure: Figure) -> [Detail] {
+  state.details_of(figure.heading(), figure.period)
 }
 
 // Why a command has to be refused, if it does.
@@ -248,26 +249,35 @@ spec fn refusal(state: State, command: Command) -> Rejection? {
       if is_needed_by_a_pin(state, key) { :in_use } else { none }
     }
     :move(move) => refusal_of_move(state, move)
-    :set(scope, target) => refusal_of_amount(state, scope, target, state.pin_list())
-    :hold(scope) | :release(scope) => if details(state, scope).size == 0 { :missing } else { none }
-    :pin(scope, amount) => {
-      if refusal_of_pin(state, scope) is some(reason) { return reason }
-      target = amount else return none
-      refusal_of_amount(state, scope, target, other_pins(state, scope))
+    :set(figure, target) => refusal_of_amount(state, figure, target, state.pin_list())
+    :hold(figure) | :release(figure) => if details(state, figure).size == 0 {
+      :missing
+    } else {
+      none
     }
-    :unpin(scope) => if state.has_line(scope, none) { none } else { :missing }
+    :pin(figure, amount) => {
+      if refusal_of_pin(state, figure) is some(reason) { return reason }
+      target = amount else return none
+      refusal_of_amount(state, figure, target, other_pins(state, figure))
+    }
+    :unpin(figure) => if state.has_line(figure, none) { none } else { :missing }
   }
 }
 
-spec fn refusal_of_amount(state: State, scope: Scope, target: Int, pinned: [Scope]) -> Rejection? {
-  if refusal_of_spread(state, scope, target, pinned) is some(reason) { return reason }
+spec fn refusal_of_amount(
+  state: State,
+  figure: Figure,
+  target: Int,
+  pinned: [Figure],
+) -> Rejection? {
+  if refusal_of_spread(state, figure, target, pinned) is some(reason) { return reason }
 
   // A valid state's total is the sum of its lines, so this is never below zero.
-  new_total = state.total + growth_of_set(state, scope, target, pinned)
+  new_total = state.total + growth_of_set(state, figure, target, pinned)
   if 0 <= new_total <= lines.max_cents { none } else { :too_large }
 }
 
-spec fn refusal_of_pin(state: State, figure: Scope) -> Rejection? {
+spec fn refusal_of_pin(state: State, figure: Figure) -> Rejection? {
   if not state.has_line(figure, none) { return :missing }
   if state.is_pinned(figure) { return none }
   if state.pin_list().any(other => not figures.can_both_be_pinned(other, figure)) {
@@ -282,10 +292,10 @@ spec fn is_carried_out(before: State, after: State, command: Command) -> Bool {
     :add(key) => swaps_line(before, after, key, none, Line {})
     :remove(key) => swaps_line(before, after, key, Line {}, none)
     :move(move) => is_moved(before, after, move)
-    :set(scope, target) => is_set(before, after, scope, target, before.pin_list())
-    :pin(scope, some(target)) => is_set(before, after, scope, target, other_pins(before, scope))
-    :hold(scope) => marks_holds(before, after, scope, true)
-    :release(scope) => marks_holds(before, after, scope, false)
+    :set(figure, target) => is_set(before, after, figure, target, before.pin_list())
+    :pin(figure, some(target)) => is_set(before, after, figure, target, other_pins(before, figure))
+    :hold(figure) => marks_holds(before, after, figure, true)
+    :release(figure) => marks_holds(before, after, figure, false)
     :pin(_, none) | :unpin(_) => has_same_lines(before, after)
   }
 }
@@ -293,7 +303,7 @@ spec fn is_carried_out(before: State, after: State, command: Command) -> Bool {
 // Whether a PIN has pinned its figure's new total, an UNPIN has removed its pin, and no other pin
 // has changed.
 spec fn updates_pins(before: State, after: State, command: Command) -> Bool {
-  every figure: Scope {
+  every figure: Figure {
     if not is_about_pin(command, figure) {
       after.pin_on(figure) == before.pin_on(figure)
     } else if command is :unpin(_) {
@@ -308,26 +318,26 @@ spec fn is_needed_by_a_pin(state: State, key: LineKey) -> Bool {
   state.pin_list().any(figure => covers(figure.heading(), key) and not state.has_line(figure, key))
 }
 
-spec fn other_pins(state: State, figure: Scope) -> [Scope] {
+spec fn other_pins(state: State, figure: Figure) -> [Figure] {
   state.pin_list().filter(other => other != figure)
 }
 
-spec fn is_about_pin(command: Command, figure: Scope) -> Bool {
+spec fn is_about_pin(command: Command, figure: Figure) -> Bool {
   match command {
-    :pin(scope, _) | :unpin(scope) => scope == figure
+    :pin(named, _) | :unpin(named) => named == figure
     else => false
   }
 }
 
 spec fn pinned_totals_stay_put(before: State, after: State, command: Command) -> Bool {
-  every figure: Scope {
+  every figure: Figure {
     if before.is_pinned(figure) and not is_about_pin(command, figure) {
       keeps_total(before, after, figure)
     }
   }
 }
 
-spec fn keeps_total(before: State, after: State, figure: Scope) -> Bool {
+spec fn keeps_total(before: State, after: State, figure: Figure) -> Bool {
   total(details(after, figure)) == total(details(before, figure))
 }
 
@@ -344,7 +354,7 @@ spec fn holds_stay_put(before: State, after: State, command: Command) -> Bool {
               is some(now)
             and now.months[month].cents == was.months[month].cents
             and (now.months[month].is_held
-              or (command is :release(scope) and has_detail(scope, key, month)))
+              or (command is :release(figure) and has_detail(figure, key, month)))
         }
       }
     }
@@ -374,8 +384,8 @@ spec fn every_detail(
   }
 }
 
-spec fn marks_holds(before: State, after: State, scope: Scope, is_held: Bool) -> Bool {
+spec fn marks_holds(before: State, after: State, figure: Figure, is_held: Bool) -> Bool {
   every_detail(before, after, (key, month, was, now) => {
-    now == if has_detail(scope, key, month) { Detail { ..was, is_held } } else { was }
+    now == if has_detail(figure, key, month) { Detail { ..was, is_held } } else { was }
   })
 }

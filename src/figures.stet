@@ -5,7 +5,7 @@ part proofs/figures
 import ./lines { Detail, Line, LineKey }
 import ./periods { Period }
 import ./rounding { is_within_a_cent }
-import ./views { Heading, Scope }
+import ./views { Heading, Figure }
 
 // The budget is a list of these, in order of their keys.
 pub type Row = (LineKey, Line)
@@ -30,25 +30,25 @@ pub spec fn covers(heading: Heading, key: LineKey) -> Bool {
 
 // ## Figures
 
-pub spec fn has_detail(figure: Scope, key: LineKey, month: Int) -> Bool {
+pub spec fn has_detail(figure: Figure, key: LineKey, month: Int) -> Bool {
   covers(figure.heading(), key) and figure.period.first <= month <= figure.period.last
 }
 
-pub spec fn is_inside(figure: Scope, other: Scope) -> Bool {
+pub spec fn is_inside(figure: Figure, other: Figure) -> Bool {
   is_under(figure.department, other.department)
     and is_under(figure.expense, other.expense)
     and other.period.first <= figure.period.first
     and figure.period.last <= other.period.last
 }
 
-spec fn are_apart(a: Scope, b: Scope) -> Bool {
+spec fn are_apart(a: Figure, b: Figure) -> Bool {
   not (is_under(a.department, b.department) or is_under(b.department, a.department))
     or not (is_under(a.expense, b.expense) or is_under(b.expense, a.expense))
     or a.period.last < b.period.first
     or b.period.last < a.period.first
 }
 
-pub spec fn can_both_be_pinned(a: Scope, b: Scope) -> Bool {
+pub spec fn can_both_be_pinned(a: Figure, b: Figure) -> Bool {
   are_apart(a, b) or is_inside(a, b) or is_inside(b, a)
 }
 

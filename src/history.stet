@@ -9,7 +9,7 @@ const max_forgotten_at_once = 1_000
 
 // A figure that an edit pinned or unpinned. A table marks a pin's cell, but takes its amount from
 // the lines.
-pub data MarkChange { figure: Scope, is_pinned: Bool }
+pub data MarkChange { figure: Figure, is_pinned: Bool }
 
 // `changes_before` counts the changes in all earlier edits since the server started.
 pub data Edit { editor: Text, changes: List<LineChange>, mark: MarkChange?, changes_before: Int }
@@ -98,7 +98,7 @@ pub spec fn Edit.leads(self, before: State, after: State) -> Bool {
 
 // Whether the same figures are pinned as in `before`, but for this change.
 spec fn State.has_marks_of(self, before: State, mark: MarkChange?) -> Bool {
-  every figure: Scope {
+  every figure: Figure {
     @is_pinned(figure)
       == if mark is some(change) and change.figure == figure {
         change.is_pinned

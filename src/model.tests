@@ -46,43 +46,43 @@ table Span | months: Str {
 type Axis = department | expense | quarter | month
 type Axes = List<Axis> where it.size <= 2
 
-data Place { department: Department, expense: Expense, span: Span }
+data Figure { department: Department, expense: Expense, span: Span }
 type Target = Int where 0 <= it <= 1_000_000_000_000
 
 type Step =
   | add(Department, Expense)
   | remove(Department, Expense)
   | move(Department, Department)
-  | set(Place, Target)
-  | nudge(Place, i8)  // This sets a total to its current value, or near it.
-  | fill(Place, i8)   // This takes the whole budget to its limit, or near it.
-  | hold(Place)
-  | release(Place)
-  | scale(Place, u8)  // This sets a total to a percentage of its current value.
-  | pin(Place, u8?)   // Its amount, if it has one, is such a percentage too.
-  | unpin(Place)
+  | set(Figure, Target)
+  | nudge(Figure, i8)  // This sets a total to its current value, or near it.
+  | fill(Figure, i8)   // This takes the whole budget to its limit, or near it.
+  | hold(Figure)
+  | release(Figure)
+  | scale(Figure, u8)  // This sets a total to a percentage of its current value.
+  | pin(Figure, u8?)   // Its amount, if it has one, is such a percentage too.
+  | unpin(Figure)
   | unpin_one(u8)  // This picks one of the pins that there are.
 
-const everything = Place { department: :any, expense: :any, span: :year }
+const everything = Figure { department: :any, expense: :any, span: :year }
 const largest_budget = 999_999_999_999_999_99
 
-data Figure { department: Text, expense: Text, month: Text, cents: Int = 0, is_held: Bool = false }
-type Model { figures: List<Figure> = [], pins: Map<Place, Int> = Map(), revision: Int = 0 }
+data Detail { department: Text, expense: Text, month: Text, cents: Int = 0, is_held: Bool = false }
+type Model { details: List<Detail> = [], pins: Map<Figure, Int> = Map(), revision: Int = 0 }
 
 fn is_under(name: Str, group: Str) -> Bool { group == "*" or "{name}/".starts_with("{group}/") }
 fn is_nested(a: Str, b: Str) -> Bool { a != b and (is_under(a, b) or is_under(b, a)) }
 fn money(cents: Int) -> Text { "{cents / 100}.{(cents % 100).zero_pad(2)}" }
 
-fn Place.text(self) -> Text { "{@department.text} {@expense.text} {@span.name}" }
+fn Figure.text(self) -> Text { "{@department.text} {@expense.text} {@span.name}" }
 
-fn Figure.is_in(self, department: Str, expense: Str, span: Span) -> Bool {
+fn Detail.is_in(self, department: Str, expense: Str, span: Span) -> Bool {
   is_under(@department, department) and is_under(@expense, expense) and span.months.contains(@month)
 }
 
-fn Place.has(self, figure: Figure) -> Bool { figure.is_in(@department.text, @expense.text, @span) }
+fn Figure.has(self, detail: Detail) -> Bool { detail.is_in(@department.text, @expense.text, @span) }
 
 // Returns whether each of its three words is the same as the other's, or under it.
-fn Place.words_under(self, other: Place) -> [Bool; 3] {
+fn Figure.words_under(self, other: Figure) -> [Bool; 3] {
   [
     is_under(@department.text, other.department.text),
     is_under(@expense.text, other.expense.text),
@@ -90,16 +90,18 @@ fn Place.words_under(self, other: Place) -> [Bool; 3] {
   ]
 }
 
-fn Place.is_inside(self, other: Place) -> Bool { not @words_under(other).has(false) }
+fn Figure.is_inside(self, other: Figure) -> Bool { not @words_under(other).has(false) }
 
-fn Place.is_apart(self, other: Place) -> Bool {
+fn Figure.is_apart(self, other: Figure) -> Bool {
   [0, 1, 2].any(word => not @words_under(other)[word] and not other.words_under(self)[word])
 }
 
-fn Model.total(self, place: Place) -> Int { @figures.filter(f => place.has(f)).sum(f => f.cents) }
+fn Model.total(self, figure: Figure) -> Int {
+  @details.filter(d => figure.has(d)).sum(d => d.cents)
+}
 
-fn Model.room_for(self, place: Place) -> Int {
-  largest_budget - @figures.filter(f => not place.has(f)).sum(f => f.cents)
+fn Model.room_for(self, figure: Figure) -> Int {
+  largest_budget - @details.filter(d => not figure.has(d)).sum(d => d.cents)
 }
 
 // Each of the model's edits fails with the reason that the client should be given.
@@ -117,123 +119,123 @@ type Refusal =
 
 fn Model.add(edit self, department: Str, expense: Str) {
   if department == "*" or expense == "*" { fail Refusal.bad }
-  for f in @figures {
-    if f.department == department and f.expense == expense { fail Refusal.exists }
-    if is_nested(f.department, department) or is_nested(f.expense, expense) { fail Refusal.nested }
+  for d in @details {
+    if d.department == department and d.expense == expense { fail Refusal.exists }
+    if is_nested(d.department, department) or is_nested(d.expense, expense) { fail Refusal.nested }
   }
 
-  for month in Span.year.months.words() { @figures.push(Figure { department, expense, month }) }
-  @figures.sort_by(f => (f.department[..], f.expense[..]))
+  for month in Span.year.months.words() { @details.push(Detail { department, expense, month }) }
+  @details.sort_by(d => (d.department[..], d.expense[..]))
 }
 
 fn Model.remove(edit self, department: Str, expense: Str) {
   if department == "*" or expense == "*" { fail Refusal.bad }
-  line = @figures.filter(f => f.department == department and f.expense == expense)
+  line = @details.filter(d => d.department == department and d.expense == expense)
   if line.is_empty() { fail Refusal.missing }
-  if line.any(f => f.is_held or f.cents != 0) { fail Refusal.in_use }
-  @figures.retain(f => not line.has(f))
-  if @pins.keys().any(pin => not @figures.any(f => pin.has(f))) { fail Refusal.in_use }
+  if line.any(d => d.is_held or d.cents != 0) { fail Refusal.in_use }
+  @details.retain(d => not line.has(d))
+  if @pins.keys().any(pin => not @details.any(d => pin.has(d))) { fail Refusal.in_use }
 }
 
 fn Model.move(edit self, from_name: Str, to_name: Str) {
   if from_name == "*" or to_name == "*" { fail Refusal.bad }
-  if not @figures.any(f => f.department == from_name) { fail Refusal.missing }
+  if not @details.any(d => d.department == from_name) { fail Refusal.missing }
   if to_name == from_name { return }
-  if @figures.any(f => f.department == to_name) { fail Refusal.exists }
-  if @figures.any(f => f.department != from_name and is_nested(f.department, to_name)) {
+  if @details.any(d => d.department == to_name) { fail Refusal.exists }
+  if @details.any(d => d.department != from_name and is_nested(d.department, to_name)) {
     fail Refusal.nested
   }
 
-  for edit f in @figures {
-    if f.department == from_name { f.department = to_name }
+  for edit d in @details {
+    if d.department == from_name { d.department = to_name }
   }
 
-  @figures.sort_by(f => (f.department[..], f.expense[..]))
+  @details.sort_by(d => (d.department[..], d.expense[..]))
   if @pins.any((pin, cents) => @total(pin) != cents) { fail Refusal.pinned }
-  if @pins.keys().any(pin => not @figures.any(f => pin.has(f))) { fail Refusal.in_use }
+  if @pins.keys().any(pin => not @details.any(d => pin.has(d))) { fail Refusal.in_use }
 }
 
-fn Model.hold(edit self, place: Place, is_held: Bool) {
-  if not @figures.any(f => place.has(f)) { fail Refusal.missing }
-  for edit f in @figures {
-    if place.has(f) { f.is_held = is_held }
+fn Model.hold(edit self, figure: Figure, is_held: Bool) {
+  if not @details.any(d => figure.has(d)) { fail Refusal.missing }
+  for edit d in @details {
+    if figure.has(d) { d.is_held = is_held }
   }
 }
 
-fn Model.set(edit self, place: Place, target: Int) {
+fn Model.set(edit self, figure: Figure, target: Int) {
   if target > largest_budget { fail Refusal.bad }
-  inside = @figures.filter(f => place.has(f))
+  inside = @details.filter(d => figure.has(d))
   if inside.is_empty() { fail Refusal.missing }
-  if target == @total(place) { return }
+  if target == @total(figure) { return }
 
-  if inside.all(f => f.is_held) { fail Refusal.held }
-  if target < inside.filter(f => f.is_held).sum(f => f.cents) { fail Refusal.below_held }
+  if inside.all(d => d.is_held) { fail Refusal.held }
+  if target < inside.filter(d => d.is_held).sum(d => d.cents) { fail Refusal.below_held }
 
-  passed = @pins.keys().filter(pin => not place.is_inside(pin))
-  around = @pins.keys().filter(pin => place.is_inside(pin))
-  @spread(place, target, passed)
+  passed = @pins.keys().filter(pin => not figure.is_inside(pin))
+  around = @pins.keys().filter(pin => figure.is_inside(pin))
+  @spread(figure, target, passed)
   for pin in around {
-    if around.all(other => pin.is_inside(other)) { @spread(pin, @pins[pin], passed + [place]) }
+    if around.all(other => pin.is_inside(other)) { @spread(pin, @pins[pin], passed + [figure]) }
   }
 
-  if @figures.sum(f => f.cents) > largest_budget { fail Refusal.too_large }
+  if @details.sum(d => d.cents) > largest_budget { fail Refusal.too_large }
 }
 
-fn Model.pin(edit self, place: Place, amount: Int?) {
+fn Model.pin(edit self, figure: Figure, amount: Int?) {
   if amount is some(cents) and cents > largest_budget { fail Refusal.bad }
-  @unpin(place)
+  @unpin(figure)
   for pin, _ in @pins {
-    if not (pin.is_apart(place) or pin.is_inside(place) or place.is_inside(pin)) {
+    if not (pin.is_apart(figure) or pin.is_inside(figure) or figure.is_inside(pin)) {
       fail Refusal.overlaps
     }
   }
 
-  if amount is some(target) { @set(place, target) }
-  @pins[place] = @total(place)
+  if amount is some(target) { @set(figure, target) }
+  @pins[figure] = @total(figure)
 }
 
-fn Model.unpin(edit self, place: Place) {
-  if not @figures.any(f => place.has(f)) { fail Refusal.missing }
-  @pins.swap_remove(place)
+fn Model.unpin(edit self, figure: Figure) {
+  if not @details.any(d => figure.has(d)) { fail Refusal.missing }
+  @pins.swap_remove(figure)
 }
 
-fn Figure.can_move(self, place: Place, passed: [Place]) -> Bool {
-  place.has(self) and not @is_held and not passed.any(other => other.has(self))
+fn Detail.can_move(self, figure: Figure, passed: [Figure]) -> Bool {
+  figure.has(self) and not @is_held and not passed.any(other => other.has(self))
 }
 
-fn Model.spread(edit self, place: Place, target: Int, passed: [Place]) {
-  free = @figures.filter(f => f.can_move(place, passed))
-  free_total = free.sum(f => f.cents)
-  to_share = target - (@total(place) - free_total)
+fn Model.spread(edit self, figure: Figure, target: Int, passed: [Figure]) {
+  free = @details.filter(d => d.can_move(figure, passed))
+  free_total = free.sum(d => d.cents)
+  to_share = target - (@total(figure) - free_total)
   if to_share < 0 or (free.is_empty() and to_share > 0) { fail Refusal.pinned }
 
   var shares = List<Share>()
-  for at, f in @figures {
-    if not f.can_move(place, passed) { continue }
-    exact = i128(to_share) * if free_total == 0 { 1 } else { f.cents }
-    shares.push(Share { at, figure: f, exact })
+  for at, d in @details {
+    if not d.can_move(figure, passed) { continue }
+    exact = i128(to_share) * if free_total == 0 { 1 } else { d.cents }
+    shares.push(Share { at, detail: d, exact })
   }
 
   cent = i128(if free_total == 0 { Int(free.size) } else { free_total })
   var owed = Map<Text, i128>(), exact_so_far = i128(0), given = 0
-  for department in shares.chunks_by(share => share.figure.department) {
+  for department in shares.chunks_by(share => share.detail.department) {
     exact_so_far += department.sum(share => share.exact)
     cents = Int((2 * exact_so_far + cent) / (2 * cent)) - given
     given += cents
 
-    lines = department.chunks_by(share => share.figure.expense)
-    expenses = lines.map(line => (line[0].figure.expense, line.sum(share => share.exact)))
+    lines = department.chunks_by(share => share.detail.expense)
+    expenses = lines.map(line => (line[0].detail.expense, line.sum(share => share.exact)))
     for n, line_cents in hand_out(cents, expenses, cent, edit owed) {
-      months = lines[n].map(share => (share.figure.month, share.exact))
+      months = lines[n].map(share => (share.detail.month, share.exact))
       for m, month_cents in hand_out(line_cents, months, cent, edit owed) {
-        @figures[lines[n][m].at].cents = month_cents
+        @details[lines[n][m].at].cents = month_cents
       }
     }
   }
 }
 
 // A free detail's exact share, in units of which `cent` make a cent.
-data Share { at: Int, figure: Figure, exact: i128 }
+data Share { at: Int, detail: Detail, exact: i128 }
 
 // Rounds the named shares down, and gives the odd cents one at a time to the name that's owed most.
 fn hand_out(
@@ -261,14 +263,14 @@ fn Model.take_step(edit self, step: Step) -> (Text, Text) {
     :add(d, e) => ("ADD {d.text} {e.text}", refusal_of(() => @add(d.text, e.text)))
     :remove(d, e) => ("REMOVE {d.text} {e.text}", refusal_of(() => @remove(d.text, e.text)))
     :move(d, to) => ("MOVE {d.text} {to.text}", refusal_of(() => @move(d.text, to.text)))
-    :set(place, target) => @try_set(place, target)
-    :nudge(place, cents) => @try_set(place, max(@total(place) + cents, 0))
-    :fill(place, cents) => @try_set(place, max(@room_for(place) + cents, 0))
-    :hold(place) => ("HOLD {place.text()}", refusal_of(() => @hold(place, true)))
-    :release(place) => ("RELEASE {place.text()}", refusal_of(() => @hold(place, false)))
-    :scale(place, percent) => @try_set(place, @percent_of(place, percent))
-    :pin(place, percent) => @try_pin(place, percent.map(given => @percent_of(place, given)))
-    :unpin(place) => @try_unpin(place)
+    :set(figure, target) => @try_set(figure, target)
+    :nudge(figure, cents) => @try_set(figure, max(@total(figure) + cents, 0))
+    :fill(figure, cents) => @try_set(figure, max(@room_for(figure) + cents, 0))
+    :hold(figure) => ("HOLD {figure.text()}", refusal_of(() => @hold(figure, true)))
+    :release(figure) => ("RELEASE {figure.text()}", refusal_of(() => @hold(figure, false)))
+    :scale(figure, percent) => @try_set(figure, @percent_of(figure, percent))
+    :pin(figure, percent) => @try_pin(figure, percent.map(given => @percent_of(figure, given)))
+    :unpin(figure) => @try_unpin(figure)
     :unpin_one(n) =>
       @try_unpin(if @pins.is_empty() { everything } else { @pins.keys()[n % @pins.size] })
   }
@@ -283,21 +285,21 @@ fn Model.take_step(edit self, step: Step) -> (Text, Text) {
   (request, "OK {@revision}")
 }
 
-fn Model.try_set(edit self, place: Place, target: Int) -> (Text, Refusal?) {
-  ("SET {place.text()} {money(target)}", refusal_of(() => @set(place, target)))
+fn Model.try_set(edit self, figure: Figure, target: Int) -> (Text, Refusal?) {
+  ("SET {figure.text()} {money(target)}", refusal_of(() => @set(figure, target)))
 }
 
-fn Model.try_pin(edit self, place: Place, amount: Int?) -> (Text, Refusal?) {
+fn Model.try_pin(edit self, figure: Figure, amount: Int?) -> (Text, Refusal?) {
   last_word = amount.map(cents => money(cents)) else ""
-  ("PIN {place.text()} {last_word}", refusal_of(() => @pin(place, amount)))
+  ("PIN {figure.text()} {last_word}", refusal_of(() => @pin(figure, amount)))
 }
 
-fn Model.try_unpin(edit self, place: Place) -> (Text, Refusal?) {
-  ("UNPIN {place.text()}", refusal_of(() => @unpin(place)))
+fn Model.try_unpin(edit self, figure: Figure) -> (Text, Refusal?) {
+  ("UNPIN {figure.text()}", refusal_of(() => @unpin(figure)))
 }
 
-fn Model.percent_of(self, place: Place, percent: u8) -> Int {
-  Int(i128(@total(place)) * percent / 100)
+fn Model.percent_of(self, figure: Figure, percent: u8) -> Int {
+  Int(i128(@total(figure)) * percent / 100)
 }
 
 // Each amount is added up afresh, so a pinned total that had moved wouldn't match.
@@ -317,19 +319,19 @@ fn refusal_of(make_edit: fn() fails Refusal) -> Refusal? {
 type Cell = (Text, Text)
 
 // Returns all of a table's cells, in the order that they're listed.
-fn Model.cells(self, place: Place, axes: [Axis]) -> List<Cell> {
+fn Model.cells(self, figure: Figure, axes: [Axis]) -> List<Cell> {
   departments =
-    parts_of(place.department.text, @figures.map(f => f.department), axes.has(:department))
-  expenses = parts_of(place.expense.text, @figures.map(f => f.expense), axes.has(:expense))
+    parts_of(figure.department.text, @details.map(d => d.department), axes.has(:department))
+  expenses = parts_of(figure.expense.text, @details.map(d => d.expense), axes.has(:expense))
 
   pinned = @pins.keys().map(pin => pin.text())
   var cells = List<Cell>()
   for department in departments {
     for expense in expenses {
-      for span in spans_shown(place.span, axes) {
-        inside = @figures.filter(f => f.is_in(department, expense, span))
+      for span in spans_shown(figure.span, axes) {
+        inside = @details.filter(d => d.is_in(department, expense, span))
         if inside.is_empty() { continue }
-        held = inside.count(f => f.is_held)
+        held = inside.count(d => d.is_held)
         holding = if held == 0 {
           "free"
         } else if held == inside.size {
@@ -338,7 +340,7 @@ fn Model.cells(self, place: Place, axes: [Axis]) -> List<Cell> {
           "partly_held"
         }
 
-        amount = money(inside.sum(f => f.cents))
+        amount = money(inside.sum(d => d.cents))
         words = "{department} {expense} {span.name}"
         mark = if pinned.has(words) { " pinned" } else { "" }
         cells.push((words, "{amount} {holding}{mark}"))
@@ -389,12 +391,12 @@ const opening: List<Step> = [
   :set(everything, 100_003),
 ]
 
-fn view_text(place: Place, axes: [Axis]) -> Text {
-  "{place.text()} {axes.map(axis => axis.name).join(" ")}"
+fn view_text(figure: Figure, axes: [Axis]) -> Text {
+  "{figure.text()} {axes.map(axis => axis.name).join(" ")}"
 }
 
-fn expect_same_table(summary: Summary, model: Model, place: Place, axes: [Axis]) {
-  cells = model.cells(place, axes)
+fn expect_same_table(summary: Summary, model: Model, figure: Figure, axes: [Axis]) {
+  cells = model.cells(figure, axes)
   expect listing_of(summary) == "TABLE {model.revision} {cells.size}\n{cell_lines(cells)}"
 }
 
@@ -402,7 +404,7 @@ fn expect_same_table(summary: Summary, model: Model, place: Place, axes: [Axis])
 test "the budget and a watched table agree with the model" (
   starts_empty: Bool,
   steps: List<(Step, Bool)>,
-  watched: Place,
+  watched: Figure,
   axes: Axes,
 ) {
   all_steps = if starts_empty { steps } else { opening.map(step => (step, false)) + steps }
@@ -414,7 +416,7 @@ test "they agree where pins are crowded together" {
   set_time_limit(120s)
   var rng = random.new(each(0..60)), steps = copy opening
   for _ in 0..80 {
-    place = Place {
+    figure = Figure {
       department: Department.all[rng.below(Department.all.size)],
       expense: [Expense.any, :any, :t, :t_air, :rent][rng.below(5)],
       span: [Span.year, :year, :q1, :jan, :apr][rng.below(5)],
@@ -422,15 +424,15 @@ test "they agree where pins are crowded together" {
 
     percent = u8(rng.below(150))
     steps.push(match rng.below(16) {
-      0..=2 => :pin(place, none)
-      3..=4 => :pin(place, percent)
+      0..=2 => :pin(figure, none)
+      3..=4 => :pin(figure, percent)
       5 => :unpin_one(percent)
-      6 => if percent < 50 { :hold(place) } else { :release(place) }
-      7 => :add(place.department, place.expense)
-      8 => :remove(place.department, place.expense)
-      9 => :set(place, 0)
-      10 => if percent < 20 { :fill(place, 0) } else { :nudge(place, 1) }
-      else => :scale(place, percent)
+      6 => if percent < 50 { :hold(figure) } else { :release(figure) }
+      7 => :add(figure.department, figure.expense)
+      8 => :remove(figure.department, figure.expense)
+      9 => :set(figure, 0)
+      10 => if percent < 20 { :fill(figure, 0) } else { :nudge(figure, 1) }
+      else => :scale(figure, percent)
     })
   }
 
@@ -443,29 +445,29 @@ test "they agree where departments move among pins" {
   set_time_limit(120s)
   var rng = random.new(each(0..60)), steps = copy opening
   for _ in 0..80 {
-    place = Place {
+    figure = Figure {
       department: Department.all[rng.below(Department.all.size)],
       expense: [Expense.any, :any, :t, :t_air, :rent][rng.below(5)],
       span: [Span.year, :q1, :jan][rng.below(3)],
     }
 
     steps.push(match rng.below(16) {
-      0..=2 => :pin(place, none)
+      0..=2 => :pin(figure, none)
       3 => :unpin_one(u8(rng.below(256)))
-      4 => if rng.below(2) == 0 { :hold(place) } else { :release(place) }
-      5 => :add(place.department, place.expense)
-      6..=7 => :set(place, 0)
-      8 => :nudge(place, 1)
-      else => :move(place.department, Department.all[rng.below(Department.all.size)])
+      4 => if rng.below(2) == 0 { :hold(figure) } else { :release(figure) }
+      5 => :add(figure.department, figure.expense)
+      6..=7 => :set(figure, 0)
+      8 => :nudge(figure, 1)
+      else => :move(figure.department, Department.all[rng.below(Department.all.size)])
     })
   }
 
-  watched = Place { ..everything, department: [Department.any, :a, :a_x][rng.below(3)] }
+  watched = Figure { ..everything, department: [Department.any, :a, :a_x][rng.below(3)] }
   axes: [Axis; 2] = [:department, Axis.all[rng.below(4)]]
   compare_with_model(steps.map(step => (step, rng.below(2) == 0)), watched, axes)
 }
 
-fn compare_with_model(all_steps: [(Step, Bool)], watched: Place, axes: [Axis]) {
+fn compare_with_model(all_steps: [(Step, Bool)], watched: Figure, axes: [Axis]) {
   var state = State.new(), model = Model {}
   var summary = summary_of(state, view_text(watched, axes)), unheard = List<Text>()
   for at, (step, is_slow) in all_steps {
@@ -479,7 +481,7 @@ fn compare_with_model(all_steps: [(Step, Bool)], watched: Place, axes: [Axis]) {
       line.months.map(d => ("{key.0} {key.1}", Int(d.cents), d.is_held))
     })
 
-    expect details == model.figures.map(f => ("{f.department} {f.expense}", f.cents, f.is_held))
+    expect details == model.details.map(d => ("{d.department} {d.expense}", d.cents, d.is_held))
     expect_same_table(summary_of(state, view_text(watched, axes)), model, watched, axes)
 
     changed = changed_lines(before, model.cells(watched, axes))
@@ -500,12 +502,12 @@ fn compare_with_model(all_steps: [(Step, Bool)], watched: Place, axes: [Axis]) {
 
 test "every kind of table has all of its parts, and no others" {
   var state = State.new(), model = Model {}
-  for step in opening + [:hold(Place { department: :a, expense: :any, span: :feb })] {
+  for step in opening + [:hold(Figure { department: :a, expense: :any, span: :feb })] {
     (request, reply) = model.take_step(step)
     expect send(edit state, request) == reply
   }
 
-  place = Place {
+  figure = Figure {
     department: each(Department.all),
     expense: each(Expense.all),
     span: each(Span.year, :q1, :q3, :feb),
@@ -514,7 +516,7 @@ test "every kind of table has all of its parts, and no others" {
   for rows in Axis.all {
     for columns in Axis.all {
       axes = [rows, columns]
-      expect_same_table(summary_of(state, view_text(place, axes)), model, place, axes)
+      expect_same_table(summary_of(state, view_text(figure, axes)), model, figure, axes)
     }
   }
 }

@@ -20,7 +20,7 @@ fn move_department(state: State, move: Move) -> List<LineChange> {
   check_pins(state, move, rows)
   changes = changes_of_move(move, rows)
   proof moved_rows_are_a_move(state, move, rows, changes)
-  prove every figure: Scope {
+  prove every figure: Figure {
     if state.is_pinned(figure) { shift(changes, figure.heading(), figure.period, :cents) == 0 }
   } by {
     no_money_crosses(state, move, rows, changes, figure)
@@ -66,12 +66,12 @@ fn check_pins(state: State, move: Move, rows: [Row]) {
   if not all_have_lines(left, staying) { fail Rejection.in_use }
 }
 
-fn is_only_over(figure: Scope, department: Str, other: Str) -> Bool {
+fn is_only_over(figure: Figure, department: Str, other: Str) -> Bool {
   names.is_in(department, figure.department) and not names.is_in(other, figure.department)
 }
 
 // Returns whether these lines, under this department's name, have money in any of the figures.
-fn has_money_in(rows: [Row], department: Name, among: [Scope]) -> Bool {
+fn has_money_in(rows: [Row], department: Name, among: [Figure]) -> Bool {
   claim result == has_money(rows, department, among)
 
   if among.is_empty() { return false }
@@ -82,7 +82,7 @@ fn has_money_in(rows: [Row], department: Name, among: [Scope]) -> Bool {
 }
 
 // There may be 1,000 figures and 50,000 keys, so this compares ranks and not names.
-fn all_have_lines(among: [Scope], keys: [LineKey]) -> Bool {
+fn all_have_lines(among: [Figure], keys: [LineKey]) -> Bool {
   claim result == among.all(figure => keys.any(key => covers(figure.heading(), key)))
 
   departments = Ranks(among.map(figure => figure.department))
@@ -111,7 +111,7 @@ spec fn refusal_by_pins(state: State, move: Move) -> Rejection? {
 }
 
 // Whether a detail that isn't zero would enter the figure, or leave it.
-spec fn moves_money_across(state: State, move: Move, figure: Scope) -> Bool {
+spec fn moves_money_across(state: State, move: Move, figure: Figure) -> Bool {
   any key: LineKey {
     state.lines.row(key) is some(line) and any month in 0..12 {
       line.months[month].cents > 0
@@ -121,7 +121,7 @@ spec fn moves_money_across(state: State, move: Move, figure: Scope) -> Bool {
 }
 
 // Whether the department would leave the figure, and no other has a line there.
-spec fn leaves_no_line(state: State, move: Move, figure: Scope) -> Bool {
+spec fn leaves_no_line(state: State, move: Move, figure: Figure) -> Bool {
   is_under(move.source, figure.department)
     and not is_under(move.target, figure.department)
     and not any key: LineKey {

@@ -5,7 +5,7 @@ import ./periods { Period }
 import ./ranks { Ranks, Span }
 import ./rejection { Rejection }
 import ./spreading { is_fair, refusal }
-import ./views { Scope }
+import ./views { Figure }
 
 // Returns the lines, changed so that together they add up to `target` in one period, with no change
 // to a detail of any of the `passed` figures.
@@ -14,7 +14,7 @@ pub fn spread_around(
   lines: [Line],
   period: Period,
   target: Cents,
-  passed: [Scope],
+  passed: [Figure],
 ) -> List<Line> fails Rejection {
   proved require lines.size == keys.size
   spec basis = as_if_held(keys, lines, passed)
@@ -57,7 +57,7 @@ pub fn spread_around(
   spread
 }
 
-pub fn with_figures_held(keys: [LineKey], lines: [Line], held: [Scope]) -> List<Line> {
+pub fn with_figures_held(keys: [LineKey], lines: [Line], held: [Figure]) -> List<Line> {
   proved require lines.size == keys.size
   claim result == as_if_held(keys, lines, held)
 
@@ -127,12 +127,12 @@ fn mark_covered(
 
 // ## The terms of the claims
 
-pub spec fn is_passed(passed: [Scope], key: LineKey, month: Int) -> Bool {
+pub spec fn is_passed(passed: [Figure], key: LineKey, month: Int) -> Bool {
   passed.any(figure => has_detail(figure, key, month))
 }
 
 // The lines, with a hold on each detail that's passed over.
-pub spec fn as_if_held(keys: [LineKey], lines: [Line], passed: [Scope]) -> [Line] {
+pub spec fn as_if_held(keys: [LineKey], lines: [Line], passed: [Figure]) -> [Line] {
   opaque
 
   require lines.size == keys.size
@@ -148,7 +148,7 @@ pub spec fn as_if_held(keys: [LineKey], lines: [Line], passed: [Scope]) -> [Line
   range_list(0, keys.size).map(at => line_as_if_held(keys[at], lines[at], passed))
 }
 
-spec fn line_as_if_held(key: LineKey, line: Line, passed: [Scope]) -> Line {
+spec fn line_as_if_held(key: LineKey, line: Line, passed: [Figure]) -> Line {
   opaque
 
   claim every month, was in line.months {
@@ -169,7 +169,7 @@ pub spec fn moves_only_others(
   was: [Line],
   now: [Line],
   period: Period,
-  passed: [Scope],
+  passed: [Figure],
 ) -> Bool {
   was.size == keys.size and now.size == keys.size and every at, key in keys {
     every month in 0..12 {

@@ -5,7 +5,7 @@ import ./lines { Cents }
 import ./long_replies { LongReply, Piece }
 import ./names { Group }
 import ./periods { Period }
-import ./views { Scope }
+import ./views { Figure }
 
 pub const max_pins = 1_000
 
@@ -19,19 +19,19 @@ pub type PinKey = (Group, Group, PeriodName)
 pub type Pins = store.Table<PinKey, Cents>
 
 // What an edit does to one figure's pin. `cents` is none if it removes the pin.
-pub data PinChange { figure: Scope, cents: Cents? }
+pub data PinChange { figure: Figure, cents: Cents? }
 
-pub fn key_of(figure: Scope) -> PinKey { (figure.department, figure.expense, figure.period.name) }
+pub fn key_of(figure: Figure) -> PinKey { (figure.department, figure.expense, figure.period.name) }
 
-pub fn figure_of(key: PinKey) -> Scope {
+pub fn figure_of(key: PinKey) -> Figure {
   claim result == figure_at(key)
 
   period = Period.from_name(key.2) else panic("a PeriodName names a period")
-  Scope { department: key.0, expense: key.1, period }
+  Figure { department: key.0, expense: key.1, period }
 }
 
 // Returns the figures that have none of the others inside them.
-pub fn innermost(among: [Scope]) -> List<Scope> {
+pub fn innermost(among: [Figure]) -> List<Figure> {
   claim result == innermost_of(among)
 
   among.filter(figure => not among.any(other => other.is_inside(figure) and other != figure))
@@ -58,20 +58,20 @@ pub Listing is LongReply {
 
 // ## The terms of the claims, and their lemmas
 
-pub spec fn figure_at(key: PinKey) -> Scope {
-  Scope { department: key.0, expense: key.1, period: Period.from_name(key.2) else :year }
+pub spec fn figure_at(key: PinKey) -> Figure {
+  Figure { department: key.0, expense: key.1, period: Period.from_name(key.2) else :year }
 }
 
-pub proof fn each_figure_has_one_key(figure: Scope) {
+pub proof fn each_figure_has_one_key(figure: Figure) {
   claim every key: PinKey { (figure_at(key) == figure) == (key == key_of(figure)) }
-  claim every other: Scope { (key_of(other) == key_of(figure)) == (other == figure) }
+  claim every other: Figure { (key_of(other) == key_of(figure)) == (other == figure) }
 }
 
-pub spec fn innermost_of(among: [Scope]) -> [Scope] {
+pub spec fn innermost_of(among: [Figure]) -> [Figure] {
   among.filter(figure => not among.any(other => is_inside(other, figure) and other != figure))
 }
 
-pub proof fn has_an_innermost(among: [Scope], figure: Scope) {
+pub proof fn has_an_innermost(among: [Figure], figure: Figure) {
   require among.has(figure)
   claim innermost_of(among).any(inner => is_inside(inner, figure))
 
@@ -79,7 +79,7 @@ pub proof fn has_an_innermost(among: [Scope], figure: Scope) {
   prove innermost_of(among).has(inner)
 }
 
-spec fn narrowed(among: [Scope], figure: Scope) -> Scope {
+spec fn narrowed(among: [Figure], figure: Figure) -> Figure {
   claim is_inside(result, figure) and (result == figure or among.has(result))
   claim every other in among { other == result or not is_inside(other, result) }
 

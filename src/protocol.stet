@@ -4,7 +4,7 @@ import ./lines { Cents, LineKey, Move }
 import ./names { Group, Name }
 import ./periods { Period }
 import ./rejection { Rejection }
-import ./views { Axis, Scope, View }
+import ./views { Axis, Figure, View }
 
 pub const max_request_size = 1_024
 
@@ -15,11 +15,11 @@ pub type Command =
   | add(LineKey)
   | remove(LineKey)
   | move(Move)
-  | set(Scope, Cents)
-  | hold(Scope)
-  | release(Scope)
-  | pin(Scope, Cents?)
-  | unpin(Scope)
+  | set(Figure, Cents)
+  | hold(Figure)
+  | release(Figure)
+  | pin(Figure, Cents?)
+  | unpin(Figure)
 
 // Returns the token, if the line is a LOGIN.
 pub fn parse_login(line: [u8]) -> Text? {
@@ -37,22 +37,22 @@ pub fn parse(line: [u8]) -> Request {
     ["MOVE", source, target] =>
       :command(:move(Move { source: parse_name(source), target: parse_name(target) }))
     ["SET", department, expense, period, amount] =>
-      :command(:set(parse_scope(department, expense, period), parse_amount(amount)))
+      :command(:set(parse_figure(department, expense, period), parse_amount(amount)))
     ["HOLD", department, expense, period] =>
-      :command(:hold(parse_scope(department, expense, period)))
+      :command(:hold(parse_figure(department, expense, period)))
     ["RELEASE", department, expense, period] =>
-      :command(:release(parse_scope(department, expense, period)))
+      :command(:release(parse_figure(department, expense, period)))
     ["PIN", department, expense, period] =>
-      :command(:pin(parse_scope(department, expense, period), none))
+      :command(:pin(parse_figure(department, expense, period), none))
     ["PIN", department, expense, period, amount] =>
-      :command(:pin(parse_scope(department, expense, period), parse_amount(amount)))
+      :command(:pin(parse_figure(department, expense, period), parse_amount(amount)))
     ["UNPIN", department, expense, period] =>
-      :command(:unpin(parse_scope(department, expense, period)))
+      :command(:unpin(parse_figure(department, expense, period)))
     ["PINS"] => :list_pins
     ["TABLE", department, expense, period, ..] =>
-      :show(parse_view(parse_scope(department, expense, period), words[4..]))
+      :show(parse_view(parse_figure(department, expense, period), words[4..]))
     ["WATCH", department, expense, period, ..] =>
-      :watch(parse_view(parse_scope(department, expense, period), words[4..]))
+      :watch(parse_view(parse_figure(department, expense, period), words[4..]))
     ["UNWATCH"] => :unwatch
     ["ADD" | "REMOVE" | "MOVE" | "SET" | "HOLD" | "RELEASE", ..] => fail Rejection.args
     ["PIN" | "UNPIN" | "PINS" | "TABLE" | "WATCH" | "UNWATCH", ..] => fail Rejection.args
@@ -74,15 +74,15 @@ fn parse_key(department: Str, expense: Str) -> LineKey {
   (parse_name(department), parse_name(expense))
 }
 
-fn parse_scope(department: Str, expense: Str, period: Str) -> Scope {
-  Scope {
+fn parse_figure(department: Str, expense: Str, period: Str) -> Figure {
+  Figure {
     department: parse_group(department),
     expense: parse_group(expense),
     period: Period.from_name(period) else fail Rejection.bad,
   }
 }
 
-fn parse_view(scope: Scope, words: [Str]) -> View {
+fn parse_view(figure: Figure, words: [Str]) -> View {
   if words.size > 2 { fail Rejection.args }  // A table has only rows and columns.
-  View { scope, axes: words.map(word => Axis.from_name(word) else fail Rejection.bad) }
+  View { figure, axes: words.map(word => Axis.from_name(word) else fail Rejection.bad) }
 }

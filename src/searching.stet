@@ -1,39 +1,39 @@
 // Finds the budget's lines by name.
 part of state
 
-// Walks, in order, a range that has all of the scope's lines. It may have others too. The range is
+// Walks, in order, a range that has all of the figure's lines. It may have others too. The range is
 // given by its ends, here and below, because a proof doesn't know what `with_prefix` leaves out.
-pub fn State.lines_near(self, scope: Scope) -> store.Iter<LineKey, Line> {
+pub fn State.lines_near(self, figure: Figure) -> store.Iter<LineKey, Line> {
   from self
 
-  if scope.department == names.everything { return @lines.all() }
-  @lines.all().from(scope.department).before(names.past_members(scope.department))
+  if figure.department == names.everything { return @lines.all() }
+  @lines.all().from(figure.department).before(names.past_members(figure.department))
 }
 
-// Returns the keys of the scope's lines, and the lines themselves.
-pub fn State.lines_in(self, scope: Scope) -> (List<LineKey>, List<Line>) {
+// Returns the keys of the figure's lines, and the lines themselves.
+pub fn State.lines_in(self, figure: Figure) -> (List<LineKey>, List<Line>) {
   // It finds all of them and no others, once each and in order.
-  spec rows = rows_under(@lines.entries(), scope.heading())
+  spec rows = rows_under(@lines.entries(), figure.heading())
   claim result.0 == rows.map(row => row.0) and result.1 == rows.map(row => row.1)
   claim is_in_order(result.0)
   claim every at, key in result.0 {
-    covers(scope.heading(), key) and @lines.row(key) == result.1[at]
+    covers(figure.heading(), key) and @lines.row(key) == result.1[at]
   }
 
   claim every key: LineKey {
-    if covers(scope.heading(), key) and @lines.row(key) is not none { result.0.has(key) }
+    if covers(figure.heading(), key) and @lines.row(key) is not none { result.0.has(key) }
   }
 
   var keys = List<LineKey>(), found = List<Line>()
-  proof figures.keys_are_in_range(scope.heading())
-  for row in @lines_near(scope) {
+  proof figures.keys_are_in_range(figure.heading())
+  for row in @lines_near(figure) {
     invariant keys.size == found.size and is_in_order(keys)
     invariant every at, key in keys {
-      covers(scope.heading(), key) and @lines.row(key) == found[at]
+      covers(figure.heading(), key) and @lines.row(key) == found[at]
     }
 
     invariant every key: LineKey {
-      if covers(scope.heading(), key) and @lines.row(key) is not none {
+      if covers(figure.heading(), key) and @lines.row(key) is not none {
         keys.has(key) or _rest.rows_left().has(key)
       }
     }
@@ -45,29 +45,29 @@ pub fn State.lines_in(self, scope: Scope) -> (List<LineKey>, List<Line>) {
     }
 
     row_key = row.key()
-    if not scope.covers(row_key) { continue }
+    if not figure.covers(row_key) { continue }
     keys.push(row_key)
     found.push(row.value())
   }
 
   spec paired = range_list(0, keys.size).map(at => (keys[at], found[at]))
-  proof figures.rows_under_are_in_order(@lines.entries(), scope.heading())
+  proof figures.rows_under_are_in_order(@lines.entries(), figure.heading())
   proof figures.same_rows(paired, rows)
   (keys, found)
 }
 
-pub fn State.has_line_in(self, scope: Scope, besides: LineKey? = none) -> Bool {
-  claim result == @has_line(scope, besides)
+pub fn State.has_line_in(self, figure: Figure, besides: LineKey? = none) -> Bool {
+  claim result == @has_line(figure, besides)
 
-  proof figures.keys_are_in_range(scope.heading())
-  for row in @lines_near(scope) {
+  proof figures.keys_are_in_range(figure.heading())
+  for row in @lines_near(figure) {
     invariant every key: LineKey {
-      if covers(scope.heading(), key) and @lines.row(key) is not none and besides != key {
+      if covers(figure.heading(), key) and @lines.row(key) is not none and besides != key {
         _rest.rows_left().has(key)
       }
     }
 
-    if scope.covers(row.key()) and besides != row.key() { return true }
+    if figure.covers(row.key()) and besides != row.key() { return true }
   }
 
   false
@@ -127,7 +127,7 @@ fn State.has_expense_below(self, group: Str) -> Bool {
 
 // ## The terms of the claims
 
-pub spec fn State.has_line(self, figure: Scope, besides: LineKey?) -> Bool {
+pub spec fn State.has_line(self, figure: Figure, besides: LineKey?) -> Bool {
   any key: LineKey {
     @lines.row(key) is not none and covers(figure.heading(), key) and besides != key
   }

@@ -2,67 +2,67 @@
 part of commands
 
 // Its claims are about any budget that has these changes, since `run` makes them afterward.
-fn set(state: State, scope: Scope, target: Cents, pinned: [Scope]) -> List<LineChange> {
-  claim if refusal_of_spread(state, scope, target, pinned) is some(reason) {
+fn set(state: State, figure: Figure, target: Cents, pinned: [Figure]) -> List<LineChange> {
+  claim if refusal_of_spread(state, figure, target, pinned) is some(reason) {
     fails reason
   } else {
     succeeds
   }
 
   claim if succeeds {
-    growth_of(result) == growth_of_set(state, scope, target, pinned)
+    growth_of(result) == growth_of_set(state, figure, target, pinned)
   }
 
-  claim if succeeds and target == total(details(state, scope)) { result.is_empty() }
+  claim if succeeds and target == total(details(state, figure)) { result.is_empty() }
   claim if succeeds { state.can_take(result) and lines_added(result) == 0 }
   claim if succeeds {
     every after: State {
-      if after.follows(state, result) { is_set(state, after, scope, target, pinned) }
+      if after.follows(state, result) { is_set(state, after, figure, target, pinned) }
     }
   }
 
-  (keys, before) = state.lines_in(scope)
-  proof figures.count_details(before, scope.period)
+  (keys, before) = state.lines_in(figure)
+  proof figures.count_details(before, figure.period)
   if keys.is_empty() { fail Rejection.missing }
-  spreading.check_holds(before, scope.period, target)
+  spreading.check_holds(before, figure.period, target)
 
-  passed = pinned.filter(figure => not scope.is_inside(figure))
-  prove passed == passed_by(scope, pinned)
-  spec basis = first_basis(state, scope, passed)
-  proof spreading.same_total(basis, before, scope.period)
-  proof refusal_is_lack_of_room(period_details(basis, scope.period), target)
-  spread = passing.spread_around(keys, before, scope.period, target, passed)
-  outer = pinned.filter(figure => scope.is_inside(figure))
-  prove outer == pinned.filter(figure => is_inside(scope, figure))
+  passed = pinned.filter(pin => not figure.is_inside(pin))
+  prove passed == passed_by(figure, pinned)
+  spec basis = first_basis(state, figure, passed)
+  proof spreading.same_total(basis, before, figure.period)
+  proof refusal_is_lack_of_room(period_details(basis, figure.period), target)
+  spread = passing.spread_around(keys, before, figure.period, target, passed)
+  outer = pinned.filter(pin => figure.is_inside(pin))
+  prove outer == pinned.filter(pin => is_inside(figure, pin))
   if pins.innermost(outer).first() is some(around) {
-    return spread_back(state, around, scope, spread, passed)
+    return spread_back(state, around, figure, spread, passed)
   }
 
   changes = changes_between(keys, before, spread)
   proof changes_rewrite_lines(state, keys, before, spread, changes)
-  proof growth_is_in_period(before, spread, scope.period)
+  proof growth_is_in_period(before, spread, figure.period)
   prove every after: State {
-    if rewrites(state, after, keys, spread) { is_set(state, after, scope, target, pinned) }
+    if rewrites(state, after, keys, spread) { is_set(state, after, figure, target, pinned) }
   } by {
-    only_free_amounts_move(state, after, scope, spread, passed)
-    spread_is_kept(state, after, scope, basis, spread, target)
+    only_free_amounts_move(state, after, figure, spread, passed)
+    spread_is_kept(state, after, figure, basis, spread, target)
   }
 
   changes
 }
 
-// Returns the changes of both steps of a SET inside a pin. The first gave `scope` these new lines,
+// Returns the changes of both steps of a SET inside a pin. The first gave `figure` these new lines,
 // and the second takes the pin that's around it back to the total that it had.
 fn spread_back(
   state: State,
-  around: Scope,
-  scope: Scope,
+  around: Figure,
+  figure: Figure,
   new_lines: [Line],
-  passed: [Scope],
+  passed: [Figure],
 ) -> List<LineChange> {
-  spec target = total(period_details(new_lines, scope.period))
-  proved require is_inside(scope, around) and is_first_step(state, scope, new_lines, passed)
-  claim if has_room(state, around, passed + [scope], total(details(state, scope)) - target) {
+  spec target = total(period_details(new_lines, figure.period))
+  proved require is_inside(figure, around) and is_first_step(state, figure, new_lines, passed)
+  claim if has_room(state, around, passed + [figure], total(details(state, figure)) - target) {
     succeeds
   } else {
     fails :pinned
@@ -72,62 +72,63 @@ fn spread_back(
     growth_of(result) == 0 and state.can_take(result) and lines_added(result) == 0
   }
 
-  claim if succeeds and new_lines == lines_of(state, scope) { result.is_empty() }
+  claim if succeeds and new_lines == lines_of(state, figure) { result.is_empty() }
   claim if succeeds {
     every after: State {
       if after.follows(state, result) {
-        is_spread(state, after, scope, first_basis(state, scope, passed), target)
-          and is_spread_back(state, after, around, scope, passed)
+        is_spread(state, after, figure, first_basis(state, figure, passed), target)
+          and is_spread_back(state, after, around, figure, passed)
       }
     }
   }
 
   (keys, before) = state.lines_in(around)
   pinned_total: Cents = lines.total_in(before, around.period)
-  proof inner_keys(state.lines.entries(), scope, around)
-  between = with_new_lines(keys, before, scope, new_lines, proof_only(state))
-  proof first_step_stays_in_scope(state, around, scope, new_lines, between, passed)
-  proof growth_is_in_period(lines_of(state, scope), new_lines, scope.period)
+  proof inner_keys(state.lines.entries(), figure, around)
+  between = with_new_lines(keys, before, figure, new_lines, proof_only(state))
+  proof first_step_stays_in_figure(state, around, figure, new_lines, between, passed)
+  proof growth_is_in_period(lines_of(state, figure), new_lines, figure.period)
   proof growth_is_in_period(before, between, around.period)
-  proof second_refusal(state, around, scope, new_lines, between, passed)
+  proof second_refusal(state, around, figure, new_lines, between, passed)
 
-  spread = passing.spread_around(keys, between, around.period, pinned_total, passed + [scope])
+  spread = passing.spread_around(keys, between, around.period, pinned_total, passed + [figure])
   changes = changes_between(keys, before, spread)
   proof changes_rewrite_lines(state, keys, before, spread, changes)
   proof growth_is_in_period(between, spread, around.period)
   prove every after: State {
     if rewrites(state, after, keys, spread) {
-      is_spread(state, after, scope, first_basis(state, scope, passed), target)
-        and is_spread_back(state, after, around, scope, passed)
+      is_spread(state, after, figure, first_basis(state, figure, passed), target)
+        and is_spread_back(state, after, around, figure, passed)
     }
   } by {
-    both_steps_are_kept(state, after, around, scope, new_lines, between, spread, passed)
+    both_steps_are_kept(state, after, around, figure, new_lines, between, spread, passed)
   }
 
   changes
 }
 
-// Returns the lines, with `new_lines` in place of those that the scope covers.
+// Returns the lines, with `new_lines` in place of those that the figure covers.
 fn with_new_lines(
   keys: [LineKey],
   before: [Line],
-  scope: Scope,
+  figure: Figure,
   new_lines: [Line],
   state: ProofOnly<State>,
 ) -> List<Line> {
-  spec inner = keys_of(state, scope)
-  spec replaced = lines_of(state, scope)
+  spec inner = keys_of(state, figure)
+  spec replaced = lines_of(state, figure)
   proved require before.size == keys.size
     and every at, key in keys { state.lines.row(key) == before[at] }
-  proved require are_found(state, scope, inner, replaced) and new_lines.size == inner.size
-  proved require inner == keys.filter(key => covers(scope.heading(), key))
+  proved require are_found(state, figure, inner, replaced) and new_lines.size == inner.size
+  proved require inner == keys.filter(key => covers(figure.heading(), key))
   claim has_new_lines(keys, before, result, inner, new_lines)
   claim sum_of(result) - sum_of(before) == sum_of(new_lines) - sum_of(replaced)
   claim if new_lines == replaced { result == before }
 
   var after = copy before, used = 0
   for at, key in keys {
-    invariant used == keys[..at].count(each => covers(scope.heading(), each)) and used <= inner.size
+    invariant used == keys[..at].count(each => covers(figure.heading(), each))
+      and used <= inner.size
     invariant after.size == keys.size
       and every n in 0..keys.size { after[n] == before[n] or (n < at and inner.has(keys[n])) }
     invariant every done in 0..at {
@@ -136,8 +137,8 @@ fn with_new_lines(
 
     invariant sum_of(after) - sum_of(before) == sum_of(new_lines[..used]) - sum_of(replaced[..used])
 
-    if not scope.covers(key) { continue }
-    proof next_covered_key(keys, scope.heading(), at)
+    if not figure.covers(key) { continue }
+    proof next_covered_key(keys, figure.heading(), at)
     after[at] = new_lines[used]
     used += 1
   }
@@ -148,26 +149,26 @@ fn with_new_lines(
 // ## The terms of the claims
 
 // All that `run` claims of the budget after a SET that has to keep these pins.
-spec fn is_set(before: State, after: State, scope: Scope, target: Int, pinned: [Scope]) -> Bool {
-  passed = passed_by(scope, pinned)
-  is_spread(before, after, scope, first_basis(before, scope, passed), target)
-    and match pin_around(scope, pinned) {
-      some(around) => is_spread_back(before, after, around, scope, passed)
-      none => moves_only_free_amounts(before, after, scope, passed)
+spec fn is_set(before: State, after: State, figure: Figure, target: Int, pinned: [Figure]) -> Bool {
+  passed = passed_by(figure, pinned)
+  is_spread(before, after, figure, first_basis(before, figure, passed), target)
+    and match pin_around(figure, pinned) {
+      some(around) => is_spread_back(before, after, around, figure, passed)
+      none => moves_only_free_amounts(before, after, figure, passed)
     }
 }
 
 spec fn is_spread_back(
   before: State,
   after: State,
-  around: Scope,
-  scope: Scope,
-  passed: [Scope],
+  around: Figure,
+  figure: Figure,
+  passed: [Figure],
 ) -> Bool {
   basis = as_if_held(
     keys_of(before, around),
-    after_first_step(before, after, around, scope),
-    passed + [scope],
+    after_first_step(before, after, around, figure),
+    passed + [figure],
   )
   is_spread(before, after, around, basis, total(details(before, around)))
     and moves_only_free_amounts(before, after, around, passed)
@@ -179,7 +180,7 @@ spec fn is_spread_back(
 //   raises a detail, and a raise never cuts one.
 // - **Departments.** Each department and each group of them, at every level, is less than a cent
 //   from its exact share too.
-spec fn is_spread(before: State, after: State, figure: Scope, basis: [Line], target: Int) -> Bool {
+spec fn is_spread(before: State, after: State, figure: Figure, basis: [Line], target: Int) -> Bool {
   keys = keys_of(before, figure)
   basis.size == keys.size
     and total(details(after, figure)) == target
@@ -191,29 +192,29 @@ spec fn is_spread(before: State, after: State, figure: Scope, basis: [Line], tar
 spec fn lines_get_their_shares(
   basis: [figures.Row],
   after: State,
-  scope: Scope,
+  figure: Figure,
   target: Int,
 ) -> Bool {
   opaque
-  all = period_details(basis.map(row => row.1), scope.period)
+  all = period_details(basis.map(row => row.1), figure.period)
   every row in basis {
-    after.lines.row(row.0) is some(now) and is_fair_to_line(row.1, now, scope.period, all, target)
+    after.lines.row(row.0) is some(now) and is_fair_to_line(row.1, now, figure.period, all, target)
   }
 }
 
 spec fn departments_get_their_shares(
   basis: [figures.Row],
   after: State,
-  scope: Scope,
+  figure: Figure,
   target: Int,
 ) -> Bool {
   opaque
   every name: Text {
-    if is_under(name, scope.department) {
+    if is_under(name, figure.department) {
       is_near_share(
-        total(after.details_of((name, scope.expense), scope.period)),
-        figures.details_under(basis, (name, scope.expense), scope.period),
-        period_details(basis.map(row => row.1), scope.period),
+        total(after.details_of((name, figure.expense), figure.period)),
+        figures.details_under(basis, (name, figure.expense), figure.period),
+        period_details(basis.map(row => row.1), figure.period),
         target,
       )
     }
@@ -223,31 +224,36 @@ spec fn departments_get_their_shares(
 spec fn moves_only_free_amounts(
   before: State,
   after: State,
-  scope: Scope,
-  passed: [Scope],
+  figure: Figure,
+  passed: [Figure],
 ) -> Bool {
   every_detail(before, after, (key, month, was, now) => {
     now == was
-      or (has_detail(scope, key, month)
+      or (has_detail(figure, key, month)
         and not was.is_held
         and not now.is_held
         and not is_passed(passed, key, month))
   })
 }
 
-spec fn refusal_of_spread(state: State, scope: Scope, target: Int, pinned: [Scope]) -> Rejection? {
+spec fn refusal_of_spread(
+  state: State,
+  figure: Figure,
+  target: Int,
+  pinned: [Figure],
+) -> Rejection? {
   opaque
-  was = details(state, scope)
+  was = details(state, figure)
   if was.size == 0 { return :missing }
   if spreading.refusal(was, target) is some(reason) { return reason }
 
-  passed = passed_by(scope, pinned)
-  if not has_room(state, scope, passed, target - total(was)) { return :pinned }
-  around = pin_around(scope, pinned) else return none
-  if has_room(state, around, passed + [scope], total(was) - target) { none } else { :pinned }
+  passed = passed_by(figure, pinned)
+  if not has_room(state, figure, passed, target - total(was)) { return :pinned }
+  around = pin_around(figure, pinned) else return none
+  if has_room(state, around, passed + [figure], total(was) - target) { none } else { :pinned }
 }
 
-spec fn has_room(state: State, figure: Scope, passed: [Scope], growth: Int) -> Bool {
+spec fn has_room(state: State, figure: Figure, passed: [Figure], growth: Int) -> Bool {
   can_move_by(period_details(first_basis(state, figure, passed), figure.period), growth)
 }
 
@@ -256,42 +262,42 @@ spec fn can_move_by(all: [Detail], growth: Int) -> Bool {
   growth == 0 or (figures.free_count(all) > 0 and figures.free_total(all) + growth >= 0)
 }
 
-spec fn growth_of_set(state: State, scope: Scope, target: Int, pinned: [Scope]) -> Int {
+spec fn growth_of_set(state: State, figure: Figure, target: Int, pinned: [Figure]) -> Int {
   opaque
-  if pin_around(scope, pinned) is none { target - total(details(state, scope)) } else { 0 }
+  if pin_around(figure, pinned) is none { target - total(details(state, figure)) } else { 0 }
 }
 
-spec fn passed_by(scope: Scope, pinned: [Scope]) -> [Scope] {
-  pinned.filter(figure => not is_inside(scope, figure))
+spec fn passed_by(figure: Figure, pinned: [Figure]) -> [Figure] {
+  pinned.filter(pin => not is_inside(figure, pin))
 }
 
-spec fn pin_around(scope: Scope, pinned: [Scope]) -> Scope? {
-  pins.innermost_of(pinned.filter(figure => is_inside(scope, figure))).first()
+spec fn pin_around(figure: Figure, pinned: [Figure]) -> Figure? {
+  pins.innermost_of(pinned.filter(pin => is_inside(figure, pin))).first()
 }
 
 // If pins nest, the one that's spread back is inside every pin that the figure is inside.
-proof fn pin_around_is_innermost(scope: Scope, pinned: [Scope], figure: Scope) {
-  require pinned.has(figure) and is_inside(scope, figure)
-  require every other in pinned { figures.can_both_be_pinned(other, figure) }
-  claim pin_around(scope, pinned) is some(around) and is_inside(around, figure)
+proof fn pin_around_is_innermost(figure: Figure, pinned: [Figure], pin: Figure) {
+  require pinned.has(pin) and is_inside(figure, pin)
+  require every other in pinned { figures.can_both_be_pinned(other, pin) }
+  claim pin_around(figure, pinned) is some(around) and is_inside(around, pin)
 
-  pins.has_an_innermost(pinned.filter(other => is_inside(scope, other)), figure)
-  if pin_around(scope, pinned) is some(around) {
-    figures.pins_around_are_nested(scope, around, figure)
+  pins.has_an_innermost(pinned.filter(other => is_inside(figure, other)), pin)
+  if pin_around(figure, pinned) is some(around) {
+    figures.pins_around_are_nested(figure, around, pin)
   }
 }
 
-spec fn first_basis(state: State, figure: Scope, passed: [Scope]) -> [Line] {
+spec fn first_basis(state: State, figure: Figure, passed: [Figure]) -> [Line] {
   as_if_held(keys_of(state, figure), lines_of(state, figure), passed)
 }
 
-// The pin's lines as they were, but for the scope's details, which are as they end up.
-spec fn after_first_step(before: State, after: State, around: Scope, scope: Scope) -> [Line] {
+// The pin's lines as they were, but for the figure's details, which are as they end up.
+spec fn after_first_step(before: State, after: State, around: Figure, figure: Figure) -> [Line] {
   rows_under(before.lines.entries(), around.heading())
-    .map(row => with_details_of(row.0, row.1, after, scope))
+    .map(row => with_details_of(row.0, row.1, after, figure))
 }
 
-spec fn with_details_of(key: LineKey, line: Line, state: State, figure: Scope) -> Line {
+spec fn with_details_of(key: LineKey, line: Line, state: State, figure: Figure) -> Line {
   opaque
 
   claim every month in 0..12 {
@@ -313,11 +319,11 @@ spec fn with_details_of(key: LineKey, line: Line, state: State, figure: Scope) -
   mixed
 }
 
-spec fn keys_of(state: State, figure: Scope) -> [LineKey] {
+spec fn keys_of(state: State, figure: Figure) -> [LineKey] {
   rows_under(state.lines.entries(), figure.heading()).map(row => row.0)
 }
 
-spec fn lines_of(state: State, figure: Scope) -> [Line] {
+spec fn lines_of(state: State, figure: Figure) -> [Line] {
   rows_under(state.lines.entries(), figure.heading()).map(row => row.1)
 }
 

@@ -9,7 +9,7 @@ import ./names { Name }
 import ./periods { Period }
 import ./pins { PinChange, Pins }
 import ./rejection { Rejection }
-import ./views { Heading, Scope }
+import ./views { Heading, Figure }
 
 pub const max_lines = 50_000
 
@@ -161,13 +161,13 @@ fn State.change_pin(edit self, change: PinChange) {
   if change.cents is some(cents) { @pins.put(key, cents) } else { @pins.remove(key) }
 }
 
-pub fn State.pinned_amount(self, figure: Scope) -> Cents? { @pins.get(pins.key_of(figure)) }
+pub fn State.pinned_amount(self, figure: Figure) -> Cents? { @pins.get(pins.key_of(figure)) }
 
 pub fn State.pin_listing(self) -> pins.Listing {
   pins.Listing { revision: @revision, pins: copy @pins }
 }
 
-pub fn State.pinned_figures(self) -> List<Scope> {
+pub fn State.pinned_figures(self) -> List<Figure> {
   claim result == @pin_list()
 
   @pins.all().keys().map(key => pins.figure_of(key))
@@ -189,7 +189,7 @@ pub spec fn State.is_valid(self) -> Bool {
 
 // That's true of this too. Each pin has a line, and its amount is what its details add up to.
 pub spec fn State.has_sound_pins(self) -> Bool {
-  @pins.count_in(:all) <= pins.max_pins and @has_nested_pins() and every figure: Scope {
+  @pins.count_in(:all) <= pins.max_pins and @has_nested_pins() and every figure: Figure {
     if @pin_on(figure) is some(cents) {
       @has_line(figure, none)
         and cents == figures.total(@details_of(figure.heading(), figure.period))
@@ -201,14 +201,14 @@ pub proof fn new_state_is_valid() {
   claim State.new().is_valid() and State.new().has_sound_pins()
 }
 
-pub spec fn State.pin_on(self, figure: Scope) -> Cents? { @pins.row(pins.key_of(figure)) }
+pub spec fn State.pin_on(self, figure: Figure) -> Cents? { @pins.row(pins.key_of(figure)) }
 
-pub spec fn State.is_pinned(self, figure: Scope) -> Bool { @pin_on(figure) is not none }
+pub spec fn State.is_pinned(self, figure: Figure) -> Bool { @pin_on(figure) is not none }
 
-pub spec fn State.pin_list(self) -> [Scope] {
+pub spec fn State.pin_list(self) -> [Figure] {
   opaque
 
-  claim every figure: Scope { result.has(figure) == @is_pinned(figure) } by {
+  claim every figure: Figure { result.has(figure) == @is_pinned(figure) } by {
     pins.each_figure_has_one_key(figure)
   }
 
@@ -216,8 +216,8 @@ pub spec fn State.pin_list(self) -> [Scope] {
 }
 
 pub spec fn State.has_nested_pins(self) -> Bool {
-  every a: Scope {
-    every b: Scope {
+  every a: Figure {
+    every b: Figure {
       if @is_pinned(a) and @is_pinned(b) { figures.can_both_be_pinned(a, b) }
     }
   }
@@ -225,7 +225,7 @@ pub spec fn State.has_nested_pins(self) -> Bool {
 
 // Whether the pins are those of `before`, with this change and no other.
 pub spec fn State.has_pins_of(self, before: State, pin: PinChange?) -> Bool {
-  every figure: Scope {
+  every figure: Figure {
     @pin_on(figure)
       == if pin is some(change) and change.figure == figure {
         change.cents

@@ -8,7 +8,7 @@ import ./names
 import ./periods { Period }
 import ./rejection { Rejection }
 import ./state { Edit, LineChange, MarkChange, State, shift }
-import ./views { Heading, Scope, View }
+import ./views { Heading, Figure, View }
 
 // What the lines under one heading add up to, in each month.
 data Sums { line_count: Int = 0, cents: [Int; 12] = [0; 12], held_counts: [i32; 12] = [0; 12] }
@@ -87,10 +87,10 @@ pub fn Summary.new(state: State, take view: View, max_bytes: Size) -> Summary fa
   max_headings = max_bytes / heading_memory(view)
   var summary = Summary { view, revision: state.revision }
   spec shown = summary.view
-  spec figure = shown.scope.heading()
+  spec figure = shown.figure.heading()
   spec var done: [Row] = []
   proof figures.keys_are_in_range(figure)
-  for row in state.lines_near(summary.view.scope) {
+  for row in state.lines_near(summary.view.figure) {
     invariant summary.sums.size <= max_headings
     invariant summary.adds_up(done) and summary.has_no_empty_cells()
     invariant is_in_order(done.map(each => each.0))
@@ -129,7 +129,7 @@ fn Summary.pinned_places(self, state: State) -> Set<Place> {
   Set.of(state.pinned_figures().filter(pin => @view.has_cell(pin)).map(pin => @place_of(pin)))
 }
 
-fn Summary.place_of(self, figure: Scope) -> Place {
+fn Summary.place_of(self, figure: Figure) -> Place {
   claim result == (Frozen.of(figure.heading()), figure.period)
 
   heading: SharedHeading = Frozen.of((figure.department, figure.expense))
@@ -351,7 +351,7 @@ pub spec fn Summary.is_table_of(self, state: State) -> Bool {
 spec fn are_pins_shown(places: Set<Place>, state: State, view: View) -> Bool {
   every place: Place {
     places.has(place)
-      == (view.shows(place.0.value) and view.shows_period(place.1) and any figure: Scope {
+      == (view.shows(place.0.value) and view.shows_period(place.1) and any figure: Figure {
         state.is_pinned(figure) and place == (Frozen.of(figure.heading()), figure.period)
       })
   }
@@ -382,7 +382,7 @@ pub proof fn cell_is_right(summary: Summary, state: State, heading: Heading, per
 }
 
 // A cell is marked `pinned` exactly if its three words are a pin's.
-pub proof fn mark_is_right(summary: Summary, state: State, figure: Scope) {
+pub proof fn mark_is_right(summary: Summary, state: State, figure: Figure) {
   require summary.is_table_of(state)
   require summary.view.shows(figure.heading()) and summary.view.shows_period(figure.period)
   claim summary.pinned.has((Frozen.of(figure.heading()), figure.period)) == state.is_pinned(figure)

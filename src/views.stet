@@ -5,18 +5,18 @@ import ./names { Group, Name }
 import ./periods { Period }
 
 // One figure, at any level. It stands for all of the details that it covers.
-pub data Scope { department: Group, expense: Group, period: Period }
+pub data Figure { department: Group, expense: Group, period: Period }
 
-pub spec fn Scope.heading(self) -> Heading { (@department, @expense) }
+pub spec fn Figure.heading(self) -> Heading { (@department, @expense) }
 
-pub fn Scope.covers(self, key: LineKey) -> Bool {
+pub fn Figure.covers(self, key: LineKey) -> Bool {
   claim result == figures.covers(@heading(), key)
 
   names.is_in(key.0, @department) and names.is_in(key.1, @expense)
 }
 
 // This goes by the names, whatever lines there are. A figure is inside itself.
-pub fn Scope.is_inside(self, other: Scope) -> Bool {
+pub fn Figure.is_inside(self, other: Figure) -> Bool {
   claim result == figures.is_inside(self, other)
 
   @period.is_in(other.period)
@@ -25,7 +25,7 @@ pub fn Scope.is_inside(self, other: Scope) -> Bool {
 }
 
 // Returns whether the two are neither apart, nor one inside the other.
-pub fn Scope.overlaps(self, other: Scope) -> Bool {
+pub fn Figure.overlaps(self, other: Figure) -> Bool {
   claim result == not figures.can_both_be_pinned(self, other)
 
   (@period.is_in(other.period) or other.period.is_in(@period))
@@ -37,16 +37,16 @@ pub fn Scope.overlaps(self, other: Scope) -> Bool {
 // A way to break a figure down, for a table's rows or its columns.
 pub type Axis = department | expense | quarter | month
 
-// A summary table, which has the scope's total and its breakdown by each of the axes.
-pub data View { scope: Scope, axes: List<Axis> }
+// A summary table, which has the figure's total and its breakdown by each of the axes.
+pub data View { figure: Figure, axes: List<Axis> }
 
 // Returns the periods that the table shows, beginning with the whole one.
 pub fn View.periods(self) -> List<Period> {
   claim every period: Period { result.has(period) == @shows_period(period) }
 
-  var shown: List<Period> = [@scope.period]
-  if @axes.has(:quarter) { shown.append(@scope.period.parts(3)) }
-  if @axes.has(:month) { shown.append(@scope.period.parts(1)) }
+  var shown: List<Period> = [@figure.period]
+  if @axes.has(:quarter) { shown.append(@figure.period.parts(3)) }
+  if @axes.has(:month) { shown.append(@figure.period.parts(1)) }
   shown
 }
 
@@ -60,11 +60,11 @@ pub fn View.headings_for(self, key: LineKey) -> List<Heading> {
     result.has(heading) == (@shows(heading) and figures.covers(heading, key))
   }
 
-  if not @scope.covers(key) { return [] }
+  if not @figure.covers(key) { return [] }
 
   var headings = List<Heading>()
-  departments = groups_shown(key.0, @scope.department, @axes.has(:department))
-  expenses = groups_shown(key.1, @scope.expense, @axes.has(:expense))
+  departments = groups_shown(key.0, @figure.department, @axes.has(:department))
+  expenses = groups_shown(key.1, @figure.expense, @axes.has(:expense))
   for row, department in departments {
     for column, expense in expenses {
       invariant headings.all_distinct(heading => heading)
@@ -82,11 +82,11 @@ pub fn View.headings_for(self, key: LineKey) -> List<Heading> {
 }
 
 // Returns whether the table has a cell for this figure, if there are lines there.
-pub fn View.has_cell(self, figure: Scope) -> Bool {
+pub fn View.has_cell(self, figure: Figure) -> Bool {
   claim result == (@shows(figure.heading()) and @shows_period(figure.period))
 
-  is_part_shown(figure.department, @scope.department, @axes.has(:department))
-    and is_part_shown(figure.expense, @scope.expense, @axes.has(:expense))
+  is_part_shown(figure.department, @figure.department, @axes.has(:department))
+    and is_part_shown(figure.expense, @figure.expense, @axes.has(:expense))
     and @periods().has(figure.period)
 }
 
@@ -94,10 +94,10 @@ fn is_part_shown(name: Str, group: Str, is_broken_down: Bool) -> Bool {
   name == group or (is_broken_down and names.is_one_level_below(name, group))
 }
 
-pub proof fn shown_keys_are_in_scope(view: View, key: LineKey) {
+pub proof fn shown_keys_are_in_figure(view: View, key: LineKey) {
   claim every heading: Heading {
     if view.shows(heading) and figures.covers(heading, key) {
-      figures.covers(view.scope.heading(), key)
+      figures.covers(view.figure.heading(), key)
     }
   }
 }
@@ -120,8 +120,8 @@ fn groups_shown(name: Name, group: Str, is_broken_down: Bool) -> List<Str> {
 
 // Whether the table has cells under this heading, if there are lines there.
 pub spec fn View.shows(self, heading: Heading) -> Bool {
-  is_shown(heading.0, @scope.department, @axes.has(:department))
-    and is_shown(heading.1, @scope.expense, @axes.has(:expense))
+  is_shown(heading.0, @figure.department, @axes.has(:department))
+    and is_shown(heading.1, @figure.expense, @axes.has(:expense))
 }
 
 spec fn is_shown(name: Str, group: Str, is_broken_down: Bool) -> Bool {
@@ -129,7 +129,7 @@ spec fn is_shown(name: Str, group: Str, is_broken_down: Bool) -> Bool {
 }
 
 pub spec fn View.shows_period(self, period: Period) -> Bool {
-  (whole, months) = (@scope.period, period.last - period.first + 1)
+  (whole, months) = (@figure.period, period.last - period.first + 1)
   period == whole
     or (whole.first <= period.first
       and period.last <= whole.last

@@ -1,7 +1,7 @@
 // Lemmas that show that each command keeps the pins.
 part of commands
 
-proof fn an_innermost_lacks_lines(state: State, among: [Scope], figure: Scope, key: LineKey) {
+proof fn an_innermost_lacks_lines(state: State, among: [Figure], figure: Figure, key: LineKey) {
   require among.has(figure) and not state.has_line(figure, key)
   claim pins.innermost_of(among).any(inner => not state.has_line(inner, key))
 
@@ -18,7 +18,7 @@ spec fn cents_at(line: Line?, month: Int) -> Int {
   if line is some(found) and 0 <= month < 12 { found.months[month].cents } else { 0 }
 }
 
-spec fn keeps_amounts(before: State, after: State, figure: Scope) -> Bool {
+spec fn keeps_amounts(before: State, after: State, figure: Figure) -> Bool {
   every key: LineKey {
     every month in 0..12 {
       if has_detail(figure, key, month) {
@@ -28,7 +28,7 @@ spec fn keeps_amounts(before: State, after: State, figure: Scope) -> Bool {
   }
 }
 
-proof fn total_follows_changes(before: State, after: State, changes: [LineChange], figure: Scope) {
+proof fn total_follows_changes(before: State, after: State, changes: [LineChange], figure: Figure) {
   require is_made_by(before, after, changes)
   claim total(details(after, figure))
     == total(details(before, figure))
@@ -38,7 +38,7 @@ proof fn total_follows_changes(before: State, after: State, changes: [LineChange
   figures.tally_is_of_details(after.lines.entries(), figure.heading(), figure.period, :cents)
 }
 
-proof fn change_misses_figure(change: LineChange, figure: Scope) {
+proof fn change_misses_figure(change: LineChange, figure: Figure) {
   require every month in 0..12 {
     if has_detail(figure, change.key, month) {
       cents_at(change.after, month) == cents_at(change.before, month)
@@ -60,7 +60,7 @@ proof fn untouched_total_is_kept(
   before: State,
   after: State,
   changes: [LineChange],
-  figure: Scope,
+  figure: Figure,
 ) {
   require is_made_by(before, after, changes) and keeps_amounts(before, after, figure)
   claim keeps_total(before, after, figure)
@@ -71,7 +71,7 @@ proof fn untouched_total_is_kept(
   }
 }
 
-proof fn change_is_in_both(change: LineChange, inner: Scope, outer: Scope) {
+proof fn change_is_in_both(change: LineChange, inner: Figure, outer: Figure) {
   require is_inside(inner, outer)
   require change.before is some(was) and change.after is some(now) and every month in 0..12 {
     now.months[month] == was.months[month] or has_detail(inner, change.key, month)
@@ -92,9 +92,9 @@ proof fn outer_total_is_kept(
   before: State,
   after: State,
   changes: [LineChange],
-  inner: Scope,
-  outer: Scope,
-  passed: [Scope],
+  inner: Figure,
+  outer: Figure,
+  passed: [Figure],
 ) {
   require is_made_by(before, after, changes) and is_inside(inner, outer)
   require moves_only_free_amounts(before, after, inner, passed)
@@ -116,23 +116,23 @@ proof fn set_keeps_pin(
   before: State,
   after: State,
   changes: [LineChange],
-  scope: Scope,
+  figure: Figure,
   target: Int,
-  pinned: [Scope],
-  figure: Scope,
+  pinned: [Figure],
+  pin: Figure,
 ) {
-  require is_made_by(before, after, changes) and is_set(before, after, scope, target, pinned)
-  require pinned.has(figure) and every other in pinned { figures.can_both_be_pinned(other, figure) }
-  claim keeps_total(before, after, figure)
+  require is_made_by(before, after, changes) and is_set(before, after, figure, target, pinned)
+  require pinned.has(pin) and every other in pinned { figures.can_both_be_pinned(other, pin) }
+  claim keeps_total(before, after, pin)
 
-  spec passed = passed_by(scope, pinned)
-  if not is_inside(scope, figure) {
-    prove passed.has(figure)
-    untouched_total_is_kept(before, after, changes, figure)
+  spec passed = passed_by(figure, pinned)
+  if not is_inside(figure, pin) {
+    prove passed.has(pin)
+    untouched_total_is_kept(before, after, changes, pin)
   } else {
-    pin_around_is_innermost(scope, pinned, figure)
-    if pin_around(scope, pinned) is some(around) {
-      outer_total_is_kept(before, after, changes, around, figure, passed)
+    pin_around_is_innermost(figure, pinned, pin)
+    if pin_around(figure, pinned) is some(around) {
+      outer_total_is_kept(before, after, changes, around, pin, passed)
     }
   }
 }
@@ -142,26 +142,24 @@ proof fn command_keeps_pin(
   after: State,
   command: Command,
   changes: [LineChange],
-  figure: Scope,
+  pin: Figure,
 ) {
   require is_made_by(before, after, changes) and is_carried_out(before, after, command)
-  require before.has_nested_pins()
-    and before.is_pinned(figure)
-    and not is_about_pin(command, figure)
+  require before.has_nested_pins() and before.is_pinned(pin) and not is_about_pin(command, pin)
   require if command is :move(_) { shifts_no_pin(before, changes) }
-  claim keeps_total(before, after, figure)
+  claim keeps_total(before, after, pin)
 
   match command {
-    :set(scope, target) =>
-      set_keeps_pin(before, after, changes, scope, target, before.pin_list(), figure)
-    :pin(scope, some(target)) =>
-      set_keeps_pin(before, after, changes, scope, target, other_pins(before, scope), figure)
-    :move(_) => total_follows_changes(before, after, changes, figure)
-    else => untouched_total_is_kept(before, after, changes, figure)
+    :set(figure, target) =>
+      set_keeps_pin(before, after, changes, figure, target, before.pin_list(), pin)
+    :pin(figure, some(target)) =>
+      set_keeps_pin(before, after, changes, figure, target, other_pins(before, figure), pin)
+    :move(_) => total_follows_changes(before, after, changes, pin)
+    else => untouched_total_is_kept(before, after, changes, pin)
   }
 }
 
-proof fn command_keeps_a_line(before: State, after: State, command: Command, figure: Scope) {
+proof fn command_keeps_a_line(before: State, after: State, command: Command, figure: Figure) {
   require is_carried_out(before, after, command) and before.has_line(figure, none)
   require if command is :remove(key) {
     before.is_pinned(figure) and not is_needed_by_a_pin(before, key)
@@ -183,7 +181,7 @@ proof fn pins_stay_sound(before: State, after: State, command: Command) {
   claim after.has_sound_pins()
 
   prove after.has_nested_pins()
-  prove every figure: Scope {
+  prove every figure: Figure {
     if after.is_pinned(figure) { after.has_line(figure, none) }
   } by {
     command_keeps_a_line(before, after, command, figure)

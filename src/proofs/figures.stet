@@ -95,13 +95,13 @@ pub proof fn under_is_transitive(name: Str, group: Str, wider: Str) {
   claim if is_under(name, group) and is_under(group, wider) { is_under(name, wider) }
 }
 
-pub proof fn inside_is_an_order(a: Scope, b: Scope) {
+pub proof fn inside_is_an_order(a: Figure, b: Figure) {
   claim if is_inside(a, b) and is_inside(b, a) { a == b }
-  claim every c: Scope {
+  claim every c: Figure {
     if is_inside(a, b) and is_inside(b, c) { is_inside(a, c) }
   }
 
-  claim every c: Scope {
+  claim every c: Figure {
     if is_inside(c, a) and is_inside(a, b) { is_inside(c, b) }
   }
 
@@ -111,7 +111,7 @@ pub proof fn inside_is_an_order(a: Scope, b: Scope) {
 }
 
 // Two figures that have a third inside them aren't apart.
-pub proof fn pins_around_are_nested(figure: Scope, a: Scope, b: Scope) {
+pub proof fn pins_around_are_nested(figure: Figure, a: Figure, b: Figure) {
   require is_inside(figure, a) and is_inside(figure, b) and can_both_be_pinned(a, b)
   claim is_inside(a, b) or is_inside(b, a)
 }

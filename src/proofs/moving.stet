@@ -24,7 +24,7 @@ spec fn arrival_of(move: Move, row: Row) -> LineChange {
 }
 
 spec fn shifts_no_pin(state: State, changes: [LineChange]) -> Bool {
-  every figure: Scope {
+  every figure: Figure {
     if state.is_pinned(figure) { shift(changes, figure.heading(), figure.period, :cents) == 0 }
   }
 }
@@ -47,7 +47,7 @@ proof fn no_money_crosses(
   move: Move,
   rows: [Row],
   changes: [LineChange],
-  figure: Scope,
+  figure: Figure,
 ) {
   require every row in rows { row.0.0 == move.source and state.lines.row(row.0) == row.1 }
   require moves_rows(changes, move, rows) and not moves_money_across(state, move, figure)
@@ -59,7 +59,7 @@ proof fn no_money_crosses(
   }
 }
 
-proof fn move_keeps_a_line(before: State, after: State, move: Move, figure: Scope) {
+proof fn move_keeps_a_line(before: State, after: State, move: Move, figure: Figure) {
   require is_moved(before, after, move) and refusal_of_move(before, move) is none
   require before.is_pinned(figure) and before.has_line(figure, none)
   claim after.has_line(figure, none)
@@ -85,19 +85,19 @@ proof fn move_keeps_the_budget(before: State, after: State, move: Move) {
   }
 }
 
-spec fn has_money(rows: [Row], department: Name, among: [Scope]) -> Bool {
+spec fn has_money(rows: [Row], department: Name, among: [Figure]) -> Bool {
   rows.any(row => any month in 0..12 {
     row.1.months[month].cents > 0 and is_passed(among, (department, row.0.1), month)
   })
 }
 
-spec fn pins_only_over(state: State, department: Str, other: Str) -> [Scope] {
+spec fn pins_only_over(state: State, department: Str, other: Str) -> [Figure] {
   state.pin_list().filter(
     figure => is_under(department, figure.department) and not is_under(other, figure.department)
   )
 }
 
-proof fn crossings(state: State, move: Move, rows: [Row], left: [Scope], entered: [Scope]) {
+proof fn crossings(state: State, move: Move, rows: [Row], left: [Figure], entered: [Figure]) {
   require are_rows_of(state, move.source, rows)
   require left == pins_only_over(state, move.source, move.target)
   require entered == pins_only_over(state, move.target, move.source)

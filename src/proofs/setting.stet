@@ -65,30 +65,30 @@ proof fn rows_are_rewritten(before: State, after: State, heading: Heading, keys:
 proof fn departments_are_fair(
   before: State,
   after: State,
-  scope: Scope,
+  figure: Figure,
   basis: [Line],
   target: Int,
 ) {
-  spec keys = keys_of(before, scope)
-  spec now = rows_under(after.lines.entries(), scope.heading())
+  spec keys = keys_of(before, figure)
+  spec now = rows_under(after.lines.entries(), figure.heading())
 
-  require before.is_unnested() and keys == keys_of(after, scope) and is_in_order(keys)
+  require before.is_unnested() and keys == keys_of(after, figure) and is_in_order(keys)
   require every key in keys {
-    before.lines.row(key) is not none and covers(scope.heading(), key)
+    before.lines.row(key) is not none and covers(figure.heading(), key)
   }
 
-  require is_fair(keys, basis, lines_of(after, scope), scope.period, target)
+  require is_fair(keys, basis, lines_of(after, figure), figure.period, target)
 
-  claim departments_get_their_shares(paired(keys, basis), after, scope, target)
+  claim departments_get_their_shares(paired(keys, basis), after, figure, target)
 
   spec was = paired(keys, basis)
-  filter_all(was, row => covers(scope.heading(), row.0))
+  filter_all(was, row => covers(figure.heading(), row.0))
   prove every name: Text {
-    if is_under(name, scope.department) {
+    if is_under(name, figure.department) {
       is_near_share(
-        total(after.details_of((name, scope.expense), scope.period)),
-        figures.details_under(was, (name, scope.expense), scope.period),
-        period_details(basis, scope.period),
+        total(after.details_of((name, figure.expense), figure.period)),
+        figures.details_under(was, (name, figure.expense), figure.period),
+        period_details(basis, figure.period),
         target,
       )
     }
@@ -97,8 +97,8 @@ proof fn departments_are_fair(
     spec end = figures.run_end(keys, name)
 
     figures.group_is_one_run(keys, name)
-    figures.rows_of_run(after.lines.entries(), scope.heading(), name, start, end)
-    figures.rows_of_run(was, scope.heading(), name, start, end)
+    figures.rows_of_run(after.lines.entries(), figure.heading(), name, start, end)
+    figures.rows_of_run(was, figure.heading(), name, start, end)
     prove is_between_departments(keys, start) and is_between_departments(keys, end)
     prove was[start..end].map(row => row.1) == basis[start..end]
     prove now[start..end].map(row => row.1) == now.map(row => row.1)[start..end]
@@ -106,7 +106,7 @@ proof fn departments_are_fair(
 }
 
 // What `State.lines_in` claims of the keys and lines that it returns.
-spec fn are_found(state: State, figure: Scope, keys: [LineKey], found: [Line]) -> Bool {
+spec fn are_found(state: State, figure: Figure, keys: [LineKey], found: [Line]) -> Bool {
   keys == keys_of(state, figure)
     and found == lines_of(state, figure)
     and found.size == keys.size
@@ -134,7 +134,7 @@ spec fn lines_at(state: State, keys: [LineKey]) -> [Line] {
 proof fn spread_is_kept(
   before: State,
   after: State,
-  figure: Scope,
+  figure: Figure,
   basis: [Line],
   spread: [Line],
   target: Int,
@@ -163,7 +163,7 @@ spec fn is_step(
   now: [Line],
   period: Period,
   target: Int,
-  passed: [Scope],
+  passed: [Figure],
 ) -> Bool {
   was.size == keys.size
     and moves_only_others(keys, was, now, period, passed)
@@ -174,9 +174,9 @@ spec fn is_step(
 proof fn only_free_amounts_move(
   before: State,
   after: State,
-  figure: Scope,
+  figure: Figure,
   new_lines: [Line],
-  passed: [Scope],
+  passed: [Figure],
 ) {
   spec keys = keys_of(before, figure)
 
@@ -190,16 +190,16 @@ proof fn only_free_amounts_move(
 
 // ## The second step
 
-// Whether the first step gave the scope these lines.
-spec fn is_first_step(state: State, scope: Scope, new_lines: [Line], passed: [Scope]) -> Bool {
-  (keys, was) = (keys_of(state, scope), lines_of(state, scope))
-  are_found(state, scope, keys, was)
+// Whether the first step gave the figure these lines.
+spec fn is_first_step(state: State, figure: Figure, new_lines: [Line], passed: [Figure]) -> Bool {
+  (keys, was) = (keys_of(state, figure), lines_of(state, figure))
+  are_found(state, figure, keys, was)
     and is_step(
       keys,
       was,
       new_lines,
-      scope.period,
-      total(period_details(new_lines, scope.period)),
+      figure.period,
+      total(period_details(new_lines, figure.period)),
       passed,
     )
 }
@@ -227,7 +227,7 @@ proof fn next_covered_key(keys: [LineKey], heading: Heading, at: Int) {
     == keys[at]
 }
 
-proof fn inner_keys(rows: [figures.Row], inner: Scope, outer: Scope) {
+proof fn inner_keys(rows: [figures.Row], inner: Figure, outer: Figure) {
   require is_inside(inner, outer)
   claim rows_under(rows, inner.heading()).map(row => row.0)
     == rows_under(rows, outer.heading())
@@ -241,34 +241,34 @@ proof fn inner_keys(rows: [figures.Row], inner: Scope, outer: Scope) {
 // Whether `between` has the pin's lines as the first step left them.
 spec fn is_between(
   state: State,
-  around: Scope,
-  scope: Scope,
+  around: Figure,
+  figure: Figure,
   new_lines: [Line],
   between: [Line],
-  passed: [Scope],
+  passed: [Figure],
 ) -> Bool {
   (keys, was) = (keys_of(state, around), lines_of(state, around))
-  is_inside(scope, around)
+  is_inside(figure, around)
     and are_found(state, around, keys, was)
-    and is_first_step(state, scope, new_lines, passed)
-    and has_new_lines(keys, was, between, keys_of(state, scope), new_lines)
+    and is_first_step(state, figure, new_lines, passed)
+    and has_new_lines(keys, was, between, keys_of(state, figure), new_lines)
 }
 
-proof fn first_step_stays_in_scope(
+proof fn first_step_stays_in_figure(
   state: State,
-  around: Scope,
-  scope: Scope,
+  around: Figure,
+  figure: Figure,
   new_lines: [Line],
   between: [Line],
-  passed: [Scope],
+  passed: [Figure],
 ) {
   spec keys = keys_of(state, around)
   spec was = lines_of(state, around)
 
-  require is_between(state, around, scope, new_lines, between, passed)
+  require is_between(state, around, figure, new_lines, between, passed)
 
-  claim moves_only_others(keys, was, between, scope.period, passed)
-  claim every at, key in keys { covers(scope.heading(), key) or between[at] == was[at] }
+  claim moves_only_others(keys, was, between, figure.period, passed)
+  claim every at, key in keys { covers(figure.heading(), key) or between[at] == was[at] }
 }
 
 // Moving money among held details changes the target that can be met by just as much.
@@ -298,31 +298,31 @@ proof fn refusal_is_lack_of_room(all: [Detail], target: Int) {
 
 proof fn second_refusal(
   state: State,
-  around: Scope,
-  scope: Scope,
+  around: Figure,
+  figure: Figure,
   new_lines: [Line],
   between: [Line],
-  passed: [Scope],
+  passed: [Figure],
 ) {
   spec keys = keys_of(state, around)
   spec target = total(details(state, around))
 
-  require is_between(state, around, scope, new_lines, between, passed)
+  require is_between(state, around, figure, new_lines, between, passed)
 
   claim (spreading.refusal(
-    period_details(as_if_held(keys, between, passed + [scope]), around.period),
+    period_details(as_if_held(keys, between, passed + [figure]), around.period),
     target,
   ) is none)
     == has_room(
       state,
       around,
-      passed + [scope],
+      passed + [figure],
       target - total(period_details(between, around.period)),
     )
 
-  spec basis = as_if_held(keys, between, passed + [scope])
-  first_step_stays_in_scope(state, around, scope, new_lines, between, passed)
-  same_room(as_if_held(keys, lines_of(state, around), passed + [scope]), basis, around.period)
+  spec basis = as_if_held(keys, between, passed + [figure])
+  first_step_stays_in_figure(state, around, figure, new_lines, between, passed)
+  same_room(as_if_held(keys, lines_of(state, around), passed + [figure]), basis, around.period)
   spreading.same_total(basis, between, around.period)
   refusal_is_lack_of_room(period_details(basis, around.period), target)
 }
@@ -330,46 +330,46 @@ proof fn second_refusal(
 proof fn both_steps_are_kept(
   before: State,
   after: State,
-  around: Scope,
-  scope: Scope,
+  around: Figure,
+  figure: Figure,
   new_lines: [Line],
   between: [Line],
   last: [Line],
-  passed: [Scope],
+  passed: [Figure],
 ) {
   spec keys = keys_of(before, around)
-  spec inner = keys_of(before, scope)
+  spec inner = keys_of(before, figure)
   spec pinned_total = total(details(before, around))
-  spec target = total(period_details(new_lines, scope.period))
+  spec target = total(period_details(new_lines, figure.period))
 
-  require is_between(before, around, scope, new_lines, between, passed)
-  require is_step(keys, between, last, around.period, pinned_total, passed + [scope])
+  require is_between(before, around, figure, new_lines, between, passed)
+  require is_step(keys, between, last, around.period, pinned_total, passed + [figure])
   require rewrites(before, after, keys, last)
 
-  claim is_spread(before, after, scope, first_basis(before, scope, passed), target)
-  claim is_spread_back(before, after, around, scope, passed)
+  claim is_spread(before, after, figure, first_basis(before, figure, passed), target)
+  claim is_spread_back(before, after, around, figure, passed)
 
-  first_step_stays_in_scope(before, around, scope, new_lines, between, passed)
-  figures.inside_is_an_order(scope, around)
+  first_step_stays_in_figure(before, around, figure, new_lines, between, passed)
+  figures.inside_is_an_order(figure, around)
   only_free_amounts_move(before, after, around, last, passed)
   prove every at, key in keys {
     every month in 0..12 {
-      if has_detail(scope, key, month) { last[at].months[month] == between[at].months[month] }
+      if has_detail(figure, key, month) { last[at].months[month] == between[at].months[month] }
     }
   }
 
   prove every key in inner { keys.has(key) }
-  spread_is_kept(before, after, scope, first_basis(before, scope, passed), new_lines, target)
+  spread_is_kept(before, after, figure, first_basis(before, figure, passed), new_lines, target)
   prove every at, key in keys {
-    with_details_of(key, lines_of(before, around)[at], after, scope) == between[at]
+    with_details_of(key, lines_of(before, around)[at], after, figure) == between[at]
   }
 
-  prove after_first_step(before, after, around, scope) == between
+  prove after_first_step(before, after, around, figure) == between
   spread_is_kept(
     before,
     after,
     around,
-    as_if_held(keys, between, passed + [scope]),
+    as_if_held(keys, between, passed + [figure]),
     last,
     pinned_total,
   )

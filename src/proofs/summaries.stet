@@ -38,13 +38,15 @@ proof fn one_more_row(was: Summary, now: Summary, rows: [Row], key: LineKey, lin
       .has_moved(was.sums_at(heading), now.view.shows(heading) and covers(heading, key), none, line)
   }
 
-  claim now.adds_up(if covers(now.view.scope.heading(), key) { rows + [(key, line)] } else { rows })
+  claim now.adds_up(
+    if covers(now.view.figure.heading(), key) { rows + [(key, line)] } else { rows }
+  )
 
-  views.shown_keys_are_in_scope(now.view, key)
+  views.shown_keys_are_in_figure(now.view, key)
 }
 
 proof fn other_rows_add_nothing(summary: Summary, rows: [Row]) {
-  spec figure = summary.view.scope.heading()
+  spec figure = summary.view.figure.heading()
 
   require summary.adds_up(rows_under(rows, figure))
 
