@@ -186,7 +186,7 @@ test "equal regions share a new total equally, and no month or expense collects 
   expect_parts(state, "* * year month", 12, 833_333_33, slack: 5)
 }
 
-test "equal regions share a cut equally, around one that's held" {
+test "equal regions share a cut equally, passing over one that's held" {
   var state = ten_regions()
   send_all(edit state, ["SET * * year 2400000", "HOLD r0 * year", "SET * * year 2040000"])
   held = state.lines.all().with_prefix("r0/").values()

@@ -172,10 +172,10 @@ fn Model.set(edit self, figure: Figure, target: Int) {
   if target < inside.filter(d => d.is_held).sum(d => d.cents) { fail Refusal.below_held }
 
   passed = @pins.keys().filter(pin => not figure.is_inside(pin))
-  around = @pins.keys().filter(pin => figure.is_inside(pin))
+  enclosing = @pins.keys().filter(pin => figure.is_inside(pin))
   @spread(figure, target, passed)
-  for pin in around {
-    if around.all(other => pin.is_inside(other)) { @spread(pin, @pins[pin], passed + [figure]) }
+  for pin in enclosing {
+    if enclosing.all(other => pin.is_inside(other)) { @spread(pin, @pins[pin], passed + [figure]) }
   }
 
   if @details.sum(d => d.cents) > largest_budget { fail Refusal.too_large }

@@ -9,7 +9,7 @@ import ./views { Figure }
 
 // Returns the lines, changed so that together they add up to `target` in one period, with no change
 // to a detail of any of the `passed` figures.
-pub fn spread_around(
+pub fn spread_passing_over(
   keys: [LineKey],
   lines: [Line],
   period: Period,

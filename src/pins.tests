@@ -123,7 +123,7 @@ test "too_large comes last, and is judged once both steps are done" {
   expect send(edit state, "SET b t jan 1") == "ERR pinned"
 }
 
-test "PIN with an amount ignores its own pin, and keeps to those around it and inside it" {
+test "PIN with an amount ignores its own pin, and keeps to those that enclose it or are inside it" {
   var state = sample_after(["PIN * * year", "PIN emea/de * year"])
   expect send(edit state, "PIN emea * year 2400") == "OK 8"
   expect send(edit state, "PIN emea * year 1800") == "OK 9"

@@ -24,10 +24,10 @@ pub fn split(cents: Int, weights: [Int], keys: [LineKey], width: Int) -> List<In
   claim result.size == weights.size and result.sum() == cents
   claim every at, weight in weights { is_within_a_cent(result[at], cents * weight, whole) }
   claim every line in 0..keys.size {
-    run_is_near(result, cents, weights, line * width, (line + 1) * width)
+    shares_match_weights(result, cents, weights, line * width, (line + 1) * width)
   }
 
-  claim runs_are_fair(result, cents, weights, keys, width)
+  claim departments_match_weights(result, cents, weights, keys, width)
 
   rate = Rate { cents, whole: weights.sum() }
   line_weights = List.filled_by(keys.size, at => weights[at * width..(at + 1) * width].sum())
@@ -154,14 +154,20 @@ pub spec fn is_between_departments(keys: [LineKey], at: Int) -> Bool {
 }
 
 // Whether the details from `start` to `end` together are less than a cent from their exact share.
-spec fn run_is_near(shares: [Int], cents: Int, weights: [Int], start: Int, end: Int) -> Bool {
+spec fn shares_match_weights(
+  shares: [Int],
+  cents: Int,
+  weights: [Int],
+  start: Int,
+  end: Int,
+) -> Bool {
   require 0 <= start <= end <= shares.size and weights.size == shares.size
 
   is_within_a_cent(shares[start..end].sum(), cents * weights[start..end].sum(), weights.sum())
 }
 
 // Whether each run of whole departments is less than a cent from its exact share.
-spec fn runs_are_fair(
+spec fn departments_match_weights(
   shares: [Int],
   cents: Int,
   weights: [Int],
@@ -173,7 +179,7 @@ spec fn runs_are_fair(
   every end in 0..=keys.size {
     every start in 0..=end {
       if is_between_departments(keys, start) and is_between_departments(keys, end) {
-        run_is_near(shares, cents, weights, start * width, end * width)
+        shares_match_weights(shares, cents, weights, start * width, end * width)
       }
     }
   }

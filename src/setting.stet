@@ -1,4 +1,4 @@
-// Works out the changes of a SET: one spread over its figure, and another over the pin around it.
+// Works out the changes of a SET: one spread over its figure, and another over the enclosing pin.
 part of commands
 
 // Its claims are about any budget that has these changes, since `run` makes them afterward.
@@ -31,11 +31,11 @@ fn set(state: State, figure: Figure, target: Cents, pinned: [Figure]) -> List<Li
   spec basis = first_basis(state, figure, passed)
   proof spreading.same_total(basis, before, figure.period)
   proof refusal_is_lack_of_room(period_details(basis, figure.period), target)
-  spread = passing.spread_around(keys, before, figure.period, target, passed)
+  spread = passing.spread_passing_over(keys, before, figure.period, target, passed)
   outer = pinned.filter(pin => figure.is_inside(pin))
   prove outer == pinned.filter(pin => is_inside(figure, pin))
-  if pins.innermost(outer).first() is some(around) {
-    return spread_back(state, around, figure, spread, passed)
+  if pins.innermost(outer).first() is some(enclosing) {
+    return spread_back(state, enclosing, figure, spread, passed)
   }
 
   changes = changes_between(keys, before, spread)
@@ -52,17 +52,17 @@ fn set(state: State, figure: Figure, target: Cents, pinned: [Figure]) -> List<Li
 }
 
 // Returns the changes of both steps of a SET inside a pin. The first gave `figure` these new lines,
-// and the second takes the pin that's around it back to the total that it had.
+// and the second takes the enclosing pin back to the total that it had.
 fn spread_back(
   state: State,
-  around: Figure,
+  enclosing: Figure,
   figure: Figure,
   new_lines: [Line],
   passed: [Figure],
 ) -> List<LineChange> {
   spec target = total(period_details(new_lines, figure.period))
-  proved require is_inside(figure, around) and is_first_step(state, figure, new_lines, passed)
-  claim if has_room(state, around, passed + [figure], total(details(state, figure)) - target) {
+  proved require is_inside(figure, enclosing) and is_first_step(state, figure, new_lines, passed)
+  claim if has_room(state, enclosing, passed + [figure], total(details(state, figure)) - target) {
     succeeds
   } else {
     fails :pinned
@@ -77,31 +77,32 @@ fn spread_back(
     every after: State {
       if after.follows(state, result) {
         is_spread(state, after, figure, first_basis(state, figure, passed), target)
-          and is_spread_back(state, after, around, figure, passed)
+          and is_spread_back(state, after, enclosing, figure, passed)
       }
     }
   }
 
-  (keys, before) = state.lines_in(around)
-  pinned_total: Cents = lines.total_in(before, around.period)
-  proof inner_keys(state.lines.entries(), figure, around)
+  (keys, before) = state.lines_in(enclosing)
+  pinned_total: Cents = lines.total_in(before, enclosing.period)
+  proof inner_keys(state.lines.entries(), figure, enclosing)
   between = with_new_lines(keys, before, figure, new_lines, proof_only(state))
-  proof first_step_stays_in_figure(state, around, figure, new_lines, between, passed)
+  proof first_step_stays_in_figure(state, enclosing, figure, new_lines, between, passed)
   proof growth_is_in_period(lines_of(state, figure), new_lines, figure.period)
-  proof growth_is_in_period(before, between, around.period)
-  proof second_refusal(state, around, figure, new_lines, between, passed)
+  proof growth_is_in_period(before, between, enclosing.period)
+  proof second_refusal(state, enclosing, figure, new_lines, between, passed)
 
-  spread = passing.spread_around(keys, between, around.period, pinned_total, passed + [figure])
+  spread =
+    passing.spread_passing_over(keys, between, enclosing.period, pinned_total, passed + [figure])
   changes = changes_between(keys, before, spread)
   proof changes_rewrite_lines(state, keys, before, spread, changes)
-  proof growth_is_in_period(between, spread, around.period)
+  proof growth_is_in_period(between, spread, enclosing.period)
   prove every after: State {
     if rewrites(state, after, keys, spread) {
       is_spread(state, after, figure, first_basis(state, figure, passed), target)
-        and is_spread_back(state, after, around, figure, passed)
+        and is_spread_back(state, after, enclosing, figure, passed)
     }
   } by {
-    both_steps_are_kept(state, after, around, figure, new_lines, between, spread, passed)
+    both_steps_are_kept(state, after, enclosing, figure, new_lines, between, spread, passed)
   }
 
   changes
@@ -152,8 +153,8 @@ fn with_new_lines(
 spec fn is_set(before: State, after: State, figure: Figure, target: Int, pinned: [Figure]) -> Bool {
   passed = passed_by(figure, pinned)
   is_spread(before, after, figure, first_basis(before, figure, passed), target)
-    and match pin_around(figure, pinned) {
-      some(around) => is_spread_back(before, after, around, figure, passed)
+    and match enclosing_pin(figure, pinned) {
+      some(enclosing) => is_spread_back(before, after, enclosing, figure, passed)
       none => moves_only_free_amounts(before, after, figure, passed)
     }
 }
@@ -161,17 +162,17 @@ spec fn is_set(before: State, after: State, figure: Figure, target: Int, pinned:
 spec fn is_spread_back(
   before: State,
   after: State,
-  around: Figure,
+  enclosing: Figure,
   figure: Figure,
   passed: [Figure],
 ) -> Bool {
   basis = as_if_held(
-    keys_of(before, around),
-    after_first_step(before, after, around, figure),
+    keys_of(before, enclosing),
+    after_first_step(before, after, enclosing, figure),
     passed + [figure],
   )
-  is_spread(before, after, around, basis, total(details(before, around)))
-    and moves_only_free_amounts(before, after, around, passed)
+  is_spread(before, after, enclosing, basis, total(details(before, enclosing)))
+    and moves_only_free_amounts(before, after, enclosing, passed)
 }
 
 // `basis` has the figure's lines as one step found them, with a hold on all that it passes over.
@@ -249,8 +250,8 @@ spec fn refusal_of_spread(
 
   passed = passed_by(figure, pinned)
   if not has_room(state, figure, passed, target - total(was)) { return :pinned }
-  around = pin_around(figure, pinned) else return none
-  if has_room(state, around, passed + [figure], total(was) - target) { none } else { :pinned }
+  enclosing = enclosing_pin(figure, pinned) else return none
+  if has_room(state, enclosing, passed + [figure], total(was) - target) { none } else { :pinned }
 }
 
 spec fn has_room(state: State, figure: Figure, passed: [Figure], growth: Int) -> Bool {
@@ -264,26 +265,26 @@ spec fn can_move_by(all: [Detail], growth: Int) -> Bool {
 
 spec fn growth_of_set(state: State, figure: Figure, target: Int, pinned: [Figure]) -> Int {
   opaque
-  if pin_around(figure, pinned) is none { target - total(details(state, figure)) } else { 0 }
+  if enclosing_pin(figure, pinned) is none { target - total(details(state, figure)) } else { 0 }
 }
 
 spec fn passed_by(figure: Figure, pinned: [Figure]) -> [Figure] {
   pinned.filter(pin => not is_inside(figure, pin))
 }
 
-spec fn pin_around(figure: Figure, pinned: [Figure]) -> Figure? {
+spec fn enclosing_pin(figure: Figure, pinned: [Figure]) -> Figure? {
   pins.innermost_of(pinned.filter(pin => is_inside(figure, pin))).first()
 }
 
 // If pins nest, the one that's spread back is inside every pin that the figure is inside.
-proof fn pin_around_is_innermost(figure: Figure, pinned: [Figure], pin: Figure) {
+proof fn enclosing_pin_is_innermost(figure: Figure, pinned: [Figure], pin: Figure) {
   require pinned.has(pin) and is_inside(figure, pin)
   require every other in pinned { figures.can_both_be_pinned(other, pin) }
-  claim pin_around(figure, pinned) is some(around) and is_inside(around, pin)
+  claim enclosing_pin(figure, pinned) is some(enclosing) and is_inside(enclosing, pin)
 
   pins.has_an_innermost(pinned.filter(other => is_inside(figure, other)), pin)
-  if pin_around(figure, pinned) is some(around) {
-    figures.pins_around_are_nested(figure, around, pin)
+  if enclosing_pin(figure, pinned) is some(enclosing) {
+    figures.enclosing_pins_are_nested(figure, enclosing, pin)
   }
 }
 
@@ -292,8 +293,8 @@ spec fn first_basis(state: State, figure: Figure, passed: [Figure]) -> [Line] {
 }
 
 // The pin's lines as they were, but for the figure's details, which are as they end up.
-spec fn after_first_step(before: State, after: State, around: Figure, figure: Figure) -> [Line] {
-  rows_under(before.lines.entries(), around.heading())
+spec fn after_first_step(before: State, after: State, enclosing: Figure, figure: Figure) -> [Line] {
+  rows_under(before.lines.entries(), enclosing.heading())
     .map(row => with_details_of(row.0, row.1, after, figure))
 }
 

@@ -138,7 +138,7 @@ pub fn spread(details: [Detail], target: Cents, keys: [LineKey], width: Int) -> 
   // **Lines.** Each line is less than a cent from its exact share too.
   claim if succeeds {
     every line in 0..keys.size {
-      is_near_run(details, result, target, line * width, (line + 1) * width)
+      details_get_their_share(details, result, target, line * width, (line + 1) * width)
     }
   }
 
@@ -147,7 +147,7 @@ pub fn spread(details: [Detail], target: Cents, keys: [LineKey], width: Int) -> 
     every end in 0..=keys.size {
       every start in 0..=end {
         if is_between_departments(keys, start) and is_between_departments(keys, end) {
-          is_near_run(details, result, target, start * width, end * width)
+          details_get_their_share(details, result, target, start * width, end * width)
         }
       }
     }
@@ -236,7 +236,13 @@ pub spec fn refusal(details: [Detail], target: Int) -> Rejection? {
 }
 
 // Whether the details from `start` to `end` together are less than a cent from their exact share.
-spec fn is_near_run(was: [Detail], now: [Detail], target: Int, start: Int, end: Int) -> Bool {
+spec fn details_get_their_share(
+  was: [Detail],
+  now: [Detail],
+  target: Int,
+  start: Int,
+  end: Int,
+) -> Bool {
   0 <= start <= end <= was.size
     and now.size == was.size
     and is_near_share(total(now[start..end]), was[start..end], was, target)

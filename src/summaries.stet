@@ -157,7 +157,7 @@ fn Summary.add(edit self, key: LineKey, line: Line) {
   claim @view == old @view and @revision == old @revision and identical(@pinned, old @pinned)
   claim if (old self).has_no_empty_cells() { @has_no_empty_cells() }
   claim every heading: Heading {
-    @sums_at(heading).has_moved(
+    @sums_at(heading).has_replaced_line(
       (old self).sums_at(heading),
       @view.shows(heading) and covers(heading, key),
       none,
@@ -170,7 +170,8 @@ fn Summary.add(edit self, key: LineKey, line: Line) {
     invariant @view == old @view and @revision == old @revision
     invariant if (old self).has_no_empty_cells() { @has_no_empty_cells() }
     invariant every each: Heading {
-      @sums_at(each).has_moved((old self).sums_at(each), headings[..at].has(each), none, line)
+      @sums_at(each)
+        .has_replaced_line((old self).sums_at(each), headings[..at].has(each), none, line)
     }
 
     @sums.get_or_insert(Frozen.of(heading), Sums {}).add(line, 1)
@@ -265,8 +266,12 @@ fn Summary.apply(edit self, next: Edit, max_headings: Size) -> Map<SharedHeading
       invariant @view == old @view and @revision == old @revision
       invariant @differs_only_at(old self, earlier_sums)
       invariant every each: Heading {
-        @sums_at(each)
-          .has_moved(earlier.sums_at(each), headings[..done].has(each), change.before, change.after)
+        @sums_at(each).has_replaced_line(
+          earlier.sums_at(each),
+          headings[..done].has(each),
+          change.before,
+          change.after,
+        )
       }
 
       position = @sums.position_or_insert(Frozen.of(heading), Sums {})

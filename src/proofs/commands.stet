@@ -130,9 +130,9 @@ proof fn set_keeps_pin(
     prove passed.has(pin)
     untouched_total_is_kept(before, after, changes, pin)
   } else {
-    pin_around_is_innermost(figure, pinned, pin)
-    if pin_around(figure, pinned) is some(around) {
-      outer_total_is_kept(before, after, changes, around, pin, passed)
+    enclosing_pin_is_innermost(figure, pinned, pin)
+    if enclosing_pin(figure, pinned) is some(enclosing) {
+      outer_total_is_kept(before, after, changes, enclosing, pin, passed)
     }
   }
 }

@@ -111,7 +111,7 @@ pub proof fn inside_is_an_order(a: Figure, b: Figure) {
 }
 
 // Two figures that have a third inside them aren't apart.
-pub proof fn pins_around_are_nested(figure: Figure, a: Figure, b: Figure) {
+pub proof fn enclosing_pins_are_nested(figure: Figure, a: Figure, b: Figure) {
   require is_inside(figure, a) and is_inside(figure, b) and can_both_be_pinned(a, b)
   claim is_inside(a, b) or is_inside(b, a)
 }

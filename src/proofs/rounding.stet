@@ -22,7 +22,7 @@ proof fn totals_are_fair(
   }
 
   claim shares.sum() == rate.cents
-  claim runs_are_fair(shares, rate.cents, weights, keys, width)
+  claim departments_match_weights(shares, rate.cents, weights, keys, width)
 
   prove line_weights[..keys.size].sum() == rate.whole
   prove shares[..keys.size * width].sum() == line_shares[..keys.size].sum()

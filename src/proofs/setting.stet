@@ -156,7 +156,7 @@ proof fn spread_is_kept(
   if before.is_unnested() { departments_are_fair(before, after, figure, basis, target) }
 }
 
-// What `passing.spread_around` claims of the lines that it returns.
+// What `passing.spread_passing_over` claims of the lines that it returns.
 spec fn is_step(
   keys: [LineKey],
   was: [Line],
@@ -241,31 +241,31 @@ proof fn inner_keys(rows: [figures.Row], inner: Figure, outer: Figure) {
 // Whether `between` has the pin's lines as the first step left them.
 spec fn is_between(
   state: State,
-  around: Figure,
+  enclosing: Figure,
   figure: Figure,
   new_lines: [Line],
   between: [Line],
   passed: [Figure],
 ) -> Bool {
-  (keys, was) = (keys_of(state, around), lines_of(state, around))
-  is_inside(figure, around)
-    and are_found(state, around, keys, was)
+  (keys, was) = (keys_of(state, enclosing), lines_of(state, enclosing))
+  is_inside(figure, enclosing)
+    and are_found(state, enclosing, keys, was)
     and is_first_step(state, figure, new_lines, passed)
     and has_new_lines(keys, was, between, keys_of(state, figure), new_lines)
 }
 
 proof fn first_step_stays_in_figure(
   state: State,
-  around: Figure,
+  enclosing: Figure,
   figure: Figure,
   new_lines: [Line],
   between: [Line],
   passed: [Figure],
 ) {
-  spec keys = keys_of(state, around)
-  spec was = lines_of(state, around)
+  spec keys = keys_of(state, enclosing)
+  spec was = lines_of(state, enclosing)
 
-  require is_between(state, around, figure, new_lines, between, passed)
+  require is_between(state, enclosing, figure, new_lines, between, passed)
 
   claim moves_only_others(keys, was, between, figure.period, passed)
   claim every at, key in keys { covers(figure.heading(), key) or between[at] == was[at] }
@@ -298,60 +298,64 @@ proof fn refusal_is_lack_of_room(all: [Detail], target: Int) {
 
 proof fn second_refusal(
   state: State,
-  around: Figure,
+  enclosing: Figure,
   figure: Figure,
   new_lines: [Line],
   between: [Line],
   passed: [Figure],
 ) {
-  spec keys = keys_of(state, around)
-  spec target = total(details(state, around))
+  spec keys = keys_of(state, enclosing)
+  spec target = total(details(state, enclosing))
 
-  require is_between(state, around, figure, new_lines, between, passed)
+  require is_between(state, enclosing, figure, new_lines, between, passed)
 
   claim (spreading.refusal(
-    period_details(as_if_held(keys, between, passed + [figure]), around.period),
+    period_details(as_if_held(keys, between, passed + [figure]), enclosing.period),
     target,
   ) is none)
     == has_room(
       state,
-      around,
+      enclosing,
       passed + [figure],
-      target - total(period_details(between, around.period)),
+      target - total(period_details(between, enclosing.period)),
     )
 
   spec basis = as_if_held(keys, between, passed + [figure])
-  first_step_stays_in_figure(state, around, figure, new_lines, between, passed)
-  same_room(as_if_held(keys, lines_of(state, around), passed + [figure]), basis, around.period)
-  spreading.same_total(basis, between, around.period)
-  refusal_is_lack_of_room(period_details(basis, around.period), target)
+  first_step_stays_in_figure(state, enclosing, figure, new_lines, between, passed)
+  same_room(
+    as_if_held(keys, lines_of(state, enclosing), passed + [figure]),
+    basis,
+    enclosing.period,
+  )
+  spreading.same_total(basis, between, enclosing.period)
+  refusal_is_lack_of_room(period_details(basis, enclosing.period), target)
 }
 
 proof fn both_steps_are_kept(
   before: State,
   after: State,
-  around: Figure,
+  enclosing: Figure,
   figure: Figure,
   new_lines: [Line],
   between: [Line],
   last: [Line],
   passed: [Figure],
 ) {
-  spec keys = keys_of(before, around)
+  spec keys = keys_of(before, enclosing)
   spec inner = keys_of(before, figure)
-  spec pinned_total = total(details(before, around))
+  spec pinned_total = total(details(before, enclosing))
   spec target = total(period_details(new_lines, figure.period))
 
-  require is_between(before, around, figure, new_lines, between, passed)
-  require is_step(keys, between, last, around.period, pinned_total, passed + [figure])
+  require is_between(before, enclosing, figure, new_lines, between, passed)
+  require is_step(keys, between, last, enclosing.period, pinned_total, passed + [figure])
   require rewrites(before, after, keys, last)
 
   claim is_spread(before, after, figure, first_basis(before, figure, passed), target)
-  claim is_spread_back(before, after, around, figure, passed)
+  claim is_spread_back(before, after, enclosing, figure, passed)
 
-  first_step_stays_in_figure(before, around, figure, new_lines, between, passed)
-  figures.inside_is_an_order(figure, around)
-  only_free_amounts_move(before, after, around, last, passed)
+  first_step_stays_in_figure(before, enclosing, figure, new_lines, between, passed)
+  figures.inside_is_an_order(figure, enclosing)
+  only_free_amounts_move(before, after, enclosing, last, passed)
   prove every at, key in keys {
     every month in 0..12 {
       if has_detail(figure, key, month) { last[at].months[month] == between[at].months[month] }
@@ -361,14 +365,14 @@ proof fn both_steps_are_kept(
   prove every key in inner { keys.has(key) }
   spread_is_kept(before, after, figure, first_basis(before, figure, passed), new_lines, target)
   prove every at, key in keys {
-    with_details_of(key, lines_of(before, around)[at], after, figure) == between[at]
+    with_details_of(key, lines_of(before, enclosing)[at], after, figure) == between[at]
   }
 
-  prove after_first_step(before, after, around, figure) == between
+  prove after_first_step(before, after, enclosing, figure) == between
   spread_is_kept(
     before,
     after,
-    around,
+    enclosing,
     as_if_held(keys, between, passed + [figure]),
     last,
     pinned_total,

@@ -27,7 +27,13 @@ proof fn run_is_fair(was: [Line], now: [Line], period: Period, target: Int, star
   spec all = period_details(was, period)
 
   require 0 <= start <= end <= was.size and now.size == was.size
-  require is_near_run(all, period_details(now, period), target, start * width, end * width)
+  require details_get_their_share(
+    all,
+    period_details(now, period),
+    target,
+    start * width,
+    end * width,
+  )
 
   claim is_near_share(
     total(period_details(now[start..end], period)),
@@ -46,7 +52,7 @@ proof fn line_is_fair(was: [Line], now: [Line], period: Period, target: Int, at:
   spec spread = period_details(now, period)
 
   require 0 <= at < was.size and now.size == was.size
-  require is_near_run(all, spread, target, at * width, (at + 1) * width)
+  require details_get_their_share(all, spread, target, at * width, (at + 1) * width)
   require every n, detail in all { is_fair_to_detail(detail, spread[n], all, target) }
 
   claim is_fair_to_line(was[at], now[at], period, all, target)
@@ -73,7 +79,7 @@ proof fn runs_of_lines_are_fair(
   require every end in 0..=keys.size {
     every start in 0..=end {
       if is_between_departments(keys, start) and is_between_departments(keys, end) {
-        is_near_run(
+        details_get_their_share(
           period_details(was, period),
           period_details(now, period),
           target,

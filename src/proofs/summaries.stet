@@ -2,7 +2,7 @@
 part of summaries
 
 // Whether these are the `earlier` sums, with one line in place of another if it counts here.
-spec fn Sums.has_moved(self, earlier: Sums, counts: Bool, was: Line?, now: Line?) -> Bool {
+spec fn Sums.has_replaced_line(self, earlier: Sums, counts: Bool, was: Line?, now: Line?) -> Bool {
   if not counts { return self == earlier }
   every period: Period {
     every measure: Measure {
@@ -34,8 +34,12 @@ proof fn months_add_up(was: Sums, now: Sums, line: Line, sign: Sign, start: Int,
 proof fn one_more_row(was: Summary, now: Summary, rows: [Row], key: LineKey, line: Line) {
   require now.view == was.view and was.adds_up(rows)
   require every heading: Heading {
-    now.sums_at(heading)
-      .has_moved(was.sums_at(heading), now.view.shows(heading) and covers(heading, key), none, line)
+    now.sums_at(heading).has_replaced_line(
+      was.sums_at(heading),
+      now.view.shows(heading) and covers(heading, key),
+      none,
+      line,
+    )
   }
 
   claim now.adds_up(
@@ -115,7 +119,7 @@ proof fn one_more_change(
 ) {
   require 0 <= at < changes.size and now.view == was.view and was.has_shifted(first, changes[..at])
   require every heading: Heading {
-    now.sums_at(heading).has_moved(
+    now.sums_at(heading).has_replaced_line(
       was.sums_at(heading),
       now.view.shows(heading) and covers(heading, changes[at].key),
       changes[at].before,

@@ -11,7 +11,7 @@ test "a region keeps its pinned year while money moves within it, and after a po
   with_server(() => {
     pin_a_region_and_raise_a_month()
     refuse_or_pass_over_the_region()
-    move_money_around_an_inner_pin()
+    set_inside_and_beside_an_inner_pin()
     add_a_line_under_the_pin()
     restart_after_power_loss()
     unpin_the_region()
@@ -65,7 +65,7 @@ fn refuse_or_pass_over_the_region() {
   expect receive("bo") == ""
 }
 
-fn move_money_around_an_inner_pin() {
+fn set_inside_and_beside_an_inner_pin() {
   expect_replies([
     ("PIN * travel year", "ERR overlaps"),
     ("PIN asia * year", "ERR missing"),
