@@ -1,6 +1,7 @@
 // The commands that edit the budget. Each works out all of its changes before any is made.
 part moving, setting, proofs/commands, proofs/moving, proofs/setting
 
+import ./coverage
 import ./figures {
   Row, covers, has_detail, is_in_order, is_inside, is_near_share, is_under, period_details,
   rows_under, total,
@@ -11,7 +12,6 @@ import ./passing { as_if_held, is_passed, moves_only_others }
 import ./periods { Period }
 import ./pins { PinChange, max_pins }
 import ./protocol { Command }
-import ./ranks { Ranks }
 import ./rejection { Rejection }
 import ./rounding { is_between_departments }
 import ./spreading { is_fair, is_fair_to_line, is_fair_to_runs }

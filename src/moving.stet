@@ -63,7 +63,7 @@ fn check_pins(state: State, move: Move, rows: [Row]) {
     staying.has(key) == (state.lines.row(key) is not none and key.0 != move.source)
   }
 
-  if not all_have_lines(left, staying) { fail Rejection.in_use }
+  if not coverage.all_have_lines(left, staying) { fail Rejection.in_use }
 }
 
 fn is_only_over(figure: Figure, department: Str, other: Str) -> Bool {
@@ -76,24 +76,14 @@ fn has_money_in(rows: [Row], department: Name, among: [Figure]) -> Bool {
 
   if among.is_empty() { return false }
   keys: List<LineKey> = rows.map(row => (department, row.0.1))
-  released = rows.map(row => row.1.with_holds(:year, false))
-  passing.with_figures_held(keys, released, among)
-    .any(line => line.months.any(detail => detail.is_held and detail.cents > 0))
-}
-
-// There may be 1,000 figures and 50,000 keys, so this compares ranks and not names.
-fn all_have_lines(among: [Figure], keys: [LineKey]) -> Bool {
-  claim result == among.all(figure => keys.any(key => covers(figure.heading(), key)))
-
-  departments = Ranks(among.map(figure => figure.department))
-  expenses = Ranks(among.map(figure => figure.expense))
-  ranked = keys.map(key => (departments.of_name(key.0), expenses.of_name(key.1)))
-  for figure in among {
-    (rows, columns) = (departments.of_group(figure.department), expenses.of_group(figure.expense))
-    if not ranked.any(((row, column)) => rows.has(row) and columns.has(column)) { return false }
+  covered = coverage.months_in(among, keys)
+  for at, (_, line) in rows {
+    for month, detail in line.months {
+      if covered[at][month] and detail.cents > 0 { return true }
+    }
   }
 
-  true
+  false
 }
 
 // ## The terms of the claims

@@ -1,8 +1,8 @@
 // Spreads a total while passing over some figures' details, as if they were held.
-import ./figures { covers, has_detail, period_details, total }
+import ./coverage
+import ./figures { has_detail, period_details, total }
 import ./lines { Cents, Detail, Line, LineKey }
 import ./periods { Period }
-import ./ranks { Ranks, Span }
 import ./rejection { Rejection }
 import ./spreading { is_fair, refusal }
 import ./views { Figure }
@@ -57,72 +57,25 @@ pub fn spread_passing_over(
   spread
 }
 
-pub fn with_figures_held(keys: [LineKey], lines: [Line], held: [Figure]) -> List<Line> {
+fn with_figures_held(keys: [LineKey], lines: [Line], held: [Figure]) -> List<Line> {
   proved require lines.size == keys.size
   claim result == as_if_held(keys, lines, held)
 
-  departments = Ranks(held.map(figure => figure.department))
-  expenses = Ranks(held.map(figure => figure.expense))
-  department_ranks = keys.map(key => departments.of_name(key.0))
-  expense_ranks = keys.map(key => expenses.of_name(key.1))
+  covered = coverage.months_in(held, keys)
+  List.filled_by(lines.size, at => with_months_held(lines[at], covered[at]))
+}
 
-  var marked = copy lines
-  for done, period in Period.all {
-    invariant marked.size == keys.size
-    invariant every at, key in keys {
-      every month in 0..12 {
-        marked[at].months[month].cents == lines[at].months[month].cents
-          and marked[at].months[month].is_held
-            == (lines[at].months[month].is_held
-              or held.any(figure => Int(figure.period) < done and has_detail(figure, key, month)))
-      }
-    }
+fn with_months_held(line: Line, months: coverage.Months) -> Line {
+  claim every month, was in line.months {
+    result.months[month] == Detail { ..was, is_held: was.is_held or months[month] }
+  }
 
-    var is_covered = List.filled(keys.size, false)
-    for count, figure in held {
-      invariant is_covered.size == keys.size
-      invariant every at, key in keys {
-        is_covered[at]
-          == held[..count].any(each => each.period == period and covers(each.heading(), key))
-      }
-
-      if figure.period != period { continue }
-      mark_covered(
-        edit is_covered,
-        department_ranks,
-        expense_ranks,
-        departments.of_group(figure.department),
-        expenses.of_group(figure.expense),
-      )
-    }
-
-    for at in 0..keys.size {
-      if is_covered[at] { marked[at] = marked[at].with_holds(period, true) }
-    }
+  var marked = line
+  for month, is_covered in months {
+    if is_covered { marked.months[month].is_held = true }
   }
 
   marked
-}
-
-// This runs for every line and every pin, so it's kept simple enough to be vectorized.
-fn mark_covered(
-  edit is_covered: [Bool],
-  department_ranks: [i16],
-  expense_ranks: [i16],
-  departments: Span,
-  expenses: Span,
-) {
-  require department_ranks.size == is_covered.size and expense_ranks.size == is_covered.size
-  claim every at in 0..is_covered.size {
-    is_covered[at]
-      == ((old is_covered)[at]
-        or (departments.has(department_ranks[at]) and expenses.has(expense_ranks[at])))
-  }
-
-  for at in 0..is_covered.size {
-    (was_covered, department, expense) = (is_covered[at], department_ranks[at], expense_ranks[at])
-    is_covered[at] = was_covered or (departments.has(department) and expenses.has(expense))
-  }
 }
 
 // ## The terms of the claims

@@ -24,6 +24,10 @@ fn set(state: State, figure: Figure, target: Cents, pinned: [Figure]) -> List<Li
   (keys, before) = state.lines_in(figure)
   proof figures.count_details(before, figure.period)
   if keys.is_empty() { fail Rejection.missing }
+
+  // `held` and `below_held` count only real holds, and come before `pinned`. A spread that passes
+  // over pins takes their details for held ones too, so it can't tell those refusals apart. One
+  // that passes over none could, but only after it had copied every detail.
   spreading.check_holds(before, figure.period, target)
 
   passed = pinned.filter(pin => not figure.is_inside(pin))

@@ -84,12 +84,14 @@ pub fn check_holds(lines: [Line], period: Period, target: Cents) fails Rejection
 
   held = lines.sum(line => line.details_in(period).sum(detail => held_cents(detail)))
   prove held == held_total(period_details(lines, period))
-  if target == held { return }
-  if lines.all(line => line.details_in(period).all(detail => detail.is_held)) {
-    fail Rejection.held
-  }
+  are_all_held = lines.all(line => line.details_in(period).all(detail => detail.is_held))
+  check_can_share(target - held, are_all_held)
+}
 
-  if target < held { fail Rejection.below_held }
+// Fails unless the free details can take `to_share`, which is the target less what's held.
+fn check_can_share(to_share: Int, are_all_held: Bool) fails Rejection {
+  if are_all_held and to_share != 0 { fail Rejection.held }
+  if to_share < 0 { fail Rejection.below_held }
 }
 
 fn details_of(lines: [Line], period: Period) -> List<Detail> {
@@ -166,12 +168,9 @@ pub fn spread(details: [Detail], target: Cents, keys: [LineKey], width: Int) -> 
   claim if target == total(details) { succeeds and result == details }
 
   to_share = target - details.sum(detail => held_cents(detail))
-  if details.all(detail => detail.is_held) {
-    if to_share != 0 { fail Rejection.held }
-    return details
-  }
-
-  if to_share < 0 { fail Rejection.below_held }
+  are_all_held = details.all(detail => detail.is_held)
+  check_can_share(to_share, are_all_held)
+  if are_all_held { return details }
 
   is_even = details.all(detail => detail.is_held or detail.cents == 0)
   weights = details.map(detail => weight(detail, is_even))
