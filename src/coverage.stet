@@ -86,7 +86,9 @@ pub fn all_have_lines(among: [Figure], keys: [LineKey]) -> Bool {
   claim result == among.all(figure => keys.any(key => covers(figure.heading(), key)))
 
   ranked = RankedKeys(among, keys)
-  for figure in among {
+  for done, figure in among {
+    invariant among[..done].all(each => keys.any(key => covers(each.heading(), key)))
+
     if not ranked.has_key_in(ranked.spans_of(figure)) { return false }
   }
 
@@ -126,6 +128,10 @@ fn RankedKeys.spans_of(self, figure: Figure) -> Spans {
 }
 
 fn RankedKeys.has_key_in(self, spans: Spans) -> Bool {
+  proved require @expense_ranks.size == @department_ranks.size
+  claim result
+    == any at, department in @department_ranks { spans.has(department, @expense_ranks[at]) }
+
   for at, department in @department_ranks {
     if spans.has(department, @expense_ranks[at]) { return true }
   }
