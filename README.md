@@ -1,16 +1,16 @@
 # Budget totals that spread
 
-A TCP server where finance staff edit one year's budget at any level. A changed total spreads over its details in proportion to their sizes, and held details stay put. A pinned total keeps its amount while money moves within it. Each caller can watch a summary table of their own, and is sent its changed cells along with whose edit moved them.
+This is a TCP server where finance staff edit one year's budget at any level. A changed total spreads over its details in proportion to their sizes, and held details stay put. A pinned total keeps its amount while money moves within it. Each person can watch a summary table, and is sent its changed cells along with whose edit changed them.
 
 ## Running it
+Build the server, and start it on a new data folder:
+
     stet build
     TOKENS=ann:ann-demo-token-0001,bo:bo-demo-token-00002 tmp/main --listen 127.0.0.1:7000 --data data
 
 TOKENS has a name and a token for each person. Make real tokens from 16 random bytes. The connection isn't encrypted, so put a TLS tunnel in front of it if it leaves the machine.
 
-Give the server at least 512 MB, and 1 GB if any one department has more than 25,000 lines (see Memory, below).
-
-Connect with a tool such as `nc 127.0.0.1 7000`, and type the lines that are marked `>`:
+In another terminal, connect with a tool such as `nc 127.0.0.1 7000`, and type what follows each `>`. This raises the UK's travel for March, holds it, and then cuts the region's year:
 
     > LOGIN ann-demo-token-0001
     OK ann
@@ -44,8 +44,12 @@ Connect with a tool such as `nc 127.0.0.1 7000`, and type the lines that are mar
     > SET emea * year 500
     ERR below_held
 
+**To back up or restore,** stop the server and copy the whole data folder. Restoring under a running server can damage the data, and a copy that's cut short can open at an earlier revision. Data from before there were pins still opens, but a server that old refuses data that has them.
+
 ## The protocol
-A request is one line of words. After sign-in, one that has nothing but spaces, tabs and carriage returns is passed over, with no reply. A *line* of the budget is one department's plan for one expense, and has a *detail* for each month. A *figure* is three words, and stands for all of the details that they cover:
+A request is one line of words. A last request with no newline isn't run, and gets no reply. After sign-in, a request that has only spaces, tabs and carriage returns is ignored.
+
+A *line* of the budget is one department's plan for one expense, and has a *detail* for each month. There can be 50,000 lines. A department or an expense that has lines can't also be a group. A *figure* is three words, and stands for all of the details that they cover:
 - a department, such as `emea/sales/uk`, a group of them, such as `emea`, or `*` for all
 - an expense, which is written the same way, as in `travel/air`, `travel` or `*`
 - a period, which is `year`, `q1` to `q4`, or `jan` to `dec`
@@ -81,65 +85,21 @@ Edits happen one after another, and each that changes something takes the next *
 
 A failed sign-in gets `ERR login_first`, `ERR denied` or `ERR busy`. The server closes the connection after those, and after `ERR unknown`.
 
-## Pins
-A hold stops details from moving. A pin lets them move, and keeps their total. On a new budget:
+### Holds and pins
+A hold stops details from changing, though a held group's total still changes if a department moves in or out. A SET gets `ERR held` if all of its details are held, and otherwise `ERR below_held` if the held ones alone come to more than its target.
 
-    > ADD emea/de travel
-    OK 1
-    > ADD emea/uk travel
-    OK 2
-    > PIN emea * year 2400
-    OK 3
-    > SET emea/uk travel mar 560
-    OK 4
-    > TABLE emea * year department
-    TABLE 4 3
-    CELL emea * year 2400.00 free pinned
-    CELL emea/de * year 960.00 free
-    CELL emea/uk * year 1440.00 free
-    > SET emea * year 2000
-    ERR pinned
-    > PIN emea * year 2000
-    OK 5
-    > PINS
-    PINS 5 1
-    PIN emea * year 2000.00
-    > UNPIN emea * year
-    OK 6
-
-March went from 100.00 to 560.00, so the region's other 23 details each went from 100.00 to 80.00.
+A pin lets details change, and keeps their total. If `emea * year` is pinned with 24 details of 100.00, then setting one to 560.00 takes each of the others to 80.00.
 
 A figure is *inside* another if each of its three words is the same as the other's or under it, as `mar` is under `q1`. Two figures are *apart* if in department, expense or period they differ and neither is under the other. Both go by names, whatever lines there are. A SET has two steps, which are one edit:
 1. It spreads over its figure, and passes over the details of every pin that the figure isn't inside, as if they were held.
 2. If the figure is inside any pins, the innermost is spread back to its amount, passing over those same details and the figure's own. Nothing outside that pin moves.
 
-If either step can't meet its target, the answer is `ERR pinned`. `held` and `below_held` count only real holds, and come first. `too_large` comes last, and is judged on the final result.
+If either step can't meet its target, the answer is `ERR pinned`, even if that's because the pin's other details are held. `held` and `below_held` count only real holds on the figure's own details, and come first. `too_large` comes last, and is judged on the final result.
 
 PIN and UNPIN get `missing` if no line matches. Any two pins have to be apart, or one inside the other, or the new one gets `overlaps`. After 1,000, it gets `full`. A line that's added under a pin counts toward it, and removing a pin's last line gets `in_use`. HOLD and RELEASE don't affect pins.
 
-Data from before there were pins opens as it is. Back it up first if you may go back, since the older server refuses data that has the table of pins.
-
-## Moving a department
-`MOVE old new` makes each line of the department `old` a line of `new`, in one edit. Each detail keeps its amount, and a held one is still held. The department then counts toward the groups of its new name, and the old name is free to use again. On a new budget:
-
-    > ADD emea/de travel
-    OK 1
-    > ADD emea/uk travel
-    OK 2
-    > SET emea * year 2400
-    OK 3
-    > WATCH emea * year department
-    TABLE 3 3
-    CELL emea * year 2400.00 free
-    CELL emea/de * year 1200.00 free
-    CELL emea/uk * year 1200.00 free
-    > MOVE emea/uk us/uk
-    OK 4
-    CHANGED 4 ann 2
-    CELL emea * year 1200.00 free
-    GONE emea/uk * year
-
-These are checked in order:
+### Moving a department
+`MOVE old new` makes each line of `old` a line of `new`, with its amounts and holds, in one edit. The department then counts toward the groups of its new name, and the old name is free to use again. These are checked in order:
 
 | Answer | When |
 |-|-|
@@ -155,20 +115,16 @@ These are checked in order:
 **Pins stay with their names,** and don't follow a department. With `emea * year` pinned, `emea/fr` can become `emea/france`, but can't take its money to `us`. With `emea/fr * year` pinned, it can't be renamed either. UNPIN first, and PIN again afterward.
 
 ## Rounding
-A total's *exact share* of a SET is its held details, plus the unrounded shares of its free ones. With pins, this section is about each step separately, and what a step passes over counts as held. Counted over the figure's expenses and period, these are **guaranteed** to be less than a cent from their exact shares, so a share that's a whole number of cents is met exactly:
-- each department, and each group of departments at every level
-- each line, and each detail
+A total's *exact share* of a SET is its held details, plus the unrounded shares of its free ones. Counted over the figure's expenses and period, **each group of departments, department, line and detail is less than a cent from its exact share.** With pins, that's true of each step separately, and what a step passes over counts as held.
 
-**Other totals aren't guaranteed,** such as a month's, a quarter's or an expense's. Each odd cent goes to the expense and month that rounding has cost the most so far, out of those that can take it. So over the whole figure, each month and each expense is usually within a few cents of its share. A quarter or a group of expenses adds up its members' errors. Two kinds of total can be further out:
-- One that covers only part of the figure, such as one region's March, since nothing evens those out.
-- An expense or a month in a budget with a repeating pattern. The same one can then get the odd cent each time, which is up to a cent for each of its lines. The pattern may be in which departments have the expense, or just in the odd cents that an earlier spread left.
-
-For example, give 1,000 departments `rent` and `travel`, spread 1000010 over them, and then halve it. Each expense's share is 250002.50, but rent gets 250005.00 and travel gets 250000.00.
+**Other totals have no such guarantee.** Over the whole figure, each month and each expense is usually within a few cents of its share, and a quarter or a group of expenses adds up its members' errors. But in a budget with a repeating pattern, the same one can get the odd cent in each of its lines. Nothing evens out a smaller part either, such as one region's March.
+- Give 1,000 departments `rent` and `travel`, spread 1000010 over them, and then halve it. Each expense's share is 250002.50, but rent gets 250005.00, which is 2.50 out.
+- One expense's month can be further out. With 5,000 departments that have ten expenses each, `SET * * year 6003000` over zeros gives 50050.00 where the share is 50025.00.
 
 NOTES.md has the rule for who gets an odd cent.
 
 ## Memory
-The server's limit is `STET_MEMORY`, or else the container's or the machine's. 512 MB is enough for 50,000 lines, however many edits there have been. **A budget needs 1 GB if one department has more than 25,000 lines,** because a MOVE briefly takes about 7 KB for each.
+The server's limit is `STET_MEMORY`, or else the container's or the machine's. **Give it 512 MB, or 1 GB if one department has more than 25,000 lines,** because a MOVE briefly takes about 7 KB for each. It accepts two connections for each MB.
 
 **Tables share a room,** which is a fifth of the limit. A table takes 900 bytes for each pair of a department and an expense that it shows, and 60 for each cell. One of up to 128 KB is *small*, and needs no room.
 
@@ -178,65 +134,51 @@ The server's limit is `STET_MEMORY`, or else the container's or the machine's. 5
 | The room in 512 MB | 102 MB | 111,848 | 63,913 |
 | The room in 1 GB | 204 MB | 223,696 | 127,826 |
 
-A TABLE or WATCH that doesn't fit gets `ERR busy`. A watcher keeps its room until its table grows, and if that no longer fits, it gets `BYE busy` in place of the CHANGED.
+A TABLE or WATCH that doesn't fit gets `ERR busy`. A watcher keeps its room until its table grows, and if that no longer fits, it gets `BYE busy` in place of the CHANGED. When the room is full, changing to a smaller watched table can take an UNWATCH first.
 
-**One limit remains.** Two things take memory outside the room, since neither may be refused. With the longest names:
-- A watcher that's far behind keeps the edits that it has yet to hear of, which come to about 160 MB at 200,000 changed lines.
-- Each of the largest small tables takes about 80 KB, and there can be two connections for each MB of the limit.
+**Small tables, or a watcher that's far behind, can leave too little memory for a very large edit,** since both are outside the room. With the longest names, each of the largest small tables takes about 80 KB, and a watcher that's 200,000 changed lines behind takes about 160 MB. 512 MB has space for either beside a full room, if the budget has up to 40,000 lines and no department has more than 10,000. For a larger budget, or both at once, allow 1 GB. That holds a MOVE of 50,000 lines beside a full room and 900 such tables, but not 2,000.
 
-512 MB has space for either of those beside a full room, if the budget has up to 40,000 lines and no department has more than 10,000. For a larger budget, or both at once, allow 1 GB. Even that is too little for a MOVE of 50,000 lines beside a full room and 2,000 such tables, though it's enough with 900.
-
-If memory does run out, the client whose work it stopped gets `BYE busy`, unless it's partway through a message. That's usually whoever is making a very large edit, who should then check whether it was made.
+If memory does run out, the client whose work it stopped gets `BYE busy`, unless it's partway through a message. That's usually the editor, who should then check whether the edit was made.
 
 ## What's proved
-**Edits.** These are the claims on `run` in src/commands.stet, which is the only way to edit the budget.
-- An edit is refused exactly when one of the reasons from `exists` to `pinned` in src/rejection.stet applies, and gets that reason. A refused edit changes nothing.
-- A held detail keeps its amount under every command, and stays held until a RELEASE covers it. A MOVE takes it along with its line. That's about details, and not a held group's total, which changes if a department moves in or out.
-- A pinned total keeps its amount to the cent under every command but a PIN or UNPIN of that very figure. PIN pins its figure's new total, UNPIN removes that pin, and nothing else changes a pin.
-- SET, and PIN with an amount, change only the free amounts of their own figure or of the innermost pin around it, and none that they pass over. The figure then adds up to the target exactly.
-- In each of the two steps, each group of departments, department, line and detail is less than a cent from its exact share, even in a spread over zeros.
-- In each step, a cut never raises a detail, and a raise never cuts one. A SET to the current total changes nothing.
-- HOLD and RELEASE mark just their figure's details, and change no amount. ADD and REMOVE touch one line, which is blank. UNPIN, and PIN with no amount, touch none.
-- MOVE gives the new name just the lines that the old one had, with the same expenses, amounts and holds, and touches no others. The old name is left with none, and the budget has as many lines and as much money as before.
-- An edit takes the next revision if it changes a line or a pin. If it's accepted and changes neither, its reply ends with `unchanged`.
-- A budget that began empty never passes its limits on lines, pins or money. Each pin has a line, and its amount is what its details add up to.
-- In such a budget, any two pins are apart or one is inside the other, and no department or expense that has lines is also a group. The claims on pinned totals, and on the shares of departments and groups, rely on that. It isn't checked again when saved data is loaded.
+`stet prove` proves these of **every edit**:
+- An edit is refused exactly when one of the reasons from `exists` to `pinned` in src/rejection.stet applies. It gets that reason, and changes nothing.
+- A held detail keeps its amount, and stays held until it's released.
+- A pinned total keeps its amount under every request but a PIN or UNPIN of that very figure.
+- After a SET, or a PIN with an amount, the figure adds up to its target exactly. Only free details change, and only those that the two steps allow.
+- Each step meets the guarantee on rounding. A cut never raises a detail, a raise never cuts one, and a SET to the current total changes nothing.
+- A MOVE keeps each line, amount and hold, and touches no other department. The other edits change just what the protocol says that they do.
+- An edit takes the next revision exactly when it changes a line or a pin.
+- A budget that began empty stays within its limits, keeps the rules on how names and pins nest, and has a line under each pin. The proofs about pinned totals and departments' shares rely on that, and it isn't checked again when saved data is loaded.
 
-**Tables and watchers.** These are in src/summaries.stet, src/messages.stet and src/proofs/watching.stet.
-- A table has a cell for each figure that it shows and that has details, and no others. Each cell is the sum of its details, and says rightly whether none, some or all are held, and whether it's pinned.
-- That's still so after each edit that a watcher follows, however far behind it is, and after a RESET.
-- TABLE and RESET list just those cells. CHANGED lists just the cells that the edit changed, with their new amounts and that edit's editor, and there's no message if none changed.
+It proves these of **tables and connections**:
+- A table has just the cells that it should. Each is the sum of its details, and is rightly marked as held or pinned. That's still so after each edit that a watcher follows, and after a RESET.
+- TABLE and RESET list just those cells. CHANGED lists just the cells that one edit changed, and names its editor.
+- Nothing is shown or edited before a sign-in, and an edit goes under the name that signed in.
+- Each message that's worked out for a watcher is handed to its connection, whole and in order, unless the connection ends first.
+- No more room is granted than there is, and room is refused only if it wouldn't fit. A table stays within the size that it was allowed, but that size is an estimate, so nothing is proved about real memory.
 
-**Connections.** No table is made, no pins are listed and no edit is run before a sign-in, and an edit goes under the name that goes with that sign-in's token. Each message that's worked out for a watcher is handed to its connection, whole and in order, unless the connection ends first.
+The proofs don't rule out a panic or running out of memory, and they assume that the store's tables work as documented. Before each edit is saved, the server also checks that the budget's total moved with its details, and that each held detail kept its amount.
 
-**Room for tables.** Tables are never granted more than their part of the memory, and room is refused only if it wouldn't fit. A table that's made, or has followed an edit, is within the size that it was allowed. It's only tested that a table is given up just when it's too large, and that it takes and gives back the right room. Those sizes are estimates, so nothing is proved about the memory that the server really uses.
+## What's only tested
+`stet test --thorough --scripts` tests the rest:
+- A plain model and examples check how requests are parsed and answered, the months of each period, who gets an odd cent, the reply to PINS, and that a message lists its cells once each and in order.
+- Drawn budgets check how near each month and expense is to its share, and that a table is given up only when it's too large.
+- Scenes run the server on a simulated network and disk. They check sign-in, timeouts, blank lines, races, stalled watchers, disk faults and crashes, and that watchers are woken and see only what's saved.
+- Scripts run the built server. They check the largest sizes, backups, the memory that's asked for above, and that tables take and give back the right room.
 
-**Where the proofs stop.** They cover calls that return, so they don't rule out a panic or running out of memory. They don't cover parsing a request, handing it to the right code or sending its reply, and they take the months of each period from src/periods.stet. They assume that the store's tables work as documented, and say nothing of the disk or the network.
+Nothing checks `ERR busy` at sign-in, or that no BYE is sent partway through a message. A crowd of small tables and a watcher that's far behind were tried together only by hand.
 
-**Checked at every edit** too, before anything is saved: the whole budget's total moved by as much as its details did, and each held detail kept its amount, either where it was or in a line that moved to another department.
-
-**Only tested:** the rest.
-- A plain model is compared with each reply, table and message. That covers parsing, the months of each period, who gets an odd cent, the reply to PINS, and that a message lists its cells once each and in order.
-- Drawn budgets compare each month and expense with its exact share, where all departments have the same ones.
-- Examples cover the timeouts, a request's size, and how far behind a watcher may fall before a RESET.
-- Drawn requests show that blank lines change no answer.
-- Simulations cover sign-in, edits that race, that watchers are woken and see only what's saved, that an edit is kept until they've all heard of it, stalled watchers, a full disk, a failed sync and crashes.
-- test/limits.stet runs the built server on 600,000 details with 100 watchers. Spreading over all of them takes 0.3 to 0.5 s, and the run needs about 300 MB. It then makes 1,000 pins, and both steps over the whole budget take about as long. By hand, with names 62 levels deep and every pin over every line, they took 0.6 s.
-- It also moves a department that has all 50,000 lines, with the longest names, and then kills the server. By hand, such a move took 1.5 to 3 s, during which other requests wait, and a run of them needed about 550 MB. Moving 1,000 lines in a full budget with 1,000 pins took under 0.2 s.
-- The scripts test/memory_*.stet run it in little memory, among slow readers and crowds that want more large tables than fit. In those runs, every edit is still confirmed, and each client is served in full or told `busy`.
-- They also make the largest edits beside large watched tables, in 512 MB and 1 GB. test/memory_mixes.stet and slow/mixes.stet fill the room and race such edits, for budgets of each shape, in the memory that's asked for above. A watcher that's far behind and a crowd of small tables were tried together only by hand.
-
-**Neither proved nor tested:** `ERR busy` at sign-in, `BYE busy` when there are too many connections, and that none is sent if memory runs out partway through a message.
-
-## The code
-- **main**, **sign_in** and **talk** start the server and handle connections. **protocol** parses requests.
-- **commands** works out an edit's changes, with **moving** for a MOVE and **setting** for the two steps of a SET. Each step uses **passing** and **ranks** to find the details that it passes over, and then **spreading** and **rounding**. **state** saves the changes, and remembers the latest for watchers.
-- **summaries** adds up a table, and follows it from one edit to the next. **messages** writes its cells out, and **room** limits the memory that tables take. **bookmarks** knows which edits the watchers still need.
-- **names**, **periods**, **lines**, **pins** and **views** have the budget's terms.
-- **figures** says what a figure stands for, in terms that only claims use. src/proofs/ has the lemmas.
-- test/ has the scripts that run the built server, and slow/ has one that's too slow for the gate.
-
-To run slow/mixes.stet:
+slow/mixes.stet tries more mixes of budgets and watchers, and takes about 20 minutes. This runs it:
 
     stet build && stet build slow/mixes.stet -o tmp/mixes
     (cd tmp && PROGRAM=$PWD/main PORT=7100 ./mixes)
+
+## The code
+- **main**, **sign_in** and **talk** start the server and handle connections. **protocol** parses requests, and **long_replies** sends the replies that come in pieces.
+- **commands** works out an edit's changes, with **moving** for a MOVE and **setting** for a SET. **coverage** and **ranks** find the details that pins cover, **passing** passes over them, and **spreading** and **rounding** share a total out.
+- **state** stores the budget, **searching** finds its lines by name, and **history** remembers the latest edits for watchers.
+- **summaries** adds up a table and follows it from one edit to the next, and **messages** writes its cells out. **watches** ties a table to its share of the **room**, and to one of the **bookmarks** that say which edits are still needed.
+- **names**, **periods**, **lines**, **pins** and **views** have the budget's terms. **figures** has those that only claims use, and src/proofs/ has the lemmas.
+
+A module's tests are beside it, and the scenes are in src/scenes/, by subject. Each script in test/ is named for the rule that it tests, and states it at the top. So a new test of memory belongs in **memory_keeps_edits**, **memory_keeps_watchers** or **memory_shares_room**, and a new kind of load in **memory_mixes**. The scripts share a **driver** and some **budgets**.
