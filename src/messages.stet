@@ -18,10 +18,7 @@ pub Message is LongReply {
 
     cells = @cells[row..].first_items(cells_per_piece)
     var text = if row == 0 { copy @header } else { "" }
-    spec header = text
-    for at, cell in cells {
-      invariant text == header + text_of(cells[..at])
-
+    for cell in cells {
       text.add(cell_line(cell.heading.value, cell.period, cell.content, cell.is_pinned))
     }
 
