@@ -86,7 +86,7 @@ Edits happen one after another, and each that changes something takes the next *
 A failed sign-in gets `ERR login_first`, `ERR denied` or `ERR busy`. The server closes the connection after those, and after `ERR unknown`.
 
 ### Holds and pins
-A hold stops details from changing, though a held group's total still changes if a department moves in or out. A SET gets `ERR held` if all of its details are held, and otherwise `ERR below_held` if the held ones alone come to more than its target.
+A hold stops details from changing, though a held group's total still changes if a department moves in or out. A SET to a new amount gets `ERR held` if all of its details are held, and otherwise `ERR below_held` if the held ones alone come to more than its target.
 
 A pin lets details change, and keeps their total. If `emea * year` is pinned with 24 details of 100.00, then setting one to 560.00 takes each of the others to 80.00.
 
